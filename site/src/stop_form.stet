@@ -1,0 +1,36 @@
+// The forms for a stop.
+import editing { Draft }
+import widgets/dialog
+import ../../src/stops { StopDetails }
+import ./layout { Field }
+
+pub view NewStopDialog(on.close) {
+  var draft = Draft<StopDetails>.blank()
+
+  <dialog.Dialog aria-label="New stop" on.close={on.close()}>
+    <form
+      edits={edit @draft}
+      key={1}
+      on.submit={
+        _ = await Server.stops.add(form)
+        await on.close()
+      }
+    >
+      <h2>"New stop"</h2>
+      <StopFields stop={edit @draft} on.close={on.close()}/>
+    </form>
+  </dialog.Dialog>
+}
+
+view StopFields(edit stop: Draft<StopDetails>, on.close) {
+  <Field label="Village" value={edit @stop.name} required autofocus/>
+  <Field
+    label="Where the van parks"
+    value={edit @stop.place}
+    placeholder="Outside the village hall"
+  />
+  <footer>
+    <button type="button" on.click={on.close()}>"Cancel"</button>
+    <button class="primary">"Save"</button>
+  </footer>
+}

@@ -1,0 +1,32 @@
+// The villages that the van visits.
+import calls
+import unicode
+import server/backend { Tx, User }
+import ./access
+import ./state { State, Stop }
+
+pub data ListedStop { key id: Text, name: Text, place: Text }
+pub data StopDetails { name: state.StopName, place: state.Place }
+
+// The stops, in the order of their names.
+export query list(_user: User, db: State) -> List<ListedStop> {
+  db.stops.all_by(it => it.name).map(row => {
+    ListedStop { id: row.key(), name: row.value().name, place: row.value().place }
+  })
+}
+
+export mutation add(edit db: State, edit tx: Tx, details: StopDetails) -> Text {
+  access.permit(tx, :planning)
+  id = tx.new_id()
+  save(edit db, id, details)
+  id
+}
+
+fn save(edit db: State, id: Str, details: StopDetails) {
+  namesake = db.stops.find(it => it.name, unicode.name_key(details.name))
+  if namesake is some((other_id, other)) and other_id != id {
+    fail calls.invalid("There's already a stop called {other.name}.", field: "name")
+  }
+
+  db.stops.put(id, Stop { name: details.name, place: details.place })
+}
