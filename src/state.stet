@@ -1,14 +1,25 @@
-// What the server saves, and the rules that it follows. Rows are held in memory, and each change is
-// synced to a log on disk before the reply is sent.
+// What the server saves. Rows are held in memory, and each change is synced to a log on disk before
+// the reply is sent. rules.stet has what every change has to follow.
+part rules
+
+import time { Date, TimeOfDay }
 import unicode
 import server/members
+import server/private_rows { Private }
 import server/saved_state
 import server/store
 import ../share/roles { Role }
+import ../share/schedule
+import ../share/stage { Stage }
 
 // A form shows the message that follows each `where`.
 pub type UserName = Text
   where not it.is_blank() and it.char_count() <= 100, "Enter a name of up to 100 characters."
+
+// Who did something, and when.
+pub data Stamp { user_id: Text, at: Moment }
+
+// ## Stops
 
 pub type StopName = Text
   where not unicode.trim(it).is_empty() and it.char_count() <= 60,
@@ -25,10 +36,101 @@ pub StopIndexes is store.Indexes<Text, Stop> {
   fn add_keys(edit self, _id: Text, stop: Stop) { @name.add_unique(unicode.name_key(stop.name)) }
 }
 
+// ## Trips
+
+pub type TripName = Text
+  where not unicode.trim(it).is_empty() and it.char_count() <= 60,
+    "Name the trip, in up to 60 characters."
+
+// `date` and `time` are by the depot's clock, and `stop_ids` are in the order that they're visited.
+pub data Plan { name: TripName, date: Date, time: TimeOfDay, stop_ids: List<Text> }
+
+pub fn Plan.minute(self) -> Int { schedule.minute_of(@date, @time) }
+
+pub data Trip { plan: Plan, departed: Stamp? = none }
+
+// `at_depot` has only the trips that haven't been marked departed, by their minute.
+pub data TripIndexes {
+  minute: store.Index<Int>,
+  at_depot: store.Index<Int>,
+  stop: store.Index<Text>,
+}
+
+pub TripIndexes is store.Indexes<Text, Trip> {
+  fn add_keys(edit self, _id: Text, trip: Trip) {
+    @minute.add_unique(trip.plan.minute())
+    if trip.departed is none { @at_depot.add(trip.plan.minute()) }
+    for stop_id in trip.plan.stop_ids { @stop.add(stop_id) }
+  }
+}
+
+// ## Jobs
+
+pub type Title = Text
+  where not unicode.trim(it).is_empty() and it.char_count() <= 120,
+    "Say what was promised, in up to 120 characters."
+
+pub type Note = Text where it.char_count() <= 1_000, "Keep the note to 1,000 characters."
+pub type ReaderName = Text where it.char_count() <= 120, "Keep this to 120 characters."
+
+pub data Promise { stop_id: Text, title: Title, note: Note }
+
+// A promise, and how far the depot has got with keeping it.
+pub data Job { promise: Promise, promised_at: Moment, stage: Stage = :open }
+
+// `on_board` has the jobs that are loaded and not yet delivered, by their trip.
+pub data JobIndexes {
+  stop: store.Index<Text>,
+  waiting: store.Index<Moment>,
+  on_board: store.Index<Text>,
+  delivered: store.Index<Text>,
+}
+
+pub JobIndexes is store.Indexes<Text, Job> {
+  fn add_keys(edit self, _id: Text, job: Job) {
+    @stop.add(job.promise.stop_id)
+    match job.stage {
+      :open | :claimed(_) | :prepared => @waiting.add(job.promised_at)
+      :loaded(trip_id) => @on_board.add(trip_id)
+      :delivered(trip_id) => @delivered.add(trip_id)
+      :withdrawn => {}
+    }
+  }
+}
+
+pub type Happening =
+  | promised
+  | edited
+  | claimed
+  | released
+  | prepared
+  | unprepared
+  | loaded(trip_date: Date)
+  | unloaded
+  | replanned
+  | missed(trip_date: Date)
+  | delivered
+  | undelivered
+  | brought_back
+  | withdrawn
+  | reopened
+
+pub data Event { what: Happening, stamp: Stamp }
+
+// ## The store
+
 pub type State {
   // By user id. Show these to others, and not email addresses.
   pub names: store.Table<Text, UserName> = store.Table(),
-  pub stops: store.Table<Text, Stop, store.InMemory, StopIndexes> = store.Table(),  // by id
+  pub stops: store.Table<Text, Stop, store.InMemory, StopIndexes> = store.Table(),
+  pub trips: store.Table<Text, Trip, store.InMemory, TripIndexes> = store.Table(),
+  pub jobs: store.Table<Text, Job, store.InMemory, JobIndexes> = store.Table(),
+
+  // Who asked for each job, by its id. What someone borrows is their own business.
+  pub readers: store.Table<Text, Private<ReaderName>> = store.Table(),
+
+  // By the job's id and then the event's, so a job's events are together, oldest first.
+  pub history: store.Table<(Text, Text), Event> = store.Table(),
 }
 
 pub State is store.Tables
@@ -50,21 +152,16 @@ pub State is saved_state.Stored {
   keeps_jobs = true
   staff_role = Role.coordinator.rank  // The lowest rank for an export that takes `Staff`.
 
-  // This runs after every change, whichever mutation, job or sign-up made it. If a rule is broken,
-  // nothing is saved. To add a rule, copy one of these, and test it in state.tests.
   fn rules(before: State, after: State, edit tx: saved_state.Tx) {
-    // A new table won't compile until it's listed here. Give it a rule, or write `name: _`.
-    State { names, stops } = after
+    // A new table won't compile until it's listed here, which is a reminder to give it rules.
+    State { names: _, stops: _, trips: _, jobs: _, readers: _, history: _ } = after
+    check_duties(before, after, edit tx)
+    check_departures(before, after, edit tx)
+    check_jobs(before, after, edit tx)
+  }
 
-    only_own_name = names.all_changes(before.names, (member_id, _, _) => member_id == tx.user_id)
-    tx.guard_rule(
-      "only a coordinator can set someone else's name",
-      only_own_name or tx.role >= Role.coordinator.rank,
-    )
-
-    tx.guard_rule(
-      "only a coordinator changes the stops",
-      stops.all_changes(before.stops, (_, _, _) => roles.has_duty(tx.role, :planning)),
-    )
+  fn invariants(before: State, after: State, edit checks: saved_state.Checks) {
+    check_cargo(before, after, edit checks)
+    check_stops(before, after, edit checks)
   }
 }
