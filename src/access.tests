@@ -1,9 +1,13 @@
+import calls { Edit, Seen }
 import server/access_test { Customer }
 import server/scenarios { anonymous }
 import server/two_worlds
 import ./account { signed_in }
 import ./main { play }
 import ./people { invited }
+import ./service { Service }
+import ./stops { StopDetails }
+import ./trips
 
 // This finds each export by itself. Everyone works on the same stops, trips and jobs, so what it
 // checks is that visitors, people who have left and those in the wrong role are refused.
@@ -28,7 +32,14 @@ test "only coordinators can tell what someone's email address is" with scenarios
 }
 
 // What the other roles may use follows `except`, so that a route that's added later is refused too.
-const only_for_coordinators = "/_calls/stops/* except /_calls/stops/list"
+const only_for_coordinators = """
+  /_calls/stops/* /_calls/trips/* except /_calls/stops/list /_calls/trips/timetable
+  """
+
+const only_with_an_account = """
+  /_calls/* except /_calls/account/sign_in /_calls/account/has_accounts /_calls/reset/*
+  /_calls/session /_calls/sign_out
+  """
 
 // This is called twice, on one server.
 fn set_up_users(name: Str) -> Customer {
@@ -36,15 +47,26 @@ fn set_up_users(name: Str) -> Customer {
   expect signed_out.post("/_calls/sign_out", "").status() == 204
   ((packer, _), (driver, _)) = (invited(name), invited("driver-{name}", :driver))
   (leaver, leaver_id) = invited("left-{name}", :coordinator)
+  do_some_work(Service { coordinator: admin, driver, pia: packer, omar: packer }, name)
+  admin.send(Server.people.set_disabled(leaver_id, true))
   Customer {
     people: [copy packer, copy driver],
     staff: [copy admin],
     staff_only: ["/_calls/people/*"],
     refused: [
-      (signed_out, "/_calls/account/me"),
+      (signed_out, only_with_an_account),
+      (leaver, only_with_an_account),
       (packer, only_for_coordinators),
       (driver, only_for_coordinators),
     ],
-    leavers: [(leaver, admin.new_call(Server.people.set_disabled(leaver_id, true)))],
   }
+}
+
+// Makes the calls whose arguments the tests above couldn't guess.
+fn do_some_work(service: Service, village: Str) {
+  _ = service.coordinator.send(Server.stops.add(StopDetails { name: village, place: "" }))
+  hour = 10 + village.size  // so that two villages' trips don't clash
+  (trip, spare) = (service.add_trip(1, [village], hour), service.add_trip(2, [village], hour))
+  _ = service.coordinator.send(Server.trips.update(trip.id, Edit.of(trip.plan, trip.plan)))
+  service.coordinator.send(Server.trips.cancel(Seen.of(spare)))
 }

@@ -30,3 +30,7 @@ fn save(edit db: State, id: Str, details: StopDetails) {
 
   db.stops.put(id, Stop { name: details.name, place: details.place })
 }
+
+pub fn name_of(db: State, id: Str) -> Text {
+  db.stops.get(id)?.name else panic("a stop that's used is never removed")
+}

@@ -1,0 +1,47 @@
+// A small bookmobile service for scenes to start from. A scene begins on Monday, March 1, 2027,
+// just after 09:00.
+import time { Date, TimeOfDay }
+import server/scenarios { TestClient }
+import ./account { signed_in }
+import ./people { invited }
+import ./stops { StopDetails }
+import ./trips { Plan, SeenTrip }
+
+// Pia and Omar work at the depot, and the driver is Dai.
+pub data Service { coordinator: TestClient, driver: TestClient, pia: TestClient, omar: TestClient }
+
+pub fn open_service() -> Service {
+  coordinator = signed_in("admin")
+  for name in ["Ashby", "Brook", "Carr", "Dale", "Eyam"] {
+    _ = coordinator.send(Server.stops.add(StopDetails { name, place: "" }))
+  }
+
+  Service {
+    coordinator,
+    driver: invited("dai", :driver).0,
+    pia: invited("pia").0,
+    omar: invited("omar").0,
+  }
+}
+
+// A day that's past 31 is in a later month.
+pub fn march(day: Int) -> Date { Date.of(2027, 3, 1)?.plus_days(day - 1) else never }
+
+pub fn Service.stop_id(self, name: Str) -> Text {
+  all_stops = @coordinator.send(Server.stops.list())
+  all_stops.first_where(stop => stop.name == name)?.id else panic("no such stop")
+}
+
+pub fn Service.plan(self, day: Int, stop_names: [Str], hour: Int = 10) -> Plan {
+  Plan {
+    name: "Trip {day}",
+    date: march(day),
+    time: TimeOfDay.of(hour, 0, 0) else never,
+    stop_ids: stop_names.map(name => @stop_id(name)),
+  }
+}
+
+pub fn Service.add_trip(self, day: Int, stop_names: [Str], hour: Int = 10) -> SeenTrip {
+  plan = @plan(day, stop_names, hour)
+  SeenTrip { id: @coordinator.send(Server.trips.add(plan))[0], plan }
+}

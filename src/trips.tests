@@ -1,0 +1,64 @@
+import server/scenarios { wait }
+import ./main { play }
+import ./service { march, open_service }
+
+test "a trip that makes no sense is refused, and the coordinator is told why" with scenarios {
+  play(() => {
+    service = open_service()
+    taken = service.add_trip(3, ["Ashby"]).plan
+    mistakes = [
+      (service.plan(0, ["Ashby"]), "That day has already passed."),
+      (service.plan(733, ["Ashby"]), "Trips can be planned up to two years ahead."),
+      (service.plan(2, []), "Choose at least one stop."),
+      (service.plan(2, ["Ashby", "Brook", "Ashby"]), "List each stop once."),
+      (Plan { ..taken, stop_ids: ["gone"] }, "One of those stops has been removed."),
+      (service.plan(3, ["Brook"]), "Trip 3 already leaves at that time on 2027-03-03."),
+    ]
+
+    for (plan, message) in mistakes {
+      expect service.coordinator.send(Server.trips.add(plan)) fails e and e.message == message
+    }
+  })
+}
+
+test "a repeating trip is added every time or not at all" with scenarios {
+  play(() => {
+    service = open_service()
+    _ = service.add_trip(16, ["Brook"])
+    plan = service.plan(2, ["Ashby"])
+    expect service.coordinator.send(Server.trips.add(plan, 3, 2)) fails _
+    _ = service.coordinator.send(Server.trips.add(plan, 3, 3))
+    dates = service.pia.send(Server.trips.timetable()).at_depot.map(it => it.trip.plan.date)
+    expect dates == [march(2), march(16), march(23), march(44)]
+  })
+}
+
+test "a screen that's out of date can't edit or cancel a trip" with scenarios {
+  play(() => {
+    service = open_service()
+    trip = service.add_trip(2, ["Ashby"])
+    moving = Server.trips.update(trip.id, Edit.of(trip.plan, service.plan(5, ["Ashby"])))
+    _ = service.coordinator.send(moving)
+    stale = Server.trips.update(trip.id, Edit.of(trip.plan, service.plan(2, ["Brook"])))
+    expect service.coordinator.send(stale) fails e and e.code == "changed_elsewhere"
+    expect service.coordinator.send(Server.trips.cancel(Seen.of(trip))) fails e
+      and e.code == "changed_elsewhere"
+  })
+}
+
+test "a trip lapses when its day ends, and can then be moved on but not back" with scenarios {
+  play(() => {
+    service = open_service()
+    trip = service.add_trip(1, ["Ashby"])
+    wait(14h)
+    expect service.pia.send(Server.trips.timetable()).at_depot[0].status is :coming
+    wait(1h)
+    expect service.pia.send(Server.trips.timetable()).at_depot[0].status is :lapsed
+
+    back = Server.trips.update(trip.id, Edit.of(trip.plan, service.plan(0, ["Ashby"])))
+    expect service.coordinator.send(back) fails e and e.message == "That day has already passed."
+    later = Server.trips.update(trip.id, Edit.of(trip.plan, service.plan(2, ["Ashby"])))
+    _ = service.coordinator.send(later)
+    expect service.pia.send(Server.trips.timetable()).at_depot[0].status is :coming
+  })
+}
