@@ -10,6 +10,8 @@
 
 .brand { font-family: var(--font-heading) }
 .short-form { max-width: 28rem }
+.pair { display: grid; grid-template-columns: repeat(2, minmax(0, 1fr)); gap: 1rem }
+.grow { flex: 1 }
 
 .sign-in { width: calc(100% - 2rem); max-width: 26rem; margin: 12vh auto 2rem }
 .sign-in .emblem { width: 2.75rem; height: 2.75rem; color: var(--primary-text) }

@@ -1,3 +1,4 @@
+import test_tabs { css, role }
 import server/scenarios { wait }
 import ./main { play }
 import ./service { march, open_service }
@@ -60,5 +61,41 @@ test "a trip lapses when its day ends, and can then be moved on but not back" wi
     later = Server.trips.update(trip.id, Edit.of(trip.plan, service.plan(2, ["Ashby"])))
     _ = service.coordinator.send(later)
     expect service.pia.send(Server.trips.timetable()).at_depot[0].status is :coming
+  })
+}
+
+// ## Through the page
+
+test "a coordinator plans a repeating trip, edits one and cancels another"
+    with scenarios, test_tabs {
+  play(() => {
+    service = open_service()
+    tab = service.coordinator.open_tab("/trips")
+    expect tab.has_text(css(".empty"), "No trips are planned")
+    tab.click("Add a trip")
+    tab.type("Name", "Hills")
+    tab.type("Date", "2027-02-02")
+    tab.type("Leaves the depot at", "08:30")
+    for name in ["Carr", "Ashby"] {
+      tab.type("Add a stop", name)
+      tab.click(role(:option, name))
+    }
+
+    tab.click("Repeat this trip")
+    tab.type("Trips in all", "3")
+    tab.click("Save")
+    expect tab.is_visible("That day has already passed.")
+    tab.type("Date", "2027-03-02")
+    tab.click("Save")
+    expect tab.texts(css(".when"))
+      == ["tomorrow at 8:30 AM", "Tue, Mar 16 at 8:30 AM", "Tue, Mar 30 at 8:30 AM"]
+
+    tab.click("Edit Hills on Tue, Mar 30")
+    tab.click("Drop Carr")
+    tab.click("Save")
+    tab.click("Cancel Hills on Tue, Mar 16")
+    tab.click("Cancel the trip")
+    expect tab.texts(css(".route")) == ["Carr → Ashby", "Ashby"]
+    expect service.driver.open_tab("/trips").count(css("main button")) == 0
   })
 }

@@ -35,6 +35,9 @@ pub view Shell(children: view()) in Layout {
     <header>
       <a class="brand" href="/"><Icon name={icons.bus}/>"Before the Van Leaves"</a>
       <nav>
+        <a href="/trips" aria-current={current("trips")}>
+          <Icon name={icons.calendar_days}/>"Trips"
+        </a>
         <a href="/stops" aria-current={current("stops")}><Icon name={icons.map_pin}/>"Stops"</a>
       </nav>
       <div class="row"><AccountMenu me={@me}/></div>

@@ -1,0 +1,139 @@
+// The forms that add a trip and change one.
+import editing { Draft }
+import icons { Icon }
+import text_search
+import extra/sortable { Sortable }
+import widgets/combobox { Combobox }
+import widgets/dialog
+import ../../src/stops
+import ../../src/trips { Plan, SeenTrip, TripCount, WeeksApart }
+import ./layout { Field }
+
+pub view NewTripDialog(on.close) {
+  var draft = Draft<Plan>.blank()
+  var repeats = false
+  var count: TripCount = 4
+  var weeks_apart: WeeksApart = 2
+
+  <dialog.Dialog aria-label="New trip" on.close={on.close()}>
+    <form
+      edits={edit @draft}
+      key={1}
+      on.submit={
+        _ = await Server.trips.add(
+          form,
+          count: if @repeats { @count } else { 1 },
+          weeks_apart: @weeks_apart,
+        )
+        await on.close()
+      }
+    >
+      <h2>"New trip"</h2>
+      <PlanFields plan={edit @draft}/>
+      <label>
+        <input type="checkbox" role="switch" checked={edit @repeats}/>"Repeat this trip"
+      </label>
+      if @repeats {
+        <div class="pair">
+          <Field label="Weeks between trips" type="number" value={edit @weeks_apart} required/>
+          <Field label="Trips in all" type="number" value={edit @count} required/>
+        </div>
+      }
+      <footer>
+        <button type="button" on.click={on.close()}>"Cancel"</button>
+        <button class="primary">"Save"</button>
+      </footer>
+    </form>
+  </dialog.Dialog>
+}
+
+pub view EditTripDialog(trip: SeenTrip, on_board: Int, on.close) {
+  var draft = Draft.of(trip.plan)
+
+  <dialog.Dialog aria-label="Edit trip" on.close={on.close()}>
+    <form
+      edits={edit @draft}
+      key={trip.id}
+      on.submit={
+        await Server.trips.update(trip.id, form)
+        await on.close()
+      }
+    >
+      <h2>"Edit trip"</h2>
+      <PlanFields plan={edit @draft}/>
+      if on_board > 0 {
+        <p class="muted">"If you drop a stop, the jobs loaded for it go back to the depot."</p>
+      }
+      <footer>
+        <button type="button" on.click={on.close()}>"Cancel"</button>
+        <button class="primary">"Save"</button>
+      </footer>
+    </form>
+  </dialog.Dialog>
+}
+
+view PlanFields(edit plan: Draft<Plan>) {
+  <Field label="Name" value={edit @plan.name} placeholder="Upper valley" required autofocus/>
+  <div class="pair">
+    <Field label="Date" type="date" value={edit @plan.date} required/>
+    <Field label="Leaves the depot at" type="time" value={edit @plan.time} required/>
+  </div>
+  <RouteField route={edit @plan.stop_ids}/>
+}
+
+view RouteField(edit route: Draft<List<Text>>) {
+  live all_stops = Server.stops.list()
+  live names = Map.of(@all_stops else [], stop => (stop.id, stop.name))
+  live chosen = @route.value() else []
+  var search = ""
+  live offered = (@all_stops else []).filter(stop => {
+    not @chosen.has(stop.id) and text_search.contains(stop.name, @search)
+  })
+
+  <fieldset class="stack" form-part={edit @route}>
+    <legend>"Stops, in order"</legend>
+    if not @chosen.is_empty() {
+      <Sortable
+        items={@chosen}
+        id={id => id}
+        name={id => @names.get(id) else ""}
+        label="Route"
+        on.move={
+          var ids = copy @chosen
+          value.apply(edit ids, id => id)
+          @route.set(ids)
+        }
+      >
+        view row(id) {
+          name = @names.get(id) else "…"
+          <span class="row grow">
+            {name}
+            <button
+              type="button"
+              class="ghost icon small end"
+              aria-label="Drop {name}"
+              on.click={@route.set(@chosen.filter(other => other != id))}
+            >
+              <Icon name={icons.x}/>
+            </button>
+          </span>
+        }
+      </Sortable>
+    }
+    <Combobox
+      aria-label="Add a stop"
+      placeholder="Add a stop…"
+      text={@search}
+      options={@offered}
+      mode={:auto_highlight}
+      no_options="No stop matches. Add it under Stops first."
+      on.input={@search = value}
+      on.pick={
+        @route.set(@chosen + [value.id])
+        @search = ""
+      }
+    >
+      view row(stop) { {stop.name} }
+    </Combobox>
+  </fieldset>
+}
