@@ -1,10 +1,12 @@
 // Who may see and do what. Everyone who is signed in works for the same service and sees the same
-// rows, so what differs is which duties they have.
+// rows, apart from readers' names. What differs is which duties they have.
 import calls
-import server/backend { Tx }
+import server/backend { Tx, User }
+import server/private_rows
+import server/private_rows { Private }
 import ../share/roles
 import ../share/roles { Duty }
-import ./state { State, Stop, Trip }
+import ./state { Job, ReaderName, State, Stop, Trip }
 
 pub fn permit(tx: Tx, duty: Duty) {
   if not roles.has_duty(tx.role, duty) { fail calls.forbidden(duty.refusal) }
@@ -16,4 +18,24 @@ pub fn stop(db: State, id: Str) -> Stop {
 
 pub fn trip(db: State, id: Str) -> Trip {
   db.trips.get(id) else fail calls.not_found("That trip has been canceled.")
+}
+
+pub fn job(db: State, id: Str) -> Job {
+  db.jobs.get(id) else fail calls.not_found("There's no such promise.")
+}
+
+// Readers' names belong to those who work on the van, and not to one of them.
+const van_crew = "van"
+
+// Returns who asked for a job. It's "" if that wasn't recorded, or if the user may not know.
+pub fn reader(db: State, user: User, job_id: Str) -> ReaderName {
+  claim if user.role == roles.Role.depot.rank { result == "" }
+
+  if not roles.has_duty(user.role, :driving) { return "" }
+  stored = db.readers.get(job_id) else return ""
+  stored.read(private_rows.read_as(van_crew)) else ""
+}
+
+pub fn set_reader(edit db: State, job_id: Str, name: ReaderName) {
+  db.readers.put(job_id, Private(van_crew, name))
 }

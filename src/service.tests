@@ -3,7 +3,9 @@
 import time { Date, TimeOfDay }
 import server/scenarios { TestClient }
 import ./account { signed_in }
+import ./jobs { ListedJob }
 import ./people { invited }
+import ./promises { PromiseDetails }
 import ./stops { StopDetails }
 import ./trips { Plan, SeenTrip }
 
@@ -44,4 +46,17 @@ pub fn Service.plan(self, day: Int, stop_names: [Str], hour: Int = 10) -> Plan {
 pub fn Service.add_trip(self, day: Int, stop_names: [Str], hour: Int = 10) -> SeenTrip {
   plan = @plan(day, stop_names, hour)
   SeenTrip { id: @coordinator.send(Server.trips.add(plan))[0], plan }
+}
+
+// Has the driver record a promise, and returns its id.
+pub fn Service.promise(self, title: Str, stop_name: Str, reader: Str = "") -> Text {
+  @driver.send(Server.promises.record(PromiseDetails {
+    stop_id: @stop_id(stop_name),
+    title,
+    reader,
+  }))
+}
+
+pub fn Service.job(self, id: Str) -> ListedJob {
+  @coordinator.send(Server.promises.story(id)).listed
 }

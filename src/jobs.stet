@@ -1,0 +1,68 @@
+// A job as the screens show it.
+import time { Date }
+import zone { Zone }
+import server/backend { User }
+import ../share/schedule
+import ../share/schedule { Departure, Run, Visits }
+import ../share/stage { Stage }
+import ./access
+import ./account
+import ./calendar
+import ./calendar { TripStatus }
+import ./state { Job, Promise, State }
+import ./stops
+
+// A job as someone saw it when they pressed a button, which is refused if any of it has changed.
+pub data SeenJob { id: Text, promise: Promise, stage: Stage }
+
+// The trip that a job is on, or was delivered from.
+pub data Ride { departure: Departure, status: TripStatus }
+
+pub data ListedJob {
+  job: SeenJob,
+  stop_name: Text,
+  reader: Text,
+  promised_on: Date,
+  holder: Text?,
+  is_mine: Bool,
+  visits: Visits,
+  ride: Ride?,
+  times_missed: Int,
+}
+
+// Who is looking and when, with the timetable that all the jobs of one query share.
+pub data Viewpoint { user: User, zone: Zone, today: Date, runs: List<Run> }
+
+pub fn Viewpoint.new(db: State, user: User, now: Moment, depot_zone: Zone) -> Viewpoint {
+  Viewpoint {
+    user,
+    zone: depot_zone,
+    today: calendar.today(now, depot_zone),
+    runs: calendar.runs(db),
+  }
+}
+
+pub fn Viewpoint.visits(self, stop_id: Text) -> Visits { schedule.visits(@runs, stop_id, @today) }
+
+pub fn seen(id: Str, job: Job) -> SeenJob { SeenJob { id, promise: job.promise, stage: job.stage } }
+
+pub fn listed(db: State, viewpoint: Viewpoint, id: Text, job: Job) -> ListedJob {
+  events = db.history.all().under(id).values()
+  ListedJob {
+    job: seen(id, job),
+    stop_name: stops.name_of(db, job.promise.stop_id),
+    reader: access.reader(db, viewpoint.user, id),
+    promised_on: viewpoint.zone.to_local(job.promised_at).date,
+    holder: if job.stage is :claimed(holder_id) { account.name_of(db, holder_id) } else { none },
+    is_mine: job.stage == :claimed(viewpoint.user.id),
+    visits: viewpoint.visits(job.promise.stop_id),
+    ride: ride_of(db, job, viewpoint.today),
+    times_missed: events.count(event => event.what is :missed(_) | :brought_back),
+  }
+}
+
+fn ride_of(db: State, job: Job, today: Date) -> Ride? {
+  trip_id = try job.stage.trip()
+  trip = try db.trips.get(trip_id)
+  Ride { departure: calendar.departure(trip_id, trip.plan), status: calendar.status(trip, today) }
+}

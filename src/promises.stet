@@ -1,0 +1,80 @@
+// Recording a promise, correcting it, and reading what has become of it.
+import calls { Edit }
+import time { Date, TimeOfDay }
+import server/backend { Now, ServerZone, Tx, User }
+import ./access
+import ./account
+import ./history
+import ./jobs
+import ./jobs { ListedJob, Viewpoint }
+import ./state { Happening, Job, Note, Promise, ReaderName, State, Title }
+
+pub data PromiseDetails { stop_id: Text, title: Title, note: Note = "", reader: ReaderName = "" }
+
+pub data HistoryLine { what: Happening, who: Text, date: Date, time: TimeOfDay }
+
+pub data Story {
+  today: Date,
+  listed: ListedJob,
+  details: PromiseDetails,
+  history: List<HistoryLine>,
+}
+
+fn PromiseDetails.promise(self) -> Promise {
+  Promise { stop_id: @stop_id, title: @title, note: @note }
+}
+
+fn details_of(db: State, user: User, id: Str, job: Job) -> PromiseDetails {
+  Promise { stop_id, title, note } = job.promise
+  PromiseDetails { stop_id, title, note, reader: access.reader(db, user, id) }
+}
+
+export query story(user: User, db: State, now: Now, zone: ServerZone, id: Text) -> Story {
+  (job, viewpoint) = (access.job(db, id), Viewpoint(db, user, now, zone))
+  Story {
+    today: viewpoint.today,
+    listed: jobs.listed(db, viewpoint, id, job),
+    details: details_of(db, user, id, job),
+    history: db.history.all().under(id).values().map(event => {
+      (who, local) = (account.name_of(db, event.stamp.user_id), zone.to_local(event.stamp.at))
+      HistoryLine { what: event.what, who, date: local.date, time: local.time }
+    }),
+  }
+}
+
+export mutation record(edit db: State, edit tx: Tx, details: PromiseDetails) -> Text {
+  access.permit(tx, :driving)
+  _ = access.stop(db, details.stop_id)
+  id = tx.new_id()
+  db.jobs.insert(id, Job { promise: details.promise(), promised_at: tx.now })
+  access.set_reader(edit db, id, details.reader)
+  history.record(edit db, edit tx, id, :promised)
+  id
+}
+
+export mutation update(
+  user: User,
+  edit db: State,
+  edit tx: Tx,
+  id: Text,
+  change: Edit<PromiseDetails>,
+) -> PromiseDetails {
+  access.permit(tx, :driving)
+  job = access.job(db, id)
+  details = change.over(details_of(db, user, id, job))
+  access.set_reader(edit db, id, details.reader)
+  if details.promise() != job.promise { amend(edit db, edit tx, id, job, details.promise()) }
+  details
+}
+
+fn amend(edit db: State, edit tx: Tx, id: Str, job: Job, promise: Promise) {
+  if not job.stage.is_waiting() {
+    fail calls.invalid("This is no longer waiting at the depot, so only its reader can be changed.")
+  }
+
+  _ = access.stop(db, promise.stop_id)
+
+  // A box that was packed for the old wording may be wrong, so someone has to look at it again.
+  stage = if job.stage is :prepared { :open } else { job.stage }
+  history.move(edit db, edit tx, id, Job { ..job, promise }, stage, :edited)
+}
