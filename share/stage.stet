@@ -1,4 +1,5 @@
-// How far a job has got.
+// How far a job has got, and the steps that move it.
+import ./roles { Duty }
 
 pub type Stage =
   | open
@@ -18,3 +19,33 @@ pub fn Stage.trip(self) -> Text? {
 
 // Whether the depot still has to get the job onto a trip.
 pub fn Stage.is_waiting(self) -> Bool { self is :open | :claimed(_) | :prepared }
+
+// What someone can do to a job, apart from loading it, which needs a trip as well.
+pub table Step | duty: Duty | label: Str {
+  take_on      | :packing   | "Claim"
+  prepare      | :packing   | "Mark prepared"
+  release      | :packing   | "Release"
+  unprepare    | :packing   | "Needs more work"
+  unload       | :packing   | "Unload"
+  deliver      | :driving   | "Confirm delivery"
+  bring_back   | :driving   | "Bring back"
+  undeliver    | :driving   | "Undo delivery"
+  withdraw     | :driving   | "Withdraw"
+  reopen       | :driving   | "Reopen"
+}
+
+// The stage that a step leads to, or none if it can't be taken from this one. `has_left` says
+// whether the job's trip has departed.
+pub fn Stage.after(self, step: Step, user_id: Str, has_left: Bool) -> Stage? {
+  match (step, self) {
+    (:take_on, :open) | (:unprepare, :prepared) => Stage.claimed(user_id)
+    (:prepare, :claimed(_)) => Stage.prepared
+    (:release, :claimed(_)) | (:reopen, :withdrawn) => Stage.open
+    (:unload, :loaded(_)) if not has_left => Stage.prepared
+    (:deliver, :loaded(trip_id)) if has_left => Stage.delivered(trip_id)
+    (:bring_back, :loaded(_)) if has_left => Stage.prepared
+    (:undeliver, :delivered(trip_id)) => Stage.loaded(trip_id)
+    (:withdraw, _) if @is_waiting() => Stage.withdrawn
+    else => none
+  }
+}

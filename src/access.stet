@@ -6,6 +6,7 @@ import server/private_rows
 import server/private_rows { Private }
 import ../share/roles
 import ../share/roles { Duty }
+import ../share/stage { Step }
 import ./state { Job, ReaderName, State, Stop, Trip }
 
 pub fn permit(tx: Tx, duty: Duty) {
@@ -38,4 +39,10 @@ pub fn reader(db: State, user: User, job_id: Str) -> ReaderName {
 
 pub fn set_reader(edit db: State, job_id: Str, name: ReaderName) {
   db.readers.put(job_id, Private(van_crew, name))
+}
+
+// Only its holder may prepare or release a claimed job, or a coordinator if they're away.
+pub fn may_step(user_id: Str, rank: Int, job: Job, step: Step) -> Bool {
+  needs_holder = step is :prepare | :release and not roles.has_duty(rank, :planning)
+  roles.has_duty(rank, step.duty) and (not needs_holder or job.stage == :claimed(user_id))
 }

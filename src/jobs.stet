@@ -2,9 +2,10 @@
 import time { Date }
 import zone { Zone }
 import server/backend { User }
+import ../share/roles
 import ../share/schedule
 import ../share/schedule { Departure, Run, Visits }
-import ../share/stage { Stage }
+import ../share/stage { Stage, Step }
 import ./access
 import ./account
 import ./calendar
@@ -28,6 +29,8 @@ pub data ListedJob {
   visits: Visits,
   ride: Ride?,
   times_missed: Int,
+  steps: List<Step>,  // those that the user may take now
+  may_load: Bool,
 }
 
 // Who is looking and when, with the timetable that all the jobs of one query share.
@@ -48,16 +51,23 @@ pub fn seen(id: Str, job: Job) -> SeenJob { SeenJob { id, promise: job.promise, 
 
 pub fn listed(db: State, viewpoint: Viewpoint, id: Text, job: Job) -> ListedJob {
   events = db.history.all().under(id).values()
+  (user, ride) = (viewpoint.user, ride_of(db, job, viewpoint.today))
+  has_left = ride?.status == :departed
   ListedJob {
     job: seen(id, job),
     stop_name: stops.name_of(db, job.promise.stop_id),
-    reader: access.reader(db, viewpoint.user, id),
+    reader: access.reader(db, user, id),
     promised_on: viewpoint.zone.to_local(job.promised_at).date,
     holder: if job.stage is :claimed(holder_id) { account.name_of(db, holder_id) } else { none },
-    is_mine: job.stage == :claimed(viewpoint.user.id),
+    is_mine: job.stage == :claimed(user.id),
     visits: viewpoint.visits(job.promise.stop_id),
-    ride: ride_of(db, job, viewpoint.today),
+    ride,
     times_missed: events.count(event => event.what is :missed(_) | :brought_back),
+    steps: Step.all.filter(step => {
+      job.stage.after(step, user.id, has_left) is not none
+        and access.may_step(user.id, user.role, job, step)
+    }),
+    may_load: job.stage is :prepared and roles.has_duty(user.role, :packing),
   }
 }
 

@@ -9,6 +9,8 @@ import ./reset
 import ./state { database }
 import ./stops
 import ./trips
+import ./van
+import ./work
 
 // To keep one user from filling the server, add `calls_per_tenant` (`stet doc OVERLOAD`).
 pub fn config() -> http.Config {
@@ -25,6 +27,8 @@ pub fn add(edit router: backend.Router) {
   reset.add_routes(edit router)
   stops.add_routes(edit router)
   trips.add_routes(edit router)
+  van.add_routes(edit router)
+  work.add_routes(edit router)
   backend.add_sign_out(edit router, database)
   router.background(() => account_mail.send_links(database))
 }

@@ -1,13 +1,17 @@
 // A small bookmobile service for scenes to start from. A scene begins on Monday, March 1, 2027,
 // just after 09:00.
+import calls { ExportCall, Seen }
 import time { Date, TimeOfDay }
 import server/scenarios { TestClient }
+import ../share/stage { Step }
 import ./account { signed_in }
 import ./jobs { ListedJob }
 import ./people { invited }
 import ./promises { PromiseDetails }
 import ./stops { StopDetails }
 import ./trips { Plan, SeenTrip }
+import ./van
+import ./work
 
 // Pia and Omar work at the depot, and the driver is Dai.
 pub data Service { coordinator: TestClient, driver: TestClient, pia: TestClient, omar: TestClient }
@@ -59,4 +63,34 @@ pub fn Service.promise(self, title: Str, stop_name: Str, reader: Str = "") -> Te
 
 pub fn Service.job(self, id: Str) -> ListedJob {
   @coordinator.send(Server.promises.story(id)).listed
+}
+
+// These return the call that a screen would make if it showed the job as it is now.
+pub fn Service.stepping(self, id: Str, step: Step) -> ExportCall<()> {
+  Server.work.take_step(Seen.of(@job(id).job), step)
+}
+
+pub fn Service.loading(self, id: Str, trip: SeenTrip) -> ExportCall<()> {
+  Server.work.load(Seen.of(@job(id).job), trip.id)
+}
+
+// Returns the id of a new job that Pia has prepared.
+pub fn Service.prepared(self, title: Str, stop_name: Str, reader: Str = "") -> Text {
+  id = @promise(title, stop_name, reader)
+  for step in [Step.take_on, Step.prepare] { @pia.send(@stepping(id, step)) }
+  id
+}
+
+pub fn Service.loaded(self, title: Str, stop_name: Str, trip: SeenTrip, reader: Str = "") -> Text {
+  id = @prepared(title, stop_name, reader)
+  @pia.send(@loading(id, trip))
+  id
+}
+
+pub fn Service.depart(self, trip: SeenTrip) { @driver.send(Server.van.depart(Seen.of(trip))) }
+
+// Returns what the person is told, or "" if their call works.
+pub fn refusal(person: TestClient, call: ExportCall<()>) -> Text {
+  person.send(call) catch error { return error.message }
+  ""
 }

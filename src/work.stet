@@ -1,0 +1,90 @@
+// Moving a job along: claiming, preparing, loading and delivering it, and taking each of those
+// back.
+import calls { Seen }
+import time { Date }
+import server/backend { ServerZone, Tx }
+import ../share/stage { Step }
+import ./access
+import ./account
+import ./calendar
+import ./history
+import ./jobs
+import ./jobs { SeenJob }
+import ./state { Happening, Job, State, Trip }
+
+export mutation take_step(edit db: State, edit tx: Tx, seen: Seen<SeenJob>, step: Step) {
+  access.permit(tx, step.duty)
+  id = seen.value.id
+  job = access.job(db, id)
+  stage = job.stage.after(step, tx.user_id, has_left(db, job))
+    else fail calls.invalid(where_it_stands(db, job))
+  if not access.may_step(tx.user_id, tx.role, job, step) {
+    fail calls.forbidden(where_it_stands(db, job))
+  }
+
+  seen.check_unchanged(jobs.seen(id, job))
+  history.move(edit db, edit tx, id, job, stage, happening(step))
+}
+
+export mutation load(
+  edit db: State,
+  edit tx: Tx,
+  zone: ServerZone,
+  seen: Seen<SeenJob>,
+  trip_id: Text,
+) {
+  access.permit(tx, :packing)
+  id = seen.value.id
+  (job, trip) = (access.job(db, id), access.trip(db, trip_id))
+  if job.stage is not :prepared { fail calls.invalid(where_it_stands(db, job)) }
+  check_can_carry(trip, job.promise.stop_id, calendar.today(tx.now, zone))
+  seen.check_unchanged(jobs.seen(id, job))
+  history.move(edit db, edit tx, id, job, :loaded(trip_id), :loaded(trip.plan.date))
+}
+
+fn check_can_carry(trip: Trip, stop_id: Text, today: Date) {
+  // The store's rules would hold if every load were refused, so this says exactly which are.
+  claim succeeds
+    == (trip.departed is none and not (trip.plan.date < today) and trip.plan.stop_ids.has(stop_id))
+
+  match calendar.status(trip, today) {
+    :departed => fail calls.invalid("{trip.plan.name} has already departed, so this wasn't loaded.")
+    :lapsed => fail calls.invalid("That trip's day is over, so this wasn't loaded.")
+    :coming => {}
+  }
+
+  if not trip.plan.stop_ids.has(stop_id) {
+    fail calls.invalid("{trip.plan.name} doesn't visit this job's stop.")
+  }
+}
+
+fn has_left(db: State, job: Job) -> Bool {
+  job.stage.trip() is some(trip_id) and db.trips.get(trip_id)?.departed is not none
+}
+
+// A step is usually refused because someone else got there first, so the refusal says what they
+// did.
+fn where_it_stands(db: State, job: Job) -> Text {
+  match job.stage {
+    :open => "Nobody has claimed this job yet."
+    :claimed(holder_id) => "{account.name_of(db, holder_id)} has claimed this job."
+    :prepared => "This job is prepared, and waiting at the depot."
+    :loaded(_) if has_left(db, job) => "This job has already left on the van."
+    :loaded(_) => "This job is loaded on a trip that hasn't been marked departed."
+    :delivered(_) => "This job has already been delivered."
+    :withdrawn => "This promise has been withdrawn."
+  }
+}
+
+table happening(step: Step) -> Happening {
+  :take_on    => :claimed
+  :prepare    => :prepared
+  :release    => :released
+  :unprepare  => :unprepared
+  :unload     => :unloaded
+  :deliver    => :delivered
+  :bring_back => :brought_back
+  :undeliver  => :undelivered
+  :withdraw   => :withdrawn
+  :reopen     => :reopened
+}
