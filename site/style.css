@@ -21,3 +21,43 @@
 .sign-in-again > .row { order: -1 }
 .sign-in-again > .sign-in { width: 100%; margin: 0 }
 .sign-in-again::backdrop { background: var(--background) }
+
+/* A trip, with its jobs under it. */
+.trip-card { display: block; padding: 0; overflow: clip }
+.trip-card > header { display: flex; flex-wrap: wrap; align-items: center; gap: 0.75rem 1rem; margin: 0; padding: 1rem 1.25rem }
+.trip-card > header > svg { width: 3.25rem; height: 2rem }
+.trip-card > header > hgroup { flex: 1 1 13rem }
+.trip-card h2 { font-size: 1.25rem }
+.loading { width: 10rem; color: var(--muted-foreground); font-weight: 400 }
+
+.jobs { margin: 0; padding: 0; list-style: none }
+.jobs.settled { background: color-mix(in srgb, var(--primary) 5%, transparent) }
+.job { display: flex; flex-wrap: wrap; align-items: center; gap: 0.5rem 1.25rem; margin: 0; padding: 0.75rem 1.25rem; border-top: 1px solid var(--border) }
+.job-text { flex: 1 1 14rem; display: grid; justify-items: start; min-width: 0; overflow-wrap: anywhere }
+.job-text b { color: var(--foreground); font-weight: 500 }
+.job-title { color: inherit; font-weight: 600; text-decoration: none }
+.job-title:hover { text-decoration: underline }
+.job-note { font-style: italic }
+.job-stage { width: 8.5rem }
+.job-stage .status { white-space: normal }
+.job-buttons { display: flex; justify-content: end; gap: 0.25rem }
+.job > .job-buttons { min-width: 11.5rem; margin-inline-start: auto }
+
+.wait { --tone: var(--primary-text); display: grid; gap: 0.3rem; width: 14rem; color: var(--muted-foreground); font-size: 0.85rem }
+.wait.long { --tone: light-dark(#a15c07, #f0b35b) }
+.wait.endless { --tone: light-dark(#b42318, #ff9288) }
+.wait b { color: var(--tone); font-size: 1rem }
+.wait-bar { display: grid; height: 0.375rem; border-radius: 1rem; background: var(--muted) }
+.wait-bar > span { border-radius: inherit; background: var(--tone) }
+.endless .wait-bar > span { background: repeating-linear-gradient(-45deg, var(--tone) 0 5px, transparent 5px 8px) }
+
+@media (width < 40rem) {
+  .job, .trip-card > header { column-gap: 0.75rem; padding-inline: 0.875rem }
+  .job-text, .job > .wait, .loading { flex-basis: 100% }
+  .job-stage { flex: 1 }
+  .job > .job-buttons { min-width: 0 }
+}
+
+@media print {
+  .job-buttons { display: none }
+}

@@ -76,3 +76,9 @@ fn ride_of(db: State, job: Job, today: Date) -> Ride? {
   trip = try db.trips.get(trip_id)
   Ride { departure: calendar.departure(trip_id, trip.plan), status: calendar.status(trip, today) }
 }
+
+// The jobs that are loaded on a trip and not yet delivered.
+pub fn on_board(db: State, viewpoint: Viewpoint, trip_id: Text) -> List<ListedJob> {
+  cargo = db.jobs.all_with_key(it => it.on_board, trip_id)
+  cargo.map(row => listed(db, viewpoint, row.key(), row.value()))
+}

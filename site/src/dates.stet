@@ -2,10 +2,11 @@
 import locale
 import time { Date, TimeOfDay }
 
+// As in "Mar 2".
+pub fn short(date: Date) -> Text { locale.date(date, :month_and_day) }
+
 // As in "Tue, Mar 2".
-pub fn day(date: Date) -> Text {
-  "{locale.date(date, :short_weekday)}, {locale.date(date, :month_and_day)}"
-}
+pub fn day(date: Date) -> Text { "{locale.date(date, :short_weekday)}, {short(date)}" }
 
 pub fn day_and_time(date: Date, of_day: TimeOfDay) -> Text {
   "{day(date)} at {locale.time(of_day)}"

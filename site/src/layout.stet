@@ -35,6 +35,7 @@ pub view Shell(children: view()) in Layout {
     <header>
       <a class="brand" href="/"><Icon name={icons.bus}/>"Before the Van Leaves"</a>
       <nav>
+        <a href="/depot" aria-current={current("depot")}><Icon name={icons.warehouse}/>"Depot"</a>
         <a href="/trips" aria-current={current("trips")}>
           <Icon name={icons.calendar_days}/>"Trips"
         </a>
@@ -67,7 +68,7 @@ view AccountMenu(me: Me) {
 }
 
 view Home() at "/" in Shell {
-  task go_on { router.replace("/stops") }
+  task go_on { router.replace("/depot") }
 }
 
 // An input and its label. If what's typed is refused, Stet puts the reason after the label, inside

@@ -1,0 +1,102 @@
+import test_tabs { css }
+import server/scenarios { becomes_true, wait }
+import ./main { play }
+import ./service { open_service }
+
+with scenarios
+
+test "the board orders work by departure, then by wait, then by age" with test_tabs {
+  play(() => {
+    service = open_service()
+    _ = service.add_trip(30, ["Brook", "Dale"])
+    first = service.add_trip(2, ["Ashby", "Brook", "Carr"])
+    _ = service.add_trip(9, ["Ashby", "Dale"])
+    _ = service.promise("Hymns", "Eyam")
+    _ = service.promise("Comics", "Dale")
+    _ = service.prepared("Maps", "Ashby")
+    _ = service.promise("Atlas", "Ashby")
+    service.omar.send(service.stepping(service.promise("Poems", "Brook"), :take_on))
+    service.pia.send(service.stepping(service.promise("Plays", "Carr"), :take_on))
+    for _ in 0..4 { _ = service.loaded("Westerns", "Brook", first) }
+
+    tab = service.pia.open_tab("/")
+    expect tab.texts(css("h2"))
+      == ["Trip 2, tomorrow at 10:00 AM", "Trip 9, Tue, Mar 9 at 10:00 AM", "Stranded"]
+    expect tab.texts(css(".waiting .job-title"))
+      == ["Plays", "Poems", "Maps", "Atlas", "Comics", "Hymns"]
+    expect tab.texts(css(".wait")) == [
+      "Stranded if missed",
+      "+28 days if missed, to Mar 30",
+      "+7 days if missed, to Mar 9",
+      "+7 days if missed, to Mar 9",
+      "+21 days if missed, to Mar 30",
+    ]
+    expect tab.attribute(css(".job:first-child .long .wait-bar > span"), "style")?.contains("50%")
+      == true
+    expect tab.texts(css(".waiting .job-stage"))[..3] == ["You have it", "omar has it", "Prepared"]
+    expect tab.texts(css(".stats dd")) == ["3", "2", "1", "4"]
+    expect tab.texts(css(".loading")) == ["4 of 8 on board", "0 of 1 on board"]
+    expect tab.texts(css(".alert")) == ["1 job is stranded. No coming trip visits Eyam."]
+
+    tab.click("Mine")
+    expect tab.texts(css(".job-title")) == ["Plays"]
+    tab.click("Unclaimed")
+    expect tab.texts(css(".job-title")) == ["Atlas", "Comics", "Hymns"]
+  })
+}
+
+test "a job is claimed, prepared, loaded, and moved to the following trip" with test_tabs {
+  play(() => {
+    service = open_service()
+    tab = service.pia.open_tab("/depot")
+    expect tab.has_text(css(".empty"), "Nothing is waiting.")
+    for day in [2, 9] { _ = service.add_trip(day, ["Ashby"]) }
+    _ = service.promise("Maps", "Ashby")
+    expect becomes_true(15s, () => tab.is_visible("Maps"))
+
+    tab.set_network(:lost_reply(1))
+    tab.click("Claim: Maps")
+    wait(45s)
+    for button in ["Mark prepared: Maps", "Load: Maps"] { tab.click(button) }
+    expect tab.texts(css(".loading")) == ["1 of 1 on board"]
+    for button in ["More: Maps", "Unload", "More: Maps", "Load for Mar 9 instead"] {
+      tab.click(button)
+    }
+
+    expect tab.is_visible("A trip goes sooner, on Mar 2")
+  })
+}
+
+test "someone who presses Load just as the van leaves is told, and sees the new deadline"
+    with test_tabs {
+  play(() => {
+    service = open_service()
+    (trip, _) = (service.add_trip(1, ["Ashby"]), service.add_trip(15, ["Ashby"]))
+    _ = service.prepared("Maps", "Ashby")
+    tab = service.pia.open_tab("/depot")
+    tab.set_network(:late_request(2s))
+    tab.click("Load: Maps")
+    service.depart(trip)
+    expect becomes_true(
+      5s,
+      () => tab.is_visible("Trip 1 has already departed, so this wasn't loaded."),
+    )
+    expect becomes_true(15s, () => tab.is_visible("Load for Mar 15"))
+    expect tab.texts(css(".missed")) == ["missed 1 trip"]
+  })
+}
+
+test "a board that's left open overnight warns of a trip that nobody marked departed"
+    with test_tabs {
+  play(() => {
+    service = open_service()
+    _ = service.loaded("Maps", "Ashby", service.add_trip(1, ["Ashby"]))
+    _ = service.promise("Poems", "Ashby")
+    wait(14h + 58m)
+    tab = service.pia.open_tab("/depot")
+    expect tab.count(css(".alert")) == 0
+    wait(4m)
+    expect tab.has_text(css(".alert.warning"), "was never marked departed, and has 1 job on board")
+    expect tab.texts(css("#stranded .job-title")) == ["Poems"]
+  })
+}
