@@ -1,17 +1,24 @@
 // The villages that the van visits.
 import calls
 import unicode
-import server/backend { Tx, User }
+import server/backend { Now, ServerZone, Tx, User }
+import ../share/schedule
+import ../share/schedule { Visits }
 import ./access
+import ./calendar
 import ./state { State, Stop }
 
-pub data ListedStop { key id: Text, name: Text, place: Text }
+pub data ListedStop { key id: Text, name: Text, place: Text, visits: Visits }
 pub data StopDetails { name: state.StopName, place: state.Place }
 
 // The stops, in the order of their names.
-export query list(_user: User, db: State) -> List<ListedStop> {
-  db.stops.all_by(it => it.name).map(row => {
-    ListedStop { id: row.key(), name: row.value().name, place: row.value().place }
+export query list(_user: User, db: State, now: Now, zone: ServerZone) -> List<ListedStop> {
+  (runs, today) = (calendar.runs(db), calendar.today(now, zone))
+  db.stops.all_by(it => it.name).to_list().map(((id, stop)) => ListedStop {
+    id,
+    name: stop.name,
+    place: stop.place,
+    visits: schedule.visits(runs, id, today),
   })
 }
 

@@ -1,11 +1,72 @@
 // The driver's side of a trip.
 import calls { Seen }
-import server/backend { ServerZone, Tx }
+import time { Date }
+import server/backend { Now, ServerZone, Tx, User }
 import ./access
+import ./board
 import ./calendar
 import ./history
+import ./jobs
+import ./jobs { ListedJob, Viewpoint }
 import ./state { Plan, State, Trip }
-import ./trips { SeenTrip }
+import ./trips
+import ./trips { ListedTrip, SeenTrip }
+
+// `cargo` is on board or delivered, and `at_depot` is due on this trip but isn't loaded yet.
+pub data RouteStop {
+  key id: Text,
+  name: Text,
+  place: Text,
+  cargo: List<ListedJob>,
+  at_depot: List<ListedJob>,
+}
+
+pub data Manifest { listed: ListedTrip, stops: List<RouteStop> }
+pub data Round { today: Date, manifests: List<Manifest> }
+
+// Gives today's trips, any earlier ones that aren't finished, and the next one to leave.
+export query round(user: User, db: State, now: Now, zone: ServerZone) -> Round {
+  viewpoint = Viewpoint(db, user, now, zone)
+  (today, waiting) = (viewpoint.today, board.waiting_jobs(db, viewpoint))
+  var manifests = List<Manifest>()
+  for row in db.trips.all_by(it => it.minute) {
+    (id, trip) = (row.key(), row.value())
+    is_finished = trip.departed is not none and db.jobs.count_by(it => it.on_board, id) == 0
+    if trip.plan.date < today and is_finished { continue }
+    if today < trip.plan.date and manifests.any(it => it.listed.status is :coming) { break }
+    manifests.push(manifest(db, viewpoint, id, trip, waiting))
+  }
+
+  Round { today, manifests }
+}
+
+fn manifest(
+  db: State,
+  viewpoint: Viewpoint,
+  id: Text,
+  trip: Trip,
+  waiting: [ListedJob],
+) -> Manifest {
+  delivered = db.jobs.all_with_key(it => it.delivered, id)
+  var cargo = jobs.on_board(db, viewpoint, id)
+  cargo += delivered.map(row => jobs.listed(db, viewpoint, row.key(), row.value()))
+  cargo.sort_by(it => it.job.id[..])  // so that a row stays where it is when it's delivered
+
+  due = waiting.filter(it => it.visits.next?.trip_id == id)
+  Manifest {
+    listed: trips.listed(db, id, trip, viewpoint.today),
+    stops: trip.plan.stop_ids.map(stop_id => {
+      stop = access.stop(db, stop_id)
+      RouteStop {
+        id: stop_id,
+        name: stop.name,
+        place: stop.place,
+        cargo: cargo.filter(it => it.job.promise.stop_id == stop_id),
+        at_depot: due.filter(it => it.job.promise.stop_id == stop_id),
+      }
+    }),
+  }
+}
 
 // A lapsed trip can still be marked, since the driver may have forgotten to on the day.
 export mutation depart(edit db: State, edit tx: Tx, zone: ServerZone, seen: Seen<SeenTrip>) {

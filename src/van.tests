@@ -1,4 +1,5 @@
 import calls { Edit }
+import test_tabs { css }
 import server/scenarios { wait }
 import ./main { play }
 import ./service { open_service, refusal }
@@ -35,5 +36,60 @@ test "only a job that was waiting for a trip has missed it, even if it's marked 
     expect [left_behind, elsewhere, on_board, made_on_the_trip].map(
       id => service.job(id).times_missed
     ) == [1, 0, 0, 0]
+  })
+}
+
+// ## Through the page
+
+test "the driver is told who will wait, leaves, delivers and records a promise"
+    with scenarios, test_tabs {
+  play(() => {
+    service = open_service()
+    trip = service.add_trip(1, ["Brook", "Ashby"])
+    for day in [15, 22] { _ = service.add_trip(day, ["Ashby"]) }
+    _ = service.loaded("Maps", "Ashby", trip, reader: "Mr. Roy")
+    poems = service.loaded("Poems", "Brook", trip)
+    for (title, stop) in [("Atlas", "Ashby"), ("Globe", "Ashby"), ("Plays", "Brook")] {
+      _ = service.promise(title, stop)
+    }
+
+    tab = service.driver.open_tab("/")
+    expect tab.texts(css("h3")) == ["Brook", "Ashby"]
+    expect tab.texts(css(".job-title")) == ["Poems", "Plays", "Maps", "Atlas", "Globe"]
+    expect tab.texts(css(".summary")) == ["2 on board, 3 still at the depot"]
+    tab.click("Mark departed")
+    warning = "3 jobs aren't on board. Brook has no later trip. Ashby will wait 14 more days."
+    expect tab.has_text(css("dialog"), warning)
+    tab.click("Yes, it has left")
+    expect tab.is_visible("for Mr. Roy · promised Mar 1") and not tab.is_visible("Mark departed")
+
+    tab.click("Confirm delivery: Maps")
+    tab.click("More: Poems")
+    tab.click("Bring back")
+    expect service.job(poems).job.stage is :prepared and service.job(poems).times_missed == 1
+
+    tab.click("Record a promise at Ashby")
+    expect tab.is_visible("The next trip to Ashby is on Mon, Mar 15.")
+    tab.type("What did you promise?", "Comics")
+    tab.click("Save")
+    expect tab.texts(css(".job-title")) == ["Maps", "Atlas", "Globe", "Comics"]
+    expect tab.texts(css(".summary"))
+      == ["Departed · 1 delivered, 0 to go", "0 on board, 3 still at the depot"]
+  })
+}
+
+test "an earlier trip stays on the driver's screen until it's finished" with scenarios, test_tabs {
+  play(() => {
+    service = open_service()
+    _ = service.loaded("Maps", "Ashby", service.add_trip(1, ["Ashby"]))
+    wait(24h)
+    expect not service.pia.open_tab("/van").is_visible("Mark departed")
+    tab = service.driver.open_tab("/van")
+    expect tab.is_visible("Nobody marked this trip departed. Did it go?")
+    for button in ["Mark departed", "Yes, it has left", "Confirm delivery: Maps"] {
+      tab.click(button)
+    }
+
+    expect tab.count(css("article")) == 0 and tab.is_visible("No more trips are planned.")
   })
 }

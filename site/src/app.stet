@@ -10,6 +10,7 @@ import ./reset_screens
 import ./sign_in { SignInForm }
 import ./stops_screen
 import ./trips_screen
+import ./van_screen
 
 // The page's settings, which an ordinary app leaves as they are.
 const config = site.Config {}

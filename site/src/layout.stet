@@ -36,6 +36,7 @@ pub view Shell(children: view()) in Layout {
       <a class="brand" href="/"><Icon name={icons.bus}/>"Before the Van Leaves"</a>
       <nav>
         <a href="/depot" aria-current={current("depot")}><Icon name={icons.warehouse}/>"Depot"</a>
+        <a href="/van" aria-current={current("van")}><Icon name={icons.route}/>"Van"</a>
         <a href="/trips" aria-current={current("trips")}>
           <Icon name={icons.calendar_days}/>"Trips"
         </a>
@@ -67,8 +68,13 @@ view AccountMenu(me: Me) {
   </menus.Menu>
 }
 
+// Each person starts where their work is.
 view Home() at "/" in Shell {
-  task go_on { router.replace("/depot") }
+  live me = await Server.account.me()
+
+  task go_on {
+    router.replace(if @me.role is :driver { "/van" } else { "/depot" })
+  }
 }
 
 // An input and its label. If what's typed is refused, Stet puts the reason after the label, inside

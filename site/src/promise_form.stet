@@ -1,0 +1,76 @@
+// The forms for a promise.
+import editing { Draft }
+import icons { Icon }
+import widgets/dialog
+import widgets/toasts
+import ../../src/promises { PromiseDetails }
+import ../../src/stops { ListedStop }
+import ./dates
+import ./layout { Field }
+
+pub view NewPromiseDialog(stop_id: Str = "", on.close) {
+  var draft = Draft<PromiseDetails>.blank().preset((edit new) => new.stop_id.set(stop_id))
+
+  <dialog.Dialog aria-label="New promise" on.close={on.close()}>
+    <form
+      edits={edit @draft}
+      key={stop_id}
+      on.submit={
+        _ = await Server.promises.record(form)
+        toasts.show("The depot has your promise.", kind: :success)
+        await on.close()
+      }
+    >
+      <h2>"New promise"</h2>
+      <PromiseFields promise={edit @draft} on.close={on.close()}/>
+    </form>
+  </dialog.Dialog>
+}
+
+view PromiseFields(edit promise: Draft<PromiseDetails>, on.close) {
+  live all_stops = Server.stops.list()
+  live choices = @all_stops else []
+
+  <Field
+    label="What did you promise?"
+    value={edit @promise.title}
+    placeholder="A box of large-print mysteries"
+    required
+    autofocus
+  />
+  <label>
+    "Stop"
+    <select value={edit @promise.stop_id} required>
+      <option value="">"Choose a stop…"</option>
+      for stop in @choices { <option value={stop.id}>{stop.name}</option> }
+    </select>
+  </label>
+  if @choices.first_where(it => it.id == @promise.stop_id.text()) is some(stop) {
+    <NextVisit stop={stop}/>
+  }
+  <label>
+    "Who is it for?"
+    <input value={edit @promise.reader} autocomplete="off"/>
+    <small>"Optional. Depot staff don't see this."</small>
+  </label>
+  <label>"Note for the depot" <textarea value={edit @promise.note}></textarea></label>
+  <footer>
+    <button type="button" on.click={on.close()}>"Cancel"</button>
+    <button class="primary">"Save"</button>
+  </footer>
+}
+
+// This lets the driver tell the reader when to expect it.
+view NextVisit(stop: ListedStop) {
+  if stop.visits.next is some(next) {
+    <p class="alert primary" role="status">
+      <Icon name={icons.calendar_check}/>
+      "The next trip to {stop.name} is on {dates.day(next.date)}."
+    </p>
+  } else {
+    <p class="alert warning" role="status">
+      <Icon name={icons.map_pin_off}/>
+      "No trip to {stop.name} is planned yet, so this will be stranded."
+    </p>
+  }
+}

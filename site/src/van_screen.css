@@ -1,0 +1,25 @@
+.route-stop {
+  display: flex;
+  align-items: center;
+  gap: 0.75rem;
+  padding: 0.5rem 1.25rem;
+  border-top: 1px solid var(--border);
+  background: color-mix(in srgb, var(--primary) 7%, transparent);
+}
+
+.stop-number {
+  flex: none;
+  display: grid;
+  place-content: center;
+  width: 1.75rem;
+  height: 1.75rem;
+  border-radius: 50%;
+  background: var(--primary);
+  color: var(--primary-foreground);
+  font-weight: 600;
+}
+
+@media (width < 40rem) {
+  .route-stop { padding-inline: 0.875rem }
+  .depart { width: 100% }
+}
