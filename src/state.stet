@@ -146,22 +146,3 @@ pub const store_options: saved_state.Options = saved_state.Options {
     top_role: Role.coordinator.rank,
   },
 }
-
-pub State is saved_state.Stored {
-  keeps_members = true
-  keeps_jobs = true
-  staff_role = Role.coordinator.rank  // The lowest rank for an export that takes `Staff`.
-
-  fn rules(before: State, after: State, edit tx: saved_state.Tx) {
-    // A new table won't compile until it's listed here, which is a reminder to give it rules.
-    State { names: _, stops: _, trips: _, jobs: _, readers: _, history: _ } = after
-    check_duties(before, after, edit tx)
-    check_departures(before, after, edit tx)
-    check_jobs(before, after, edit tx)
-  }
-
-  fn invariants(before: State, after: State, edit checks: saved_state.Checks) {
-    check_cargo(before, after, edit checks)
-    check_stops(before, after, edit checks)
-  }
-}

@@ -16,7 +16,7 @@ export mutation take_step(edit db: State, edit tx: Tx, seen: Seen<SeenJob>, step
   access.permit(tx, step.duty)
   id = seen.value.id
   job = access.job(db, id)
-  stage = job.stage.after(step, tx.user_id, has_left(db, job))
+  stage = job.stage.after(step, tx.user_id, db.has_left(job.stage.trip()))
     else fail calls.invalid(where_it_stands(db, job))
   if not access.may_step(tx.user_id, tx.role, job, step) {
     fail calls.forbidden(where_it_stands(db, job))
@@ -58,10 +58,6 @@ fn check_can_carry(trip: Trip, stop_id: Text, today: Date) {
   }
 }
 
-fn has_left(db: State, job: Job) -> Bool {
-  job.stage.trip() is some(trip_id) and db.trips.get(trip_id)?.departed is not none
-}
-
 // A step is usually refused because someone else got there first, so the refusal says what they
 // did.
 fn where_it_stands(db: State, job: Job) -> Text {
@@ -69,7 +65,7 @@ fn where_it_stands(db: State, job: Job) -> Text {
     :open => "Nobody has claimed this job yet."
     :claimed(holder_id) => "{account.name_of(db, holder_id)} has claimed this job."
     :prepared => "This job is prepared, and waiting at the depot."
-    :loaded(_) if has_left(db, job) => "This job has already left on the van."
+    :loaded(_) if db.has_left(job.stage.trip()) => "This job has already left on the van."
     :loaded(_) => "This job is loaded on a trip that hasn't been marked departed."
     :delivered(_) => "This job has already been delivered."
     :withdrawn => "This promise has been withdrawn."
