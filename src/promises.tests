@@ -1,4 +1,5 @@
 import calls { Seen }
+import test_tabs { css }
 import server/scenarios { kill, start, wait }
 import ./main { play }
 import ./service { march, open_service }
@@ -64,5 +65,38 @@ test "a promise needs a stop that exists, and an edit can't undo another" with s
     _ = service.coordinator.send(Server.promises.update(id, Edit.of(first, atlas)))
     expect service.driver.send(Server.promises.update(id, Edit.of(first, globe))) fails e
       and e.code == "changed_elsewhere"
+  })
+}
+
+test "a promise's screen has its deadline and history, and the driver can move it"
+    with scenarios, test_tabs {
+  play(() => {
+    service = open_service()
+    for day in [4, 18] { _ = service.add_trip(day, ["Ashby"]) }
+    tab = service.driver.open_tab(
+      "/promises/{service.prepared("Maps", "Ashby", reader: "Mr. Roy")}"
+    )
+    expect tab.texts(css("dd")) == [
+      "Prepared",
+      "The van leaves Thu, Mar 4 at 10:00 AM",
+      "+14 days if missed, to Mar 18",
+      "Mr. Roy",
+    ]
+
+    tab.click("Edit")
+    tab.type("Stop", "Brook")
+    expect tab.is_visible("No trip to Brook is planned yet, so this will be stranded.")
+    tab.click("Save")
+    expect tab.texts(css("dd"))
+      == ["Unclaimed", "Stranded. No coming trip visits Brook.", "Mr. Roy"]
+    for button in ["More: Maps", "Withdraw"] { tab.click(button) }
+    expect tab.texts(css("dd")) == ["Withdrawn", "Mr. Roy"]
+    expect tab.texts(css(".history span")) == [
+      "dai made the promise",
+      "pia claimed it",
+      "pia prepared it",
+      "dai changed the promise",
+      "dai withdrew the promise",
+    ]
   })
 }

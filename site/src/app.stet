@@ -6,6 +6,7 @@ import ./layout { Layout }
 import ./account_screen
 import ./depot_screen
 import ./people_screen
+import ./promise_screen
 import ./reset_screens
 import ./sign_in { SignInForm }
 import ./stops_screen

@@ -3,6 +3,7 @@ import editing { Draft }
 import icons { Icon }
 import widgets/dialog
 import widgets/toasts
+import ../../src/jobs { SeenJob }
 import ../../src/promises { PromiseDetails }
 import ../../src/stops { ListedStop }
 import ./dates
@@ -27,6 +28,29 @@ pub view NewPromiseDialog(stop_id: Str = "", on.close) {
   </dialog.Dialog>
 }
 
+pub view EditPromiseDialog(job: SeenJob, details: PromiseDetails, on.close) {
+  var draft = Draft.of(details)
+
+  <dialog.Dialog aria-label="Edit promise" on.close={on.close()}>
+    <form
+      edits={edit @draft}
+      key={job.id}
+      on.submit={
+        await Server.promises.update(job.id, form)
+        await on.close()
+      }
+    >
+      <h2>"Edit promise"</h2>
+      if job.stage is :prepared {
+        <p class="muted">
+          "If you change more than who it's for, the depot will prepare it again."
+        </p>
+      }
+      <PromiseFields promise={edit @draft} on.close={on.close()}/>
+    </form>
+  </dialog.Dialog>
+}
+
 view PromiseFields(edit promise: Draft<PromiseDetails>, on.close) {
   live all_stops = Server.stops.list()
   live choices = @all_stops else []
@@ -42,6 +66,9 @@ view PromiseFields(edit promise: Draft<PromiseDetails>, on.close) {
     "Stop"
     <select value={edit @promise.stop_id} required>
       <option value="">"Choose a stop…"</option>
+      if @all_stops is none and not @promise.stop_id.text().is_empty() {
+        <option value={@promise.stop_id.text()}>"Loading…"</option>
+      }
       for stop in @choices { <option value={stop.id}>{stop.name}</option> }
     </select>
   </label>

@@ -1,3 +1,5 @@
+article { counter-reset: stop }
+
 .route-stop {
   display: flex;
   align-items: center;
@@ -18,6 +20,8 @@
   color: var(--primary-foreground);
   font-weight: 600;
 }
+
+.stop-number::before { counter-increment: stop; content: counter(stop) }
 
 @media (width < 40rem) {
   .route-stop { padding-inline: 0.875rem }

@@ -30,10 +30,9 @@ view VanScreen() at "/van" in Shell {
   for manifest in @round.manifests key manifest.listed.trip.id {
     <article class="card trip-card">
       <TripHeader manifest={manifest} today={@round.today} may_drive={@may_drive}/>
-      for position, stop in manifest.stops {
+      for stop in manifest.stops {
         <StopCargo
           stop={stop}
-          number={position + 1}
           may_promise={@may_drive and manifest.listed.status is :departed}
           on.promise={@promising_at = stop.id}
         />
@@ -100,9 +99,9 @@ fn cost_of_leaving(left_behind: [ListedJob]) -> Text {
   "{left_behind.size.with_noun("job isn't", "jobs aren't")} on board. {waits.join(" ")}"
 }
 
-view StopCargo(stop: RouteStop, number: Int, may_promise: Bool, on.promise) {
+view StopCargo(stop: RouteStop, may_promise: Bool, on.promise) {
   <div class="route-stop">
-    <span class="stop-number">"{number}"</span>
+    <span class="stop-number"></span>
     <div class="grow"><h3>{stop.name}</h3><small>{stop.place}</small></div>
     if may_promise {
       <button class="ghost" aria-label="Record a promise at {stop.name}" on.click={on.promise()}>
