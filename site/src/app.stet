@@ -5,6 +5,7 @@ import site
 import ./layout { Layout }
 import ./account_screen
 import ./depot_screen
+import ./ledger_screen
 import ./people_screen
 import ./promise_screen
 import ./reset_screens

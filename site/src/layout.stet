@@ -41,6 +41,9 @@ pub view Shell(children: view()) in Layout {
           <Icon name={icons.calendar_days}/>"Trips"
         </a>
         <a href="/stops" aria-current={current("stops")}><Icon name={icons.map_pin}/>"Stops"</a>
+        <a href="/promises" aria-current={current("promises")}>
+          <Icon name={icons.book_open}/>"Promises"
+        </a>
       </nav>
       <div class="row"><AccountMenu me={@me}/></div>
     </header>

@@ -1,0 +1,74 @@
+// Every promise, to search when a reader asks what became of one.
+import locale
+import extra/data_table { DataTable, FilterOption, Query }
+import ../../share/standing { Standing }
+import ../../src/ledger
+import ./dates
+import ./layout { Shell }
+
+live columns = [
+  data_table.column("title", "Promise", cell_class: "wrap"),
+  data_table.column("stop", "Stop"),
+  data_table.column("promised", "Promised"),
+  data_table.column("standing", "Status", options: Standing.all.map(it => FilterOption {
+    value: it.name,
+    label: it.label,
+  })),
+  data_table.column("deadline", "Deadline", sortable: false),
+]
+
+view LedgerScreen(
+  edit search: Text = "",
+  edit filter: Text = "",
+  edit sort: Text = "",
+  edit page: Int = 1,
+  edit page_size: Int = 25,
+) at "/promises" in Shell {
+  live found = await Server.ledger.search(Query {
+    search: @search,
+    filter: @filter,
+    sort: @sort,
+    page: @page,
+    page_size: @page_size,
+  })
+
+  live query = Query {
+    search: @search,
+    filter: @filter,
+    sort: @sort,
+    page: @page,
+    page_size: @page_size,
+  }
+
+  live table = data_table.table(
+    @found.rows,
+    entry => entry.id,
+    @columns,
+    @query,
+    default_sort: "-promised",
+    server_total: @found.total,
+    is_loading: @found.query != @query,
+    on.query: (@search, @filter, @sort, @page, @page_size) = value.parts(),
+  )
+
+  <title>"Promises"</title>
+  <header>
+    <hgroup>
+      <h1>"Promises"</h1><p>"Everything that has been promised, and what became of it."</p>
+    </hgroup>
+  </header>
+  <DataTable table={@table} label="Promises" empty="No promises have been recorded yet.">
+    view cell(entry, field) {
+      match field {
+        "title" => {
+          <a class="row-link" href="/promises/{entry.id}">{entry.title}</a>
+          if not entry.reader.is_empty() { <small>" for {entry.reader}"</small> }
+        }
+        "stop" => "{entry.stop}"
+        "promised" => "{locale.date(entry.promised)}"
+        "standing" => <span class="badge {entry.standing.tone}">{entry.standing.label}</span>
+        else => "{entry.deadline.map(date => dates.day(date)) else ""}"
+      }
+    }
+  </DataTable>
+}

@@ -1,0 +1,34 @@
+import test_tabs { css }
+import server/scenarios { wait }
+import ./main { play }
+import ./service { open_service }
+
+test "the ledger says where each promise stands, newest first" with scenarios, test_tabs {
+  play(() => {
+    service = open_service()
+    (trip, _) = (service.add_trip(1, ["Ashby"]), service.add_trip(4, ["Ashby"]))
+    maps = service.loaded("Maps", "Ashby", trip, reader: "Mr. Roy")
+    _ = service.loaded("Poems", "Ashby", trip)
+    _ = service.prepared("Atlas", "Ashby")
+    _ = service.promise("Hymns", "Eyam")
+    service.driver.send(service.stepping(service.promise("Plays", "Eyam"), :withdraw))
+    service.depart(trip)
+    service.driver.send(service.stepping(maps, :deliver))
+
+    tab = service.driver.open_tab("/promises")
+    expect tab.texts(css("td a")) == ["Plays", "Hymns", "Atlas", "Poems", "Maps"]
+    expect tab.texts(css("td .badge"))
+      == ["Withdrawn", "Stranded", "At the depot", "On board", "Delivered"]
+    expect tab.count(css("td", text: "Thu, Mar 4")) == 1
+    tab.type(css("input[type=search]"), "roy")
+    wait(1s)
+    expect tab.texts(css("td a")) == ["Maps"]
+    expect service.pia.send(Server.ledger.search(Query { search: "roy" })).total == 0
+
+    stranded = Query {}.with_filter("standing", "stranded", true)
+    expect service.pia.send(Server.ledger.search(stranded)).rows.map(it => it.title) == ["Hymns"]
+    second_page =
+      service.pia.send(Server.ledger.search(Query { sort: "title", page: 2, page_size: 2 }))
+    expect second_page.rows.map(it => it.title) == ["Maps", "Plays"] and second_page.total == 5
+  })
+}
