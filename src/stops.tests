@@ -2,6 +2,7 @@ import test_tabs { css }
 import server/scenarios
 import ./account { signed_in }
 import ./main { play }
+import ./service { open_service, refusal }
 
 test "a coordinator adds stops, but not the same one twice" with scenarios, test_tabs {
   play(() => {
@@ -15,5 +16,42 @@ test "a coordinator adds stops, but not the same one twice" with scenarios, test
     expect tab.is_visible("There's already a stop called Ashby.")
     tab.click("Cancel")
     expect tab.texts(css(".stop-name")) == ["Ashby", "Elm Cross"]
+  })
+}
+
+test "each stop shows its jobs, its next visit and its wait" with scenarios, test_tabs {
+  play(() => {
+    service = open_service()
+    trip = service.add_trip(15, ["Ashby", "Brook"])
+    for day in [29, 90] { _ = service.add_trip(day, ["Ashby"]) }
+    _ = service.loaded("Maps", "Ashby", trip)
+    for stop in ["Ashby", "Carr", "Carr"] { _ = service.promise("Poems", stop) }
+
+    tab = service.pia.open_tab("/stops")
+    expect tab.texts(css("tr:nth-child(1) td"))[..4] == ["Ashby", "1", "Mon, Mar 15", "+14 days"]
+    expect tab.texts(css("tr:nth-child(2) td"))[..4]
+      == ["Brook", "0", "Mon, Mar 15", "No later trip"]
+    expect tab.texts(css("tr:nth-child(3) td"))[..4] == ["Carr", "2", "None planned", "–"]
+    expect tab.count(css(".outlook > span")) == 3 and not tab.is_visible("Edit Ashby")
+    expect tab.attribute(css(".outlook > span:nth-child(2)"), "style")?.contains("50%") == true
+  })
+}
+
+test "a stop can be renamed, and is only removed while nothing uses it" with scenarios, test_tabs {
+  play(() => {
+    service = open_service()
+    (maps, _) = (service.promise("Maps", "Ashby"), service.add_trip(2, ["Brook"]))
+    for name in ["Ashby", "Brook"] {
+      removing = Server.stops.remove(Seen.of(SeenStop { id: service.stop_id(name), name }))
+      expect refusal(service.coordinator, removing)
+        == "{name} has trips or promises, so it has to stay."
+    }
+
+    tab = service.coordinator.open_tab("/stops")
+    for button in ["Remove Carr", "Remove", "Edit Ashby"] { tab.click(button) }
+    tab.type("Village", "Great Ashby")
+    tab.click("Save")
+    expect tab.texts(css(".stop-name")) == ["Brook", "Dale", "Eyam", "Great Ashby"]
+    expect service.job(maps).stop_name == "Great Ashby"
   })
 }

@@ -89,10 +89,10 @@ view PromiseFields(edit promise: Draft<PromiseDetails>, on.close) {
 
 // This lets the driver tell the reader when to expect it.
 view NextVisit(stop: ListedStop) {
-  if stop.visits.next is some(next) {
+  if stop.next_visit is some(date) {
     <p class="alert primary" role="status">
       <Icon name={icons.calendar_check}/>
-      "The next trip to {stop.name} is on {dates.day(next.date)}."
+      "The next trip to {stop.name} is on {dates.day(date)}."
     </p>
   } else {
     <p class="alert warning" role="status">

@@ -1,7 +1,7 @@
 // The forms for a stop.
 import editing { Draft }
 import widgets/dialog
-import ../../src/stops { StopDetails }
+import ../../src/stops { ListedStop, StopDetails }
 import ./layout { Field }
 
 pub view NewStopDialog(on.close) {
@@ -17,6 +17,24 @@ pub view NewStopDialog(on.close) {
       }
     >
       <h2>"New stop"</h2>
+      <StopFields stop={edit @draft} on.close={on.close()}/>
+    </form>
+  </dialog.Dialog>
+}
+
+pub view EditStopDialog(stop: ListedStop, on.close) {
+  var draft = Draft.of(StopDetails { name: stop.name, place: stop.place })
+
+  <dialog.Dialog aria-label="Edit stop" on.close={on.close()}>
+    <form
+      edits={edit @draft}
+      key={stop.id}
+      on.submit={
+        await Server.stops.update(stop.id, form)
+        await on.close()
+      }
+    >
+      <h2>"Edit stop"</h2>
       <StopFields stop={edit @draft} on.close={on.close()}/>
     </form>
   </dialog.Dialog>
