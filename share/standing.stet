@@ -4,7 +4,7 @@ import ./stage { Stage }
 pub table Standing | label: Str     | tone: Literal {
   stranded         | "Stranded"     | "danger"
   waiting          | "At the depot" | "warning"
-  on_board         | "On board"     | "primary"
+  on_board         | "On board"     | "hue-1"
   delivered        | "Delivered"    | "success"
   withdrawn        | "Withdrawn"    | "muted"
 }

@@ -12,6 +12,12 @@
 .short-form { max-width: 28rem }
 .pair { display: grid; grid-template-columns: repeat(2, minmax(0, 1fr)); gap: 1rem }
 .grow { flex: 1 }
+.columns { --gap: 2.5rem }
+.list > li { align-items: center; gap: 0.5rem 0.75rem }
+.alert { max-width: none }
+.alert a { color: inherit; font-weight: 600 }
+form > p { margin: 0 }
+small { color: var(--muted-foreground) }
 
 .sign-in { width: calc(100% - 2rem); max-width: 26rem; margin: 12vh auto 2rem }
 .sign-in .emblem { width: 2.75rem; height: 2.75rem; color: var(--primary-text) }
@@ -27,7 +33,7 @@
 .trip-card > header { display: flex; flex-wrap: wrap; align-items: center; gap: 0.75rem 1rem; margin: 0; padding: 1rem 1.25rem }
 .trip-card > header > svg { width: 3.25rem; height: 2rem }
 .trip-card > header > hgroup { flex: 1 1 13rem }
-.trip-card h2 { font-size: 1.25rem }
+.trip-card h2 { font-family: var(--font-heading); font-size: 1.35rem }
 .loading { width: 10rem; color: var(--muted-foreground); font-weight: 400 }
 
 .jobs { margin: 0; padding: 0; list-style: none }
@@ -52,6 +58,9 @@
 .endless .wait-bar > span { background: repeating-linear-gradient(-45deg, var(--tone) 0 5px, transparent 5px 8px) }
 
 @media (width < 40rem) {
+  .stats { grid-template-columns: repeat(4, auto); gap: 0.75rem }
+  .stats dt { font-size: 0.75rem }
+  .stats dd { font-size: 1.5rem }
   .job, .trip-card > header { column-gap: 0.75rem; padding-inline: 0.875rem }
   .job-text, .job > .wait, .loading { flex-basis: 100% }
   .job-stage { flex: 1 }

@@ -1,5 +1,6 @@
 // One promise: when it's due, and everything that has happened to it.
 import icons { Icon }
+import locale
 import time { Date }
 import ../../src/account
 import ../../src/jobs { ListedJob }
@@ -34,7 +35,8 @@ view PromiseScreen(id: Text) at "/promises/{id}" in Shell {
       <ol class="history">
         for i, line in @story.history key i {
           <li>
-            <span>{describe(line)}</span><small>{dates.day_and_time(line.date, line.time)}</small>
+            <span>{describe(line)}</span>
+            <small>"{locale.date(line.date)} at {locale.time(line.time)}"</small>
           </li>
         }
       </ol>

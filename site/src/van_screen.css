@@ -4,10 +4,13 @@ article { counter-reset: stop }
   display: flex;
   align-items: center;
   gap: 0.75rem;
-  padding: 0.5rem 1.25rem;
+  margin: 0;
+  padding: 0.625rem 1.25rem;
   border-top: 1px solid var(--border);
   background: color-mix(in srgb, var(--primary) 7%, transparent);
 }
+
+h3 { margin: 0 }
 
 .stop-number {
   flex: none;
