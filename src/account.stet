@@ -1,4 +1,5 @@
 // Signing in, and a user's own account. Nobody joins without an invitation (people.stet).
+import calls { Edit }
 import server/backend { Password, Session, User }
 import ../share/roles
 import ../share/roles { Duty, Role }
@@ -8,15 +9,25 @@ pub type UserName = state.UserName
 
 pub fn name_of(db: State, user_id: Str) -> Text { db.names.get(user_id) else "" }
 
+fn own_name(db: State, user: User) -> UserName {
+  db.names.get(user.id) else panic("every account has a name")
+}
+
 // The page offers what `duties` allows, and the server checks each call again.
-pub data Me { name: Text, role: Role, duties: List<Duty> }
+pub data Me { name: UserName, role: Role, duties: List<Duty> }
 
 export query me(user: User, db: State) -> Me {
   Me {
-    name: name_of(db, user.id),
+    name: own_name(db, user),
     role: roles.with_rank(user.role),
     duties: Duty.all.filter(duty => roles.has_duty(user.role, duty)),
   }
+}
+
+export mutation rename(user: User, edit db: State, change: Edit<UserName>) -> UserName {
+  name = change.over(own_name(db, user))
+  db.names.put(user.id, name)
+  name
 }
 
 // A server that has no accounts yet says how to add the first.

@@ -39,3 +39,12 @@ test "signing in takes the right password, which its owner can change" with scen
     expect tab.is_visible("Your password has been changed.")
   })
 }
+
+test "the first coordinator gives their own name" with scenarios, test_tabs {
+  play(() => {
+    tab = signed_in("admin").open_tab("/account")
+    tab.type("Your name", "Ines")
+    tab.click("Change name")
+    expect tab.has_text("Account menu", "Ines")
+  })
+}
