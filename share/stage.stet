@@ -11,6 +11,9 @@ pub type Stage =
 
 // The trip that the job is on, or was delivered from.
 pub fn Stage.trip(self) -> Text? {
+  // The rule against loading onto a departed trip rests on this.
+  claim if self is :loaded(id) | :delivered(id) { result == id } else { result is none }
+
   match self {
     :loaded(trip_id) | :delivered(trip_id) => trip_id
     else => none

@@ -5,7 +5,8 @@ import server/two_worlds
 import ./account { signed_in }
 import ./main { play }
 import ./people { invited }
-import ./service { Service }
+import ./promises { PromiseDetails }
+import ./service { Service, open_service }
 import ./stops { StopDetails }
 import ./trips
 
@@ -31,9 +32,34 @@ test "only coordinators can tell what someone's email address is" with scenarios
   })
 }
 
+test "depot staff can't tell who a promise is for" with scenarios {
+  set_time_limit(5m)
+  two_worlds.run(play, worlds => {
+    service = open_service()
+    maps = PromiseDetails { stop_id: service.stop_id("Ashby"), title: "Maps" }
+    _ = service.add_trip(1, ["Ashby"])
+    _ = worlds.secretly_either(
+      owner: service.driver,
+      outsiders: [service.pia, anonymous()],
+      () => service.driver.post_call(Server.promises.record(PromiseDetails {
+        ..maps,
+        reader: "Pryce",
+      })),
+      () => service.driver.post_call(Server.promises.record(PromiseDetails {
+        ..maps,
+        reader: "Haig",
+      })),
+    )
+  })
+}
+
 // What the other roles may use follows `except`, so that a route that's added later is refused too.
 const only_for_coordinators = """
   /_calls/stops/* /_calls/trips/* except /_calls/stops/list /_calls/trips/timetable
+  """
+
+const only_for_drivers = """
+  /_calls/promises/* /_calls/van/* except /_calls/promises/story /_calls/van/round
   """
 
 const only_with_an_account = """
@@ -57,16 +83,18 @@ fn set_up_users(name: Str) -> Customer {
       (signed_out, only_with_an_account),
       (leaver, only_with_an_account),
       (packer, only_for_coordinators),
+      (packer, only_for_drivers),
       (driver, only_for_coordinators),
+      (driver, "/_calls/work/load"),
     ],
   }
 }
 
-// Makes the calls whose arguments the tests above couldn't guess.
+// Makes the calls whose arguments the first test couldn't guess.
 fn do_some_work(service: Service, village: Str) {
   _ = service.coordinator.send(Server.stops.add(StopDetails { name: village, place: "" }))
   hour = 10 + village.size  // so that two villages' trips don't clash
-  (trip, spare) = (service.add_trip(1, [village], hour), service.add_trip(2, [village], hour))
+  (spare, trip) = (service.add_trip(2, [village], hour), service.add_trip(1, [village], hour))
   _ = service.coordinator.send(Server.trips.update(trip.id, Edit.of(trip.plan, trip.plan)))
   service.coordinator.send(Server.trips.cancel(Seen.of(spare)))
 }

@@ -96,6 +96,12 @@ test "a coordinator plans a repeating trip, edits one and cancels another"
     tab.click("Cancel Hills on Tue, Mar 16")
     tab.click("Cancel the trip")
     expect tab.texts(css(".route")) == ["Carr → Ashby", "Ashby"]
+
+    tab.click("Edit Hills on Tue, Mar 2")
+    tab.focus(css("dialog li:first-child > button"))
+    for key in ["space", "arrowdown", "space"] { tab.press(key) }
+    tab.click("Save")
+    expect tab.texts(css(".route")) == ["Ashby → Carr", "Ashby"]
     expect service.driver.open_tab("/trips").count(css("main button")) == 0
   })
 }

@@ -1,7 +1,7 @@
 import calls { Edit }
 import test_tabs { css }
 import server/scenarios { wait }
-import ./main { play }
+import ./main { play, play_in_zone }
 import ./service { open_service, refusal }
 
 test "a trip can't depart before its day or twice, and is then fixed" with scenarios {
@@ -36,6 +36,21 @@ test "only a job that was waiting for a trip has missed it, even if it's marked 
     expect [left_behind, elsewhere, on_board, made_on_the_trip].map(
       id => service.job(id).times_missed
     ) == [1, 0, 0, 0]
+  })
+}
+
+test "days and departures go by the depot's clock" with scenarios {
+  play_in_zone("HST10", () => {
+    // It's just after 23:00 on February 28 there.
+    service = open_service()
+    (tonight, tomorrow) = (service.add_trip(0, ["Ashby"]), service.add_trip(1, ["Ashby"], hour: 1))
+    id = service.promise("Maps", "Ashby")
+    expect service.job(id).visits.next?.trip_id == tonight.id
+    expect service.job(id).promised_on == tonight.plan.date
+    expect refusal(service.driver, Server.van.depart(Seen.of(tomorrow))).contains("hasn't come yet")
+    wait(1h)
+    service.depart(tomorrow)
+    expect service.job(id).times_missed == 1 and service.job(id).visits.next is none
   })
 }
 
@@ -91,5 +106,26 @@ test "an earlier trip stays on the driver's screen until it's finished" with sce
     }
 
     expect tab.count(css("article")) == 0 and tab.is_visible("No more trips are planned.")
+  })
+}
+
+test "a promise that's typed with no signal stays in the form, and is saved once"
+    with scenarios, test_tabs {
+  play(() => {
+    service = open_service()
+    tab = service.driver.open_tab("/van")
+    tab.set_network(:offline)
+    tab.click("Record a promise")
+    tab.type("What did you promise?", "Comics")
+    tab.type("Stop", "Carr")
+    tab.click("Save")
+    wait(1m)
+    expect tab.value("What did you promise?") == "Comics"
+    tab.set_network(:ok)
+    tab.click("Save")
+    wait(1m)
+    expect service.pia.send(Server.board.show()).stranded.map(it => it.stop_name) == ["Carr"]
+    tab.click("Record a promise")
+    expect tab.value("What did you promise?") == ""
   })
 }

@@ -1,4 +1,4 @@
-// The forms for a promise.
+// The forms for a promise. Their screen fetches the stops, since a form may open with no signal.
 import editing { Draft }
 import icons { Icon }
 import widgets/dialog
@@ -9,7 +9,7 @@ import ../../src/stops { ListedStop }
 import ./dates
 import ./layout { Field }
 
-pub view NewPromiseDialog(stop_id: Str = "", on.close) {
+pub view NewPromiseDialog(stop_id: Str, all_stops: List<ListedStop>, on.close) {
   var draft = Draft<PromiseDetails>.blank().preset((edit new) => new.stop_id.set(stop_id))
 
   <dialog.Dialog aria-label="New promise" on.close={on.close()}>
@@ -23,12 +23,17 @@ pub view NewPromiseDialog(stop_id: Str = "", on.close) {
       }
     >
       <h2>"New promise"</h2>
-      <PromiseFields promise={edit @draft} on.close={on.close()}/>
+      <PromiseFields promise={edit @draft} all_stops={all_stops} on.close={on.close()}/>
     </form>
   </dialog.Dialog>
 }
 
-pub view EditPromiseDialog(job: SeenJob, details: PromiseDetails, on.close) {
+pub view EditPromiseDialog(
+  job: SeenJob,
+  details: PromiseDetails,
+  all_stops: List<ListedStop>,
+  on.close,
+) {
   var draft = Draft.of(details)
 
   <dialog.Dialog aria-label="Edit promise" on.close={on.close()}>
@@ -46,15 +51,12 @@ pub view EditPromiseDialog(job: SeenJob, details: PromiseDetails, on.close) {
           "If you change more than who it's for, the depot will prepare it again."
         </p>
       }
-      <PromiseFields promise={edit @draft} on.close={on.close()}/>
+      <PromiseFields promise={edit @draft} all_stops={all_stops} on.close={on.close()}/>
     </form>
   </dialog.Dialog>
 }
 
-view PromiseFields(edit promise: Draft<PromiseDetails>, on.close) {
-  live all_stops = Server.stops.list()
-  live choices = @all_stops else []
-
+view PromiseFields(edit promise: Draft<PromiseDetails>, all_stops: List<ListedStop>, on.close) {
   <Field
     label="What did you promise?"
     value={edit @promise.title}
@@ -66,13 +68,10 @@ view PromiseFields(edit promise: Draft<PromiseDetails>, on.close) {
     "Stop"
     <select value={edit @promise.stop_id} required>
       <option value="">"Choose a stop…"</option>
-      if @all_stops is none and not @promise.stop_id.text().is_empty() {
-        <option value={@promise.stop_id.text()}>"Loading…"</option>
-      }
-      for stop in @choices { <option value={stop.id}>{stop.name}</option> }
+      for stop in all_stops { <option value={stop.id}>{stop.name}</option> }
     </select>
   </label>
-  if @choices.first_where(it => it.id == @promise.stop_id.text()) is some(stop) {
+  if all_stops.first_where(it => it.id == @promise.stop_id.text()) is some(stop) {
     <NextVisit stop={stop}/>
   }
   <label>

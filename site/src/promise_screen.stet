@@ -5,6 +5,7 @@ import time { Date }
 import ../../src/account
 import ../../src/jobs { ListedJob }
 import ../../src/promises { HistoryLine }
+import ../../src/stops
 import ./dates
 import ./job_buttons { JobButtons }
 import ./job_row { StageBadge, Wait }
@@ -14,6 +15,7 @@ import ./promise_form { EditPromiseDialog }
 view PromiseScreen(id: Text) at "/promises/{id}" in Shell {
   live me = await Server.account.me()
   live story = await Server.promises.story(id)
+  live all_stops = await Server.stops.list()
   live listed = @story.listed
   var is_editing = false
 
@@ -43,7 +45,12 @@ view PromiseScreen(id: Text) at "/promises/{id}" in Shell {
     </div>
   </div>
   if @is_editing {
-    <EditPromiseDialog job={@listed.job} details={@story.details} on.close={@is_editing = false}/>
+    <EditPromiseDialog
+      job={@listed.job}
+      details={@story.details}
+      all_stops={@all_stops}
+      on.close={@is_editing = false}
+    />
   }
 }
 

@@ -6,6 +6,7 @@ import time { Date }
 import widgets/dialog
 import ../../src/account
 import ../../src/jobs { ListedJob }
+import ../../src/stops
 import ../../src/van { Manifest, RouteStop }
 import ./dates { DateStamp }
 import ./job_row { JobRow, Wait }
@@ -15,6 +16,7 @@ import ./promise_form { NewPromiseDialog }
 view VanScreen() at "/van" in Shell {
   live me = await Server.account.me()
   live round = await Server.van.round()
+  live all_stops = await Server.stops.list()
   live may_drive = @me.duties.has(:driving)
 
   // The stop that a promise is being recorded for, or "" if the form has to ask.
@@ -43,7 +45,7 @@ view VanScreen() at "/van" in Shell {
     <p class="empty">"No more trips are planned."</p>
   }
   if @promising_at is some(stop_id) {
-    <NewPromiseDialog stop_id={stop_id} on.close={@promising_at = none}/>
+    <NewPromiseDialog stop_id={stop_id} all_stops={@all_stops} on.close={@promising_at = none}/>
   }
 }
 
