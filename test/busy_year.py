@@ -1,0 +1,90 @@
+#!/usr/bin/env python3
+"""Fills the built server with a year of trips and a large backlog, and compares the depot's board
+with an order that's worked out here from the brief."""
+import datetime
+import http.client
+import json
+import os
+import random
+import subprocess
+import tempfile
+import time
+import uuid
+
+EMAIL, PASSWORD = "ines@example.com", "a-long-password"
+
+
+class Client:
+    def __init__(self, port):
+        self.connection = http.client.HTTPConnection("127.0.0.1", port, timeout=60)
+        self.cookie = ""
+        for _ in range(300):
+            try:
+                self.connection.connect()
+                return
+            except ConnectionRefusedError:
+                time.sleep(0.1)
+        raise SystemExit("The server didn't start.")
+
+    def call(self, export, **arguments):
+        headers = {
+            "content-type": "application/json",
+            "cookie": self.cookie,
+            "idempotency-key": str(uuid.uuid4()),
+            "sec-fetch-site": "same-origin",
+        }
+        self.connection.request("POST", f"/_calls/{export}", json.dumps(arguments), headers)
+        reply = self.connection.getresponse()
+        body = reply.read()
+        assert reply.status < 300, (export, reply.status, body)
+        if cookies := reply.headers.get_all("set-cookie"):
+            self.cookie = "; ".join(cookie.split(";")[0] for cookie in cookies)
+        return json.loads(body or "null")
+
+
+def check_board(client):
+    choose = random.Random(1)
+    stops = [client.call("stops/add", details={"name": f"Stop {n}", "place": ""}) for n in range(150)]
+
+    # The days on which each stop is visited. Some get many visits, and some get one or none.
+    visits = {stop: [] for stop in stops}
+    for day in choose.sample(range(3, 365), 250):
+        route = choose.sample(stops[: choose.randint(6, len(stops))], 6)
+        date = datetime.date.today() + datetime.timedelta(day)
+        plan = {"name": "Round", "date": str(date), "time": "09:00", "stop_ids": route}
+        client.call("trips/add", plan=plan)
+        for stop in route:
+            visits[stop].append(date)
+
+    expected = []
+    for number in range(1000):
+        stop = choose.choice(stops)
+        job_id = client.call("promises/record", details={"stop_id": stop, "title": f"Box {number}"})
+        first, second, *_ = sorted(visits[stop]) + [datetime.date.max] * 2
+        expected.append((first, first - second, number, job_id))
+
+    began = time.monotonic()
+    board = client.call("board/show")
+    print(f"The board took {time.monotonic() - began:.3f} s.")
+    shown = [job for deadline in board["deadlines"] for job in deadline["waiting"]]
+    shown += board["stranded"]
+    assert [listed["job"]["id"] for listed in shown] == [row[-1] for row in sorted(expected)]
+    assert len(board["stranded"]) == sum(row[0] == datetime.date.max for row in expected) > 0
+
+
+def main():
+    with tempfile.TemporaryDirectory() as data:
+        settings = {"DATA": data, "ADMIN_EMAIL": EMAIL, "ADMIN_PASSWORD": PASSWORD}
+        server = subprocess.Popen(
+            [os.environ["PROGRAM"]], env=os.environ | settings, stderr=subprocess.DEVNULL
+        )
+        try:
+            client = Client(int(os.environ["PORT"]))
+            client.call("account/sign_in", email=EMAIL, password=PASSWORD)
+            check_board(client)
+        finally:
+            server.kill()
+            server.wait()
+
+
+main()
