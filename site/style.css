@@ -57,12 +57,20 @@ small { color: var(--muted-foreground) }
 .wait-bar > span { border-radius: inherit; background: var(--tone) }
 .endless .wait-bar > span { background: repeating-linear-gradient(-45deg, var(--tone) 0 5px, transparent 5px 8px) }
 
+@media (width < 60rem) {
+  .job-text { flex-basis: 100% }
+}
+
+@media (40rem <= width < 60rem) {
+  .brand { line-height: 1.1 }
+}
+
 @media (width < 40rem) {
   .stats { grid-template-columns: repeat(4, auto); gap: 0.75rem }
   .stats dt { font-size: 0.75rem }
   .stats dd { font-size: 1.5rem }
   .job, .trip-card > header { column-gap: 0.75rem; padding-inline: 0.875rem }
-  .job-text, .job > .wait, .loading { flex-basis: 100% }
+  .job > .wait, .loading { flex-basis: 100% }
   .job-stage { flex: 1 }
   .job > .job-buttons { min-width: 0 }
 }
