@@ -33,3 +33,16 @@ Jobs and trips:
 - A stop that a trip or a promise uses isn't removed.
 
 ## Other rules that people will notice
+- Jobs with the same departure and the same wait go oldest first.
+- A wait counts calendar days, so a second visit on the same day is a wait of 0 days.
+- Only its holder or a coordinator can prepare or release a claimed job. Anyone at the depot can load a prepared one, unload it, or take it back for more work.
+- A job can be loaded for a later trip than its deadline. The board then says that a trip goes sooner.
+- A trip can't be marked departed before its day, but can be afterward.
+- A job has missed a trip if it was promised before that trip was due to leave, and was still at the depot when it was marked departed. Being brought back undelivered counts too, and the job is then ready to load again.
+- A delivery can be undone, which leaves the job on the trip that it was on.
+- A promise can be reworded, moved or withdrawn only while it waits at the depot. If a prepared one is reworded or moved, it's unclaimed again. A withdrawn one can be reopened.
+- Canceling a trip, or dropping one of its stops, puts the jobs concerned back to prepared.
+- A trip needs at least one stop, lists each once, and is planned for today or up to two years ahead. Repeating it adds up to 26 separate trips, 1 to 12 weeks apart, or none if any is refused.
+- Two stops can't have the same name, whatever its capitals.
+- The van's screen has today's trips, earlier ones that aren't finished, and the next to leave. The timetable shows the ten latest trips that have departed.
+- Saving needs a connection. With no signal, what was typed stays in the open form, to be sent again.
