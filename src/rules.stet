@@ -70,6 +70,18 @@ pub State is saved_state.Stored {
     kept_own_claim = tx.keeps_rule("nobody claims a job in someone else's name", own_claim)
     proved require kept_own_claim
 
+    in_role = jobs.all_changes(before.jobs, (_, was, now) => before.is_in_role(tx.role, was, now))
+    kept_in_role = tx.keeps_rule("each step is taken by someone whose work it is", in_role)
+    proved require kept_in_role
+
+    by_holder = jobs.all_changes(before.jobs, (_, was, now) => {
+      may_plan or now?.stage is not some(:prepared | :open) or not is_held_by_other(was, tx.user_id)
+    })
+
+    kept_by_holder =
+      tx.keeps_rule("only its holder or a coordinator prepares or releases a job", by_holder)
+    proved require kept_by_holder
+
     is_honest = history.all_old_rows(before.history, _ => false)
       and history.all_new_values(before.history, it => it.stamp.user_id, id => id == tx.user_id)
     kept_honest = tx.keeps_rule("history is only added to, in one's own name", is_honest)
@@ -125,6 +137,23 @@ fn may_follow(was: Stage, now: Stage) -> Bool {
     :delivered(trip_id) => now == :loaded(trip_id)
     :withdrawn => now is :open
   }
+}
+
+// This goes by the two stages, and not by `Step.duty`, so that a slip in either is noticed.
+fn State.is_in_role(self, rank: Int, was: Job?, now: Job?) -> Bool {
+  (earlier, later) = (was?.stage else return true, now?.stage else return true)
+  is_van_work = match (earlier, later) {
+    (:delivered(_) | :withdrawn, _) | (_, :delivered(_) | :withdrawn) => true
+    (:loaded(trip_id), _) => @has_left(trip_id)
+    (:prepared, :open) => true  // It has been reworded.
+    else => false
+  }
+
+  earlier == later or roles.has_duty(rank, if is_van_work { :driving } else { :packing })
+}
+
+fn is_held_by_other(job: Job?, user_id: Str) -> Bool {
+  job?.stage is some(:claimed(holder_id)) and holder_id != user_id
 }
 
 pub fn State.has_left(self, trip_id: Text?) -> Bool {

@@ -21,9 +21,12 @@ fn sample_state() -> State {
   db.trips.put("elsewhere", trip_to("brook", 3))
   db.jobs.put("open", job_at(:open))
   db.jobs.put("claimed", job_at(:claimed("bo")))
+  db.jobs.put("mine", job_at(:claimed("ann")))
   db.jobs.put("prepared", job_at(:prepared))
   db.jobs.put("loaded", job_at(:loaded("here")))
   db.jobs.put("out", job_at(:loaded("gone")))
+  db.jobs.put("delivered", job_at(:delivered("gone")))
+  db.jobs.put("withdrawn", job_at(:withdrawn))
   db.history.put(("open", "1"), Event { what: :promised, stamp: stamp("ann") })
   db
 }
@@ -37,8 +40,8 @@ fn broken_rule(role: Role = :coordinator, make_edit: fn(edit State)) -> Text? {
   tx.broken_rule.map(rule => "{rule.text()}")
 }
 
-fn moving(job_id: Str, stage: Stage) -> Text? {
-  broken_rule(db => db.jobs.put(job_id, job_at(stage)))
+fn moving(job_id: Str, stage: Stage, role: Role = :coordinator) -> Text? {
+  broken_rule(role, db => db.jobs.put(job_id, job_at(stage)))
 }
 
 test "only a coordinator can set someone else's name" {
@@ -100,6 +103,38 @@ test "nobody claims a job in someone else's name, or one that someone else holds
   expect moving("open", :claimed("ann")) is none
   expect moving("open", :claimed("bo")) == "nobody claims a job in someone else's name"
   expect moving("claimed", :claimed("ann")) == "a job skips no stage, and is never deleted"
+}
+
+test "each step is taken by someone whose work it is" {
+  steps: List<(Text, Stage, Role)> = [
+    ("open", :claimed("ann"), :depot),
+    ("mine", :prepared, :depot),
+    ("mine", :open, :depot),
+    ("prepared", :claimed("ann"), :depot),
+    ("prepared", :loaded("here"), :depot),
+    ("loaded", :prepared, :depot),
+    ("out", :prepared, :driver),
+    ("out", :delivered("gone"), :driver),
+    ("delivered", :loaded("gone"), :driver),
+    ("open", :withdrawn, :driver),
+    ("claimed", :withdrawn, :driver),
+    ("prepared", :withdrawn, :driver),
+    ("prepared", :open, :driver),
+    ("withdrawn", :open, :driver),
+  ]
+
+  for (job_id, stage, role) in steps {
+    expect moving(job_id, stage, role) is none and moving(job_id, stage, :coordinator) is none
+    expect moving(job_id, stage, if role is :depot { :driver } else { :depot })
+      == "each step is taken by someone whose work it is"
+  }
+}
+
+test "only its holder or a coordinator prepares or releases a job" {
+  stage = each(Stage.prepared, Stage.open)
+  expect moving("claimed", stage, :coordinator) is none
+  expect moving("claimed", stage, :depot)
+    == "only its holder or a coordinator prepares or releases a job"
 }
 
 test "history is only added to, in one's own name" {
