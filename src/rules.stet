@@ -82,6 +82,33 @@ pub State is saved_state.Stored {
       tx.keeps_rule("only its holder or a coordinator prepares or releases a job", by_holder)
     proved require kept_by_holder
 
+    // ## Promises
+
+    in_time = jobs.all_changes(before.jobs, (_, was, now) => {
+      not is_reworded(was, now) or was?.stage is some(:open | :claimed(_) | :prepared)
+    })
+
+    kept_in_time = tx.keeps_rule("a promise is only reworded while it's at the depot", in_time)
+    proved require kept_in_time
+
+    // Otherwise, a box that was packed for the old wording could go out.
+    is_redone = jobs.all_changes(before.jobs, (_, was, now) => {
+      not is_reworded(was, now) or now?.stage is some(:open | :claimed(_))
+    })
+
+    kept_redone = tx.keeps_rule("a reworded promise has to be prepared again", is_redone)
+    proved require kept_redone
+
+    // The time decides ties on the board, and which trips a job has missed.
+    true_time = jobs.all_changes(before.jobs, (_, was, now) => {
+      now?.promised_at == (was?.promised_at else tx.now)
+    })
+
+    kept_true_time = tx.keeps_rule("a promise keeps the time when it was recorded", true_time)
+    proved require kept_true_time
+
+    // ## History
+
     is_honest = history.all_old_rows(before.history, _ => false)
       and history.all_new_values(before.history, it => it.stamp.user_id, id => id == tx.user_id)
     kept_honest = tx.keeps_rule("history is only added to, in one's own name", is_honest)
@@ -155,6 +182,9 @@ fn State.is_in_role(self, rank: Int, was: Job?, now: Job?) -> Bool {
 fn is_held_by_other(job: Job?, user_id: Str) -> Bool {
   job?.stage is some(:claimed(holder_id)) and holder_id != user_id
 }
+
+// Moving a promise to another stop counts too.
+fn is_reworded(was: Job?, now: Job?) -> Bool { was is not none and was?.promise != now?.promise }
 
 pub fn State.has_left(self, trip_id: Text?) -> Bool {
   // The rules and the mutations both call this, so only this claim would notice a slip in it.

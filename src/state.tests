@@ -137,6 +137,45 @@ test "only its holder or a coordinator prepares or releases a job" {
     == "only its holder or a coordinator prepares or releases a job"
 }
 
+fn rewording(job_id: Str, stage: Stage) -> Text? {
+  var job = job_at(stage)
+  match each("title", "note", "stop") {
+    "title" => job.promise.title = "Atlas"
+    "note" => job.promise.note = "Large print"
+    else => job.promise.stop_id = "brook"
+  }
+
+  broken_rule(db => db.jobs.put(job_id, job))
+}
+
+test "a promise is only reworded while it's at the depot" {
+  (job_id, stage) = each(
+    ("loaded", Stage.loaded("here")),
+    ("out", Stage.prepared),
+    ("delivered", Stage.delivered("gone")),
+    ("withdrawn", Stage.open),
+  )
+  expect rewording(job_id, stage) == "a promise is only reworded while it's at the depot"
+}
+
+test "a promise that's at the depot can be reworded" {
+  (job_id, stage) =
+    each(("open", Stage.open), ("claimed", Stage.claimed("bo")), ("prepared", Stage.open))
+  expect rewording(job_id, stage) is none
+}
+
+test "a reworded promise has to be prepared again" {
+  (job_id, stage) =
+    each(("prepared", Stage.prepared), ("mine", Stage.prepared), ("prepared", Stage.loaded("here")))
+  expect rewording(job_id, stage) == "a reworded promise has to be prepared again"
+}
+
+test "a promise keeps the time when it was recorded" {
+  job = Job { ..job_at(:open), promised_at: Moment.epoch() + each(-1s, 1s) }
+  expect broken_rule(db => db.jobs.put(each("new", "open"), job))
+    == "a promise keeps the time when it was recorded"
+}
+
 test "history is only added to, in one's own name" {
   rule = "history is only added to, in one's own name"
   (own, forged) =
