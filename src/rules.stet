@@ -11,6 +11,7 @@ pub State is saved_state.Stored {
     // A new table won't compile until it's listed here, which is a reminder to give it rules.
     State { names, stops, trips, jobs, readers, history } = after
     (may_plan, may_drive) = (roles.has_duty(tx.role, :planning), roles.has_duty(tx.role, :driving))
+    own_stamp = Stamp { user_id: tx.user_id, at: tx.now }
 
     // ## Who does what
 
@@ -26,7 +27,7 @@ pub State is saved_state.Stored {
     by_driver = trips.all_new_values(
       before.trips,
       trip => trip.departed,
-      departed => departed is none or (may_drive and departed?.user_id == tx.user_id),
+      departed => departed is none or (may_drive and departed == own_stamp),
     )
     kept_by_driver = tx.keeps_rule("only a driver marks a trip departed", by_driver)
     proved require kept_by_driver
@@ -110,9 +111,23 @@ pub State is saved_state.Stored {
     // ## History
 
     is_honest = history.all_old_rows(before.history, _ => false)
-      and history.all_new_values(before.history, it => it.stamp.user_id, id => id == tx.user_id)
+      and history.all_new_values(before.history, it => it.stamp, stamp => stamp == own_stamp)
     kept_honest = tx.keeps_rule("history is only added to, in one's own name", is_honest)
     proved require kept_honest
+
+    is_recorded = jobs.all_changes(before.jobs, (id, _, _) => {
+      history.count_under(id) > before.history.count_under(id)
+    })
+
+    kept_recorded = tx.keeps_rule("each change to a job adds to its history", is_recorded)
+    proved require kept_recorded
+
+    is_true = history.all_changes(before.history, ((job_id, _), _, now) => {
+      now is some(event) and has_happened(event.what, job_id, before, after)
+    })
+
+    kept_true = tx.keeps_rule("a line of history says what happened", is_true)
+    proved require kept_true
   }
 
   fn invariants(before: State, after: State, edit checks: saved_state.Checks) {
@@ -185,6 +200,29 @@ fn is_held_by_other(job: Job?, user_id: Str) -> Bool {
 
 // Moving a promise to another stop counts too.
 fn is_reworded(was: Job?, now: Job?) -> Bool { was is not none and was?.promise != now?.promise }
+
+fn has_happened(what: Happening, job_id: Text, before: State, after: State) -> Bool {
+  job = after.jobs.get(job_id) else return false
+  earlier = before.jobs.get(job_id) else return what is :promised
+  match (what, earlier.stage, job.stage) {
+    (:edited, _, _) => earlier.promise != job.promise
+    (:missed(_), :open | :claimed(_) | :prepared, _) => earlier == job
+    (:loaded(date), :prepared, :loaded(trip_id)) => {
+      after.trips.get(trip_id) is not some(trip) or trip.plan.date == date
+    }
+    (:unloaded | :replanned, :loaded(trip_id), :prepared) => not before.has_left(trip_id)
+    (:brought_back, :loaded(trip_id), :prepared) => before.has_left(trip_id)
+    (:claimed, :open, :claimed(_))
+      | (:released, :claimed(_), :open)
+      | (:prepared, :claimed(_), :prepared)
+      | (:unprepared, :prepared, :claimed(_))
+      | (:delivered, :loaded(_), :delivered(_))
+      | (:undelivered, :delivered(_), :loaded(_))
+      | (:withdrawn, :open | :claimed(_) | :prepared, :withdrawn)
+      | (:reopened, :withdrawn, :open) => true
+    else => false
+  }
+}
 
 pub fn State.has_left(self, trip_id: Text?) -> Bool {
   // The rules and the mutations both call this, so only this claim would notice a slip in it.

@@ -3,8 +3,12 @@
 
 fn stamp(user_id: Str) -> Stamp { Stamp { user_id, at: Moment.epoch() } }
 
+const backdated = Stamp { user_id: "ann", at: Moment.epoch() - 1s }
+
+fn march(day: Int) -> Date { Date.of(2027, 3, day) else never }
+
 fn trip_to(stop_id: Str, day: Int, departed: Stamp? = none) -> Trip {
-  (date, of_day) = (Date.of(2027, 3, day) else never, TimeOfDay.of(9, 0, 0) else never)
+  (date, of_day) = (march(day), TimeOfDay.of(9, 0, 0) else never)
   Trip { plan: Plan { name: "Hills", date, time: of_day, stop_ids: [stop_id] }, departed }
 }
 
@@ -40,8 +44,22 @@ fn broken_rule(role: Role = :coordinator, make_edit: fn(edit State)) -> Text? {
   tx.broken_rule.map(rule => "{rule.text()}")
 }
 
-fn moving(job_id: Str, stage: Stage, role: Role = :coordinator) -> Text? {
-  broken_rule(role, db => db.jobs.put(job_id, job_at(stage)))
+// Saves a job with a line of history, as a mutation would.
+fn saving(job_id: Str, job: Job, what: Happening, role: Role = :coordinator) -> Text? {
+  broken_rule(role, db => {
+    db.jobs.put(job_id, job)
+    db.history.put((job_id, "2"), Event { what, stamp: stamp("ann") })
+  })
+}
+
+// The rules about history come last, so `what` only matters if the others pass.
+fn moving(
+  job_id: Str,
+  stage: Stage,
+  what: Happening = :edited,
+  role: Role = :coordinator,
+) -> Text? {
+  saving(job_id, job_at(stage), what, role)
 }
 
 test "only a coordinator can set someone else's name" {
@@ -65,17 +83,18 @@ test "only a driver marks a trip departed" {
   expect broken_rule(:driver, db => db.trips.put("here", trip_to("ashby", 2, stamp("ann")))) is none
   expect broken_rule(:depot, db => db.trips.put("here", trip_to("ashby", 2, stamp("ann")))) == rule
   expect broken_rule(:driver, db => db.trips.put("here", trip_to("ashby", 2, stamp("bo")))) == rule
+  expect broken_rule(:driver, db => db.trips.put("here", trip_to("ashby", 2, backdated))) == rule
 }
 
 test "only a driver records a promise" {
   rule = "only a driver records a promise"
-  expect broken_rule(:driver, db => db.jobs.put("new", job_at(:open))) is none
+  expect moving("new", :open, :promised, :driver) is none
   expect broken_rule(:depot, db => db.jobs.put(each("new", "open"), job_at(:open, "brook"))) == rule
   expect broken_rule(:depot, db => db.readers.put("open", Private("van", "Mrs. Pryce"))) == rule
 }
 
 test "nobody loads a job onto a departed trip" {
-  expect moving("prepared", :loaded("here")) is none
+  expect moving("prepared", :loaded("here"), :loaded(march(2))) is none
   expect moving("prepared", :loaded("gone")) == "nobody loads a job onto a departed trip"
 }
 
@@ -87,7 +106,7 @@ test "a departed trip is never changed" {
 }
 
 test "a job is only delivered from a departed trip" {
-  expect moving("out", :delivered("gone")) is none
+  expect moving("out", :delivered("gone"), :delivered) is none
   expect moving("loaded", :delivered("here")) == "a job is only delivered from a departed trip"
 }
 
@@ -100,44 +119,49 @@ test "a job skips no stage, and is never deleted" {
 }
 
 test "nobody claims a job in someone else's name, or one that someone else holds" {
-  expect moving("open", :claimed("ann")) is none
+  expect moving("open", :claimed("ann"), :claimed) is none
   expect moving("open", :claimed("bo")) == "nobody claims a job in someone else's name"
   expect moving("claimed", :claimed("ann")) == "a job skips no stage, and is never deleted"
 }
 
-test "each step is taken by someone whose work it is" {
-  steps: List<(Text, Stage, Role)> = [
-    ("open", :claimed("ann"), :depot),
-    ("mine", :prepared, :depot),
-    ("mine", :open, :depot),
-    ("prepared", :claimed("ann"), :depot),
-    ("prepared", :loaded("here"), :depot),
-    ("loaded", :prepared, :depot),
-    ("out", :prepared, :driver),
-    ("out", :delivered("gone"), :driver),
-    ("delivered", :loaded("gone"), :driver),
-    ("open", :withdrawn, :driver),
-    ("claimed", :withdrawn, :driver),
-    ("prepared", :withdrawn, :driver),
-    ("prepared", :open, :driver),
-    ("withdrawn", :open, :driver),
+// Every way that a job can move, with its line of history and whose work it is.
+fn fair_moves() -> List<(Text, Stage, Happening, Role)> {
+  [
+    ("open", :claimed("ann"), :claimed, :depot),
+    ("mine", :prepared, :prepared, :depot),
+    ("mine", :open, :released, :depot),
+    ("prepared", :claimed("ann"), :unprepared, :depot),
+    ("prepared", :loaded("here"), :loaded(march(2)), :depot),
+    ("loaded", :prepared, :unloaded, :depot),
+    ("out", :prepared, :brought_back, :driver),
+    ("out", :delivered("gone"), :delivered, :driver),
+    ("delivered", :loaded("gone"), :undelivered, :driver),
+    ("open", :withdrawn, :withdrawn, :driver),
+    ("claimed", :withdrawn, :withdrawn, :driver),
+    ("prepared", :withdrawn, :withdrawn, :driver),
+    ("withdrawn", :open, :reopened, :driver),
   ]
+}
 
-  for (job_id, stage, role) in steps {
-    expect moving(job_id, stage, role) is none and moving(job_id, stage, :coordinator) is none
-    expect moving(job_id, stage, if role is :depot { :driver } else { :depot })
-      == "each step is taken by someone whose work it is"
+test "each step is taken by someone whose work it is" {
+  rule = "each step is taken by someone whose work it is"
+  for (job_id, stage, what, role) in fair_moves() {
+    expect moving(job_id, stage, what, role) is none and moving(job_id, stage, what) is none
+    expect moving(job_id, stage, what, if role is :depot { :driver } else { :depot }) == rule
   }
+
+  // Only a driver does this, by rewording the promise.
+  expect moving("prepared", :open, role: :depot) == rule
 }
 
 test "only its holder or a coordinator prepares or releases a job" {
-  stage = each(Stage.prepared, Stage.open)
-  expect moving("claimed", stage, :coordinator) is none
-  expect moving("claimed", stage, :depot)
+  (stage, what) = each((Stage.prepared, Happening.prepared), (Stage.open, Happening.released))
+  expect moving("claimed", stage, what, :coordinator) is none
+  expect moving("claimed", stage, what, :depot)
     == "only its holder or a coordinator prepares or releases a job"
 }
 
-fn rewording(job_id: Str, stage: Stage) -> Text? {
+fn rewording(job_id: Str, stage: Stage, role: Role = :coordinator) -> Text? {
   var job = job_at(stage)
   match each("title", "note", "stop") {
     "title" => job.promise.title = "Atlas"
@@ -145,7 +169,7 @@ fn rewording(job_id: Str, stage: Stage) -> Text? {
     else => job.promise.stop_id = "brook"
   }
 
-  broken_rule(db => db.jobs.put(job_id, job))
+  saving(job_id, job, :edited, role)
 }
 
 test "a promise is only reworded while it's at the depot" {
@@ -161,7 +185,7 @@ test "a promise is only reworded while it's at the depot" {
 test "a promise that's at the depot can be reworded" {
   (job_id, stage) =
     each(("open", Stage.open), ("claimed", Stage.claimed("bo")), ("prepared", Stage.open))
-  expect rewording(job_id, stage) is none
+  expect rewording(job_id, stage, :driver) is none
 }
 
 test "a reworded promise has to be prepared again" {
@@ -178,16 +202,39 @@ test "a promise keeps the time when it was recorded" {
 
 test "history is only added to, in one's own name" {
   rule = "history is only added to, in one's own name"
-  (own, forged) =
-    (Event { what: :edited, stamp: stamp("ann") }, Event { what: :edited, stamp: stamp("bo") })
+  own = Event { what: :missed(march(1)), stamp: stamp("ann") }
+  forged = Event { ..own, stamp: each(stamp("bo"), backdated) }
   expect broken_rule(db => db.history.put(("open", "2"), own)) is none
   expect broken_rule(db => db.history.put(("open", "2"), forged)) == rule
   expect broken_rule(db => db.history.put(("open", "1"), own)) == rule
   expect broken_rule(db => db.history.remove(("open", "1"))) == rule
 }
 
+test "each change to a job adds to its history" {
+  rule = "each change to a job adds to its history"
+  for (job_id, stage, _, _) in fair_moves() {
+    expect broken_rule(db => db.jobs.put(job_id, job_at(stage))) == rule
+  }
+
+  expect broken_rule(db => db.jobs.put(each("new", "open"), job_at(:open, "brook"))) == rule
+}
+
+test "a line of history says what happened" {
+  rule = "a line of history says what happened"
+  lines = fair_moves().map(it => it.2) + [:promised, :edited, :missed(march(1)), :loaded(march(3))]
+  for (job_id, stage, what, _) in fair_moves() {
+    for other in lines.filter(it => it != what) { expect moving(job_id, stage, other) == rule }
+  }
+
+  expect moving("loaded", :prepared, :replanned) is none
+  expect moving("out", :prepared, :replanned) == rule
+  expect moving("loaded", :loaded("here"), :missed(march(1))) == rule
+  of_no_job = Event { what: :promised, stamp: stamp("ann") }
+  expect broken_rule(db => db.history.put(("missing", "1"), of_no_job)) == rule
+}
+
 test "a job is only ever on a trip that visits its stop" {
-  expect moving("prepared", :loaded(each("elsewhere", "missing")))
+  expect moving("prepared", :loaded(each("elsewhere", "missing")), :loaded(march(3)))
     == "a job is loaded onto a trip to its stop"
   rule = "a trip keeps the stops of the jobs on board"
   expect broken_rule(db => db.trips.put("here", trip_to("brook", 2))) == rule
@@ -198,6 +245,6 @@ test "every stop that's used exists" {
   rule = "every stop that's used exists"
   expect broken_rule(db => db.stops.remove("unused")) is none
   expect broken_rule(db => db.stops.remove(each("ashby", "brook"))) == rule
-  expect broken_rule(db => db.jobs.put("new", job_at(:open, "missing"))) == rule
+  expect saving("new", job_at(:open, "missing"), :promised) == rule
   expect broken_rule(db => db.trips.put("new", trip_to("missing", 9))) == rule
 }

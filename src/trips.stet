@@ -138,6 +138,13 @@ fn check_plan(db: State, id: Str, plan: Plan) {
 // Gives the depot back the jobs that the trip will no longer take to their stops.
 fn unload(edit db: State, edit tx: Tx, trip_id: Text, kept_stops: [Text]) {
   for job_id in db.jobs.all_with_key(it => it.on_board, trip_id).keys() {
+    invariant every id: Text {
+      history.lines(db, id) >= history.lines(old db, id)
+    }
+    invariant every id: Text {
+      identical(db.jobs.row(id), (old db).jobs.row(id)) or history.lines(db, id) > history.lines(old db, id)
+    }
+
     job = db.jobs.get(job_id) else continue
     if job.stage is :loaded(_) and not kept_stops.has(job.promise.stop_id) {
       history.move(edit db, edit tx, job_id, job, :prepared, :replanned)
