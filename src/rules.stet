@@ -49,14 +49,6 @@ pub State is saved_state.Stored {
     kept_final = tx.keeps_rule("a departed trip is never changed", is_final)
     proved require kept_final
 
-    went_there = jobs.all_new_values(
-      before.jobs,
-      job => job.stage,
-      stage => stage is not :delivered(_) or after.has_left(stage.trip()),
-    )
-    kept_went_there = tx.keeps_rule("a job is only delivered from a departed trip", went_there)
-    proved require kept_went_there
-
     // ## Jobs
 
     in_order = jobs.all_changes(before.jobs, (_, was, now) => is_in_order(was, now))
@@ -142,12 +134,17 @@ pub State is saved_state.Stored {
     kept_goes_there = checks.keeps_rule("a job is loaded onto a trip to its stop", goes_there)
     proved require kept_goes_there
 
-    still_goes = trips.all_changes(before.trips, (trip_id, _, _) => {
-      cargo = jobs.all_with_key(it => it.on_board, trip_id).values()
-      cargo.all(job => after.visits(trip_id, job.promise.stop_id))
-    })
+    went_there = jobs.all_new_values(
+      before.jobs,
+      job => job.stage,
+      stage => stage is not :delivered(_) or after.has_left(stage.trip()),
+    )
+    kept_went_there = checks.keeps_rule("a job is only delivered from a departed trip", went_there)
+    proved require kept_went_there
 
-    checks.guard_rule("a trip keeps the stops of the jobs on board", still_goes)
+    still_goes = trips.all_changes(before.trips, (id, _, _) => keeps_cargo_stops(id, before, after))
+    kept_still_goes = checks.keeps_rule("a trip keeps the stops of the jobs on board", still_goes)
+    proved require kept_still_goes
 
     all_exist = jobs.all_new_values(before.jobs, job => job.promise.stop_id, id => stops.has(id))
       and trips.all_new_values(
@@ -159,9 +156,32 @@ pub State is saved_state.Stored {
         before.stops,
         (id, _, now) => now is not none or not after.uses_stop(id),
       )
-    checks.guard_rule("every stop that's used exists", all_exist)
+    kept_all_exist = checks.keeps_rule("every stop that's used exists", all_exist)
+    proved require kept_all_exist
+
+    proved require if before.is_consistent() and checks.have_passed() { after.is_consistent() }
   }
 }
+
+// What the invariants are for, said of all the rows and with no index.
+pub spec fn State.is_consistent(self) -> Bool {
+  every id: Text {
+    if @jobs.row(id) is some(job) {
+      @stops.row(job.promise.stop_id) is not none
+        and if job.stage is :loaded(trip_id) | :delivered(trip_id) {
+          @trips.row(trip_id) is some(trip) and trip.plan.stop_ids.has(job.promise.stop_id)
+        }
+        and if job.stage is :delivered(trip_id) { @trips.row(trip_id)?.departed is not none }
+    }
+  }
+    and every id: Text {
+      if @trips.row(id) is some(trip) {
+        every stop_id in trip.plan.stop_ids { @stops.row(stop_id) is not none }
+      }
+    }
+}
+
+pub proof fn a_new_state_is_consistent() { claim State {}.is_consistent() }
 
 fn is_in_order(was: Job?, now: Job?) -> Bool {
   job = now else return false
@@ -230,6 +250,19 @@ pub fn State.has_left(self, trip_id: Text?) -> Bool {
     == (trip_id is some(id) and @trips.row(id) is some(trip) and trip.departed is not none)
 
   @trips.get(trip_id else return false)?.departed is not none
+}
+
+fn keeps_cargo_stops(trip_id: Text, before: State, after: State) -> Bool {
+  claim result == every id: Text {
+    if after.jobs.row(id) is some(job) and job.stage == :loaded(trip_id) {
+      after.visits(trip_id, job.promise.stop_id) or not before.visits(trip_id, job.promise.stop_id)
+    }
+  }
+
+  cargo = after.jobs.all_with_key(it => it.on_board, trip_id).values()
+  cargo.all(job => {
+    after.visits(trip_id, job.promise.stop_id) or not before.visits(trip_id, job.promise.stop_id)
+  })
 }
 
 fn State.visits(self, trip_id: Text?, stop_id: Text) -> Bool {

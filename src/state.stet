@@ -58,6 +58,10 @@ pub data TripIndexes {
 
 pub TripIndexes is store.Indexes<Text, Trip> {
   fn add_keys(edit self, _id: Text, trip: Trip) {
+    claim every id: Text {
+      @stop.has(id) == ((old @stop).has(id) or trip.plan.stop_ids.has(id))
+    }
+
     @minute.add_unique(trip.plan.minute())
     if trip.departed is none { @at_depot.add(trip.plan.minute()) }
     for stop_id in trip.plan.stop_ids { @stop.add(stop_id) }

@@ -107,7 +107,8 @@ test "a departed trip is never changed" {
 
 test "a job is only delivered from a departed trip" {
   expect moving("out", :delivered("gone"), :delivered) is none
-  expect moving("loaded", :delivered("here")) == "a job is only delivered from a departed trip"
+  expect moving("loaded", :delivered("here"), :delivered)
+    == "a job is only delivered from a departed trip"
 }
 
 test "a job skips no stage, and is never deleted" {

@@ -6,7 +6,7 @@ import ./access
 import ./calendar
 import ./calendar { TripStatus }
 import ./history
-import ./state { State, Trip }
+import ./state { Job, State, Trip }
 import ./stops
 
 pub type Plan = state.Plan
@@ -66,6 +66,10 @@ export mutation add(
   access.permit(tx, :planning)
   var ids = List<Text>()
   for number in 0..count {
+    invariant every id: Text {
+      (old db).trips.row(id) is none or identical(db.trips.row(id), (old db).trips.row(id))
+    }
+
     date = plan.date.plus_days(number * weeks_apart * 7) else fail too_far_ahead()
     (id, repeat) = (tx.new_id(), Plan { ..copy plan, date })
     check_date(date, calendar.today(tx.now, zone))
@@ -137,12 +141,29 @@ fn check_plan(db: State, id: Str, plan: Plan) {
 
 // Gives the depot back the jobs that the trip will no longer take to their stops.
 fn unload(edit db: State, edit tx: Tx, trip_id: Text, kept_stops: [Text]) {
-  for job_id in db.jobs.all_with_key(it => it.on_board, trip_id).keys() {
-    invariant every id: Text {
-      history.lines(db, id) >= history.lines(old db, id)
+  claim every id: Text {
+    if is_dropped((old db).jobs.row(id), trip_id, kept_stops) {
+      is_back(id, old db, db)
+    } else {
+      identical(db.jobs.row(id), (old db).jobs.row(id))
     }
+  }
+
+  job_ids = db.jobs.all_with_key(it => it.on_board, trip_id).keys()
+  for done, job_id in job_ids {
+    invariant every id: Text { history.lines(db, id) >= history.lines(old db, id) }
     invariant every id: Text {
-      identical(db.jobs.row(id), (old db).jobs.row(id)) or history.lines(db, id) > history.lines(old db, id)
+      if job_ids[..done].has(id) and is_dropped((old db).jobs.row(id), trip_id, kept_stops) {
+        is_back(id, old db, db)
+      } else {
+        identical(db.jobs.row(id), (old db).jobs.row(id))
+      }
+    }
+
+    invariant every key: (Text, Text) {
+      identical(db.history.row(key), (old db).history.row(key))
+        or (db.history.row(key)?.what == :replanned
+          and is_dropped((old db).jobs.row(key.0), trip_id, kept_stops))
     }
 
     job = db.jobs.get(job_id) else continue
@@ -150,4 +171,15 @@ fn unload(edit db: State, edit tx: Tx, trip_id: Text, kept_stops: [Text]) {
       history.move(edit db, edit tx, job_id, job, :prepared, :replanned)
     }
   }
+}
+
+spec fn is_dropped(row: Job?, trip_id: Text, kept_stops: [Text]) -> Bool {
+  row is some(job) and job.stage == :loaded(trip_id) and not kept_stops.has(job.promise.stop_id)
+}
+
+// The job is prepared again, with a line in its history, and is otherwise as it was.
+spec fn is_back(id: Text, before: State, after: State) -> Bool {
+  before.jobs.row(id) is some(job)
+    and identical(after.jobs.row(id), some(Job { ..job, stage: :prepared }))
+    and history.lines(after, id) > history.lines(before, id)
 }
