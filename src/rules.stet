@@ -16,7 +16,9 @@ pub State is saved_state.Stored {
     // ## Who does what
 
     own_name = names.all_changes(before.names, (id, _, _) => id == tx.user_id)
-    tx.guard_rule("only a coordinator can set someone else's name", own_name or may_plan)
+    kept_names =
+      tx.keeps_rule("only a coordinator can set someone else's name", own_name or may_plan)
+    proved require kept_names
 
     same_timetable = stops.all_changes(before.stops, (_, _, _) => false)
       and trips.all_changes(before.trips, (_, was, now) => was?.plan == now?.plan)
