@@ -50,6 +50,8 @@ export query show(user: User, db: State, now: Now, zone: ServerZone) -> Board {
 
 // The index gives the oldest promise first, and the sort keeps that order between ties.
 pub fn waiting_jobs(db: State, viewpoint: Viewpoint) -> List<ListedJob> {
+  proved require calendar.are_runs(db, viewpoint.runs)
+
   oldest_first = db.jobs.all_by(it => it.waiting)
   in_work_order(oldest_first.map(row => jobs.listed(db, viewpoint, row.key(), row.value())))
 }

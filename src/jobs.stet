@@ -3,7 +3,6 @@ import time { Date }
 import zone { Zone }
 import server/backend { User }
 import ../share/roles
-import ../share/schedule
 import ../share/schedule { Departure, Run, Visits }
 import ../share/stage { Stage, Step }
 import ./access
@@ -45,11 +44,19 @@ pub fn Viewpoint.new(db: State, user: User, now: Moment, depot_zone: Zone) -> Vi
   }
 }
 
-pub fn Viewpoint.visits(self, stop_id: Text) -> Visits { schedule.visits(@runs, stop_id, @today) }
+pub fn Viewpoint.visits(self, db: State, stop_id: Text) -> Visits {
+  proved require calendar.are_runs(db, @runs)
+
+  calendar.visits(db, @runs, stop_id, @today)
+}
 
 pub fn seen(id: Str, job: Job) -> SeenJob { SeenJob { id, promise: job.promise, stage: job.stage } }
 
 pub fn listed(db: State, viewpoint: Viewpoint, id: Text, job: Job) -> ListedJob {
+  proved require calendar.are_runs(db, viewpoint.runs)
+  claim result.job == SeenJob { id, promise: job.promise, stage: job.stage }
+  claim calendar.are_next_visits(db, job.promise.stop_id, viewpoint.today, result.visits)
+
   events = db.history.all().under(id).values()
   (user, ride) = (viewpoint.user, ride_of(db, job, viewpoint.today))
   has_left = ride?.status == :departed
@@ -60,7 +67,7 @@ pub fn listed(db: State, viewpoint: Viewpoint, id: Text, job: Job) -> ListedJob 
     promised_on: viewpoint.zone.to_local(job.promised_at).date,
     holder: if job.stage is :claimed(holder_id) { account.name_of(db, holder_id) } else { none },
     is_mine: job.stage == :claimed(user.id),
-    visits: viewpoint.visits(job.promise.stop_id),
+    visits: viewpoint.visits(db, job.promise.stop_id),
     ride,
     times_missed: events.count(event => event.what is :missed(_) | :brought_back),
     steps: Step.all.filter(step => {
@@ -79,6 +86,8 @@ fn ride_of(db: State, job: Job, today: Date) -> Ride? {
 
 // The jobs that are loaded on a trip and not yet delivered.
 pub fn on_board(db: State, viewpoint: Viewpoint, trip_id: Text) -> List<ListedJob> {
+  proved require calendar.are_runs(db, viewpoint.runs)
+
   cargo = db.jobs.all_with_key(it => it.on_board, trip_id)
   cargo.map(row => listed(db, viewpoint, row.key(), row.value()))
 }

@@ -7,6 +7,7 @@ import extra/data_table { Query, ServerPage }
 import server/backend { Now, ServerZone, User }
 import ../share/standing { Standing }
 import ./access
+import ./calendar
 import ./jobs { Viewpoint }
 import ./state { State }
 import ./stops
@@ -51,9 +52,11 @@ export query search(
 
 // The oldest promise comes first.
 fn entries(db: State, viewpoint: Viewpoint) -> List<Entry> {
+  proved require calendar.are_runs(db, viewpoint.runs)
+
   db.jobs.all().to_list().map(((id, job)) => {
     stop_id = job.promise.stop_id
-    deadline = if job.stage.is_waiting() { viewpoint.visits(stop_id).next?.date } else { none }
+    deadline = if job.stage.is_waiting() { viewpoint.visits(db, stop_id).next?.date } else { none }
     Entry {
       id,
       title: job.promise.title,

@@ -12,13 +12,18 @@ import server/earlier_pages
 import server/http
 import server/private_rows
 import server/saved_state
+import ../share/schedule
 import ./access
+import ./calendar
 import ./people
 import ./routes
 import ./state { database }
 
 // Only access.reader can look at a reader's name.
 claim never uses private_rows.read_as except [access.reader]
+
+// So every deadline on every screen is worked out from all of the saved trips.
+claim never uses schedule.visits except [calendar.visits]
 
 fn main() {
   system.private_file_modes()  // so that this machine's other users can't read what it saves

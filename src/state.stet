@@ -49,12 +49,11 @@ pub fn Plan.minute(self) -> Int { schedule.minute_of(@date, @time) }
 
 pub data Trip { plan: Plan, departed: Stamp? = none }
 
-// `at_depot` has only the trips that haven't been marked departed, by their minute.
-pub data TripIndexes {
-  minute: store.Index<Int>,
-  at_depot: store.Index<Int>,
-  stop: store.Index<Text>,
-}
+// The key in `place` of every trip that hasn't been marked departed. They share one key, since
+// the loop in `add_keys` keeps a proof from knowing which rows a range of keys has.
+pub const at_depot = "depot"
+
+pub data TripIndexes { minute: store.Index<Int>, place: store.Index<Text>, stop: store.Index<Text> }
 
 pub TripIndexes is store.Indexes<Text, Trip> {
   fn add_keys(edit self, _id: Text, trip: Trip) {
@@ -62,8 +61,10 @@ pub TripIndexes is store.Indexes<Text, Trip> {
       @stop.has(id) == ((old @stop).has(id) or trip.plan.stop_ids.has(id))
     }
 
+    claim @place.has(at_depot) == ((old @place).has(at_depot) or trip.departed is none)
+
     @minute.add_unique(trip.plan.minute())
-    if trip.departed is none { @at_depot.add(trip.plan.minute()) }
+    if trip.departed is none { @place.add(at_depot) }
     for stop_id in trip.plan.stop_ids { @stop.add(stop_id) }
   }
 }

@@ -4,7 +4,6 @@ import fields
 import time { Date }
 import unicode
 import server/backend { Now, ServerZone, Tx, User }
-import ../share/schedule
 import ./access
 import ./calendar
 import ./state { State, Stop }
@@ -32,7 +31,7 @@ export query list(_user: User, db: State, now: Now, zone: ServerZone) -> List<Li
   (runs, today) = (calendar.runs(db), calendar.today(now, zone))
   waiting = db.jobs.all_by(it => it.waiting).values()
   db.stops.all_by(it => it.name).to_list().map(((id, stop)) => {
-    visits = schedule.visits(runs, id, today)
+    visits = calendar.visits(db, runs, id, today)
     going = runs.filter(run => run.stop_ids.has(id) and today <= run.departure.date)
     ListedStop {
       id,

@@ -47,6 +47,8 @@ fn manifest(
   trip: Trip,
   waiting: [ListedJob],
 ) -> Manifest {
+  proved require calendar.are_runs(db, viewpoint.runs)
+
   delivered = db.jobs.all_with_key(it => it.delivered, id)
   var cargo = jobs.on_board(db, viewpoint, id)
   cargo += delivered.map(row => jobs.listed(db, viewpoint, row.key(), row.value()))
