@@ -48,17 +48,50 @@ export query show(user: User, db: State, now: Now, zone: ServerZone) -> Board {
   board
 }
 
-// The index gives the oldest promise first, and the sort keeps that order between ties.
 pub fn waiting_jobs(db: State, viewpoint: Viewpoint) -> List<ListedJob> {
   proved require calendar.are_runs(db, viewpoint.runs)
+  claim every listed in result { is_waiting_job(db, viewpoint.today, listed) }
+  claim every id: Text {
+    times_in(result, id) == if jobs.is_waiting(db, id) { 1 } else { 0 }
+  }
 
-  oldest_first = db.jobs.all_by(it => it.waiting)
-  in_work_order(oldest_first.map(row => jobs.listed(db, viewpoint, row.key(), row.value())))
+  claim is_in_work_order(result)
+
+  rows = jobs.waiting(db)
+  unsorted = rows.map(((id, job)) => jobs.listed(db, viewpoint, id, job))
+  prove every id: Text { times_in(unsorted, id) == rows.count(row => row.0 == id) }
+  in_work_order(unsorted)
 }
 
 fn in_work_order(waiting: [ListedJob]) -> List<ListedJob> {
   claim is_permutation(result, waiting)
-  claim every i in 1..result.size { result[i - 1].visits.urgency() <= result[i].visits.urgency() }
+  claim is_in_work_order(result)
 
-  waiting.sorted_by(job => job.visits.urgency())
+  waiting.sorted_by(job => (job.visits.urgency(), job.promised_at))
+}
+
+// ## What's proved
+
+spec fn times_in(list: [ListedJob], id: Text) -> Int { list.count(listed => listed.job.id == id) }
+
+// It's a job that's waiting, as it's saved, with its stop's true deadline and wait.
+spec fn is_waiting_job(db: State, today: Date, listed: ListedJob) -> Bool {
+  jobs.is_waiting(db, listed.job.id)
+    and db.jobs.row(listed.job.id) is some(job)
+    and listed.job.promise == job.promise
+    and listed.job.stage == job.stage
+    and listed.promised_at == job.promised_at
+    and calendar.are_next_visits(db, job.promise.stop_id, today, listed.visits)
+}
+
+spec fn is_in_work_order(list: [ListedJob]) -> Bool {
+  every j in 0..list.size {
+    every i in 0..j { may_precede(list[i], list[j]) }
+  }
+}
+
+// The more urgent job goes first, or if they tie, the older promise.
+spec fn may_precede(a: ListedJob, b: ListedJob) -> Bool {
+  a.visits.urgency() < b.visits.urgency()
+    or (a.visits.urgency() == b.visits.urgency() and a.promised_at <= b.promised_at)
 }

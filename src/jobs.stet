@@ -22,6 +22,7 @@ pub data ListedJob {
   job: SeenJob,
   stop_name: Text,
   reader: Text,
+  promised_at: Moment,
   promised_on: Date,
   holder: Text?,
   is_mine: Bool,
@@ -55,6 +56,7 @@ pub fn seen(id: Str, job: Job) -> SeenJob { SeenJob { id, promise: job.promise, 
 pub fn listed(db: State, viewpoint: Viewpoint, id: Text, job: Job) -> ListedJob {
   proved require calendar.are_runs(db, viewpoint.runs)
   claim result.job == SeenJob { id, promise: job.promise, stage: job.stage }
+  claim result.promised_at == job.promised_at
   claim calendar.are_next_visits(db, job.promise.stop_id, viewpoint.today, result.visits)
 
   events = db.history.all().under(id).values()
@@ -64,6 +66,7 @@ pub fn listed(db: State, viewpoint: Viewpoint, id: Text, job: Job) -> ListedJob 
     job: seen(id, job),
     stop_name: stops.name_of(db, job.promise.stop_id),
     reader: access.reader(db, user, id),
+    promised_at: job.promised_at,
     promised_on: viewpoint.zone.to_local(job.promised_at).date,
     holder: if job.stage is :claimed(holder_id) { account.name_of(db, holder_id) } else { none },
     is_mine: job.stage == :claimed(user.id),
@@ -82,6 +85,20 @@ fn ride_of(db: State, job: Job, today: Date) -> Ride? {
   trip_id = try job.stage.trip()
   trip = try db.trips.get(trip_id)
   Ride { departure: calendar.departure(trip_id, trip.plan), status: calendar.status(trip, today) }
+}
+
+// The jobs that the depot has yet to load, with their ids.
+pub fn waiting(db: State) -> List<(Text, Job)> {
+  claim every (id, job) in result { db.jobs.row(id) == job and is_waiting(db, id) }
+  claim every id: Text {
+    result.count(row => row.0 == id) == if is_waiting(db, id) { 1 } else { 0 }
+  }
+
+  db.jobs.all_with_key(it => it.place, state.at_depot).to_list()
+}
+
+pub spec fn is_waiting(db: State, id: Text) -> Bool {
+  db.jobs.row(id) is some(job) and job.stage is :open | :claimed(_) | :prepared
 }
 
 // The jobs that are loaded on a trip and not yet delivered.

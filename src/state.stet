@@ -49,8 +49,8 @@ pub fn Plan.minute(self) -> Int { schedule.minute_of(@date, @time) }
 
 pub data Trip { plan: Plan, departed: Stamp? = none }
 
-// The key in `place` of every trip that hasn't been marked departed. They share one key, since
-// the loop in `add_keys` keeps a proof from knowing which rows a range of keys has.
+// The key in `place` of every trip that hasn't been marked departed, and of every job that's
+// waiting. They share one key, since a proof knows just which rows have a key, and less of a range.
 pub const at_depot = "depot"
 
 pub data TripIndexes { minute: store.Index<Int>, place: store.Index<Text>, stop: store.Index<Text> }
@@ -86,7 +86,7 @@ pub data Job { promise: Promise, promised_at: Moment, stage: Stage = :open }
 // `on_board` has the jobs that are loaded and not yet delivered, by their trip.
 pub data JobIndexes {
   stop: store.Index<Text>,
-  waiting: store.Index<Moment>,
+  place: store.Index<Text>,
   on_board: store.Index<Text>,
   delivered: store.Index<Text>,
 }
@@ -95,7 +95,7 @@ pub JobIndexes is store.Indexes<Text, Job> {
   fn add_keys(edit self, _id: Text, job: Job) {
     @stop.add(job.promise.stop_id)
     match job.stage {
-      :open | :claimed(_) | :prepared => @waiting.add(job.promised_at)
+      :open | :claimed(_) | :prepared => @place.add(at_depot)
       :loaded(trip_id) => @on_board.add(trip_id)
       :delivered(trip_id) => @delivered.add(trip_id)
       :withdrawn => {}

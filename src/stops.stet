@@ -6,6 +6,7 @@ import unicode
 import server/backend { Now, ServerZone, Tx, User }
 import ./access
 import ./calendar
+import ./jobs
 import ./state { State, Stop }
 
 pub data StopDetails { name: state.StopName, place: state.Place }
@@ -29,7 +30,7 @@ pub ListedStop is fields.Fields
 // The stops, in the order of their names.
 export query list(_user: User, db: State, now: Now, zone: ServerZone) -> List<ListedStop> {
   (runs, today) = (calendar.runs(db), calendar.today(now, zone))
-  waiting = db.jobs.all_by(it => it.waiting).values()
+  waiting = jobs.waiting(db)
   db.stops.all_by(it => it.name).to_list().map(((id, stop)) => {
     visits = calendar.visits(db, runs, id, today)
     going = runs.filter(run => run.stop_ids.has(id) and today <= run.departure.date)
@@ -40,7 +41,7 @@ export query list(_user: User, db: State, now: Now, zone: ServerZone) -> List<Li
       next_visit: visits.next?.date,
       extra_days: visits.extra_days(),
       days_to_visits: going.map(run => time.days_between(today, run.departure.date)),
-      jobs_waiting: waiting.count(job => job.promise.stop_id == id),
+      jobs_waiting: waiting.count(((_, job)) => job.promise.stop_id == id),
       is_used: db.uses_stop(id),
     }
   })

@@ -90,8 +90,8 @@ export mutation depart(edit db: State, edit tx: Tx, zone: ServerZone, seen: Seen
 
 // A promise that was made after the van was due to leave, as on the trip itself, didn't miss it.
 fn record_misses(edit db: State, edit tx: Tx, plan: Plan, due_at: Moment) {
-  for (job_id, job) in db.jobs.all_by(it => it.waiting).before(due_at).to_list() {
-    if plan.stop_ids.has(job.promise.stop_id) {
+  for (job_id, job) in jobs.waiting(db) {
+    if job.promised_at < due_at and plan.stop_ids.has(job.promise.stop_id) {
       history.record(edit db, edit tx, job_id, :missed(plan.date))
     }
   }
