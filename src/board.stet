@@ -1,10 +1,12 @@
 // The depot's work, in the order to do it.
+part board_lemmas
+
 import time { Date }
 import server/backend { Now, ServerZone, User }
 import ./calendar
 import ./jobs
 import ./jobs { ListedJob, Viewpoint }
-import ./state { State }
+import ./state { State, Trip }
 import ./trips
 import ./trips { ListedTrip }
 
@@ -25,6 +27,21 @@ pub data Board {
 }
 
 export query show(user: User, db: State, now: Now, zone: ServerZone) -> Board {
+  claim succeeds and result.today == calendar.today(now, zone)
+
+  // Each waiting job is on the board once, and no other job is shown as waiting.
+  claim succeeds and every id: Text {
+    times_due(result.deadlines, id) + times_in(result.stranded, id)
+      == if jobs.is_waiting(db, id) { 1 } else { 0 }
+  }
+
+  claim succeeds and every deadline in result.deadlines { is_right(db, result.today, deadline) }
+  claim succeeds and every listed in result.stranded {
+    is_waiting_job(db, result.today, listed) and listed.visits.next is none
+  }
+
+  claim succeeds and is_soonest_first(result.deadlines) and is_in_work_order(result.stranded)
+
   viewpoint = Viewpoint(db, user, now, zone)
   queue = waiting_jobs(db, viewpoint)
   var board = Board {
@@ -33,16 +50,44 @@ export query show(user: User, db: State, now: Now, zone: ServerZone) -> Board {
     stranded: queue.filter(job => job.visits.next is none),
   }
 
-  for (id, trip) in calendar.at_depot(db) {
+  timetable = calendar.at_depot(db)
+  for done, (id, trip) in timetable {
+    invariant every deadline in board.deadlines { is_right(db, viewpoint.today, deadline) }
+    invariant is_soonest_first(board.deadlines)
+    invariant every deadline in board.deadlines {
+      every k in done..timetable.size {
+        deadline.listed.trip.plan.minute() <= timetable[k].1.plan.minute()
+      }
+    }
+
+    invariant every job_id: Text {
+      times_due(board.deadlines, job_id) == times_due_on(queue, timetable[..done], job_id)
+    }
+
     listed = trips.listed(db, id, trip, viewpoint.today)
     waiting = queue.filter(job => job.visits.next?.trip_id == id)
+    prove every job_id: Text {
+      times_due_on(queue, timetable[..done + 1], job_id)
+        == times_due_on(queue, timetable[..done], job_id) + times_in(waiting, job_id)
+    } by {
+      one_more_trip(queue, timetable, done, job_id)
+    }
+
     if listed.status is :lapsed {
+      prove waiting.is_empty()
       board.lapsed.push(listed)
     } else if waiting.size + listed.on_board > 0 {
       (leaves_at, on_board) =
         (calendar.leaves_at(trip.plan, zone), jobs.on_board(db, viewpoint, id))
       board.deadlines.push(Deadline { listed, leaves_at, waiting, on_board })
     }
+  }
+
+  prove every job in queue { job.visits.next is none or is_due_on(job, timetable) }
+  prove every id: Text {
+    times_due_on(queue, timetable, id) + times_in(board.stranded, id) == times_in(queue, id)
+  } by {
+    due_or_stranded(queue, timetable, id)
   }
 
   board
@@ -94,4 +139,25 @@ spec fn is_in_work_order(list: [ListedJob]) -> Bool {
 spec fn may_precede(a: ListedJob, b: ListedJob) -> Bool {
   a.visits.urgency() < b.visits.urgency()
     or (a.visits.urgency() == b.visits.urgency() and a.promised_at <= b.promised_at)
+}
+
+spec fn times_due(deadlines: [Deadline], id: Text) -> Int {
+  deadlines.sum(deadline => times_in(deadline.waiting, id))
+}
+
+// It's a saved trip, and is the deadline of each job that's under it.
+spec fn is_right(db: State, today: Date, deadline: Deadline) -> Bool {
+  db.trips.row(deadline.listed.trip.id)?.plan == deadline.listed.trip.plan
+    and is_in_work_order(deadline.waiting)
+    and every listed in deadline.waiting {
+      is_waiting_job(db, today, listed) and listed.visits.next?.trip_id == deadline.listed.trip.id
+    }
+}
+
+spec fn is_soonest_first(deadlines: [Deadline]) -> Bool {
+  every j in 0..deadlines.size {
+    every i in 0..j {
+      deadlines[i].listed.trip.plan.minute() <= deadlines[j].listed.trip.plan.minute()
+    }
+  }
 }
