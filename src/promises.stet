@@ -2,6 +2,7 @@
 import calls { Edit }
 import time { Date, TimeOfDay }
 import server/backend { Now, ServerZone, Tx, User }
+import ../share/roles
 import ./access
 import ./account
 import ./history
@@ -43,6 +44,12 @@ export query story(user: User, db: State, now: Now, zone: ServerZone, id: Text) 
 }
 
 export mutation record(edit db: State, edit tx: Tx, details: PromiseDetails) -> Text {
+  claim succeeds == (roles.has_duty(old tx.role, :driving) and (old db).stops.has(details.stop_id))
+  claim if succeeds {
+    db.jobs.row(result)?.promise
+      == Promise { stop_id: details.stop_id, title: details.title, note: details.note }
+  }
+
   access.permit(tx, :driving)
   _ = access.stop(db, details.stop_id)
   id = tx.new_id()

@@ -2,13 +2,14 @@
 import calls { Seen }
 import time { Date }
 import server/backend { Now, ServerZone, Tx, User }
+import ../share/roles
 import ./access
 import ./board
 import ./calendar
 import ./history
 import ./jobs
 import ./jobs { ListedJob, Viewpoint }
-import ./state { Plan, State, Trip }
+import ./state { Job, Plan, State, Trip }
 import ./trips
 import ./trips { ListedTrip, SeenTrip }
 
@@ -72,6 +73,31 @@ fn manifest(
 
 // A lapsed trip can still be marked, since the driver may have forgotten to on the day.
 export mutation depart(edit db: State, edit tx: Tx, zone: ServerZone, seen: Seen<SeenTrip>) {
+  claim succeeds
+    == (roles.has_duty(old tx.role, :driving)
+      and (old db).trips.row(seen.value.id) is some(trip)
+      and trip.plan == seen.value.plan
+      and trip.departed is none
+      and trip.plan.date <= calendar.today(old tx.now, zone))
+  claim if succeeds { db.has_left(seen.value.id) }
+
+  // Each job that has missed the trip gets one line of history, and no other job gets any.
+  claim if succeeds {
+    every id: Text {
+      history.lines(db, id)
+        == history.lines(old db, id)
+          + if has_missed(
+            (old db).jobs.row(id),
+            seen.value.plan,
+            calendar.leaves_at(seen.value.plan, zone),
+          ) {
+            1
+          } else {
+            0
+          }
+    }
+  }
+
   access.permit(tx, :driving)
   id = seen.value.id
   Trip { plan, departed } = access.trip(db, id)
@@ -90,9 +116,27 @@ export mutation depart(edit db: State, edit tx: Tx, zone: ServerZone, seen: Seen
 
 // A promise that was made after the van was due to leave, as on the trip itself, didn't miss it.
 fn record_misses(edit db: State, edit tx: Tx, plan: Plan, due_at: Moment) {
-  for (job_id, job) in jobs.waiting(db) {
+  waiting = jobs.waiting(db)
+  for done, (job_id, job) in waiting {
+    invariant every id: Text {
+      history.lines(db, id)
+        == history.lines(old db, id)
+          + if has_missed(db.jobs.row(id), plan, due_at) {
+            waiting[..done].count(row => row.0 == id)
+          } else {
+            0
+          }
+    }
+
     if job.promised_at < due_at and plan.stop_ids.has(job.promise.stop_id) {
       history.record(edit db, edit tx, job_id, :missed(plan.date))
     }
   }
+}
+
+spec fn has_missed(row: Job?, plan: Plan, due_at: Moment) -> Bool {
+  row is some(job)
+    and job.stage is :open | :claimed(_) | :prepared
+    and job.promised_at < due_at
+    and plan.stop_ids.has(job.promise.stop_id)
 }

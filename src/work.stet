@@ -3,7 +3,8 @@
 import calls { Seen }
 import time { Date }
 import server/backend { ServerZone, Tx }
-import ../share/stage { Step }
+import ../share/roles
+import ../share/stage { Stage, Step }
 import ./access
 import ./account
 import ./calendar
@@ -13,6 +14,16 @@ import ./jobs { SeenJob }
 import ./state { Happening, Job, State, Trip }
 
 export mutation take_step(edit db: State, edit tx: Tx, seen: Seen<SeenJob>, step: Step) {
+  // The store's rules would hold if every step were refused, so this says exactly which are.
+  claim succeeds
+    == ((old db).jobs.row(seen.value.id) is some(job)
+      and is_as_seen(job, seen.value)
+      and is_allowed(step, job.stage, old db, old tx))
+  claim if succeeds and (old db).jobs.row(seen.value.id) is some(job) {
+    db.jobs.row(seen.value.id)?.stage
+      == job.stage.after(step, old tx.user_id, (old db).has_left(job.stage.trip()))
+  }
+
   access.permit(tx, step.duty)
   id = seen.value.id
   job = access.job(db, id)
@@ -33,6 +44,17 @@ export mutation load(
   seen: Seen<SeenJob>,
   trip_id: Text,
 ) {
+  claim succeeds
+    == (roles.has_duty(old tx.role, :packing)
+      and (old db).jobs.row(seen.value.id) is some(job)
+      and is_as_seen(job, seen.value)
+      and job.stage is :prepared
+      and (old db).trips.row(trip_id) is some(trip)
+      and trip.departed is none
+      and trip.plan.date >= calendar.today(old tx.now, zone)
+      and trip.plan.stop_ids.has(job.promise.stop_id))
+  claim if succeeds { db.jobs.row(seen.value.id)?.stage == :loaded(trip_id) }
+
   access.permit(tx, :packing)
   id = seen.value.id
   (job, trip) = (access.job(db, id), access.trip(db, trip_id))
@@ -83,4 +105,26 @@ table happening(step: Step) -> Happening {
   :undeliver  => :undelivered
   :withdraw   => :withdrawn
   :reopen     => :reopened
+}
+
+// ## What's proved
+
+spec fn is_as_seen(job: Job, seen: SeenJob) -> Bool {
+  job.promise == seen.promise and job.stage == seen.stage
+}
+
+// Who may take each step and when, as NOTES.md says.
+spec fn is_allowed(step: Step, stage: Stage, db: State, tx: Tx) -> Bool {
+  (packs, drives) = (roles.has_duty(tx.role, :packing), roles.has_duty(tx.role, :driving))
+  match step {
+    :take_on => packs and stage is :open
+    :prepare | :release => stage is :claimed(holder_id)
+      and ((packs and holder_id == tx.user_id) or roles.has_duty(tx.role, :planning))
+    :unprepare => packs and stage is :prepared
+    :unload => packs and stage is :loaded(trip_id) and not db.has_left(trip_id)
+    :deliver | :bring_back => drives and stage is :loaded(trip_id) and db.has_left(trip_id)
+    :undeliver => drives and stage is :delivered(_)
+    :withdraw => drives and stage is :open | :claimed(_) | :prepared
+    :reopen => drives and stage is :withdrawn
+  }
 }
