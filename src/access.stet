@@ -4,6 +4,7 @@ import calls
 import server/backend { Tx, User }
 import server/private_rows
 import server/private_rows { Private }
+import server/store
 import ../share/roles
 import ../share/roles { Duty }
 import ../share/stage { Step }
@@ -28,12 +29,21 @@ pub fn job(db: State, id: Str) -> Job {
 // Readers' names belong to those who work on the van, and not to one of them.
 const van_crew = "van"
 
-// Returns who asked for a job. It's "" if that wasn't recorded, or if the user may not know.
-pub fn reader(db: State, user: User, job_id: Str) -> ReaderName {
-  claim if user.role == roles.Role.depot.rank { result == "" }
+// The readers' names that one person may see, which for depot staff is none of them.
+pub type Readers { names: read store.Table<Text, Private<ReaderName>>? }
 
-  if not roles.has_duty(user.role, :driving) { return "" }
-  stored = db.readers.get(job_id) else return ""
+pub fn readers(db: State, user: User) -> Readers {
+  claim if user.role == roles.Role.depot.rank { result.names is none }
+
+  if not roles.has_duty(user.role, :driving) { return Readers { names: none } }
+  Readers { names: db.readers }
+}
+
+// Returns who asked for a job. It's "" if that wasn't recorded, or if the person may not know.
+pub fn Readers.name(self, job_id: Str) -> ReaderName {
+  claim if @names is none { result == "" }
+
+  stored = @names?.get(job_id) else return ""
   stored.read(private_rows.read_as(van_crew)) else ""
 }
 

@@ -27,22 +27,15 @@ pub data Board {
 }
 
 export query show(user: User, db: State, now: Now, zone: ServerZone) -> Board {
-  claim succeeds and result.today == calendar.today(now, zone)
+  claim succeeds and result.today == calendar.today(now, zone) and is_true(db, result)
 
-  // Each waiting job is on the board once, and no other job is shown as waiting.
-  claim succeeds and every id: Text {
-    times_due(result.deadlines, id) + times_in(result.stranded, id)
-      == if jobs.is_waiting(db, id) { 1 } else { 0 }
-  }
+  arrange(db, Viewpoint(db, user, now, zone))
+}
 
-  claim succeeds and every deadline in result.deadlines { is_right(db, result.today, deadline) }
-  claim succeeds and every listed in result.stranded {
-    is_waiting_job(db, result.today, listed) and listed.visits.next is none
-  }
+fn arrange(db: State, viewpoint: Viewpoint) -> Board {
+  proved require calendar.are_runs(db, viewpoint.runs)
+  claim result.today == viewpoint.today and is_true(db, result)
 
-  claim succeeds and is_soonest_first(result.deadlines) and is_in_work_order(result.stranded)
-
-  viewpoint = Viewpoint(db, user, now, zone)
   queue = waiting_jobs(db, viewpoint)
   var board = Board {
     today: viewpoint.today,
@@ -78,7 +71,7 @@ export query show(user: User, db: State, now: Now, zone: ServerZone) -> Board {
       board.lapsed.push(listed)
     } else if waiting.size + listed.on_board > 0 {
       (leaves_at, on_board) =
-        (calendar.leaves_at(trip.plan, zone), jobs.on_board(db, viewpoint, id))
+        (calendar.leaves_at(trip.plan, viewpoint.zone), jobs.on_board(db, viewpoint, id))
       board.deadlines.push(Deadline { listed, leaves_at, waiting, on_board })
     }
   }
@@ -116,6 +109,20 @@ fn in_work_order(waiting: [ListedJob]) -> List<ListedJob> {
 }
 
 // ## What's proved
+
+// Each waiting job is on the board once, under its deadline or as stranded, and all is in order.
+spec fn is_true(db: State, board: Board) -> Bool {
+  every id: Text {
+    times_due(board.deadlines, id) + times_in(board.stranded, id)
+      == if jobs.is_waiting(db, id) { 1 } else { 0 }
+  }
+    and every deadline in board.deadlines { is_right(db, board.today, deadline) }
+    and every listed in board.stranded {
+      is_waiting_job(db, board.today, listed) and listed.visits.next is none
+    }
+    and is_soonest_first(board.deadlines)
+    and is_in_work_order(board.stranded)
+}
 
 spec fn times_in(list: [ListedJob], id: Text) -> Int { list.count(listed => listed.job.id == id) }
 

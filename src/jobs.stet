@@ -34,7 +34,7 @@ pub data ListedJob {
 }
 
 // Who is looking and when, with the timetable that all the jobs of one query share.
-pub data Viewpoint { user: User, zone: Zone, today: Date, runs: List<Run> }
+pub data Viewpoint { user: User, zone: Zone, today: Date, runs: List<Run>, readers: access.Readers }
 
 pub fn Viewpoint.new(db: State, user: User, now: Moment, depot_zone: Zone) -> Viewpoint {
   Viewpoint {
@@ -42,6 +42,7 @@ pub fn Viewpoint.new(db: State, user: User, now: Moment, depot_zone: Zone) -> Vi
     zone: depot_zone,
     today: calendar.today(now, depot_zone),
     runs: calendar.runs(db),
+    readers: access.readers(db, user),
   }
 }
 
@@ -65,7 +66,7 @@ pub fn listed(db: State, viewpoint: Viewpoint, id: Text, job: Job) -> ListedJob 
   ListedJob {
     job: seen(id, job),
     stop_name: stops.name_of(db, job.promise.stop_id),
-    reader: access.reader(db, user, id),
+    reader: viewpoint.readers.name(id),
     promised_at: job.promised_at,
     promised_on: viewpoint.zone.to_local(job.promised_at).date,
     holder: if job.stage is :claimed(holder_id) { account.name_of(db, holder_id) } else { none },

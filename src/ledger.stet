@@ -6,7 +6,6 @@ import unicode
 import extra/data_table { Query, ServerPage }
 import server/backend { Now, ServerZone, User }
 import ../share/standing { Standing }
-import ./access
 import ./calendar
 import ./jobs { Viewpoint }
 import ./state { State }
@@ -60,7 +59,7 @@ fn entries(db: State, viewpoint: Viewpoint) -> List<Entry> {
     Entry {
       id,
       title: job.promise.title,
-      reader: access.reader(db, viewpoint.user, id),
+      reader: viewpoint.readers.name(id),
       stop: stops.name_of(db, stop_id),
       promised: viewpoint.zone.to_local(job.promised_at).date,
       standing: Standing.of_job(job.stage, has_deadline: deadline is not none),

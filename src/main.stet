@@ -16,11 +16,12 @@ import ../share/schedule
 import ./access
 import ./calendar
 import ./people
+import ./privacy
 import ./routes
 import ./state { database }
 
-// Only access.reader can look at a reader's name.
-claim never uses private_rows.read_as except [access.reader]
+// Only a `Readers` can look at a reader's name.
+claim never uses private_rows.read_as except [access.Readers.name]
 
 // So every deadline on every screen is worked out from all of the saved trips.
 claim never uses schedule.visits except [calendar.visits]

@@ -27,7 +27,7 @@ fn PromiseDetails.promise(self) -> Promise {
 
 fn details_of(db: State, user: User, id: Str, job: Job) -> PromiseDetails {
   Promise { stop_id, title, note } = job.promise
-  PromiseDetails { stop_id, title, note, reader: access.reader(db, user, id) }
+  PromiseDetails { stop_id, title, note, reader: access.readers(db, user).name(id) }
 }
 
 export query story(user: User, db: State, now: Now, zone: ServerZone, id: Text) -> Story {
@@ -66,6 +66,16 @@ export mutation update(
   id: Text,
   change: Edit<PromiseDetails>,
 ) -> PromiseDetails {
+  // The reader's name isn't copied into the job, and correcting it alone leaves no trace.
+  claim if succeeds {
+    db.jobs.row(id)?.promise
+      == Promise { stop_id: result.stop_id, title: result.title, note: result.note }
+  }
+
+  claim if succeeds and db.jobs.row(id)?.promise == (old db).jobs.row(id)?.promise {
+    identical(db, State { ..old db, readers: db.readers })
+  }
+
   access.permit(tx, :driving)
   job = access.job(db, id)
   details = change.over(details_of(db, user, id, job))

@@ -27,7 +27,12 @@ pub data Round { today: Date, manifests: List<Manifest> }
 
 // Gives today's trips, any earlier ones that aren't finished, and the next one to leave.
 export query round(user: User, db: State, now: Now, zone: ServerZone) -> Round {
-  viewpoint = Viewpoint(db, user, now, zone)
+  round_for(db, Viewpoint(db, user, now, zone))
+}
+
+fn round_for(db: State, viewpoint: Viewpoint) -> Round {
+  proved require calendar.are_runs(db, viewpoint.runs)
+
   (today, waiting) = (viewpoint.today, board.waiting_jobs(db, viewpoint))
   var manifests = List<Manifest>()
   for row in db.trips.all_by(it => it.minute) {

@@ -1,0 +1,93 @@
+// Proves that nothing which depot staff are sent depends on a reader's name. Nothing calls this
+// code. Add a case for each new export that they may use.
+import calls { Seen }
+import extra/data_table { Query }
+import server/backend { Now, ServerZone, Tx, User }
+import ../share/roles { Role }
+import ../share/stage { Step }
+import ./access
+import ./account
+import ./board
+import ./jobs { SeenJob }
+import ./ledger
+import ./promises
+import ./state { ReaderName, State }
+import ./stops
+import ./trips
+import ./van
+import ./work
+
+pub type Question = board | round | story(id: Text) | ledger(Query) | stops | timetable | me
+pub type Action = take_step(Step) | load(trip_id: Text)
+
+// Any one job's reader is given any name.
+pub data Renaming { job_id: Text, name: ReaderName }
+
+pub fn no_query_tells_the_depot(
+  edit db: State,
+  renaming: Renaming,
+  user: User,
+  now: Now,
+  zone: ServerZone,
+  question: Question,
+) -> ProofOnly<Bool> fails nothing {
+  claim result
+
+  if user.role != Role.depot.rank { return proof_only(true) }
+  match question {
+    :board => ignores(edit db, renaming, it => board.show(user, it, now, zone))
+    :round => ignores(edit db, renaming, it => van.round(user, it, now, zone))
+    :story(id) => ignores(edit db, renaming, it => promises.story(user, it, now, zone, id))
+    :ledger(query) => ignores(edit db, renaming, it => ledger.search(user, it, now, zone, query))
+    :stops => ignores(edit db, renaming, it => stops.list(user, it, now, zone))
+    :timetable => ignores(edit db, renaming, it => trips.timetable(user, it, now, zone))
+    :me => ignores(edit db, renaming, it => account.me(user, it))
+  }
+}
+
+// Whatever the name, a step is refused in the same words, or saves the same rows.
+pub fn no_step_tells_the_depot(
+  edit db: State,
+  renaming: Renaming,
+  edit tx: Tx,
+  zone: ServerZone,
+  seen: Seen<SeenJob>,
+  action: Action,
+) -> ProofOnly<Bool> fails nothing {
+  claim result
+
+  var other = copy db, other_tx = copy tx
+
+  // allow(lost-edit): The other world is only there to be compared.
+  access.set_reader(edit other, renaming.job_id, renaming.name)
+  first = outcome(() => act(edit db, edit tx, zone, seen, action))
+
+  // allow(lost-edit): The other world is only there to be compared.
+  second = outcome(() => act(edit other, edit other_tx, zone, seen, action))
+  proof_only(identical(first, second) and identical(db, State { ..other, readers: db.readers }))
+}
+
+fn act(edit db: State, edit tx: Tx, zone: ServerZone, seen: Seen<SeenJob>, action: Action) {
+  match action {
+    :take_step(step) => work.take_step(edit db, edit tx, seen, step)
+    :load(trip_id) => work.load(edit db, edit tx, zone, seen, trip_id)
+  }
+}
+
+// A refusal could give a name away too, so it's caught and compared.
+type Outcome<T, E> = replied(T) | refused(E)
+
+fn outcome<T, E>(ask: fn() -> T fails E) -> Outcome<T, E> {
+  :replied(ask() catch refusal { return :refused(refusal) })
+}
+
+fn ignores<T: Owned, E: Owned>(
+  edit db: State,
+  renaming: Renaming,
+  ask: fn(State) -> T fails E,
+) -> ProofOnly<Bool> {
+  before = outcome(() => ask(db))
+  access.set_reader(edit db, renaming.job_id, renaming.name)
+  after = outcome(() => ask(db))
+  proof_only(identical(before, after))
+}
