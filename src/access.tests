@@ -1,7 +1,8 @@
 import calls { Edit, Seen }
 import server/access_test { Customer }
-import server/scenarios { anonymous }
+import server/scenarios { Reply, anonymous }
 import server/two_worlds
+import ../share/stage { Step }
 import ./account { signed_in }
 import ./main { play }
 import ./people { invited }
@@ -9,6 +10,7 @@ import ./promises { PromiseDetails }
 import ./service { Service, open_service }
 import ./stops { StopDetails }
 import ./trips
+import ./board
 
 // This finds each export by itself. Everyone works on the same stops, trips and jobs, so what it
 // checks is that visitors, people who have left and those in the wrong role are refused.
@@ -32,24 +34,67 @@ test "only coordinators can tell what someone's email address is" with scenarios
   })
 }
 
-test "depot staff can't tell who a promise is for" with scenarios {
+test "depot staff can't tell who a promise is for, at any stage" with scenarios {
   set_time_limit(5m)
   two_worlds.run(play, worlds => {
     service = open_service()
-    maps = PromiseDetails { stop_id: service.stop_id("Ashby"), title: "Maps" }
-    _ = service.add_trip(1, ["Ashby"])
+    (gone, coming) = (service.add_trip(1, ["Ashby"]), service.add_trip(2, ["Ashby"]))
     _ = worlds.secretly_either(
       owner: service.driver,
       outsiders: [service.pia, anonymous()],
-      () => service.driver.post_call(Server.promises.record(PromiseDetails {
-        ..maps,
-        reader: "Pryce",
-      })),
-      () => service.driver.post_call(Server.promises.record(PromiseDetails {
-        ..maps,
-        reader: "Haig",
-      })),
+      () => promise_many(service, ["Pryce", "", "Roy"]),
+      () => promise_many(service, ["Haig", "Zola", ""]),
     )
+
+    ids = service.pia.send(Server.board.show()).deadlines[0].waiting.map(it => it.job.id)
+    [_, claimed, reworded, on_board, delivered, withdrawn] = ids else panic("six were promised")
+    service.pia.send(service.stepping(claimed, :take_on))
+    for id in [reworded, on_board, delivered] { service.prepare(id) }
+    service.pia.send(service.loading(on_board, coming))
+    service.pia.send(service.loading(delivered, gone))
+    service.depart(gone)
+    service.driver.send(service.stepping(delivered, :deliver))
+    service.driver.send(service.stepping(withdrawn, :withdraw))
+    was = service.driver.send(Server.promises.story(reworded)).details
+    now = PromiseDetails { ..was, title: "Atlas" }
+    _ = service.driver.send(Server.promises.update(reworded, Edit.of(was, now)))
+    service.prepare(reworded)
+  })
+}
+
+// Records six promises, for each of these readers in turn.
+fn promise_many(service: Service, readers: [Str]) -> Reply {
+  for i in 0..6 {
+    _ = service.promise("Maps", "Ashby", reader: readers[i % readers.size])
+  }
+
+  service.driver.post_call(Server.board.show())
+}
+
+test "depot staff can't tell that a reader's name was corrected, at any stage" with scenarios {
+  set_time_limit(5m)
+  two_worlds.run(play, worlds => {
+    service = open_service()
+    (gone, coming) = (service.add_trip(1, ["Ashby"]), service.add_trip(2, ["Ashby"]))
+    ids = [
+      service.prepared("Maps", "Ashby", reader: "Pryce"),
+      service.loaded("Poems", "Ashby", coming),
+      service.loaded("Plays", "Ashby", gone, reader: "Roy"),
+    ]
+
+    service.depart(gone)
+    service.driver.send(service.stepping(ids[2], :deliver))
+    _ = worlds.secretly(owner: service.driver, outsiders: [service.pia, anonymous()], () => {
+      for id in ids {
+        was = service.driver.send(Server.promises.story(id)).details
+        now = PromiseDetails { ..was, reader: "Haig" }
+        _ = service.driver.send(Server.promises.update(id, Edit.of(was, now)))
+      }
+
+      service.driver.post_call(Server.board.show())
+    })
+
+    _ = service.pia.send(Server.account.rename(Edit.of("pia", "Pia")))
   })
 }
 
@@ -97,4 +142,19 @@ fn do_some_work(service: Service, village: Str) {
   (spare, trip) = (service.add_trip(2, [village], hour), service.add_trip(1, [village], hour))
   _ = service.coordinator.send(Server.trips.update(trip.id, Edit.of(trip.plan, trip.plan)))
   service.coordinator.send(Server.trips.cancel(Seen.of(spare)))
+
+  id = service.promise("Maps for {village}", village)
+  for step in [Step.withdraw, :reopen] { service.driver.send(service.stepping(id, step)) }
+  for step in [Step.take_on, :release, :take_on, :prepare, :unprepare, :prepare] {
+    service.pia.send(service.stepping(id, step))
+  }
+
+  leaving = service.add_trip(1, [village], hour - 10)
+  service.pia.send(service.loading(id, leaving))
+  service.pia.send(service.stepping(id, :unload))
+  service.pia.send(service.loading(id, leaving))
+  service.depart(leaving)
+  for step in [Step.deliver, :undeliver, :bring_back] {
+    service.driver.send(service.stepping(id, step))
+  }
 }

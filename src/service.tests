@@ -74,10 +74,15 @@ pub fn Service.loading(self, id: Str, trip: SeenTrip) -> ExportCall<()> {
   Server.work.load(Seen.of(@job(id).job), trip.id)
 }
 
+// Has Pia claim a job and prepare it.
+pub fn Service.prepare(self, id: Str) {
+  for step in [Step.take_on, Step.prepare] { @pia.send(@stepping(id, step)) }
+}
+
 // Returns the id of a new job that Pia has prepared.
 pub fn Service.prepared(self, title: Str, stop_name: Str, reader: Str = "") -> Text {
   id = @promise(title, stop_name, reader)
-  for step in [Step.take_on, Step.prepare] { @pia.send(@stepping(id, step)) }
+  @prepare(id)
   id
 }
 
