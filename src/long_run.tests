@@ -1,0 +1,306 @@
+// Four people take a long run of mixed actions over several days, on the server and on the model in
+// model.tests. The two have to accept the same actions, and then show the same things.
+import calls { Edit, ExportCall, Seen }
+import random
+import time { Date }
+import extra/data_table { Query }
+import server/scenarios { TestClient, kill, move_clock, start }
+import ../share/stage { Step }
+import ./board
+import ./jobs { ListedJob }
+import ./ledger
+import ./main { play }
+import ./model { Action, Model, Person, Progress, Village, day_of }
+import ./promises { PromiseDetails }
+import ./service { Service, march, open_service }
+import ./stops
+import ./trips { Plan, SeenTrip }
+import ./van
+
+with scenarios
+
+const turns = 150
+
+test "the server agrees with a plain model, over a long run of mixed actions" (seed: u64) {
+  set_time_limit(5m)
+  play(() => { _ = long_run(seed) })
+}
+
+test "long runs reach every kind of action, and have each refused" {
+  set_time_limit(5m)
+  play(() => {
+    outcomes = long_run(1, 600)
+    kinds = Step.all.map(it => Text(it.name))
+      + ["promise", "move_promise", "load", "add_trip", "replan", "cancel", "depart"]
+    for kind in kinds {
+      expect outcomes.has((kind, true)) and outcomes.has((kind, false))
+    }
+  })
+}
+
+// Returns the kinds of action that were tried, each with whether it was accepted.
+fn long_run(seed: u64, length: Int = turns) -> Set<(Text, Bool)> {
+  var rng = random.new(seed), run = Run { service: open_service() }, outcomes = Set<(Text, Bool)>()
+  for _ in 0..length {
+    if rng.below(8) == 0 {
+      hours = 1 + rng.below(12)
+      move_clock(1h * hours)
+      run.model.hour += hours
+    }
+
+    if rng.below(100) == 0 {
+      kill()
+      start([])
+    }
+
+    (who, action) = choose(edit rng, run.model)
+    is_accepted = run.send(who, action)
+    expect (who, action, is_accepted) == (who, action, run.model.act(who, action))
+    outcomes.add((kind_of(action), is_accepted))
+    run.compare(Person.all[rng.below(4)])
+  }
+
+  run.compare_histories()
+  outcomes
+}
+
+fn kind_of(action: Action) -> Text {
+  match action {
+    :promise(_) => "promise"
+    :move_promise(_, _) => "move_promise"
+    :step(_, name) => name
+    :load(_, _) => "load"
+    :add_trip(_, _) => "add_trip"
+    :replan(_, _, _) => "replan"
+    :cancel(_) => "cancel"
+    :depart(_) => "depart"
+  }
+}
+
+// ## Choosing what happens
+
+// Most actions that are drawn blindly are refused, so this usually looks for one that isn't.
+fn choose(edit rng: random.Rng, model: Model) -> (Person, Action) {
+  (kind, tries) = (rng.below(30), if rng.below(4) == 0 { 0 } else { 60 })
+  for _ in 0..tries {
+    (who, action) = (Person.all[rng.below(4)], draw(edit rng, model, kind))
+    if model.accepts(who, action) { return (who, action) }
+  }
+
+  (Person.all[rng.below(4)], draw(edit rng, model, kind))
+}
+
+// Steps forward are the likeliest, so that jobs get as far as being delivered.
+const weighted_steps: List<Text> = [
+  "take_on", "take_on", "take_on", "prepare", "prepare", "prepare", "deliver", "release",
+  "unprepare", "unload", "bring_back", "undeliver", "withdraw", "reopen",
+]
+
+fn draw(edit rng: random.Rng, model: Model, kind: Int) -> Action {
+  (village, hour) = (Village.all[rng.below(4)], model.hour - 12 + rng.below(72))
+  route = List.filled_by(rng.below(4), _ => Village.all[rng.below(4)])
+  if kind < 3 or model.trips.is_empty() { return :add_trip(hour, route) }
+  if kind < 6 or model.jobs.is_empty() { return :promise(village) }
+  (job, trip) = (rng.below(model.jobs.size), rng.below(model.trips.size))
+  match kind {
+    6 => :move_promise(job, village)
+    7 | 8 => :replan(trip, hour, route)
+    9 => :cancel(trip)
+    10 | 11 => :depart(trip)
+    12..=15 => :load(job, trip)
+    else => :step(job, weighted_steps[kind - 16])
+  }
+}
+
+// ## Acting on the server
+
+// The server's jobs and trips are listed in the model's order.
+data Run {
+  service: Service,
+  model: Model = Model {},
+  job_ids: List<Text> = [],
+  trips: List<SeenTrip> = [],
+}
+
+table stop_name(village: Village) -> Str {
+  :ashby => "Ashby"
+  :brook => "Brook"
+  :carr  => "Carr"
+  :dale  => "Dale"
+}
+
+table name_of(person: Person) -> Str {
+  :coordinator => "Coordinator"
+  :dai         => "dai"
+  :pia         => "pia"
+  :omar        => "omar"
+}
+
+fn Run.client(self, who: Person) -> TestClient {
+  match who {
+    :coordinator => @service.coordinator
+    :dai => @service.driver
+    :pia => @service.pia
+    :omar => @service.omar
+  }
+}
+
+fn date_of(hour: Int) -> Date { march(1 + day_of(hour)) }
+
+fn Run.plan(self, hour: Int, route: [Village]) -> Plan {
+  @service.plan(1 + day_of(hour), route.map(stop_name), hour.floor_mod(24))
+}
+
+// Returns whether the server accepted it. A refusal has to be deliberate, and not a broken rule.
+fn Run.send(edit self, who: Person, action: Action) -> Bool {
+  @try_to_send(@client(who), action) catch refusal {
+    expect refusal.kind is :invalid | :forbidden | :not_found
+    return false
+  }
+
+  true
+}
+
+fn Run.try_to_send(edit self, client: TestClient, action: Action) {
+  match action {
+    :promise(village) => {
+      (stop_id, title) = (@service.stop_id(stop_name(village)), "Box {@job_ids.size}")
+      details = PromiseDetails { stop_id, title, reader: "Reader {@job_ids.size}" }
+      @job_ids.push(client.send(Server.promises.record(details)))
+    }
+    :move_promise(job, to) => {
+      was = client.send(Server.promises.story(@job_ids[job])).details
+      now = PromiseDetails { ..was, stop_id: @service.stop_id(stop_name(to)) }
+      _ = client.send(Server.promises.update(@job_ids[job], Edit.of(was, now)))
+    }
+    :step(job, name) =>
+      client.send(@service.stepping(@job_ids[job], Step.from_name(name) else never))
+    :load(job, trip) => client.send(@service.loading(@job_ids[job], @trips[trip]))
+    :add_trip(hour, route) => {
+      plan = @plan(hour, route)
+      @trips.push(SeenTrip { id: client.send(Server.trips.add(plan))[0], plan })
+    }
+    :replan(trip, hour, route) => {
+      change = Edit.of(@trips[trip].plan, @plan(hour, route))
+      @trips[trip].plan = client.send(Server.trips.update(@trips[trip].id, change))
+    }
+    :cancel(trip) => client.send(Server.trips.cancel(Seen.of(@trips[trip])))
+    :depart(trip) => client.send(Server.van.depart(Seen.of(@trips[trip])))
+  }
+}
+
+// ## Comparing
+
+fn Run.compare(self, who: Person) {
+  @compare_board(who)
+  @compare_van(who)
+  @compare_lists(who)
+}
+
+fn Run.compare_board(self, who: Person) {
+  shown = @client(who).send(Server.board.show())
+  planned = @model.timetable().filter(trip => @model.is_planned(trip))
+  busy = planned.filter(trip => {
+    @model.is_coming(trip) and @model.due_on(trip).size + @aboard(trip).size > 0
+  })
+
+  expect shown.deadlines.map(it => it.listed.trip) == busy.map(trip => @trips[trip])
+  expect shown.lapsed.map(it => it.trip)
+    == planned.filter(trip => not @model.is_coming(trip)).map(trip => @trips[trip])
+  @compare_jobs(who, shown.stranded, @model.due_on(none))
+  for i, trip in busy {
+    @compare_jobs(who, shown.deadlines[i].waiting, @model.due_on(trip))
+    @compare_jobs(who, shown.deadlines[i].on_board, @aboard(trip))
+  }
+}
+
+fn Run.aboard(self, trip: Int) -> List<Int> {
+  @model.jobs_where(it => it.progress == :aboard(trip))
+}
+
+fn Run.compare_van(self, who: Person) {
+  (shown, expected) = (@client(who).send(Server.van.round()).manifests, @model.on_the_van())
+  expect shown.map(it => it.listed.trip) == expected.map(trip => @trips[trip])
+  for i, trip in expected {
+    route = @model.trips[trip].route
+    expect shown[i].stops.map(it => it.name) == route.map(it => Text(stop_name(it)))
+    for j, village in route {
+      cargo = @model.jobs_where(it => {
+        it.village == village
+          and (it.progress == :aboard(trip) or it.progress == :handed_over(trip))
+      })
+
+      due = @model.due_on(trip).filter(job => @model.jobs[job].village == village)
+      @compare_jobs(who, shown[i].stops[j].cargo, cargo)
+      @compare_jobs(who, shown[i].stops[j].at_depot, due)
+    }
+  }
+}
+
+// The timetable, the stops and the ledger.
+fn Run.compare_lists(self, who: Person) {
+  (timetable, all_trips) = (@client(who).send(Server.trips.timetable()), @model.timetable())
+  var departed = all_trips.filter(trip => @model.trips[trip].has_left).reversed()
+  departed.truncate(10)
+  expect (timetable.at_depot + timetable.departed).map(it => (it.trip, it.on_board, it.delivered))
+    == (all_trips.filter(trip => @model.is_planned(trip)) + departed).map(trip => {
+      delivered = @model.jobs.count(it => it.progress == :handed_over(trip))
+      (@trips[trip], @aboard(trip).size, delivered)
+    })
+
+  all_stops = @client(who).send(Server.stops.list())
+  for i, village in Village.all {
+    visits =
+      @model.visits(village).map(trip => day_of(@model.trips[trip].hour) - day_of(@model.hour))
+    expect all_stops[i].days_to_visits == visits
+    expect all_stops[i].next_visit == @deadline(village)
+    expect all_stops[i].extra_days == @model.extra_days(village)
+    expect all_stops[i].jobs_waiting
+      == @model.jobs.count(it => it.village == village and it.progress.is_at_depot())
+  }
+
+  entries = @client(who).send(Server.ledger.search(Query { sort: "promised", page_size: 100 })).rows
+  expect entries.map(it => it.id) == @job_ids
+  for i, job in @model.jobs {
+    deadline = if job.progress.is_at_depot() { @deadline(job.village) } else { none }
+    expect entries[i].deadline == deadline and entries[i].reader == reader_of(i, who)
+    expect entries[i].standing.name == match job.progress {
+      :aboard(_) => "on_board"
+      :handed_over(_) => "delivered"
+      :dropped => "withdrawn"
+      else => if deadline is none { "stranded" } else { "waiting" }
+    }
+  }
+}
+
+fn Run.deadline(self, village: Village) -> Date? {
+  date_of(@model.trips[try @model.visits(village).first()].hour)
+}
+
+fn reader_of(job: Int, who: Person) -> Text {
+  if who is :pia | :omar { "" } else { "Reader {job}" }
+}
+
+fn Run.compare_jobs(self, who: Person, shown: [ListedJob], expected: [Int]) {
+  expect shown.map(it => it.job.id) == expected.map(job => @job_ids[job])
+  for i, number in expected {
+    (listed, job) = (shown[i], @model.jobs[number])
+    expect listed.stop_name == stop_name(job.village) and listed.reader == reader_of(number, who)
+    expect listed.promised_on == date_of(job.promised_hour) and listed.times_missed == job.misses
+    expect listed.visits.next?.date == @deadline(job.village)
+    expect listed.visits.extra_days() == @model.extra_days(job.village)
+    expect listed.holder == if job.progress is :held(holder) { Text(name_of(holder)) } else { none }
+    expect listed.is_mine == (job.progress == :held(who))
+    expect listed.may_load == (job.progress is :ready and who is not :dai)
+    expect listed.steps
+      == Step.all.filter(step => @model.after_step(who, job.progress, step.name) is not none)
+  }
+}
+
+fn Run.compare_histories(self) {
+  for i, job in @model.jobs {
+    story = @service.coordinator.send(Server.promises.story(@job_ids[i]))
+    @compare_jobs(:coordinator, [story.listed], [i])
+    expect story.history.map(line => line.who) == job.authors.map(who => Text(name_of(who)))
+  }
+}
