@@ -1,7 +1,8 @@
-import test_tabs { css }
+import test_tabs { css, role }
 import server/scenarios { becomes_true, wait }
+import ./account { signed_in }
 import ./main { play }
-import ./service { open_service }
+import ./service { midweek, open_service }
 
 with scenarios
 
@@ -59,6 +60,7 @@ test "a job is claimed, prepared, loaded, and moved to the following trip" with 
     wait(45s)
     for button in ["Mark prepared: Maps", "Load: Maps"] { tab.click(button) }
     expect tab.texts(css(".loading")) == ["1 of 1 on board"]
+    expect tab.is_visible("“Maps” is on board for Tue, Mar 2.")
     for button in ["More: Maps", "Unload", "More: Maps", "Load for Mar 9 instead"] {
       tab.click(button)
     }
@@ -81,6 +83,7 @@ test "someone who presses Load just as the van leaves is told, and sees the new 
       5s,
       () => tab.is_visible("Trip 1 has already departed, so this wasn't loaded."),
     )
+    expect not tab.screen().contains("is on board for")
     expect becomes_true(15s, () => tab.is_visible("Load for Mar 15"))
     expect tab.texts(css(".missed")) == ["missed 1 trip"]
   })
@@ -98,5 +101,69 @@ test "a board that's left open overnight warns of a trip that nobody marked depa
     wait(4m)
     expect tab.has_text(css(".alert.warning"), "was never marked departed, and has 1 job on board")
     expect tab.texts(css("#stranded .job-title")) == ["Poems"]
+  })
+}
+
+test "the board's totals, warnings, cards and rows are right, in a busy week" with test_tabs {
+  play(() => {
+    tab = midweek().coordinator.open_tab("/")
+    expect tab.texts(css(".stats dd")) == ["4", "0", "1", "2"]
+    [lapsed, stranded] = tab.texts(css(".alert")) else panic("there should be two warnings")
+    expect lapsed.starts_with("Trip 2 on Tue, Mar 2 was never marked departed, and has 1 job")
+    expect stranded == "3 jobs are stranded. No coming trip visits Dale or Eyam."
+
+    expect tab.texts(css(".date-stamp b")) == ["3", "10"]
+    expect tab.texts(css("h2"))[0] == "Trip 3, today at 2:00 PM"
+    expect tab.texts(css("article hgroup p"))[..2]
+      == ["Due out in 4 hours · Brook → Ashby → Carr", "Ashby"]
+    expect tab.attribute(css("article:first-of-type progress"), "value") == "1"
+
+    expect tab.texts(css(".job-title"))[..4] == ["Atlas", "Mysteries", "Westerns", "Sagas"]
+    expect tab.texts(css(".job-text small"))[..3] == [
+      "Brook · promised Mar 1 · missed 2 trips",
+      "Ashby · for Mrs. Pryce · promised Mar 2",
+      "Large print",
+    ]
+    expect tab.texts(css(".job-stage"))[..3] == ["Prepared", "Unclaimed", "On board"]
+    expect tab.attribute(css(".long .wait-bar > span"), "style")?.contains("100%") == true
+    expect tab.texts(css(".settled .badge")) == ["A trip goes sooner, on Mar 3"]
+
+    expect not tab.is_visible("None of these match the filter.")
+    tab.click("Unclaimed")
+    expect tab.texts(css(".segmented [aria-pressed=true]")) == ["Unclaimed"]
+    expect tab.count(css(".job", text: "None of these match the filter.")) == 1
+    tab.click("Mysteries")
+    expect tab.texts(css("h1")) == ["Mysteries"]
+  })
+}
+
+test "the board offers each person just their own steps" with test_tabs {
+  play(() => {
+    service = open_service()
+    for day in [2, 9] { _ = service.add_trip(day, ["Ashby"]) }
+    _ = service.prepared("Maps", "Ashby", reader: "Mr. Roy")
+    service.pia.send(service.stepping(service.promise("Poems", "Ashby"), :take_on))
+
+    depot = service.pia.open_tab("/depot")
+    expect depot.texts(css(".job-buttons > button:not(.icon)"))
+      == ["Load for Mar 2", "Mark prepared"]
+    depot.click("More: Poems")
+    expect depot.texts(role(:menuitem)) == ["Release"]
+    expect not depot.received_text().contains("Roy")
+
+    van = service.driver.open_tab("/depot")
+    expect van.count(css(".job-buttons > button:not(.icon)")) == 0
+    van.click("More: Maps")
+    expect van.texts(role(:menuitem)) == ["Withdraw"]
+  })
+}
+
+test "the board says how to begin, and doesn't call stranded work nothing" with test_tabs {
+  play(() => {
+    tab = signed_in("admin").open_tab("/depot")
+    expect tab.has_text(css(".empty"), "To begin, a coordinator adds the stops")
+    _ = open_service().promise("Maps", "Ashby")
+    expect becomes_true(15s, () => tab.is_visible("Maps"))
+    expect tab.count(css(".empty")) == 0
   })
 }

@@ -1,8 +1,8 @@
 // A small bookmobile service for scenes to start from. A scene begins on Monday, March 1, 2027,
 // just after 09:00.
-import calls { ExportCall, Seen }
+import calls { Edit, ExportCall, Seen }
 import time { Date, TimeOfDay }
-import server/scenarios { TestClient }
+import server/scenarios { TestClient, move_clock }
 import ../share/stage { Step }
 import ./account { signed_in }
 import ./jobs { ListedJob }
@@ -93,6 +93,44 @@ pub fn Service.loaded(self, title: Str, stop_name: Str, trip: SeenTrip, reader: 
 }
 
 pub fn Service.depart(self, trip: SeenTrip) { @driver.send(Server.van.depart(Seen.of(trip))) }
+
+// Plays the service's first days, up to just after 09:00 on Wednesday, March 3. It leaves jobs and
+// trips in every state, with figures that differ, so that a screen can't mix two up unnoticed.
+pub fn midweek() -> Service {
+  service = open_service()
+  ashby = StopDetails { name: "Ashby", place: "" }
+  parking = Edit.of(ashby, StopDetails { ..ashby, place: "By the hall" })
+  _ = service.coordinator.send(Server.stops.update(service.stop_id("Ashby"), parking))
+  (monday, tuesday) = (service.add_trip(1, ["Ashby", "Brook"]), service.add_trip(2, ["Brook"]))
+  forgotten = service.add_trip(2, ["Carr"], hour: 15)
+  today = service.add_trip(3, ["Brook", "Ashby", "Carr"], hour: 14)
+  (next_week, _) = (service.add_trip(10, ["Ashby"]), service.add_trip(59, ["Brook"]))
+
+  maps = service.loaded("Maps", "Ashby", monday, reader: "Mr. Roy")
+  for title in ["Poems", "Plays"] { _ = service.loaded(title, "Ashby", monday) }
+  atlas = service.loaded("Atlas", "Brook", monday)
+  service.depart(monday)
+  service.driver.send(service.stepping(maps, :deliver))
+  service.driver.send(service.stepping(atlas, :bring_back))
+  move_clock(24h)
+
+  service.depart(tuesday)
+  _ = service.loaded("Diaries", "Carr", forgotten)
+  _ = service.loaded("Westerns", "Ashby", today)
+  _ = service.loaded("Sagas", "Ashby", next_week)
+  _ = service.driver.send(Server.promises.record(PromiseDetails {
+    stop_id: service.stop_id("Ashby"),
+    title: "Mysteries",
+    note: "Large print",
+    reader: "Mrs. Pryce",
+  }))
+  for (title, stop) in [("Hymns", "Eyam"), ("Comics", "Dale"), ("Songs", "Eyam")] {
+    _ = service.promise(title, stop)
+  }
+
+  move_clock(24h)
+  service
+}
 
 // Returns what the person is told, or "" if their call works.
 pub fn refusal(person: TestClient, call: ExportCall<()>) -> Text {

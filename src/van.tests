@@ -2,7 +2,7 @@ import calls { Edit }
 import test_tabs { css }
 import server/scenarios { wait }
 import ./main { play, play_in_zone }
-import ./service { open_service, refusal }
+import ./service { midweek, open_service, refusal }
 
 test "a trip can't depart before its day or twice, and is then fixed" with scenarios {
   play(() => {
@@ -119,6 +119,7 @@ test "a promise that's typed with no signal stays in the form, and is saved once
     tab.type("What did you promise?", "Comics")
     tab.type("Stop", "Carr")
     tab.click("Save")
+    expect not tab.is_visible("The depot has your promise.")
     wait(1m)
     expect tab.value("What did you promise?") == "Comics"
     tab.set_network(:ok)
@@ -127,5 +128,66 @@ test "a promise that's typed with no signal stays in the form, and is saved once
     expect service.pia.send(Server.board.show()).stranded.map(it => it.stop_name) == ["Carr"]
     tab.click("Record a promise")
     expect tab.value("What did you promise?") == ""
+  })
+}
+
+test "the van's screen has each trip's stops and jobs, in a busy week" with scenarios, test_tabs {
+  play(() => {
+    service = midweek()
+    tab = service.driver.open_tab("/van")
+    expect tab.texts(css("h2")) == [
+      "Trip 1, Mon, Mar 1 at 10:00 AM",
+      "Trip 2, Tue, Mar 2 at 3:00 PM",
+      "Trip 3, today at 2:00 PM",
+    ]
+    expect tab.texts(css(".summary"))[0] == "Departed · 1 delivered, 2 to go"
+    expect tab.texts(css(".route-stop small"))[0] == "By the hall"
+    expect tab.texts(css(".job-stage"))[..3] == ["Delivered", "On board", "On board"]
+    expect tab.texts(css(".wait"))
+      == ["+56 days if missed, to Apr 28", "+7 days if missed, to Mar 10"]
+    expect tab.count(css(".job", text: "Nothing to hand over.")) == 2
+
+    depot = service.pia.open_tab("/van")
+    expect not depot.screen().contains("Record a promise") and not depot.is_visible("Mark departed")
+  })
+}
+
+test "a trip only departs once the driver has said yes" with scenarios, test_tabs {
+  play(() => {
+    service = open_service()
+    _ = service.add_trip(1, ["Ashby"])
+    tab = service.driver.open_tab("/van")
+    tab.click("Mark departed")
+    expect tab.has_text(css("dialog"), "No job is waiting for this trip.")
+    tab.click("Not yet")
+    expect tab.texts(css(".summary")) == ["0 on board, 0 still at the depot"]
+    expect not tab.is_visible("No more trips are planned.")
+
+    for button in ["Mark departed", "Yes, it has left"] { tab.click(button) }
+    expect tab.texts(css(".summary")) == ["Departed · 0 delivered, 0 to go"]
+    expect tab.is_visible("No more trips are planned.")
+  })
+}
+
+test "the form sends the note to the depot, and keeps the reader's name from it"
+    with scenarios, test_tabs {
+  play(() => {
+    service = open_service()
+    tab = service.driver.open_tab("/van")
+    for (title, button) in [("Poems", "Cancel"), ("Maps", "Save")] {
+      tab.click("Record a promise")
+      tab.type("What did you promise?", title)
+      tab.type("Stop", "Carr")
+      tab.type(css("input[autocomplete=off]"), "Mr. Roy")
+      tab.type("Note for the depot", "Large print")
+      tab.click(button)
+    }
+
+    expect tab.is_visible("The depot has your promise.")
+    shown = service.driver.send(Server.board.show()).stranded
+    expect shown.map(it => (it.job.promise.title, it.job.promise.note, it.reader))
+      == [("Maps", "Large print", "Mr. Roy")]
+    depot = service.pia.open_tab("/depot")
+    expect depot.is_visible("Large print") and not depot.received_text().contains("Roy")
   })
 }
