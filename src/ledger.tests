@@ -1,7 +1,7 @@
-import test_tabs { css }
+import test_tabs { css, role }
 import server/scenarios { wait }
 import ./main { play }
-import ./service { open_service }
+import ./service { midweek, open_service }
 
 test "the ledger says where each promise stands, newest first" with scenarios, test_tabs {
   play(() => {
@@ -30,5 +30,27 @@ test "the ledger says where each promise stands, newest first" with scenarios, t
     second_page =
       service.pia.send(Server.ledger.search(Query { sort: "title", page: 2, page_size: 2 }))
     expect second_page.rows.map(it => it.title) == ["Maps", "Plays"] and second_page.total == 5
+  })
+}
+
+test "the ledger's rows can be read, sorted, filtered and paged" with scenarios, test_tabs {
+  play(() => {
+    tab = midweek().driver.open_tab("/promises?page_size=10")
+    expect tab.texts(css("tbody tr:nth-child(4) td"))
+      == ["Mysteries for Mrs. Pryce", "Ashby", "Mar 2, 2027", "At the depot", "Wed, Mar 3"]
+    expect tab.is_visible("1–10 of 11")
+    tab.click("Next page")
+    expect tab.texts(css("td a")) == ["Maps"]
+
+    tab.click("Promise")
+    expect tab.texts(css("td a"))[..3] == ["Atlas", "Comics", "Diaries"]
+    tab.click("Stop")
+    expect tab.texts(css("td:nth-child(2)"))[5..] == ["Ashby", "Brook", "Carr", "Dale", "Eyam"]
+    tab.click("Status")
+    expect tab.texts(css("td a"))[..5] == ["Hymns", "Comics", "Songs", "Atlas", "Mysteries"]
+
+    tab.click("Filter by Status")
+    tab.click(role(:checkbox, "At the depot"))
+    expect tab.texts(css("td a")) == ["Atlas", "Mysteries"]
   })
 }

@@ -1,8 +1,9 @@
 import calls { Seen }
 import test_tabs { css }
-import server/scenarios { kill, start, wait }
+import server/scenarios { kill, move_clock, start, wait }
+import ../share/stage { Step }
 import ./main { play }
-import ./service { march, open_service }
+import ./service { march, midweek, open_service }
 import ./trips
 
 test "a job's deadline follows the timetable, and the calendar" with scenarios {
@@ -84,6 +85,7 @@ test "a promise's screen has its deadline and history, and the driver can move i
     ]
 
     tab.click("Edit")
+    expect tab.has_text(css("dialog"), "the depot will prepare it again.")
     tab.type("Stop", "Brook")
     expect tab.is_visible("No trip to Brook is planned yet, so this will be stranded.")
     tab.click("Save")
@@ -98,5 +100,73 @@ test "a promise's screen has its deadline and history, and the driver can move i
       "dai changed the promise",
       "dai withdrew the promise",
     ]
+  })
+}
+
+test "a promise's screen shows its note or its trip, and only the van's crew may edit it"
+    with scenarios, test_tabs {
+  play(() => {
+    service = midweek()
+    tab = service.pia.open_tab("/promises")
+    tab.click("Mysteries")
+    expect tab.is_visible("Promised at Ashby on Tue, Mar 2") and not tab.is_visible("Edit")
+    expect tab.texts(css("dd")) == [
+      "Unclaimed",
+      "The van leaves today at 2:00 PM",
+      "+7 days if missed, to Mar 10",
+      "Large print",
+    ]
+
+    tab.back()
+    tab.click("Sagas")
+    expect tab.texts(css("dd")) == ["On board", "Wed, Mar 10 at 10:00 AM"]
+  })
+}
+
+test "a promise's history tells each thing that happened, and when" with scenarios, test_tabs {
+  play(() => {
+    service = open_service()
+    (first, second) = (service.add_trip(2, ["Ashby"]), service.add_trip(3, ["Ashby"]))
+    (spare, id) = (service.add_trip(4, ["Ashby"]), service.promise("Maps", "Ashby"))
+    for step in [Step.withdraw, :reopen] { service.driver.send(service.stepping(id, step)) }
+    for step in [Step.take_on, :release, :take_on, :prepare, :unprepare, :prepare] {
+      service.omar.send(service.stepping(id, step))
+    }
+
+    service.pia.send(service.loading(id, first))
+    service.pia.send(service.stepping(id, :unload))
+    service.pia.send(service.loading(id, spare))
+    service.coordinator.send(Server.trips.cancel(Seen.of(spare)))
+    move_clock(50h)
+    service.depart(first)
+    service.pia.send(service.loading(id, second))
+    service.depart(second)
+    for step in [Step.deliver, :undeliver, :bring_back] {
+      service.driver.send(service.stepping(id, step))
+    }
+
+    tab = service.pia.open_tab("/promises/{id}")
+    expect tab.texts(css(".history span")) == [
+      "dai made the promise",
+      "dai withdrew the promise",
+      "dai reopened the promise",
+      "omar claimed it",
+      "omar released it",
+      "omar claimed it",
+      "omar prepared it",
+      "omar took it back for more work",
+      "omar prepared it",
+      "pia loaded it for Tue, Mar 2",
+      "pia unloaded it",
+      "pia loaded it for Thu, Mar 4",
+      "Coordinator changed the timetable, which took it off its trip",
+      "The trip on Tue, Mar 2 left without it",
+      "pia loaded it for Wed, Mar 3",
+      "dai delivered it",
+      "dai undid the delivery",
+      "dai brought it back undelivered",
+    ]
+    expect tab.texts(css(".history small"))[12..14]
+      == ["Mar 1, 2027 at 9:00 AM", "Mar 3, 2027 at 11:00 AM"]
   })
 }
