@@ -1,9 +1,11 @@
 // Scenes get their users from `signed_in`, and from `invited` in people.tests.
-import test_tabs { BrowserTab, open_tab }
+import test_tabs { BrowserTab, css, open_tab }
 import server/scenarios {
   Checkpoint, Reply, TestClient, anonymous, as_user, becomes_true, checkpoint, last_as_reply,
 }
+import ../share/roles { Role }
 import ./main { play }
+import ./people
 import ./people { invited }
 
 // Returns the code in the newest mail to them, which starts with a link that ends in it.
@@ -46,5 +48,27 @@ test "the first coordinator gives their own name" with scenarios, test_tabs {
     tab.type("Your name", "Ines")
     tab.click("Change name")
     expect tab.has_text("Account menu", "Ines")
+  })
+}
+
+test "each person starts where their work is, and can sign out" with scenarios, test_tabs {
+  play(() => {
+    (role, home) = each((Role.depot, "Depot"), (Role.driver, "Van"), (Role.coordinator, "Depot"))
+    tab = invited("ann", role).0.open_tab("/")
+    expect tab.texts(css("nav [aria-current=page]")) == [home]
+    tab.click("Account menu")
+    expect tab.is_visible("People") == (role is :coordinator)
+    tab.click("Sign out")
+    expect tab.is_visible("Forgot your password?") and not tab.is_visible("Account menu")
+  })
+}
+
+test "an open screen is hidden once its owner has been disabled" with scenarios, test_tabs {
+  play(() => {
+    (ann, id) = invited("ann")
+    tab = ann.open_tab("/depot")
+    signed_in("admin").send(Server.people.set_disabled(id, true))
+    expect becomes_true(2m, () => tab.is_visible("Your session has ended."))
+    expect not tab.is_visible("At the depot")
   })
 }

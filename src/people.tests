@@ -1,4 +1,4 @@
-import test_tabs { open_tab }
+import test_tabs { css, open_tab }
 import server/scenarios { TestClient, anonymous, checkpoint }
 import ./account { mailed_code, signed_in }
 import ./main { play }
@@ -58,5 +58,22 @@ test "a coordinator can disable another, even the first, but not themselves" wit
     ann.send(Server.people.set_disabled(id_of(ann, "admin"), true))
     expect first.send(Server.people.list()) fails e and e.kind is :signed_out
     expect ann.send(Server.people.set_disabled(ann_id, true)) fails e and e.kind is :forbidden
+  })
+}
+
+test "the list of people shows who is invited or disabled, and each can be undone"
+    with scenarios, test_tabs {
+  play(() => {
+    (_, admin) = (invited("ann", :driver), signed_in("admin"))
+    admin.send(Server.people.invite("bo", "bo@example.com", :depot))
+    tab = admin.open_tab("/people")
+    expect not tab.is_visible("Change admin@example.com")
+    for button in ["Change ann@example.com", "Disable"] { tab.click(button) }
+    expect tab.texts(css(".list .badge"))
+      == ["Coordinator", "Disabled", "Driver", "Invited", "Depot staff"]
+
+    for button in ["Change ann@example.com", "Enable"] { tab.click(button) }
+    for button in ["Change bo@example.com", "Withdraw the invitation"] { tab.click(button) }
+    expect tab.texts(css(".list .badge")) == ["Coordinator", "Driver"]
   })
 }

@@ -2,7 +2,7 @@ import test_tabs { css }
 import server/scenarios
 import ./account { signed_in }
 import ./main { play }
-import ./service { open_service, refusal }
+import ./service { midweek, open_service, refusal }
 
 test "a coordinator adds stops, but not the same one twice" with scenarios, test_tabs {
   play(() => {
@@ -53,5 +53,25 @@ test "a stop can be renamed, and is only removed while nothing uses it" with sce
     tab.click("Save")
     expect tab.texts(css(".stop-name")) == ["Brook", "Dale", "Eyam", "Great Ashby"]
     expect service.job(maps).stop_name == "Great Ashby"
+  })
+}
+
+test "the stops' screen warns of stranded villages, and a new name keeps the parking place"
+    with scenarios, test_tabs {
+  play(() => {
+    service = midweek()
+    _ = service.coordinator.send(Server.stops.add(StopDetails { name: "Fenwick", place: "" }))
+    expect not service.driver.open_tab("/stops").is_visible("Add a stop")
+
+    tab = service.coordinator.open_tab("/stops")
+    expect tab.count(css(".badge")) == 3 and tab.count(css(".badge.danger")) == 2
+    expect tab.attribute(css("tr:nth-child(2) .outlook"), "aria-label") == "2 visits"
+    expect not tab.is_visible("Remove Carr")
+    for button in ["Remove Fenwick", "Cancel", "Edit Ashby"] { tab.click(button) }
+    tab.type("Village", "Ashby Green")
+    tab.click("Save")
+    expect tab.texts(css(".stop-name"))
+      == ["Ashby Green", "Brook", "Carr", "Dale", "Eyam", "Fenwick"]
+    expect tab.texts(css(".village small"))[0] == "By the hall"
   })
 }

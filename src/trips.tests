@@ -1,7 +1,7 @@
 import test_tabs { css, role }
 import server/scenarios { wait }
 import ./main { play }
-import ./service { march, open_service }
+import ./service { march, midweek, open_service }
 
 test "a trip that makes no sense is refused, and the coordinator is told why" with scenarios {
   play(() => {
@@ -103,5 +103,47 @@ test "a coordinator plans a repeating trip, edits one and cancels another"
     tab.click("Save")
     expect tab.texts(css(".route")) == ["Ashby → Carr", "Ashby"]
     expect service.driver.open_tab("/trips").count(css("main button")) == 0
+  })
+}
+
+test "the timetable says what each trip carries, and a departed one has no buttons"
+    with scenarios, test_tabs {
+  play(() => {
+    tab = midweek().coordinator.open_tab("/trips")
+    expect tab.texts(css("#planned .badge"))
+      == ["Never marked departed", "1 on board", "1 on board", "1 on board"]
+    expect tab.texts(css("#departed .when")) == ["Tue, Mar 2 at 10:00 AM", "Mon, Mar 1 at 10:00 AM"]
+    expect tab.texts(css("#departed .badge")) == ["2 on board", "1 delivered"]
+    expect tab.count(css("#departed button")) == 0
+
+    for button in ["Cancel Trip 10 on Wed, Mar 10", "Keep it", "Edit Trip 10 on Wed, Mar 10"] {
+      tab.click(button)
+    }
+
+    expect tab.has_text(css("dialog"), "the jobs loaded for it go back to the depot")
+    tab.type("Add a stop", "a")
+    expect tab.texts(role(:option)) == ["Carr", "Dale", "Eyam"]
+  })
+}
+
+test "a trip is added once, unless the coordinator says how to repeat it"
+    with scenarios, test_tabs {
+  play(() => {
+    tab = open_service().coordinator.open_tab("/trips")
+    tab.click("Add a trip")
+    tab.type("Name", "Hills")
+    tab.type("Date", "2027-03-04")
+    tab.type("Leaves the depot at", "08:30")
+    tab.type("Add a stop", "Carr")
+    tab.click(role(:option, "Carr"))
+    repeats = each(false, true)
+    if repeats {
+      tab.click("Repeat this trip")
+      tab.type("Weeks between trips", "3")
+      tab.type("Trips in all", "2")
+    }
+
+    tab.click("Save")
+    expect tab.texts(css(".date-stamp b")).join(" ") == if repeats { "4 25" } else { "4" }
   })
 }
