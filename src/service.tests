@@ -124,6 +124,7 @@ pub fn midweek() -> Service {
     note: "Large print",
     reader: "Mrs. Pryce",
   }))
+
   for (title, stop) in [("Hymns", "Eyam"), ("Comics", "Dale"), ("Songs", "Eyam")] {
     _ = service.promise(title, stop)
   }

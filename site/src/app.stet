@@ -2,6 +2,10 @@
 // import that file here.
 import calls { CallError }
 import site
+import widgets/dialog
+import ../../src/stops
+import ../../src/trips
+import ../../src/van
 import ./layout { Layout }
 import ./account_screen
 import ./depot_screen
@@ -13,6 +17,11 @@ import ./sign_in { SignInForm }
 import ./stops_screen
 import ./trips_screen
 import ./van_screen
+
+// No screen does what can't be undone until the person has been asked, and has said yes.
+claim before Server.van.depart(_) { dialog.confirm returned true }
+claim before Server.trips.cancel(_) { dialog.confirm returned true }
+claim before Server.stops.remove(_) { dialog.confirm returned true }
 
 // The page's settings, which an ordinary app leaves as they are.
 const config = site.Config {}
