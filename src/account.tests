@@ -72,3 +72,15 @@ test "an open screen is hidden once its owner has been disabled" with scenarios,
     expect not tab.is_visible("At the depot")
   })
 }
+
+test "the page is told each role's duties" with scenarios {
+  play(() => {
+    (role, duties) = each(
+      (Role.depot, "packing"),
+      (Role.driver, "driving"),
+      (Role.coordinator, "packing driving planning"),
+    )
+    me = invited("ann", role).0.send(Server.account.me())
+    expect me.duties.map(it => it.name).join(" ") == duties
+  })
+}

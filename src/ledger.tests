@@ -25,6 +25,9 @@ test "the ledger says where each promise stands, newest first" with scenarios, t
     expect tab.texts(css("td a")) == ["Maps"]
     expect service.pia.send(Server.ledger.search(Query { search: "roy" })).total == 0
 
+    both_words = service.pia.send(Server.ledger.search(Query { search: "eyam plays" }))
+    expect both_words.rows.map(it => it.title) == ["Plays"]
+
     stranded = Query {}.with_filter("standing", "stranded", true)
     expect service.pia.send(Server.ledger.search(stranded)).rows.map(it => it.title) == ["Hymns"]
     second_page =

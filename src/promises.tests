@@ -61,11 +61,12 @@ test "a promise needs a stop that exists, and an edit can't undo another" with s
     expect service.driver.send(Server.promises.update(id, Edit.of(first, nowhere))) fails e
       and e.message == "That stop has been removed."
 
-    (atlas, globe) =
-      (PromiseDetails { ..first, title: "Atlas" }, PromiseDetails { ..first, title: "Globe" })
+    atlas = PromiseDetails { ..first, title: "Atlas", reader: "Mr. Roy" }
+    globe = PromiseDetails { ..first, title: "Globe" }
     _ = service.coordinator.send(Server.promises.update(id, Edit.of(first, atlas)))
     expect service.driver.send(Server.promises.update(id, Edit.of(first, globe))) fails e
       and e.code == "changed_elsewhere"
+    expect service.driver.send(Server.promises.story(id)).details == atlas
   })
 }
 

@@ -47,7 +47,12 @@ test "a stop can be renamed, and is only removed while nothing uses it" with sce
         == "{name} has trips or promises, so it has to stay."
     }
 
+    stale = Seen.of(SeenStop { id: service.stop_id("Dale"), name: "Old Dale" })
+    expect service.coordinator.send(Server.stops.remove(stale)) fails e
+      and e.code == "changed_elsewhere"
+
     tab = service.coordinator.open_tab("/stops")
+    expect not tab.is_visible("Remove Ashby") and not tab.is_visible("Remove Brook")
     for button in ["Remove Carr", "Remove", "Edit Ashby"] { tab.click(button) }
     tab.type("Village", "Great Ashby")
     tab.click("Save")

@@ -34,6 +34,20 @@ test "a repeating trip is added every time or not at all" with scenarios {
   })
 }
 
+test "trips can be planned right up to the limits" with scenarios {
+  play(() => {
+    service = open_service()
+    expect service.coordinator.send(Server.trips.add(service.plan(2, ["Ashby"]), 26, 1)).size == 26
+    expect service.coordinator.send(Server.trips.add(service.plan(3, ["Ashby"]), 2, 12)).size == 2
+    last_day = service.plan(732, ["Ashby"])
+    expect service.coordinator.send(Server.trips.add(last_day, 2, 1)) fails e
+      and e.message == "Trips can be planned up to two years ahead."
+    expect service.coordinator.send(Server.trips.add(last_day)).size == 1
+  })
+}
+
+expect TripCount.of(each(0, 27)) is none and WeeksApart.of(each(0, 13)) is none
+
 test "a screen that's out of date can't edit or cancel a trip" with scenarios {
   play(() => {
     service = open_service()
@@ -55,6 +69,11 @@ test "a trip lapses when its day ends, and can then be moved on but not back" wi
     expect service.pia.send(Server.trips.timetable()).at_depot[0].status is :coming
     wait(1h)
     expect service.pia.send(Server.trips.timetable()).at_depot[0].status is :lapsed
+
+    // Its route can still be corrected, before it's marked departed.
+    rerouted = service.plan(1, ["Ashby", "Brook"])
+    _ = service.coordinator.send(Server.trips.update(trip.id, Edit.of(trip.plan, rerouted)))
+    _ = service.coordinator.send(Server.trips.update(trip.id, Edit.of(rerouted, trip.plan)))
 
     back = Server.trips.update(trip.id, Edit.of(trip.plan, service.plan(0, ["Ashby"])))
     expect service.coordinator.send(back) fails e and e.message == "That day has already passed."

@@ -1,8 +1,11 @@
 import calls { Edit }
 import test_tabs { css }
+import extra/data_table { Query }
 import server/scenarios { wait }
 import ./main { play, play_in_zone }
 import ./service { midweek, open_service, refusal }
+import ./ledger
+import ./promises
 
 test "a trip can't depart before its day or twice, and is then fixed" with scenarios {
   play(() => {
@@ -47,10 +50,24 @@ test "days and departures go by the depot's clock" with scenarios {
     id = service.promise("Maps", "Ashby")
     expect service.job(id).visits.next?.trip_id == tonight.id
     expect service.job(id).promised_on == tonight.plan.date
+    expect service.pia.send(Server.ledger.search(Query {})).rows[0].promised == tonight.plan.date
+    first_line = service.pia.send(Server.promises.story(id)).history[0]
+    expect first_line.date == tonight.plan.date and first_line.time.hour == 23
     expect refusal(service.driver, Server.van.depart(Seen.of(tomorrow))).contains("hasn't come yet")
     wait(1h)
     service.depart(tomorrow)
     expect service.job(id).times_missed == 1 and service.job(id).visits.next is none
+  })
+}
+
+test "a trip at a time that comes twice, as the clocks go back, is due at the first"
+    with scenarios {
+  play_in_zone("GMT0BST,M3.5.0/1,M10.5.0", () => {
+    service = open_service()
+    _ = service.add_trip(245, ["Ashby"], hour: 1)  // October 31
+    _ = service.promise("Maps", "Ashby")
+    due = service.pia.send(Server.board.show()).deadlines[0].leaves_at
+    expect due == time.parse("2027-10-31T00:00:00Z")
   })
 }
 
