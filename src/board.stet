@@ -59,6 +59,8 @@ fn arrange(db: State, viewpoint: Viewpoint) -> Board {
 
     listed = trips.listed(db, id, trip, viewpoint.today)
     waiting = queue.filter(job => job.visits.next?.trip_id == id)
+
+    // This trip's jobs are due on no earlier trip, so none is counted twice.
     prove every job_id: Text {
       times_due_on(queue, timetable[..done + 1], job_id)
         == times_due_on(queue, timetable[..done], job_id) + times_in(waiting, job_id)

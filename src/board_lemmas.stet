@@ -16,11 +16,7 @@ proof fn one_more_trip(queue: [ListedJob], timetable: [(Text, Trip)], done: Int,
     == times_due_on(queue, timetable[..done], id)
       + times_in(queue.filter(job => job.visits.next?.trip_id == timetable[done].0), id)
 
-  if queue.last() is some(last) {
-    prove is_due_on(last, timetable[..done + 1])
-      == (is_due_on(last, timetable[..done]) or last.visits.next?.trip_id == timetable[done].0)
-    one_more_trip(queue[..queue.size - 1], timetable, done, id)
-  }
+  if queue.size > 0 { one_more_trip(queue[..queue.size - 1], timetable, done, id) }
 }
 
 proof fn due_or_stranded(queue: [ListedJob], timetable: [(Text, Trip)], id: Text) {
