@@ -6,6 +6,7 @@ The brief doesn't settle these. Each says what the app does for now.
 - **Where does a job go in the order if no trip follows its next one?** First among that departure's jobs, since the village would wait with no end in sight.
 - **Where do stranded jobs go?** Last, since they have no departure, with a warning at the top of the board.
 - **Is there more than one van?** The app assumes one, so two trips can't leave in the same minute, and any driver may act on any trip.
+- **Has a job missed a trip if it was already loaded for a later one?** No. The board says that a trip goes sooner, but the driver isn't warned of that job on leaving, and no miss is counted.
 - **May the coordinator do the others' work?** Yes, since a small service needs cover.
 
 ## Rules that must always hold
@@ -28,19 +29,22 @@ Jobs and trips:
 - A job is only ever on a trip that visits its stop.
 - A job is claimed, prepared, loaded and delivered in that order, and skips none of them.
 - Nobody claims a job in someone else's name, or one that someone else holds.
+- Only its holder or a coordinator prepares or releases a claimed job.
 - A job is only delivered from a trip that has departed.
-- No promise is ever deleted, and its history is never rewritten.
+- A promise is reworded, moved or withdrawn only while it waits at the depot, and keeps the time when it was recorded.
+- No promise is ever deleted. Each change to a job adds a line to its history, which is never rewritten.
 - A stop that a trip or a promise uses isn't removed.
 
 ## Other rules that people will notice
 - Jobs with the same departure and the same wait go oldest first.
 - A wait counts calendar days, so a second visit on the same day is a wait of 0 days.
-- Only its holder or a coordinator can prepare or release a claimed job. Anyone at the depot can load a prepared one, unload it, or take it back for more work.
+- Anyone at the depot can load a prepared job, unload it, or take it back for more work.
 - A job can be loaded for a later trip than its deadline. The board then says that a trip goes sooner.
 - A trip can't be marked departed before its day, but can be afterward.
 - A job has missed a trip if it was promised before that trip was due to leave, and was still at the depot when it was marked departed. Being brought back undelivered counts too, and the job is then ready to load again.
 - A delivery can be undone, which leaves the job on the trip that it was on.
-- A promise can be reworded, moved or withdrawn only while it waits at the depot. If a prepared one is reworded or moved, it's unclaimed again. A withdrawn one can be reopened.
+- If a prepared promise is reworded or moved, it's unclaimed again. A withdrawn one can be reopened.
+- Who a promise is for can be corrected at any stage. That adds no line to its history, which depot staff can read.
 - Canceling a trip, or dropping one of its stops, puts the jobs concerned back to prepared.
 - A trip needs at least one stop, lists each once, and is planned for today or up to two years ahead. Repeating it adds up to 26 separate trips, 1 to 12 weeks apart, or none if any is refused.
 - Two stops can't have the same name, whatever its capitals.

@@ -11,23 +11,37 @@ NOTES.md has the rules and the open questions. To read the code, start with shar
 ## What's proved and what's tested
 Run `stet prove --thorough` and `stet test --thorough --scripts`. After changing a saved type, run `stet accept`.
 
-**Proved for every change that the server can make,** given that Stet's store works as it says:
-- Nobody loads a job onto a trip that has been marked departed, or onto one that doesn't visit its stop. Undoing a delivery only puts a job back on the trip that it left on.
+The proofs take it that Stet's store works as it says, and say nothing of a call that panics.
+
+**Proved for every change that the server can make,** including any that's added later (src/rules.stet):
+- Nobody loads a job onto a trip that has been marked departed. Undoing a delivery only puts a job back on the trip that it left on.
 - A departed trip is never changed, and a job is only delivered from one.
+- A job is only ever on a trip that visits its stop, however the trip is changed. A stop that a trip or a promise uses isn't removed.
 - A job skips no stage and is never deleted. Nobody claims one in another's name, or while another holds it.
-- Only a coordinator changes stops or trips' plans. Only a driver or a coordinator records a promise, rewords one or marks a departure.
-- A line of history is never changed or removed. That each step adds one is only tested.
+- Each step is taken by the role whose work it is, or by a coordinator. Only its holder or a coordinator prepares or releases a job.
+- Only a coordinator changes stops, trips' plans or someone else's name. Only a driver or a coordinator records a promise, rewords one or marks a departure.
+- A promise is only reworded or moved while it waits at the depot, and then has to be prepared again. It keeps the time when it was recorded.
+- Each change to a job adds a line to its history, with who made it and when. A new line fits what happened to the job, and no line is changed or removed.
 
-**Proved for the functions that decide:**
-- Of the trips that it's given, a stop's deadline is the soonest that's still going there, and there's none only if no trip is. The wait is the days until the following one, and is never negative.
-- Sorting the depot's jobs puts them by departure and then by longest wait, and loses none.
-- The one function that can read a reader's name gives depot staff nothing. A name that's typed into a title or a note isn't hidden.
+Rows that another release saved aren't covered. A start checks that their stops and trips agree.
 
-Fetching the trips and jobs for those functions, and grouping the answer on the board, are only tested.
+**Proved of what the server accepts:** recording a promise, taking a step, loading a job and marking a departure succeed exactly when NOTES.md allows them, as long as the person's screen was up to date. A departure adds one line of history to each job that missed it, and none to any other.
 
-**Checked on every change, and tested:** a trip keeps the stops of the jobs on board, and a stop that's in use isn't removed.
+**Proved of what the server sends:**
+- The depot's board has each waiting job exactly once, under its deadline or as stranded, and no other job as waiting. They go by departure, then by longest wait, then oldest first.
+- Of all the saved trips, a job's deadline is the soonest that's still going to its stop, and there's none only if no trip is. The wait is the days until the following one, and is never negative. The other screens' queries get theirs from the same function, but which jobs and trips they list is only tested, and so is the board's list of jobs on board.
+- Changing a reader's name changes no reply or refusal that depot staff get from the board, the van, a promise, the ledger, the stops, the timetable, a step or a load (src/privacy.stet). A new export isn't covered until it's listed there, and nor is how long a reply takes. A name that's typed into a title or a note isn't hidden.
 
-**Only tested:** which role may take each step on a job, that allowed steps succeed, that visitors see nothing, counts of missed trips, time zones, and all that the screens show. The tests include races, stale screens, lost replies and crashes. test/busy_year.py compares the built server's board with a separate model, for 250 trips and 1,000 jobs.
+These start from the depot's date and the moment that a trip is due. Working those out in its time zone is only tested.
+
+**Proved of the page:** it only marks a departure, cancels a trip or removes a stop after a yes in a dialog. What the dialog asks is only tested.
+
+**Checked on every change, and tested:** no two stops have the same name, and no two trips leave in the same minute.
+
+**Only tested:** that visitors and people who have left see nothing, that only coordinators see email addresses, which edits to stops, trips and promises are accepted, the count of missed trips that's shown, and all that the screens show.
+- src/long_run.tests has four people take long runs of mixed actions over several days, and compares the server with the plain model in src/model.tests after each.
+- src/access.tests plays scenes that differ only in readers' names, with jobs at every stage, and compares what depot staff get from every route.
+- Others have races, stale screens, lost replies and crashes. test/busy_year.py checks the built server's board with 250 trips and 1,000 jobs.
 
 ## The page's parts
 It uses Stet's look, data tables, sortable list, combobox, dialogs, menus, toasts and icons. It leaves these:
