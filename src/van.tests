@@ -110,6 +110,38 @@ test "the driver is told who will wait, leaves, delivers and records a promise"
   })
 }
 
+test "the driver is warned of a job that's loaded for another trip, later or never marked"
+    with scenarios, test_tabs {
+  play(() => {
+    service = open_service()
+    (lapsing, later) = (service.add_trip(1, ["Ashby"]), service.add_trip(16, ["Ashby"]))
+    _ = service.loaded("Maps", "Ashby", each(later, lapsing))
+    _ = service.add_trip(2, ["Ashby"])
+    wait(24h)
+    tab = service.driver.open_tab("/van")
+    tab.click(css("article:last-of-type .depart"))
+    expect tab.has_text(css("dialog"), "1 job isn't on board. Ashby will wait 14 more days.")
+  })
+}
+
+test "the driver is warned of a job that will count as missed, though its deadline is another trip"
+    with scenarios, test_tabs {
+  play(() => {
+    service = open_service()
+    for hour in [10, 14] { _ = service.add_trip(1, ["Ashby"], hour) }
+    _ = service.add_trip(15, ["Ashby"])
+    id = service.promise("Maps", "Ashby")
+
+    // Nobody marked the morning's trip. The afternoon's is marked on its day, or on the next.
+    wait(each(5h, 24h))
+    tab = service.driver.open_tab("/van")
+    tab.click(css("article:nth-of-type(2) .depart"))
+    expect tab.has_text(css("dialog"), "1 job isn't on board. Ashby will wait 14 more days.")
+    tab.click("Yes, it has left")
+    expect service.job(id).times_missed == 1
+  })
+}
+
 test "an earlier trip stays on the driver's screen until it's finished" with scenarios, test_tabs {
   play(() => {
     service = open_service()
