@@ -54,6 +54,7 @@ fn long_run(seed: u64, length: Int = turns) -> Set<(Text, Bool)> {
     }
 
     (who, action) = choose(edit rng, run.model)
+    if action is :depart(trip) { run.check_warning(trip) }
     is_accepted = run.send(who, action)
     expect (who, action, is_accepted) == (who, action, run.model.act(who, action))
     outcomes.add((kind_of(action), is_accepted))
@@ -195,6 +196,23 @@ fn Run.compare(self, who: Person) {
   @compare_board(who)
   @compare_van(who)
   @compare_lists(who)
+}
+
+// Before a trip leaves, the driver has been shown each job that its leaving will make late: those
+// that then count a miss, and those that it's the deadline of and that are on another trip.
+fn Run.check_warning(self, trip: Int) {
+  var later = copy @model
+  if not later.act(:dai, :depart(trip)) { return }
+  manifests = @service.driver.send(Server.van.round()).manifests
+  shown = manifests.first_where(it => it.listed.trip == @trips[trip]) else panic("it isn't shown")
+  warned_of = shown.stops.flat_map(stop => stop.at_depot).map(it => it.job.id)
+  for i, job in @model.jobs {
+    is_elsewhere = job.progress is :aboard(other) and not later.trips[other].has_left
+    is_due = @model.visits(job.village).first() == trip
+    if later.jobs[i].misses > job.misses or (is_due and is_elsewhere) {
+      expect warned_of.has(@job_ids[i])
+    }
+  }
 }
 
 fn Run.compare_board(self, who: Person) {

@@ -1,6 +1,7 @@
 // The driver's side of a trip.
 import calls { Seen }
 import time { Date }
+import zone { Zone }
 import server/backend { Now, ServerZone, Tx, User }
 import ../share/roles
 import ./access
@@ -27,6 +28,10 @@ pub data Round { today: Date, manifests: List<Manifest> }
 
 // Gives today's trips, any earlier ones that aren't finished, and the next one to leave.
 export query round(user: User, db: State, now: Now, zone: ServerZone) -> Round {
+  claim if succeeds {
+    every shown in result.manifests { warns_truly(db, calendar.today(now, zone), zone, shown) }
+  }
+
   round_for(db, Viewpoint(db, user, now, zone))
 }
 
@@ -137,6 +142,50 @@ fn record_misses(edit db: State, edit tx: Tx, plan: Plan, due_at: Moment) {
       history.record(edit db, edit tx, job_id, :missed(plan.date))
     }
   }
+}
+
+// ## What's proved
+
+// The driver is shown each job that the trip would leave at the depot, and no other. So no job
+// counts as having missed a trip without their having been shown it.
+spec fn warns_truly(db: State, today: Date, zone: Zone, shown: Manifest) -> Bool {
+  trip_id = shown.listed.trip.id
+  trip = db.trips.row(trip_id) else return false
+  due_at = calendar.leaves_at(trip.plan, zone)
+  every id: Text {
+    is_shown_at_depot(shown, id) == stays_behind(db, db.jobs.row(id), trip_id, trip, today, due_at)
+      and if trip.departed is none and has_missed(db.jobs.row(id), trip.plan, due_at) {
+        is_shown_at_depot(shown, id)
+      }
+  }
+}
+
+spec fn is_shown_at_depot(shown: Manifest, id: Text) -> Bool {
+  any stop in shown.stops {
+    any listed in stop.at_depot { listed.job.id == id }
+  }
+}
+
+// The trip goes to the job's stop, and the job is neither on it nor gone. Once the trip's day is
+// over, a promise that was made after it was due out doesn't count.
+spec fn stays_behind(
+  db: State,
+  row: Job?,
+  trip_id: Text,
+  trip: Trip,
+  today: Date,
+  due_at: Moment,
+) -> Bool {
+  trip.departed is none
+    and row is some(job)
+    and trip.plan.stop_ids.has(job.promise.stop_id)
+    and (today <= trip.plan.date or job.promised_at < due_at)
+    and match job.stage {
+      :open | :claimed(_) | :prepared => true
+      :loaded(other_id) =>
+        other_id != trip_id and db.trips.row(other_id) is some(other) and other.departed is none
+      :delivered(_) | :withdrawn => false
+    }
 }
 
 spec fn has_missed(row: Job?, plan: Plan, due_at: Moment) -> Bool {
