@@ -6,7 +6,7 @@ The brief doesn't settle these. Each says what the app does for now.
 - **Where does a job go in the order if no trip follows its next one?** First among that departure's jobs, since the village would wait with no end in sight.
 - **Where do stranded jobs go?** Last, since they have no departure, with a warning at the top of the board.
 - **Is there more than one van?** The app assumes one, so two trips can't leave in the same minute, and any driver may act on any trip.
-- **Has a job missed a trip if it was already loaded for a later one?** No. The board says that a trip goes sooner, but the driver isn't warned of that job on leaving, and no miss is counted.
+- **Has a job missed a trip if it was already loaded for a later one?** No, since the depot may have put it off on purpose. But it may also be that a sooner trip was added afterward. The board says that a trip goes sooner and the driver is warned on leaving, but no miss is counted. The alternative is to count one whenever a job's deadline leaves without it.
 - **May the coordinator do the others' work?** Yes, since a small service needs cover.
 
 ## Rules that must always hold
@@ -48,5 +48,6 @@ Jobs and trips:
 - Canceling a trip, or dropping one of its stops, puts the jobs concerned back to prepared.
 - A trip needs at least one stop, lists each once, and is planned for today or up to two years ahead. Repeating it adds up to 26 separate trips, 1 to 12 weeks apart, or none if any is refused.
 - Two stops can't have the same name, whatever its capitals.
+- A driver who is leaving is shown each job for the trip's stops that stays behind, even one that's loaded for another trip that hasn't departed, and the wait from this trip to the next. For a trip whose day is over, that leaves out promises made after it was due.
 - The van's screen has today's trips, earlier ones that aren't finished, and the next to leave. The timetable shows the ten latest trips that have departed.
 - Saving needs a connection. With no signal, what was typed stays in the open form, to be sent again.

@@ -29,7 +29,8 @@ Rows that another release saved aren't covered. A start checks that their stops 
 
 **Proved of what the server sends:**
 - The depot's board has each waiting job exactly once, under its deadline or as stranded, and no other job as waiting. They go by departure, then by longest wait, then oldest first.
-- Of all the saved trips, a job's deadline is the soonest that's still going to its stop, and there's none only if no trip is. The wait is the days until the following one, and is never negative. The other screens' queries get theirs from the same function, but which jobs and trips they list is only tested, and so is the board's list of jobs on board.
+- Of all the saved trips, a job's deadline is the soonest that's still going to its stop, and there's none only if no trip is. The wait is the days until the following one, and is never negative. The other screens' queries get theirs from the same function. Apart from the next point, which jobs and trips they list is only tested, and so is the board's list of jobs on board.
+- Under each trip that it has, the van's screen gets just the jobs that the trip would leave behind, which include all that would count as having missed it. The wait that's shown with them is only tested.
 - Changing a reader's name changes no reply or refusal that depot staff get from the board, the van, a promise, the ledger, the stops, the timetable, a step or a load (src/privacy.stet). A new export isn't covered until it's listed there, and nor is how long a reply takes. A name that's typed into a title or a note isn't hidden.
 
 These start from the depot's date and the moment that a trip is due. Working those out in its time zone is only tested.

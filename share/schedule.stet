@@ -60,6 +60,23 @@ pub fn visits(runs: [Run], stop_id: Text, today: Date) -> Visits {
   Visits { following: first_visit(runs, stop_id, first.minute() + 1), next: first }
 }
 
+// The visit that a stop's jobs wait for if they aren't on `leaving`, which may be one of its later
+// visits, or one whose day is over.
+pub fn visit_after(runs: [Run], stop_id: Text, today: Date, leaving: Departure) -> Departure? {
+  claim if result is some(found) {
+    leaving.minute() < found.minute()
+      and any run in runs { will_visit(run, stop_id, today) and run.departure == found }
+  }
+
+  claim every run in runs {
+    if will_visit(run, stop_id, today) and leaving.minute() < run.departure.minute() {
+      result is some(found) and found.minute() <= run.departure.minute()
+    }
+  }
+
+  first_visit(runs, stop_id, max(first_minute_of(today), leaving.minute() + 1))
+}
+
 fn first_visit(runs: [Run], stop_id: Text, from_minute: Int) -> Departure? {
   going = runs.filter(run => {
     not run.has_departed and run.stop_ids.has(stop_id) and run.departure.minute() >= from_minute

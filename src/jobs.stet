@@ -105,7 +105,21 @@ pub spec fn is_waiting(db: State, id: Text) -> Bool {
 // The jobs that are loaded on a trip and not yet delivered.
 pub fn on_board(db: State, viewpoint: Viewpoint, trip_id: Text) -> List<ListedJob> {
   proved require calendar.are_runs(db, viewpoint.runs)
+  claim every shown in result {
+    is_as_saved(db, shown) and shown.job.stage == :loaded(trip_id)
+  }
 
-  cargo = db.jobs.all_with_key(it => it.on_board, trip_id)
-  cargo.map(row => listed(db, viewpoint, row.key(), row.value()))
+  claim every id: Text {
+    if db.jobs.row(id)?.stage == :loaded(trip_id) { result.any(shown => shown.job.id == id) }
+  }
+
+  cargo = db.jobs.all_with_key(it => it.on_board, trip_id).to_list()
+  cargo.map(((id, job)) => listed(db, viewpoint, id, job))
+}
+
+pub spec fn is_as_saved(db: State, shown: ListedJob) -> Bool {
+  db.jobs.row(shown.job.id) is some(job)
+    and shown.job.promise == job.promise
+    and shown.job.stage == job.stage
+    and shown.promised_at == job.promised_at
 }

@@ -248,9 +248,9 @@ fn Run.compare_van(self, who: Person) {
           and (it.progress == :aboard(trip) or it.progress == :handed_over(trip))
       })
 
-      due = @model.due_on(trip).filter(job => @model.jobs[job].village == village)
       @compare_jobs(who, shown[i].stops[j].cargo, cargo)
-      @compare_jobs(who, shown[i].stops[j].at_depot, due)
+      @compare_jobs(who, shown[i].stops[j].at_depot, @model.left_behind(trip, village))
+      expect shown[i].stops[j].visits.extra_days() == @model.days_after(trip, village)
     }
   }
 }

@@ -174,6 +174,24 @@ pub fn Model.due_on(self, trip: Int?) -> List<Int> {
   due.sorted_by(job => -(@extra_days(@jobs[job].village) else 1_000_000))
 }
 
+// The jobs for a village that would stay at the depot if this trip left now: those that are
+// waiting, and then those on each other trip that hasn't left.
+pub fn Model.left_behind(self, trip: Int, village: Village) -> List<Int> {
+  if not @is_planned(trip) { return [] }
+  others = @timetable().filter(other => other != trip and @is_planned(other))
+  here = @jobs_where(it => it.progress.is_at_depot())
+    + others.flat_map(other => @jobs_where(it => it.progress == :aboard(other)))
+  here.filter(job => {
+    @jobs[job].village == village
+      and (@is_coming(trip) or @jobs[job].promised_hour < @trips[trip].hour)
+  })
+}
+
+pub fn Model.days_after(self, trip: Int, village: Village) -> Int? {
+  following = try @visits(village).first_where(other => @trips[other].hour > @trips[trip].hour)
+  day_of(@trips[following].hour) - day_of(@trips[trip].hour)
+}
+
 // Today's trips, earlier ones that aren't finished, and the next to leave.
 pub fn Model.on_the_van(self) -> List<Int> {
   next = @timetable().first_where(trip => @is_coming(trip))

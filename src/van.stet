@@ -4,6 +4,8 @@ import time { Date }
 import zone { Zone }
 import server/backend { Now, ServerZone, Tx, User }
 import ../share/roles
+import ../share/schedule
+import ../share/schedule { Visits }
 import ./access
 import ./board
 import ./calendar
@@ -14,13 +16,15 @@ import ./state { Job, Plan, State, Trip }
 import ./trips
 import ./trips { ListedTrip, SeenTrip }
 
-// `cargo` is on board or delivered, and `at_depot` is due on this trip but isn't loaded yet.
+// `cargo` is on board or delivered, and `at_depot` would stay behind if the trip left now. `visits`
+// are this one, and the one that those jobs would then wait for.
 pub data RouteStop {
   key id: Text,
   name: Text,
   place: Text,
   cargo: List<ListedJob>,
   at_depot: List<ListedJob>,
+  visits: Visits,
 }
 
 pub data Manifest { listed: ListedTrip, stops: List<RouteStop> }
@@ -37,18 +41,48 @@ export query round(user: User, db: State, now: Now, zone: ServerZone) -> Round {
 
 fn round_for(db: State, viewpoint: Viewpoint) -> Round {
   proved require calendar.are_runs(db, viewpoint.runs)
+  claim if succeeds {
+    every shown in result.manifests { warns_truly(db, viewpoint.today, viewpoint.zone, shown) }
+  }
 
-  (today, waiting) = (viewpoint.today, board.waiting_jobs(db, viewpoint))
+  (today, at_depot) = (viewpoint.today, jobs_at_depot(db, viewpoint))
   var manifests = List<Manifest>()
   for row in db.trips.all_by(it => it.minute) {
+    invariant every shown in manifests { warns_truly(db, today, viewpoint.zone, shown) }
+
     (id, trip) = (row.key(), row.value())
     is_finished = trip.departed is not none and db.jobs.count_by(it => it.on_board, id) == 0
     if trip.plan.date < today and is_finished { continue }
     if today < trip.plan.date and manifests.any(it => it.listed.status is :coming) { break }
-    manifests.push(manifest(db, viewpoint, id, trip, waiting))
+    manifests.push(manifest(db, viewpoint, id, trip, at_depot))
   }
 
   Round { today, manifests }
+}
+
+// The jobs that are waiting, and then those that are loaded for a trip that hasn't departed.
+fn jobs_at_depot(db: State, viewpoint: Viewpoint) -> List<ListedJob> {
+  proved require calendar.are_runs(db, viewpoint.runs)
+  claim are_all_at_depot(db, result)
+
+  var found = board.waiting_jobs(db, viewpoint)
+  timetable = calendar.at_depot(db)
+  for done, (trip_id, _) in timetable {
+    invariant every listed in found { is_depot_job(db, listed) }
+    invariant every id: Text {
+      if jobs.is_waiting(db, id) { has_job(found, id) }
+    }
+
+    invariant every id: Text {
+      every k in 0..done {
+        if db.jobs.row(id)?.stage == :loaded(timetable[k].0) { has_job(found, id) }
+      }
+    }
+
+    found += jobs.on_board(db, viewpoint, trip_id)
+  }
+
+  found
 }
 
 fn manifest(
@@ -56,28 +90,61 @@ fn manifest(
   viewpoint: Viewpoint,
   id: Text,
   trip: Trip,
-  waiting: [ListedJob],
+  at_depot: [ListedJob],
 ) -> Manifest {
   proved require calendar.are_runs(db, viewpoint.runs)
+  proved require db.trips.row(id) == trip and are_all_at_depot(db, at_depot)
+  claim if succeeds { warns_truly(db, viewpoint.today, viewpoint.zone, result) }
 
   delivered = db.jobs.all_with_key(it => it.delivered, id)
   var cargo = jobs.on_board(db, viewpoint, id)
   cargo += delivered.map(row => jobs.listed(db, viewpoint, row.key(), row.value()))
   cargo.sort_by(it => it.job.id[..])  // so that a row stays where it is when it's delivered
 
-  due = waiting.filter(it => it.visits.next?.trip_id == id)
-  Manifest {
-    listed: trips.listed(db, id, trip, viewpoint.today),
-    stops: trip.plan.stop_ids.map(stop_id => {
-      stop = access.stop(db, stop_id)
-      RouteStop {
-        id: stop_id,
-        name: stop.name,
-        place: stop.place,
-        cargo: cargo.filter(it => it.job.promise.stop_id == stop_id),
-        at_depot: due.filter(it => it.job.promise.stop_id == stop_id),
-      }
-    }),
+  (today, leaving) = (viewpoint.today, calendar.departure(id, trip.plan))
+  due_at = calendar.leaves_at(trip.plan, viewpoint.zone)
+  left_behind = at_depot.filter(it => match calendar.status(trip, today) {
+    :coming => it.job.stage != :loaded(id)
+    :lapsed => it.job.stage != :loaded(id) and it.promised_at < due_at
+    :departed => false
+  })
+
+  stops = trip.plan.stop_ids.map(stop_id => {
+    following = schedule.visit_after(viewpoint.runs, stop_id, today, leaving)
+    route_stop(db, stop_id, cargo, left_behind, Visits { next: leaving, following })
+  })
+
+  prove every job_id: Text {
+    if stays_behind(db, db.jobs.row(job_id), id, trip, today, due_at) {
+      has_job(left_behind, job_id)
+    }
+  }
+
+  Manifest { listed: trips.listed(db, id, trip, today), stops }
+}
+
+fn route_stop(
+  db: State,
+  id: Text,
+  cargo: [ListedJob],
+  left_behind: [ListedJob],
+  visits: Visits,
+) -> RouteStop {
+  claim if succeeds {
+    every job_id: Text {
+      has_job(result.at_depot, job_id)
+        == left_behind.any(it => it.job.id == job_id and it.job.promise.stop_id == id)
+    }
+  }
+
+  stop = access.stop(db, id)
+  RouteStop {
+    id,
+    name: stop.name,
+    place: stop.place,
+    cargo: cargo.filter(it => it.job.promise.stop_id == id),
+    at_depot: left_behind.filter(it => it.job.promise.stop_id == id),
+    visits,
   }
 }
 
@@ -161,9 +228,7 @@ spec fn warns_truly(db: State, today: Date, zone: Zone, shown: Manifest) -> Bool
 }
 
 spec fn is_shown_at_depot(shown: Manifest, id: Text) -> Bool {
-  any stop in shown.stops {
-    any listed in stop.at_depot { listed.job.id == id }
-  }
+  any stop in shown.stops { has_job(stop.at_depot, id) }
 }
 
 // The trip goes to the job's stop, and the job is neither on it nor gone. Once the trip's day is
@@ -180,13 +245,29 @@ spec fn stays_behind(
     and row is some(job)
     and trip.plan.stop_ids.has(job.promise.stop_id)
     and (today <= trip.plan.date or job.promised_at < due_at)
-    and match job.stage {
-      :open | :claimed(_) | :prepared => true
-      :loaded(other_id) =>
-        other_id != trip_id and db.trips.row(other_id) is some(other) and other.departed is none
-      :delivered(_) | :withdrawn => false
-    }
+    and job.stage != :loaded(trip_id)
+    and is_at_depot(db, job)
 }
+
+spec fn is_at_depot(db: State, job: Job) -> Bool {
+  match job.stage {
+    :open | :claimed(_) | :prepared => true
+    :loaded(trip_id) => db.trips.row(trip_id) is some(trip) and trip.departed is none
+    :delivered(_) | :withdrawn => false
+  }
+}
+
+spec fn are_all_at_depot(db: State, list: [ListedJob]) -> Bool {
+  every listed in list { is_depot_job(db, listed) } and every id: Text {
+    if db.jobs.row(id) is some(job) and is_at_depot(db, job) { has_job(list, id) }
+  }
+}
+
+spec fn is_depot_job(db: State, listed: ListedJob) -> Bool {
+  jobs.is_as_saved(db, listed) and db.jobs.row(listed.job.id) is some(job) and is_at_depot(db, job)
+}
+
+spec fn has_job(list: [ListedJob], id: Text) -> Bool { list.any(listed => listed.job.id == id) }
 
 spec fn has_missed(row: Job?, plan: Plan, due_at: Moment) -> Bool {
   row is some(job)

@@ -192,9 +192,18 @@ test "the van's screen has each trip's stops and jobs, in a busy week" with scen
     expect tab.texts(css(".summary"))[0] == "Departed · 1 delivered, 2 to go"
     expect tab.texts(css(".route-stop small"))[0] == "By the hall"
     expect tab.texts(css(".job-stage"))[..3] == ["Delivered", "On board", "On board"]
-    expect tab.texts(css(".wait"))
-      == ["+56 days if missed, to Apr 28", "+7 days if missed, to Mar 10"]
-    expect tab.count(css(".job", text: "Nothing to hand over.")) == 2
+
+    // Today's trip would leave Atlas, Mysteries, Sagas and Diaries behind.
+    expect tab.texts(css(".summary"))[2] == "1 on board, 4 still at the depot"
+    expect tab.texts(css("article:last-of-type .job-stage"))
+      == ["Prepared", "On board", "Unclaimed", "On another trip, Mar 10", "On another trip, Mar 2"]
+    expect tab.texts(css(".wait")) == [
+      "+56 days if missed, to Apr 28",
+      "+7 days if missed, to Mar 10",
+      "+7 days if missed, to Mar 10",
+      "Stranded if missed",
+    ]
+    expect tab.count(css(".job", text: "Nothing to hand over.")) == 1
 
     depot = service.pia.open_tab("/van")
     expect not depot.screen().contains("Record a promise") and not depot.is_visible("Mark departed")

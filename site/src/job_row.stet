@@ -4,8 +4,14 @@ import ../../src/jobs { ListedJob }
 import ./dates
 import ./job_buttons { JobButtons }
 
-// The children go between the job's description and its stage.
-pub view JobRow(listed: ListedJob, shows_stop: Bool = true, children: view()) {
+// The children go between the job's description and its stage. `names_trip` is for a row under a
+// trip that the job isn't on, where "On board" would mislead.
+pub view JobRow(
+  listed: ListedJob,
+  shows_stop: Bool = true,
+  names_trip: Bool = false,
+  children: view(),
+) {
   <li class="job" tabindex="-1">
     <div class="job-text">
       <a class="job-title" href="/promises/{listed.job.id}">{listed.job.promise.title}</a>
@@ -25,7 +31,13 @@ pub view JobRow(listed: ListedJob, shows_stop: Bool = true, children: view()) {
       }
     </div>
     children()
-    <span class="job-stage"><StageBadge listed={listed}/></span>
+    <span class="job-stage">
+      if names_trip and listed.ride?.departure is some(other) {
+        <span class="status warning">"On another trip, {dates.short(other.date)}"</span>
+      } else {
+        <StageBadge listed={listed}/>
+      }
+    </span>
     <JobButtons listed={listed}/>
   </li>
 }

@@ -5,7 +5,6 @@ import locale
 import time { Date }
 import widgets/dialog
 import ../../src/account
-import ../../src/jobs { ListedJob }
 import ../../src/stops
 import ../../src/van { Manifest, RouteStop }
 import ./dates { DateStamp }
@@ -52,13 +51,13 @@ view VanScreen() at "/van" in Shell {
 view TripHeader(manifest: Manifest, today: Date, may_drive: Bool) {
   live listed = manifest.listed
   live plan = @listed.trip.plan
-  live left_behind = manifest.stops.flat_map(stop => stop.at_depot)
   live decision = calls.deciding_on(@listed.trip)
 
   action depart() {
     skip if running
 
-    detail = "{cost_of_leaving(@left_behind)} Nothing more can be loaded, and this can't be undone."
+    detail =
+      "{cost_of_leaving(manifest.stops)} Nothing more can be loaded, and this can't be undone."
     if await dialog.confirm(
       "Has {@plan.name} left?",
       detail: detail,
@@ -75,7 +74,7 @@ view TripHeader(manifest: Manifest, today: Date, may_drive: Bool) {
       <h2>"{@plan.name}, {dates.leaving(@plan.date, @plan.time, today)}"</h2>
       <p class="summary">
         match @listed.status {
-          :coming => "{@listed.on_board} on board, {@left_behind.size} still at the depot"
+          :coming => "{@listed.on_board} on board, {count_left_behind(manifest.stops)} still at the depot"
           :lapsed => <span class="warning">"Nobody marked this trip departed. Did it go?"</span>
           :departed => "Departed · {@listed.delivered} delivered, {@listed.on_board} to go"
         }
@@ -89,16 +88,19 @@ view TripHeader(manifest: Manifest, today: Date, may_drive: Bool) {
   </header>
 }
 
-fn cost_of_leaving(left_behind: [ListedJob]) -> Text {
-  if left_behind.is_empty() { return "No job is waiting for this trip." }
-  waits = Map.of(left_behind, it => (it.stop_name, it.visits.extra_days())).map((name, wait) => {
-    match wait {
-      some(days) => "{name} will wait {days.with_noun("more day", "more days")}."
-      none => "{name} has no later trip."
+fn count_left_behind(route: [RouteStop]) -> Int { route.sum(stop => stop.at_depot.size) }
+
+fn cost_of_leaving(route: [RouteStop]) -> Text {
+  left_behind = count_left_behind(route)
+  if left_behind == 0 { return "No job is waiting for this trip." }
+  waits = route.filter(stop => not stop.at_depot.is_empty()).map(stop => {
+    match stop.visits.extra_days() {
+      some(days) => "{stop.name} will wait {days.with_noun("more day", "more days")}."
+      none => "{stop.name} has no later trip."
     }
   })
 
-  "{left_behind.size.with_noun("job isn't", "jobs aren't")} on board. {waits.join(" ")}"
+  "{left_behind.with_noun("job isn't", "jobs aren't")} on board. {waits.join(" ")}"
 }
 
 view StopCargo(stop: RouteStop, may_promise: Bool, on.promise) {
@@ -114,7 +116,9 @@ view StopCargo(stop: RouteStop, may_promise: Bool, on.promise) {
   <ul class="jobs" aria-label="Jobs for {stop.name}" tabindex="-1">
     for listed in stop.cargo key listed.job.id { <JobRow listed={listed} shows_stop={false}/> }
     for listed in stop.at_depot key listed.job.id {
-      <JobRow listed={listed} shows_stop={false}><Wait visits={listed.visits}/></JobRow>
+      <JobRow listed={listed} shows_stop={false} names_trip={true}>
+        <Wait visits={stop.visits}/>
+      </JobRow>
     }
     if stop.cargo.is_empty() and stop.at_depot.is_empty() {
       <li class="job muted">"Nothing to hand over."</li>
