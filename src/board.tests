@@ -1,8 +1,10 @@
+import calls { Edit }
 import test_tabs { css, role }
 import server/scenarios { becomes_true, wait }
 import ./account { signed_in }
 import ./main { play }
 import ./service { midweek, open_service }
+import ./trips
 
 with scenarios
 
@@ -86,6 +88,24 @@ test "someone who presses Load just as the van leaves is told, and sees the new 
     expect not tab.screen().contains("is on board for")
     expect becomes_true(15s, () => tab.is_visible("Load for Mar 15"))
     expect tab.texts(css(".missed")) == ["missed 1 trip"]
+  })
+}
+
+test "someone who presses Load just as the trip is put off is told, and nothing is loaded"
+    with test_tabs {
+  play(() => {
+    service = open_service()
+    (trip, _) = (service.add_trip(2, ["Ashby"]), service.add_trip(9, ["Ashby"]))
+    id = service.prepared("Maps", "Ashby")
+    putting_off = Edit.of(trip.plan, service.plan(30, ["Ashby"]))
+    tab = service.pia.open_tab("/depot")
+    tab.set_network(:late_request(2s))
+    tab.click("Load: Maps")
+    _ = service.coordinator.send(Server.trips.update(trip.id, putting_off))
+    wait(3s)
+    expect not tab.screen().contains("is on board for") and service.job(id).job.stage is :prepared
+    expect tab.is_visible("That trip has been moved, so this wasn't loaded.")
+    expect becomes_true(15s, () => tab.is_visible("Load for Mar 9"))
   })
 }
 
