@@ -4,6 +4,7 @@ import calls { Seen }
 import extra/data_table { Query }
 import server/backend { Now, ServerZone, Tx, User }
 import ../share/roles { Role }
+import ../share/schedule { Departure }
 import ../share/stage { Step }
 import ./access
 import ./account
@@ -18,7 +19,7 @@ import ./van
 import ./work
 
 pub type Question = board | round | story(id: Text) | ledger(Query) | stops | timetable | me
-pub type Action = take_step(Step) | load(trip_id: Text)
+pub type Action = take_step(Step) | load(Departure)
 
 // Any one job's reader is given any name.
 pub data Renaming { job_id: Text, name: ReaderName }
@@ -70,7 +71,7 @@ pub fn no_step_tells_the_depot(
 fn act(edit db: State, edit tx: Tx, zone: ServerZone, seen: Seen<SeenJob>, action: Action) {
   match action {
     :take_step(step) => work.take_step(edit db, edit tx, seen, step)
-    :load(trip_id) => work.load(edit db, edit tx, zone, seen, trip_id)
+    :load(chosen) => work.load(edit db, edit tx, zone, seen, chosen)
   }
 }
 

@@ -5,6 +5,7 @@ import time { Date, TimeOfDay }
 import server/scenarios { TestClient, move_clock }
 import ../share/stage { Step }
 import ./account { signed_in }
+import ./calendar
 import ./jobs { ListedJob }
 import ./people { invited }
 import ./promises { PromiseDetails }
@@ -71,7 +72,7 @@ pub fn Service.stepping(self, id: Str, step: Step) -> ExportCall<()> {
 }
 
 pub fn Service.loading(self, id: Str, trip: SeenTrip) -> ExportCall<()> {
-  Server.work.load(Seen.of(@job(id).job), trip.id)
+  Server.work.load(Seen.of(@job(id).job), calendar.departure(trip.id, trip.plan))
 }
 
 // Has Pia claim a job and prepare it.

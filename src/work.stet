@@ -4,6 +4,7 @@ import calls { Seen }
 import time { Date }
 import server/backend { ServerZone, Tx }
 import ../share/roles
+import ../share/schedule { Departure }
 import ../share/stage { Stage, Step }
 import ./access
 import ./account
@@ -42,21 +43,27 @@ export mutation load(
   edit tx: Tx,
   zone: ServerZone,
   seen: Seen<SeenJob>,
-  trip_id: Text,
+  chosen: Departure,
 ) {
   claim succeeds
     == (roles.has_duty(old tx.role, :packing)
       and (old db).jobs.row(seen.value.id) is some(job)
       and is_as_seen(job, seen.value)
       and job.stage is :prepared
-      and (old db).trips.row(trip_id) is some(trip)
+      and (old db).trips.row(chosen.trip_id) is some(trip)
       and trip.departed is none
       and trip.plan.date >= calendar.today(old tx.now, zone)
       and trip.plan.stop_ids.has(job.promise.stop_id))
-  claim if succeeds { db.jobs.row(seen.value.id)?.stage == :loaded(trip_id) }
+  claim if succeeds { db.jobs.row(seen.value.id)?.stage == :loaded(chosen.trip_id) }
+
+  // The job goes out when the person was told that it would.
+  claim if succeeds {
+    db.trips.row(chosen.trip_id) is some(trip)
+      and (trip.plan.date, trip.plan.time) == (chosen.date, chosen.time)
+  }
 
   access.permit(tx, :packing)
-  id = seen.value.id
+  (id, trip_id) = (seen.value.id, chosen.trip_id)
   (job, trip) = (access.job(db, id), access.trip(db, trip_id))
   if job.stage is not :prepared { fail calls.invalid(where_it_stands(db, job)) }
   check_can_carry(trip, job.promise.stop_id, calendar.today(tx.now, zone))

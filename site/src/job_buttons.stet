@@ -19,7 +19,7 @@ pub view JobButtons(listed: ListedJob) {
 
   fn load(departure: Departure) {
     news = "“{@title}” is on board for {dates.day(departure.date)}."
-    await Server.work.load(@decision.seen, departure.trip_id)
+    await Server.work.load(@decision.seen, departure)
     toasts.show(news, kind: :success)
   }
 
