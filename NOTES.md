@@ -39,6 +39,7 @@ Jobs and trips:
 - Jobs with the same departure and the same wait go oldest first.
 - A wait counts calendar days, so a second visit on the same day is a wait of 0 days.
 - Anyone at the depot can load a prepared job, unload it, or take it back for more work.
+- A load is refused if its trip has been moved to another day or time since the screen showed it.
 - A job can be loaded for a later trip than its deadline. The board then says that a trip goes sooner.
 - A trip can't be marked departed before its day, but can be afterward.
 - A job has missed a trip if it was promised before that trip was due to leave, and was still at the depot when it was marked departed. Being brought back undelivered counts too, and the job is then ready to load again.

@@ -25,7 +25,7 @@ The proofs take it that Stet's store works as it says, and say nothing of a call
 
 Rows that another release saved aren't covered. A start checks that their stops and trips agree.
 
-**Proved of what the server accepts:** recording a promise, taking a step, loading a job and marking a departure succeed exactly when NOTES.md allows them, as long as the person's screen was up to date. A departure adds one line of history to each job that missed it, and none to any other.
+**Proved of what the server accepts:** recording a promise, taking a step, loading a job and marking a departure succeed exactly when NOTES.md allows them, as long as the person's screen was up to date. A job is only loaded for the day and time that the page sent as chosen. A departure adds one line of history to each job that missed it, and none to any other.
 
 **Proved of what the server sends:**
 - The depot's board has each waiting job exactly once, under its deadline or as stranded, and no other job as waiting. They go by departure, then by longest wait, then oldest first.

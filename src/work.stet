@@ -51,6 +51,7 @@ export mutation load(
       and is_as_seen(job, seen.value)
       and job.stage is :prepared
       and (old db).trips.row(chosen.trip_id) is some(trip)
+      and (trip.plan.date, trip.plan.time) == (chosen.date, chosen.time)
       and trip.departed is none
       and trip.plan.date >= calendar.today(old tx.now, zone)
       and trip.plan.stop_ids.has(job.promise.stop_id))
@@ -67,6 +68,10 @@ export mutation load(
   (job, trip) = (access.job(db, id), access.trip(db, trip_id))
   if job.stage is not :prepared { fail calls.invalid(where_it_stands(db, job)) }
   check_can_carry(trip, job.promise.stop_id, calendar.today(tx.now, zone))
+  if calendar.departure(trip_id, trip.plan) != chosen {
+    fail calls.invalid("That trip has been moved, so this wasn't loaded.")
+  }
+
   seen.check_unchanged(jobs.seen(id, job))
   history.move(edit db, edit tx, id, job, :loaded(trip_id), :loaded(trip.plan.date))
 }
