@@ -180,6 +180,24 @@ test "a promise that's typed with no signal stays in the form, and is saved once
   })
 }
 
+test "a promise that couldn't be sent isn't lost to a tap beside the form"
+    with scenarios, test_tabs {
+  play(() => {
+    tab = open_service().driver.open_tab("/van")
+    tab.set_network(:offline)
+    tab.click("Record a promise")
+    tab.type("What did you promise?", "Comics")
+    tab.type("Stop", "Carr")
+    tab.click("Save")
+    wait(1m)
+    tab.point_at(css("dialog"), -20.0, 20.0)
+    tab.pointer_down()
+    tab.pointer_up()
+    if tab.is_visible("Keep editing") { tab.click("Keep editing") }
+    expect tab.is_visible("Save") and tab.value("What did you promise?") == "Comics"
+  })
+}
+
 test "the van's screen has each trip's stops and jobs, in a busy week" with scenarios, test_tabs {
   play(() => {
     service = midweek()
