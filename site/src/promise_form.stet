@@ -1,18 +1,18 @@
 // The forms for a promise. Their screen fetches the stops, since a form may open with no signal.
 import editing { Draft }
 import icons { Icon }
-import widgets/dialog
 import widgets/toasts
 import ../../src/jobs { SeenJob }
 import ../../src/promises { PromiseDetails }
 import ../../src/stops { ListedStop }
 import ./dates
+import ./form_dialog { FormDialog }
 import ./layout { Field }
 
 pub view NewPromiseDialog(stop_id: Str, all_stops: List<ListedStop>, on.close) {
   var draft = Draft<PromiseDetails>.blank().preset((edit new) => new.stop_id.set(stop_id))
 
-  <dialog.Dialog aria-label="New promise" on.close={on.close()}>
+  <FormDialog label="New promise" on.close={on.close()}>
     <form
       edits={edit @draft}
       key={stop_id}
@@ -25,7 +25,7 @@ pub view NewPromiseDialog(stop_id: Str, all_stops: List<ListedStop>, on.close) {
       <h2>"New promise"</h2>
       <PromiseFields promise={edit @draft} all_stops={all_stops} on.close={on.close()}/>
     </form>
-  </dialog.Dialog>
+  </FormDialog>
 }
 
 pub view EditPromiseDialog(
@@ -36,7 +36,7 @@ pub view EditPromiseDialog(
 ) {
   var draft = Draft.of(details)
 
-  <dialog.Dialog aria-label="Edit promise" on.close={on.close()}>
+  <FormDialog label="Edit promise" on.close={on.close()}>
     <form
       edits={edit @draft}
       key={job.id}
@@ -53,7 +53,7 @@ pub view EditPromiseDialog(
       }
       <PromiseFields promise={edit @draft} all_stops={all_stops} on.close={on.close()}/>
     </form>
-  </dialog.Dialog>
+  </FormDialog>
 }
 
 view PromiseFields(edit promise: Draft<PromiseDetails>, all_stops: List<ListedStop>, on.close) {

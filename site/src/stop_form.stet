@@ -1,13 +1,13 @@
 // The forms for a stop.
 import editing { Draft }
-import widgets/dialog
 import ../../src/stops { ListedStop, StopDetails }
+import ./form_dialog { FormDialog }
 import ./layout { Field }
 
 pub view NewStopDialog(on.close) {
   var draft = Draft<StopDetails>.blank()
 
-  <dialog.Dialog aria-label="New stop" on.close={on.close()}>
+  <FormDialog label="New stop" on.close={on.close()}>
     <form
       edits={edit @draft}
       key={1}
@@ -19,13 +19,13 @@ pub view NewStopDialog(on.close) {
       <h2>"New stop"</h2>
       <StopFields stop={edit @draft} on.close={on.close()}/>
     </form>
-  </dialog.Dialog>
+  </FormDialog>
 }
 
 pub view EditStopDialog(stop: ListedStop, on.close) {
   var draft = Draft.of(StopDetails { name: stop.name, place: stop.place })
 
-  <dialog.Dialog aria-label="Edit stop" on.close={on.close()}>
+  <FormDialog label="Edit stop" on.close={on.close()}>
     <form
       edits={edit @draft}
       key={stop.id}
@@ -37,7 +37,7 @@ pub view EditStopDialog(stop: ListedStop, on.close) {
       <h2>"Edit stop"</h2>
       <StopFields stop={edit @draft} on.close={on.close()}/>
     </form>
-  </dialog.Dialog>
+  </FormDialog>
 }
 
 view StopFields(edit stop: Draft<StopDetails>, on.close) {

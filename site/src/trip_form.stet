@@ -4,9 +4,9 @@ import icons { Icon }
 import text_search
 import extra/sortable { Sortable }
 import widgets/combobox { Combobox }
-import widgets/dialog
 import ../../src/stops
 import ../../src/trips { Plan, SeenTrip, TripCount, WeeksApart }
+import ./form_dialog { FormDialog }
 import ./layout { Field }
 
 pub view NewTripDialog(on.close) {
@@ -15,7 +15,7 @@ pub view NewTripDialog(on.close) {
   var count: TripCount = 4
   var weeks_apart: WeeksApart = 2
 
-  <dialog.Dialog aria-label="New trip" on.close={on.close()}>
+  <FormDialog label="New trip" on.close={on.close()}>
     <form
       edits={edit @draft}
       key={1}
@@ -44,13 +44,13 @@ pub view NewTripDialog(on.close) {
         <button class="primary">"Save"</button>
       </footer>
     </form>
-  </dialog.Dialog>
+  </FormDialog>
 }
 
 pub view EditTripDialog(trip: SeenTrip, on_board: Int, on.close) {
   var draft = Draft.of(trip.plan)
 
-  <dialog.Dialog aria-label="Edit trip" on.close={on.close()}>
+  <FormDialog label="Edit trip" on.close={on.close()}>
     <form
       edits={edit @draft}
       key={trip.id}
@@ -69,7 +69,7 @@ pub view EditTripDialog(trip: SeenTrip, on_board: Int, on.close) {
         <button class="primary">"Save"</button>
       </footer>
     </form>
-  </dialog.Dialog>
+  </FormDialog>
 }
 
 view PlanFields(edit plan: Draft<Plan>) {
