@@ -52,3 +52,4 @@ Jobs and trips:
 - A driver who is leaving is shown each job for the trip's stops that stays behind, even one that's loaded for another trip that hasn't departed, and the wait from this trip to the next. For a trip whose day is over, that leaves out promises made after it was due.
 - The van's screen has today's trips, earlier ones that aren't finished, and the next to leave. The timetable shows the ten latest trips that have departed.
 - Saving needs a connection. With no signal, what was typed stays in the open form, to be sent again.
+- Escape, or a tap beside a form, asks before it throws away what was typed. Cancel doesn't ask.

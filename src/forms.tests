@@ -44,3 +44,14 @@ test "Escape closes a form that has nothing to lose" {
     expect tab.count(css("dialog")) == 0
   })
 }
+
+test "a change to a trip's route alone counts as something to lose" {
+  play(() => {
+    service = open_service()
+    _ = service.add_trip(2, ["Ashby", "Brook"])
+    tab = service.coordinator.open_tab("/trips")
+    for button in ["Edit Trip 2 on Tue, Mar 2", "Drop Brook"] { tab.click(button) }
+    tab.press("escape")
+    expect tab.is_visible("Discard what you typed?")
+  })
+}

@@ -193,7 +193,7 @@ test "a promise that couldn't be sent isn't lost to a tap beside the form"
     tab.point_at(css("dialog"), -20.0, 20.0)
     tab.pointer_down()
     tab.pointer_up()
-    if tab.is_visible("Keep editing") { tab.click("Keep editing") }
+    tab.click("Keep editing")
     expect tab.is_visible("Save") and tab.value("What did you promise?") == "Comics"
   })
 }

@@ -1,6 +1,27 @@
 // The dialog that goes round a form. package.stet lets no other file draw one.
+import form_state
 import widgets/dialog
 
+// Give the form this id, by which the dialog knows whether it has unsaved changes.
+pub const form_id = "dialog-form"
+
+// Escape and a tap outside are easy to do by accident, so they ask before anything is lost.
 pub view FormDialog(label: Str, on.close, children: view()) {
-  <dialog.Dialog aria-label={label} on.close={on.close()}>children()</dialog.Dialog>
+  action dismiss() {
+    skip if running
+
+    if form_state.is_dirty(form_id) {
+      is_sure = await dialog.confirm(
+        "Discard what you typed?",
+        accept: "Discard",
+        decline: "Keep editing",
+        is_destructive: true,
+      )
+      if not is_sure { return }
+    }
+
+    await on.close()
+  }
+
+  <dialog.Dialog aria-label={label} on.close={dismiss()}>children()</dialog.Dialog>
 }

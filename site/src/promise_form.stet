@@ -6,7 +6,7 @@ import ../../src/jobs { SeenJob }
 import ../../src/promises { PromiseDetails }
 import ../../src/stops { ListedStop }
 import ./dates
-import ./form_dialog { FormDialog }
+import ./form_dialog { FormDialog, form_id }
 import ./layout { Field }
 
 pub view NewPromiseDialog(stop_id: Str, all_stops: List<ListedStop>, on.close) {
@@ -14,6 +14,7 @@ pub view NewPromiseDialog(stop_id: Str, all_stops: List<ListedStop>, on.close) {
 
   <FormDialog label="New promise" on.close={on.close()}>
     <form
+      id={form_id}
       edits={edit @draft}
       key={stop_id}
       on.submit={
@@ -38,6 +39,7 @@ pub view EditPromiseDialog(
 
   <FormDialog label="Edit promise" on.close={on.close()}>
     <form
+      id={form_id}
       edits={edit @draft}
       key={job.id}
       on.submit={

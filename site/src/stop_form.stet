@@ -1,7 +1,7 @@
 // The forms for a stop.
 import editing { Draft }
 import ../../src/stops { ListedStop, StopDetails }
-import ./form_dialog { FormDialog }
+import ./form_dialog { FormDialog, form_id }
 import ./layout { Field }
 
 pub view NewStopDialog(on.close) {
@@ -9,6 +9,7 @@ pub view NewStopDialog(on.close) {
 
   <FormDialog label="New stop" on.close={on.close()}>
     <form
+      id={form_id}
       edits={edit @draft}
       key={1}
       on.submit={
@@ -27,6 +28,7 @@ pub view EditStopDialog(stop: ListedStop, on.close) {
 
   <FormDialog label="Edit stop" on.close={on.close()}>
     <form
+      id={form_id}
       edits={edit @draft}
       key={stop.id}
       on.submit={

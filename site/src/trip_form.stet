@@ -6,7 +6,7 @@ import extra/sortable { Sortable }
 import widgets/combobox { Combobox }
 import ../../src/stops
 import ../../src/trips { Plan, SeenTrip, TripCount, WeeksApart }
-import ./form_dialog { FormDialog }
+import ./form_dialog { FormDialog, form_id }
 import ./layout { Field }
 
 pub view NewTripDialog(on.close) {
@@ -17,6 +17,7 @@ pub view NewTripDialog(on.close) {
 
   <FormDialog label="New trip" on.close={on.close()}>
     <form
+      id={form_id}
       edits={edit @draft}
       key={1}
       on.submit={
@@ -52,6 +53,7 @@ pub view EditTripDialog(trip: SeenTrip, on_board: Int, on.close) {
 
   <FormDialog label="Edit trip" on.close={on.close()}>
     <form
+      id={form_id}
       edits={edit @draft}
       key={trip.id}
       on.submit={
