@@ -198,6 +198,17 @@ test "a promise that couldn't be sent isn't lost to a tap beside the form"
   })
 }
 
+test "the driver isn't given a day in next year as if it were this week" with scenarios, test_tabs {
+  play(() => {
+    service = open_service()
+    _ = service.add_trip(370, ["Ashby"])
+    tab = service.driver.open_tab("/van")
+    tab.click("Record a promise")
+    tab.type("Stop", "Ashby")
+    expect tab.is_visible("The next trip to Ashby is on Sat, Mar 4, 2028.")
+  })
+}
+
 test "the van's screen has each trip's stops and jobs, in a busy week" with scenarios, test_tabs {
   play(() => {
     service = midweek()
