@@ -48,6 +48,7 @@ Jobs and trips:
 - Who a promise is for can be corrected at any stage. That adds no line to its history, which depot staff can read.
 - Canceling a trip, or dropping one of its stops, puts the jobs concerned back to prepared.
 - A trip needs at least one stop, lists each once, and is planned for today or up to two years ahead. Repeating it adds up to 26 separate trips, 1 to 12 weeks apart, or none if any is refused.
+- A day is shown with its year, unless that's the year in which the page was opened.
 - Two stops can't have the same name, whatever its capitals.
 - A driver who is leaving is shown each job for the trip's stops that stays behind, even one that's loaded for another trip that hasn't departed, and the wait from this trip to the next. For a trip whose day is over, that leaves out promises made after it was due.
 - The van's screen has today's trips, earlier ones that aren't finished, and the next to leave. The timetable shows the ten latest trips that have departed.

@@ -2,8 +2,12 @@
 import locale
 import time { Date, TimeOfDay }
 
-// As in "Mar 2".
-pub fn short(date: Date) -> Text { locale.date(date, :month_and_day) }
+var opened_on = locale.local_date(Clock.now())
+
+// As in "Mar 2", or "Mar 2, 2028" if that isn't this year.
+pub fn short(date: Date) -> Text {
+  locale.date(date, if @opened_on?.year == date.year { :month_and_day } else { :medium })
+}
 
 // As in "Tue, Mar 2".
 pub fn day(date: Date) -> Text { "{locale.date(date, :short_weekday)}, {short(date)}" }
