@@ -166,3 +166,21 @@ test "a trip is added once, unless the coordinator says how to repeat it"
     expect tab.texts(css(".date-stamp b")).join(" ") == if repeats { "4 25" } else { "4" }
   })
 }
+
+test "a coordinator who repeats a trip too often is told the limits" with scenarios, test_tabs {
+  play(() => {
+    tab = open_service().coordinator.open_tab("/trips")
+    tab.click("Add a trip")
+    tab.type("Name", "Hills")
+    tab.type("Date", "2027-03-04")
+    tab.type("Leaves the depot at", "08:30")
+    tab.type("Add a stop", "Carr")
+    tab.click(role(:option, "Carr"))
+    tab.click("Repeat this trip")
+    tab.type("Weeks between trips", "13")
+    tab.type("Trips in all", "52")
+    tab.click("Save")
+    expect tab.is_visible("Choose from 1 to 12 weeks.")
+    expect tab.is_visible("Choose from 1 to 26 trips.") and tab.count(css(".when")) == 0
+  })
+}
