@@ -155,15 +155,16 @@ test "a trip is added once, unless the coordinator says how to repeat it"
     tab.type("Leaves the depot at", "08:30")
     tab.type("Add a stop", "Carr")
     tab.click(role(:option, "Carr"))
-    repeats = each(false, true)
-    if repeats {
+    presses = each(0, 1, 2)
+    if presses > 0 {
       tab.click("Repeat this trip")
       tab.type("Weeks between trips", "3")
       tab.type("Trips in all", "2")
     }
 
+    if presses == 2 { tab.click("Repeat this trip") }
     tab.click("Save")
-    expect tab.texts(css(".date-stamp b")).join(" ") == if repeats { "4 25" } else { "4" }
+    expect tab.texts(css(".date-stamp b")).join(" ") == if presses == 1 { "4 25" } else { "4" }
   })
 }
 

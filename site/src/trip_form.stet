@@ -5,15 +5,13 @@ import text_search
 import extra/sortable { Sortable }
 import widgets/combobox { Combobox }
 import ../../src/stops
-import ../../src/trips { Plan, SeenTrip, TripCount, WeeksApart }
+import ../../src/trips { Plan, SeenTrip }
 import ./form_dialog { FormDialog, form_id }
 import ./layout { Field }
 
 pub view NewTripDialog(on.close) {
   var draft = Draft<Plan>.blank()
   var repeats = false
-  var count: TripCount = 4
-  var weeks_apart: WeeksApart = 2
 
   <FormDialog label="New trip" on.close={on.close()}>
     <form
@@ -21,11 +19,7 @@ pub view NewTripDialog(on.close) {
       edits={edit @draft}
       key={1}
       on.submit={
-        _ = await Server.trips.add(
-          form,
-          count: if @repeats { @count } else { 1 },
-          weeks_apart: @weeks_apart,
-        )
+        _ = await Server.trips.add(form)
         await on.close()
       }
     >
@@ -36,8 +30,8 @@ pub view NewTripDialog(on.close) {
       </label>
       if @repeats {
         <div class="pair">
-          <Field label="Weeks between trips" type="number" value={edit @weeks_apart} required/>
-          <Field label="Trips in all" type="number" value={edit @count} required/>
+          <Field label="Weeks between trips" type="number" name="weeks_apart" value="2" required/>
+          <Field label="Trips in all" type="number" name="count" value="4" required/>
         </div>
       }
       <footer>
