@@ -21,7 +21,7 @@ The proofs take it that Stet's store works as it says, and say nothing of a call
 - Each step is taken by the role whose work it is, or by a coordinator. Only its holder or a coordinator prepares or releases a job.
 - Only a coordinator changes stops, trips' plans or someone else's name. Only a driver or a coordinator records a promise, rewords one or marks a departure.
 - A promise is only reworded or moved while it waits at the depot, and then has to be prepared again. It keeps the time when it was recorded.
-- Each change to a job adds a line to its history, with who made it and when. A new line fits what happened to the job, and no line is changed or removed.
+- Each change to a job adds a line to its history, with who made it and when. A new line fits what happened to the job, and no line is changed or removed. A miss is only recorded as a trip to the job's stop is marked departed, and has that trip's date.
 
 Rows that another release saved aren't covered. A start checks that their stops and trips agree.
 

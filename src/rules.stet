@@ -228,7 +228,9 @@ fn has_happened(what: Happening, job_id: Text, before: State, after: State) -> B
   earlier = before.jobs.get(job_id) else return what is :promised
   match (what, earlier.stage, job.stage) {
     (:edited, _, _) => earlier.promise != job.promise
-    (:missed(_), :open | :claimed(_) | :prepared, _) => earlier == job
+    (:missed(date), :open | :claimed(_) | :prepared, _) => {
+      earlier == job and has_just_left(date, job.promise.stop_id, before, after)
+    }
     (:loaded(date), :prepared, :loaded(trip_id)) => {
       after.trips.get(trip_id) is not some(trip) or trip.plan.date == date
     }
@@ -244,6 +246,16 @@ fn has_happened(what: Happening, job_id: Text, before: State, after: State) -> B
       | (:reopened, :withdrawn, :open) => true
     else => false
   }
+}
+
+// Whether this change marks a trip departed that goes to the stop on that day.
+fn has_just_left(date: Date, stop_id: Text, before: State, after: State) -> Bool {
+  not after.trips.all_changes(before.trips, (_, _, now) => {
+    not (now is some(trip)
+      and trip.departed is not none
+      and trip.plan.date == date
+      and trip.plan.stop_ids.has(stop_id))
+  })
 }
 
 pub fn State.has_left(self, trip_id: Text?) -> Bool {

@@ -201,13 +201,21 @@ test "a promise keeps the time when it was recorded" {
     == "a promise keeps the time when it was recorded"
 }
 
+// Marks a trip departed, and saves a line of history with it.
+fn departing(trip_id: Str, key: (Text, Text), event: Event) -> Text? {
+  broken_rule(db => {
+    _ = db.trips.update(trip_id, trip => { trip.departed = stamp("ann") })
+    db.history.put(key, event)
+  })
+}
+
 test "history is only added to, in one's own name" {
   rule = "history is only added to, in one's own name"
-  own = Event { what: :missed(march(1)), stamp: stamp("ann") }
+  own = Event { what: :missed(march(2)), stamp: stamp("ann") }
   forged = Event { ..own, stamp: each(stamp("bo"), backdated) }
-  expect broken_rule(db => db.history.put(("open", "2"), own)) is none
-  expect broken_rule(db => db.history.put(("open", "2"), forged)) == rule
-  expect broken_rule(db => db.history.put(("open", "1"), own)) == rule
+  expect departing("here", ("open", "2"), own) is none
+  expect departing("here", ("open", "2"), forged) == rule
+  expect departing("here", ("open", "1"), own) == rule
   expect broken_rule(db => db.history.remove(("open", "1"))) == rule
 }
 
@@ -232,6 +240,19 @@ test "a line of history says what happened" {
   expect moving("loaded", :loaded("here"), :missed(march(1))) == rule
   of_no_job = Event { what: :promised, stamp: stamp("ann") }
   expect broken_rule(db => db.history.put(("missing", "1"), of_no_job)) == rule
+}
+
+test "a job only misses a trip to its stop, as that trip is marked departed" {
+  rule = "a line of history says what happened"
+  line: (Text, Text) = ("open", "2")
+  missed = Event { what: :missed(march(2)), stamp: stamp("ann") }
+  expect departing("here", line, missed) is none
+  expect broken_rule(db => db.history.put(line, missed)) == rule
+  expect broken_rule(db => db.history.put(line, Event { ..missed, what: :missed(march(1)) }))
+    == rule
+  expect departing("here", line, Event { ..missed, what: :missed(march(3)) }) == rule
+  expect departing("elsewhere", line, Event { ..missed, what: :missed(march(3)) }) == rule
+  expect departing("here", ("loaded", "2"), missed) == rule
 }
 
 test "a job is only ever on a trip that visits its stop" {

@@ -205,6 +205,11 @@ fn record_misses(edit db: State, edit tx: Tx, plan: Plan, due_at: Moment) {
           }
     }
 
+    invariant every key: (Text, Text) {
+      identical(db.history.row(key), (old db).history.row(key))
+        or (db.history.row(key)?.what == :missed(plan.date) and has_missed(db.jobs.row(key.0), plan, due_at))
+    }
+
     if job.promised_at < due_at and plan.stop_ids.has(job.promise.stop_id) {
       history.record(edit db, edit tx, job_id, :missed(plan.date))
     }
