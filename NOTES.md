@@ -3,10 +3,14 @@
 ## Open questions
 The brief doesn't settle these. Each says what the app does for now.
 - **Does a trip still count once its time has passed, if nobody marked it departed?** Yes, until its day ends, since vans run late. After that it's nobody's deadline and takes no more jobs, and the app asks for it to be marked departed, moved or canceled.
+- **Is a job stranded if it's loaded on such a trip, and no coming trip visits its stop?** No, since the van may have gone. The board only counts it in its warning about that trip. The alternative is to list it as stranded too.
 - **Where does a job go in the order if no trip follows its next one?** First among that departure's jobs, since the village would wait with no end in sight.
 - **Where do stranded jobs go?** Last, since they have no departure, with a warning at the top of the board.
 - **Is there more than one van?** The app assumes one, so two trips can't leave in the same minute, and any driver may act on any trip.
 - **Has a job missed a trip if it was already loaded for a later one?** No, since the depot may have put it off on purpose. But it may also be that a sooner trip was added afterward. The board says that a trip goes sooner and the driver is warned on leaving, but no miss is counted. The alternative is to count one whenever a job's deadline leaves without it.
+- **What becomes of the jobs that someone holds when they're disabled, or made a driver?** They stay claimed until a coordinator releases them, and nothing on the board says so. The alternative is to release them at once.
+- **May people take any name?** Yes, even a colleague's, and history shows everyone's name as it is now. So someone could make their steps look like another's. The alternatives are to refuse a name that's in use, or to let only coordinators change names.
+- **May a search for a reader stay in the browser's history?** It does, since the ledger keeps its search in the address. That matters if a driver shares a browser with depot staff. The alternative is a search that Back and a reload forget.
 - **May the coordinator do the others' work?** Yes, since a small service needs cover.
 
 ## Rules that must always hold

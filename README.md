@@ -17,13 +17,13 @@ The proofs take it that Stet's store works as it says, and say nothing of a call
 - Nobody loads a job onto a trip that has been marked departed. Undoing a delivery only puts a job back on the trip that it left on.
 - A departed trip is never changed, and a job is only delivered from one.
 - A job is only ever on a trip that visits its stop, however the trip is changed. A stop that a trip or a promise uses isn't removed.
-- A job skips no stage and is never deleted. Nobody claims one in another's name, or while another holds it.
+- A job skips no stage and is never deleted. Nobody claims one for someone else, or while another holds it.
 - Each step is taken by the role whose work it is, or by a coordinator. Only its holder or a coordinator prepares or releases a job.
 - Only a coordinator changes stops, trips' plans or someone else's name. Only a driver or a coordinator records a promise, rewords one or marks a departure.
 - A promise is only reworded or moved while it waits at the depot, and then has to be prepared again. It keeps the time when it was recorded.
 - Each change to a job adds a line to its history, with who made it and when. A new line fits what happened to the job, and no line is changed or removed. A miss is only recorded as a trip to the job's stop is marked departed, and has that trip's date.
 
-Rows that another release saved aren't covered. A start checks that their stops and trips agree.
+These go by people's accounts, and not by the names that are shown, which two people can share. Rows that another release saved aren't covered. A start checks that their stops and trips agree.
 
 **Proved of what the server accepts:** recording a promise, taking a step, loading a job and marking a departure succeed exactly when NOTES.md allows them, as long as the person's screen was up to date. A job is only loaded for the day and time that the page sent as chosen. A departure adds one line of history to each job that missed it, and none to any other.
 
@@ -35,7 +35,7 @@ Rows that another release saved aren't covered. A start checks that their stops 
 
 These start from the depot's date and the moment that a trip is due. Working those out in its time zone is only tested.
 
-**Proved of the page:** it only marks a departure, cancels a trip or removes a stop after a yes in a dialog. What the dialog asks is only tested.
+**Proved of the page:** it only marks a departure, cancels a trip or removes a stop after a yes in a dialog. What the dialog asks is only tested, and so is asking before a form's typing is thrown away.
 
 **Checked on every change, and tested:** no two stops have the same name, and no two trips leave in the same minute.
 
