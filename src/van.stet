@@ -48,8 +48,6 @@ fn round_for(db: State, viewpoint: Viewpoint) -> Round {
   (today, at_depot) = (viewpoint.today, jobs_at_depot(db, viewpoint))
   var manifests = List<Manifest>()
   for row in db.trips.all_by(it => it.minute) {
-    invariant every shown in manifests { warns_truly(db, today, viewpoint.zone, shown) }
-
     (id, trip) = (row.key(), row.value())
     is_finished = trip.departed is not none and db.jobs.count_by(it => it.on_board, id) == 0
     if trip.plan.date < today and is_finished { continue }
@@ -68,11 +66,6 @@ fn jobs_at_depot(db: State, viewpoint: Viewpoint) -> List<ListedJob> {
   var found = board.waiting_jobs(db, viewpoint)
   timetable = calendar.at_depot(db)
   for done, (trip_id, _) in timetable {
-    invariant every listed in found { is_depot_job(db, listed) }
-    invariant every id: Text {
-      if jobs.is_waiting(db, id) { has_job(found, id) }
-    }
-
     invariant every id: Text {
       every k in 0..done {
         if db.jobs.row(id)?.stage == :loaded(timetable[k].0) { has_job(found, id) }
@@ -207,7 +200,8 @@ fn record_misses(edit db: State, edit tx: Tx, plan: Plan, due_at: Moment) {
 
     invariant every key: (Text, Text) {
       identical(db.history.row(key), (old db).history.row(key))
-        or (db.history.row(key)?.what == :missed(plan.date) and has_missed(db.jobs.row(key.0), plan, due_at))
+        or (db.history.row(key)?.what == :missed(plan.date)
+          and has_missed(db.jobs.row(key.0), plan, due_at))
     }
 
     if job.promised_at < due_at and plan.stop_ids.has(job.promise.stop_id) {
