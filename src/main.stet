@@ -10,6 +10,7 @@ import server/compression
 import server/config
 import server/earlier_pages
 import server/http
+import server/members
 import server/private_rows
 import server/saved_state
 import ../share/schedule
@@ -25,6 +26,10 @@ claim never uses private_rows.read_as except [access.Readers.name]
 
 // So every deadline on every screen is worked out from all of the saved trips.
 claim never uses schedule.visits except [calendar.visits]
+
+// Each of these has a claim that it leaves no job with someone who can't do it.
+claim never uses members.disable except [people.set_disabled]
+claim never uses members.set_role except [people.give_role]
 
 fn main() {
   system.private_file_modes()  // so that this machine's other users can't read what it saves

@@ -77,6 +77,14 @@ pub State is saved_state.Stored {
       tx.keeps_rule("only its holder or a coordinator prepares or releases a job", by_holder)
     proved require kept_by_holder
 
+    by_packer = jobs.all_new_values(
+      before.jobs,
+      job => job.stage,
+      stage => stage is not :claimed(_) or not is_stood_down(tx.members, tx.user_id),
+    )
+    kept_by_packer = tx.keeps_rule("nobody who is disabled or a driver claims a job", by_packer)
+    proved require kept_by_packer
+
     // ## Promises
 
     in_time = jobs.all_changes(before.jobs, (_, was, now) => {
@@ -218,6 +226,12 @@ fn State.is_in_role(self, rank: Int, was: Job?, now: Job?) -> Bool {
 
 fn is_held_by_other(job: Job?, user_id: Str) -> Bool {
   job?.stage is some(:claimed(holder_id)) and holder_id != user_id
+}
+
+// This goes by the account as it is now. `tx.role` is the role that it had when the call began.
+pub fn is_stood_down(accounts: members.Members, user_id: Str) -> Bool {
+  accounts.get(user_id) is some(member)
+    and (member.disabled or not roles.has_duty(member.role, :packing))
 }
 
 // Moving a promise to another stop counts too.

@@ -41,8 +41,10 @@ fn broken_rule(role: Role = :coordinator, make_edit: fn(edit State)) -> Text? {
   var after = copy before, tx = saved_state.fake_tx("ann", Moment.epoch(), role.rank)
   make_edit(edit after)
   saved_state.run_rules(before, after, edit tx)
-  tx.broken_rule.map(rule => "{rule.text()}")
+  rule_broken_by(tx)
 }
+
+fn rule_broken_by(tx: saved_state.Tx) -> Text? { tx.broken_rule.map(rule => "{rule.text()}") }
 
 // Saves a job with a line of history, as a mutation would.
 fn saving(job_id: Str, job: Job, what: Happening, role: Role = :coordinator) -> Text? {
@@ -123,6 +125,36 @@ test "nobody claims a job in someone else's name, or one that someone else holds
   expect moving("open", :claimed("ann"), :claimed) is none
   expect moving("open", :claimed("bo")) == "nobody claims a job in someone else's name"
   expect moving("claimed", :claimed("ann")) == "a job skips no stage, and is never deleted"
+}
+
+// Returns a change by a coordinator who has just been given an account, and that account's id.
+fn change_with_account() -> (saved_state.Tx, Text) {
+  var setup = saved_state.fake_tx("", Moment.epoch())
+  id = members.add_account(edit setup, "cy@example.com", members.no_password(), database).id
+  var tx = saved_state.fake_tx(id, Moment.epoch(), Role.coordinator.rank)
+  tx.members = setup.members
+  (tx, id)
+}
+
+test "nobody who is disabled or a driver claims a job" {
+  var (tx, id) = change_with_account()
+  (role, is_disabled) = (each(Role.all), each(false, true))
+  var after = sample_state()
+  members.set_role(edit tx, id, role.rank, members.allowed_by_app(), database)
+  if is_disabled {
+    members.disable(edit tx, id, members.allowed_by_app(), database)
+  }
+
+  after.jobs.put("open", job_at(:claimed(id)))
+  after.history.put(("open", "2"), Event { what: :claimed, stamp: stamp(id) })
+  saved_state.run_rules(sample_state(), after, edit tx)
+  expected = if is_disabled or role is :driver {
+    "nobody who is disabled or a driver claims a job"
+  } else {
+    ""
+  }
+
+  expect (rule_broken_by(tx) else "") == expected
 }
 
 // Every way that a job can move, with its line of history and whose work it is.

@@ -121,6 +121,10 @@ table happening(step: Step) -> Happening {
 
 // ## What's proved
 
+pub spec fn holds_nothing(db: State, user_id: Text) -> Bool {
+  every id: Text { db.jobs.row(id)?.stage != :claimed(user_id) }
+}
+
 spec fn is_as_seen(job: Job, seen: SeenJob) -> Bool {
   job.promise == seen.promise and job.stage == seen.stage
 }
