@@ -8,7 +8,6 @@ The brief doesn't settle these. Each says what the app does for now.
 - **Where do stranded jobs go?** Last, since they have no departure, with a warning at the top of the board.
 - **Is there more than one van?** The app assumes one, so two trips can't leave in the same minute, and any driver may act on any trip.
 - **Has a job missed a trip if it was already loaded for a later one?** No, since the depot may have put it off on purpose. But it may also be that a sooner trip was added afterward. The board says that a trip goes sooner and the driver is warned on leaving, but no miss is counted. The alternative is to count one whenever a job's deadline leaves without it.
-- **What becomes of the jobs that someone holds when they're disabled, or made a driver?** They stay claimed until a coordinator releases them, and nothing on the board says so. The alternative is to release them at once.
 - **May people take any name?** Yes, even a colleague's, and history shows everyone's name as it is now. So someone could make their steps look like another's. The alternatives are to refuse a name that's in use, or to let only coordinators change names.
 - **May a search for a reader stay in the browser's history?** It does, since the ledger keeps its search in the address. That matters if a driver shares a browser with depot staff. The alternative is a search that Back and a reload forget.
 - **May the coordinator do the others' work?** Yes, since a small service needs cover.
@@ -34,6 +33,7 @@ Jobs and trips:
 - A job is claimed, prepared, loaded and delivered in that order, and skips none of them.
 - Nobody claims a job in someone else's name, or one that someone else holds.
 - Only its holder or a coordinator prepares or releases a claimed job.
+- Nobody who is disabled or made a driver is left holding a job.
 - A job is only delivered from a trip that has departed.
 - A promise is reworded, moved or withdrawn only while it waits at the depot, and keeps the time when it was recorded.
 - No promise is ever deleted. Each change to a job adds a line to its history, which is never rewritten.
@@ -43,6 +43,8 @@ Jobs and trips:
 - Jobs with the same departure and the same wait go oldest first.
 - A wait counts calendar days, so a second visit on the same day is a wait of 0 days.
 - Anyone at the depot can load a prepared job, unload it, or take it back for more work.
+- As someone is disabled or made a driver, each job that they hold becomes unclaimed, with one line of history saying that the coordinator released it. Their other jobs are untouched, and enabling them gives nothing back. Moving between depot staff and coordinator releases nothing.
+- A claim that an earlier release left with such a person stays until a coordinator releases it.
 - A load is refused if its trip has been moved to another day or time since the screen showed it.
 - A job can be loaded for a later trip than its deadline. The board then says that a trip goes sooner.
 - A trip can't be marked departed before its day, but can be afterward.

@@ -5,12 +5,15 @@ import random
 import time { Date }
 import extra/data_table { Query }
 import server/scenarios { TestClient, kill, move_clock, start }
+import ../share/roles { Role }
 import ../share/stage { Step }
+import ./account { signed_in }
 import ./board
 import ./jobs { ListedJob }
 import ./ledger
 import ./main { play }
 import ./model { Action, Model, Person, Progress, Village, day_of }
+import ./people { id_of }
 import ./promises { PromiseDetails }
 import ./service { Service, march, open_service }
 import ./stops
@@ -29,9 +32,9 @@ test "the server agrees with a plain model, over a long run of mixed actions" (s
 test "long runs reach every kind of action, and have each refused" {
   set_time_limit(5m)
   play(() => {
-    outcomes = long_run(1, 600)
+    outcomes = long_run(1, 800)
     kinds = Step.all.map(it => Text(it.name))
-      + ["promise", "move_promise", "load", "add_trip", "replan", "cancel", "depart"]
+      + ["promise", "move_promise", "load", "add_trip", "replan", "cancel", "depart", "stand_down"]
     for kind in kinds {
       expect outcomes.has((kind, true)) and outcomes.has((kind, false))
     }
@@ -75,6 +78,7 @@ fn kind_of(action: Action) -> Text {
     :replan(_, _, _) => "replan"
     :cancel(_) => "cancel"
     :depart(_) => "depart"
+    :stand_down(_, _) => "stand_down"
   }
 }
 
@@ -82,7 +86,7 @@ fn kind_of(action: Action) -> Text {
 
 // Most actions that are drawn blindly are refused, so this usually looks for one that isn't.
 fn choose(edit rng: random.Rng, model: Model) -> (Person, Action) {
-  (kind, tries) = (rng.below(30), if rng.below(4) == 0 { 0 } else { 60 })
+  (kind, tries) = (rng.below(31), if rng.below(4) == 0 { 0 } else { 60 })
   for _ in 0..tries {
     (who, action) = (Person.all[rng.below(4)], draw(edit rng, model, kind))
     if model.accepts(who, action) { return (who, action) }
@@ -109,6 +113,7 @@ fn draw(edit rng: random.Rng, model: Model, kind: Int) -> Action {
     9 => :cancel(trip)
     10 | 11 => :depart(trip)
     12..=15 => :load(job, trip)
+    30 => :stand_down(Person.all[rng.below(4)], rng.below(2) == 0)
     else => :step(job, weighted_steps[kind - 16])
   }
 }
@@ -187,6 +192,25 @@ fn Run.try_to_send(edit self, client: TestClient, action: Action) {
     }
     :cancel(trip) => client.send(Server.trips.cancel(Seen.of(@trips[trip])))
     :depart(trip) => client.send(Server.van.depart(Seen.of(@trips[trip])))
+    :stand_down(whom, is_disabled) => @stand_down(client, whom, is_disabled)
+  }
+}
+
+// Disables someone or makes them a driver, and then undoes that, so that they can go on acting.
+fn Run.stand_down(edit self, client: TestClient, whom: Person, is_disabled: Bool) {
+  login = if whom is :coordinator { "admin" } else { name_of(whom) }
+  (id, role) = (id_of(@service.coordinator, login), @client(whom).send(Server.account.me()).role)
+  if not is_disabled {
+    for next in [Role.driver, role] { client.send(Server.people.set_role(id, next)) }
+    return
+  }
+
+  for next in [true, false] { client.send(Server.people.set_disabled(id, next)) }
+  match whom {
+    :coordinator => @service.coordinator = signed_in(login)
+    :dai => @service.driver = signed_in(login)
+    :pia => @service.pia = signed_in(login)
+    :omar => @service.omar = signed_in(login)
   }
 }
 

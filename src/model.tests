@@ -32,6 +32,7 @@ pub type Action =
   | replan(trip: Int, hour: Int, route: List<Village>)
   | cancel(trip: Int)
   | depart(trip: Int)
+  | stand_down(whom: Person, is_disabled: Bool)  // or else made a driver, and then put back
 
 pub data Model { hour: Int = 9, trips: List<Outing> = [], jobs: List<Errand> = [] }
 
@@ -96,6 +97,10 @@ pub fn Model.act(edit self, who: Person, action: Action) -> Bool {
           job.authors.push(who)
         }
       }
+    }
+    :stand_down(whom, _) => {
+      if not plans or whom == who { return false }
+      for job in @jobs_where(it => it.progress == :held(whom)) { @advance(job, who, :unclaimed) }
     }
   }
 

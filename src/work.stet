@@ -34,8 +34,46 @@ export mutation take_step(edit db: State, edit tx: Tx, seen: Seen<SeenJob>, step
     fail calls.forbidden(where_it_stands(db, job))
   }
 
+  // They may have been made a driver while this call was on its way.
+  if stage is :claimed(_) and state.is_stood_down(tx.members, tx.user_id) {
+    fail calls.forbidden(step.duty.refusal)
+  }
+
   seen.check_unchanged(jobs.seen(id, job))
   history.move(edit db, edit tx, id, job, stage, happening(step))
+}
+
+// Gives the depot back every job that someone holds.
+pub fn release_all(edit db: State, edit tx: Tx, holder_id: Text) {
+  claim every id: Text {
+    if (old db).jobs.row(id)?.stage == :claimed(holder_id) {
+      is_released(id, old db, db)
+    } else {
+      is_untouched(id, old db, db)
+    }
+  }
+
+  job_ids = db.jobs.all_with_key(it => it.place, state.at_depot).keys()
+  for done, job_id in job_ids {
+    invariant every id: Text {
+      if job_ids[..done].has(id) and (old db).jobs.row(id)?.stage == :claimed(holder_id) {
+        is_released(id, old db, db)
+      } else {
+        is_untouched(id, old db, db)
+      }
+    }
+
+    invariant every key: (Text, Text) {
+      identical(db.history.row(key), (old db).history.row(key))
+        or (db.history.row(key)?.what == :released
+          and (old db).jobs.row(key.0)?.stage == :claimed(holder_id))
+    }
+
+    job = db.jobs.get(job_id) else continue
+    if job.stage == :claimed(holder_id) {
+      history.move(edit db, edit tx, job_id, job, :open, :released)
+    }
+  }
 }
 
 export mutation load(
@@ -125,6 +163,18 @@ pub spec fn holds_nothing(db: State, user_id: Text) -> Bool {
   every id: Text { db.jobs.row(id)?.stage != :claimed(user_id) }
 }
 
+// The job is unclaimed, with one more line in its history, and is otherwise as it was.
+spec fn is_released(id: Text, before: State, after: State) -> Bool {
+  before.jobs.row(id) is some(job)
+    and identical(after.jobs.row(id), some(Job { ..job, stage: :open }))
+    and history.lines(after, id) == history.lines(before, id) + 1
+}
+
+spec fn is_untouched(id: Text, before: State, after: State) -> Bool {
+  identical(after.jobs.row(id), before.jobs.row(id))
+    and history.lines(after, id) == history.lines(before, id)
+}
+
 spec fn is_as_seen(job: Job, seen: SeenJob) -> Bool {
   job.promise == seen.promise and job.stage == seen.stage
 }
@@ -132,11 +182,12 @@ spec fn is_as_seen(job: Job, seen: SeenJob) -> Bool {
 // Who may take each step and when, as NOTES.md says.
 spec fn is_allowed(step: Step, stage: Stage, db: State, tx: Tx) -> Bool {
   (packs, drives) = (roles.has_duty(tx.role, :packing), roles.has_duty(tx.role, :driving))
+  may_hold = packs and not state.is_stood_down(tx.members, tx.user_id)
   match step {
-    :take_on => packs and stage is :open
+    :take_on => may_hold and stage is :open
     :prepare | :release => stage is :claimed(holder_id)
       and ((packs and holder_id == tx.user_id) or roles.has_duty(tx.role, :planning))
-    :unprepare => packs and stage is :prepared
+    :unprepare => may_hold and stage is :prepared
     :unload => packs and stage is :loaded(trip_id) and not db.has_left(trip_id)
     :deliver | :bring_back => drives and stage is :loaded(trip_id) and db.has_left(trip_id)
     :undeliver => drives and stage is :delivered(_)
