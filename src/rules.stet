@@ -39,6 +39,18 @@ pub State is saved_state.Stored {
     kept_promises = tx.keeps_rule("only a driver records a promise", may_drive or same_promises)
     proved require kept_promises
 
+    // ## Names
+
+    // These look only at names that change, so that those which an earlier release saved can stay.
+    is_free = names.all_changes(before.names, (id, was, now) => {
+      now is not some(name)
+        or (was is some(earlier) and spelling.key(earlier) == spelling.key(name))
+        or not after.has_namesake(id, name)
+    })
+
+    kept_free = tx.keeps_rule("nobody is given a name that someone else has", is_free)
+    proved require kept_free
+
     // ## Departures
 
     // A delivery leaves a job's trip as it was, so this only tests a job that's being loaded.
@@ -192,6 +204,16 @@ pub spec fn State.is_consistent(self) -> Bool {
 }
 
 pub proof fn a_new_state_is_consistent() { claim State {}.is_consistent() }
+
+// Whether anyone else has this name.
+pub fn State.has_namesake(self, user_id: Text, name: Str) -> Bool {
+  // The rules and the mutations both call this, so only this claim would notice a slip in it.
+  claim result == any id: Text {
+    id != user_id and @names.row(id) is some(other) and spelling.key(other) == spelling.key(name)
+  }
+
+  @names.all_with_key(it => it.spelling, spelling.key(name)).keys().any(id => id != user_id)
+}
 
 fn is_in_order(was: Job?, now: Job?) -> Bool {
   job = now else return false

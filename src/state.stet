@@ -11,10 +11,18 @@ import server/store
 import ../share/roles { Role }
 import ../share/schedule
 import ../share/stage { Stage }
+import ./spelling
 
 // A form shows the message that follows each `where`.
 pub type UserName = Text
   where not it.is_blank() and it.char_count() <= 100, "Enter a name of up to 100 characters."
+
+// This isn't unique, since an earlier release let people share a name.
+pub data NameIndexes { spelling: store.Index<Text> }
+
+pub NameIndexes is store.Indexes<Text, UserName> {
+  fn add_keys(edit self, _id: Text, name: UserName) { @spelling.add(spelling.key(name)) }
+}
 
 // Who did something, and when.
 pub data Stamp { user_id: Text, at: Moment }
@@ -126,7 +134,7 @@ pub data Event { what: Happening, stamp: Stamp }
 
 pub type State {
   // By user id. Show these to others, and not email addresses.
-  pub names: store.Table<Text, UserName> = store.Table(),
+  pub names: store.Table<Text, UserName, store.InMemory, NameIndexes> = store.Table(),
   pub stops: store.Table<Text, Stop, store.InMemory, StopIndexes> = store.Table(),
   pub trips: store.Table<Text, Trip, store.InMemory, TripIndexes> = store.Table(),
   pub jobs: store.Table<Text, Job, store.InMemory, JobIndexes> = store.Table(),

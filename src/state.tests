@@ -19,6 +19,8 @@ fn job_at(stage: Stage, stop_id: Str = "ashby") -> Job {
 // Each row's id says what's special about it.
 fn sample_state() -> State {
   var db = State {}
+  for id in ["dai", "second dai"] { db.names.put(id, "Dai") }
+  db.names.put("eve", "Eve")
   for id in ["ashby", "brook", "unused"] { db.stops.put(id, Stop { name: id, place: "" }) }
   db.trips.put("gone", trip_to("ashby", 1, stamp("bo")))
   db.trips.put("here", trip_to("ashby", 2))
@@ -69,6 +71,17 @@ test "only a coordinator can set someone else's name" {
   expect broken_rule(db => db.names.put("bo", "Bo")) is none
   expect broken_rule(each(:depot, :driver), db => db.names.put("bo", "Bo"))
     == "only a coordinator can set someone else's name"
+}
+
+test "nobody is given a name that someone else has" {
+  rule = "nobody is given a name that someone else has"
+  expect broken_rule(db => db.names.put(each("new", "eve"), each("Dai", " DAI\u{200b}"))) == rule
+  expect broken_rule(db => db.names.put("dai", "eve")) == rule
+  expect broken_rule(db => {
+    for id in ["new", "newer"] { db.names.put(id, "Sam") }
+  }) == rule
+
+  expect broken_rule(db => db.names.put("second dai", each("DAI", "Dai K"))) is none
 }
 
 test "only a coordinator changes the timetable" {
