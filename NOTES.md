@@ -8,7 +8,6 @@ The brief doesn't settle these. Each says what the app does for now.
 - **Where do stranded jobs go?** Last, since they have no departure, with a warning at the top of the board.
 - **Is there more than one van?** The app assumes one, so two trips can't leave in the same minute, and any driver may act on any trip.
 - **Has a job missed a trip if it was already loaded for a later one?** No, since the depot may have put it off on purpose. But it may also be that a sooner trip was added afterward. The board says that a trip goes sooner and the driver is warned on leaving, but no miss is counted. The alternative is to count one whenever a job's deadline leaves without it.
-- **May people take any name?** Yes, even a colleague's, and history shows everyone's name as it is now. So someone could make their steps look like another's. The alternatives are to refuse a name that's in use, or to let only coordinators change names.
 - **May a search for a reader stay in the browser's history?** It does, since the ledger keeps its search in the address. That matters if a driver shares a browser with depot staff. The alternative is a search that Back and a reload forget.
 - **May the coordinator do the others' work?** Yes, since a small service needs cover.
 
@@ -20,6 +19,7 @@ Who may see and do what:
 - **Depot staff** claim jobs, prepare them and load them.
 - **Coordinators** enter the stops and trips, manage people, and may stand in for either of the others.
 - Depot staff never see which reader a promise is for. Only coordinators see email addresses.
+- No rename or invitation gives two people the same name.
 
 Deadlines:
 - A job's deadline is the next departure that visits its stop. It's stranded if there is none.
@@ -55,6 +55,10 @@ Jobs and trips:
 - Canceling a trip, or dropping one of its stops, puts the jobs concerned back to prepared.
 - A trip needs at least one stop, lists each once, and is planned for today or up to two years ahead. Repeating it adds up to 26 separate trips, 1 to 12 weeks apart, or none if any is refused.
 - A day is shown with its year, unless that's the year in which the page was opened.
+- Two names are the same if they differ only in capitals, invisible characters, white space at the ends, or the amount or kind of it between words.
+- A name is refused if another account has it, whether that's active, invited or disabled. The field says so, and nothing is changed or mailed. Withdrawing an invitation frees its name.
+- People may restyle their own name, and an invitation may be sent again under its name, even if an earlier release let someone else share it.
+- A coordinator who is added at startup gets the first free name of "Coordinator", "Coordinator 2" and so on.
 - Two stops can't have the same name, whatever its capitals.
 - A driver who is leaving is shown each job for the trip's stops that stays behind, even one that's loaded for another trip that hasn't departed, and the wait from this trip to the next. For a trip whose day is over, that leaves out promises made after it was due.
 - The van's screen has today's trips, earlier ones that aren't finished, and the next to leave. The timetable shows the ten latest trips that have departed.

@@ -3,6 +3,7 @@ import calls { Edit }
 import server/backend { Password, Session, Tx, User }
 import ../share/roles
 import ../share/roles { Duty, Role }
+import ./spelling
 import ./state { database, State }
 
 pub type UserName = state.UserName
@@ -31,8 +32,24 @@ export mutation rename(
   change: Edit<UserName>,
 ) -> UserName {
   name = change.over(own_name(db, user))
-  db.names.put(tx.user_id, name)
+  set_name(edit db, tx.user_id, name)
   name
+}
+
+// Anyone may restyle their name, even one that an earlier release let them share.
+pub fn set_name(edit db: State, user_id: Text, name: UserName) {
+  // The store's rule would hold if every name were refused, so this says exactly which are.
+  claim succeeds
+    == (not (old db).has_namesake(user_id, name)
+      or ((old db).names.row(user_id) is some(own) and spelling.key(own) == spelling.key(name)))
+  claim if succeeds { db.names.row(user_id) == name }
+
+  is_own = db.names.get(user_id) is some(own) and spelling.key(own) == spelling.key(name)
+  if not is_own and db.has_namesake(user_id, name) {
+    fail calls.invalid("Someone else already has that name.", field: "name")
+  }
+
+  db.names.put(user_id, name)
 }
 
 // A server that has no accounts yet says how to add the first.

@@ -1,7 +1,7 @@
 // No two people are given the same name.
 import calls { Edit }
 import tasks
-import test_tabs { BrowserTab, css }
+import test_tabs { css }
 import server/scenarios { TestClient, anonymous, checkpoint, start, wait }
 import ./account { UserName, mailed_code, signed_in }
 import ./main { play }
@@ -89,14 +89,9 @@ test "both forms say beside the field that a name is taken" {
     tab.type(field, "Dai")
     if address == "/people" { tab.type("Their email", "other@example.com") }
     tab.click(button)
-    expect message_at(tab, field) == taken and tab.value(field) == "Dai"
+    expect tab.texts(css("div:has(> label) + .field-error, label + .field-error")) == [taken]
+    expect tab.is_focused(field) and tab.value(field) == "Dai"
   })
-}
-
-// The reason that's shown for refusing what's in a field.
-pub fn message_at(tab: BrowserTab, field: Str) -> Text {
-  id = tab.attribute(field, "aria-describedby") else return ""
-  tab.texts(css("[id='{id}']")).join(" ")
 }
 
 test "of several people who want a name at once, one gets it" {

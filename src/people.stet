@@ -21,8 +21,20 @@ pub fn add_first_coordinator() {
     "ADMIN_PASSWORD",
     database,
     Role.coordinator.rank,
-    (draft, admin) => { draft.state.names.insert(admin.id, "Coordinator") },
+    (draft, admin) => { draft.state.names.insert(admin.id, free_name(draft.state, admin.id)) },
   )
+}
+
+fn free_name(db: State, user_id: Text) -> UserName {
+  claim not db.has_namesake(user_id, result)
+
+  var name: UserName = "Coordinator", number = 1
+  while db.has_namesake(user_id, name) {
+    number += 1
+    name = "Coordinator {number}"
+  }
+
+  name
 }
 
 pub data Person {
@@ -61,11 +73,11 @@ Invitation is backend.Change {
   fn save(self, staff: Staff, edit db: State, edit tx: Tx) {
     member = password_reset.invite(edit tx, @email, members.as_staff(staff), database)
     give_role(staff, edit db, edit tx, member.id, @role)
-    db.names.put(member.id, @name)
+    account.set_name(edit db, member.id, @name)
   }
 }
 
-// Removes someone who hasn't accepted, which ends their link and frees their address.
+// Removes someone who hasn't accepted, which ends their link and frees their address and name.
 export mutation withdraw(staff: Staff, edit db: State, edit tx: Tx, id: Text) {
   members.withdraw_invitation(edit tx, id, members.as_staff(staff), database)
   db.names.remove(id)
