@@ -1,4 +1,4 @@
-import test_tabs { css, role }
+import test_tabs { BrowserTab, TabStorageArea, css, role }
 import server/scenarios { wait }
 import ./main { play }
 import ./service { midweek, open_service }
@@ -55,5 +55,41 @@ test "the ledger's rows can be read, sorted, filtered and paged" with scenarios,
     tab.click("Filter by Status")
     tab.click(role(:checkbox, "At the depot"))
     expect tab.texts(css("td a")) == ["Atlas", "Mysteries"]
+  })
+}
+
+const search_box = "input[type=search]"
+
+// Whether the tab's address, its title or anything that it has stored has this word.
+fn has_kept(tab: BrowserTab, word: Str) -> Bool {
+  var kept = "{tab.address()} {tab.title()}"
+  for area in TabStorageArea.all {
+    for key in tab.stored_keys(area) { kept.add(" {key} {tab.stored(area, key) else ""}") }
+  }
+
+  kept.lower_ascii().contains(word.lower_ascii())
+}
+
+test "a search for a reader isn't left in the browser, but its filter is"
+    with scenarios, test_tabs {
+  play(() => {
+    service = midweek()
+    service.driver.send(service.stepping(service.promise("Odes", "Ashby", "Mrs. Pryce"), :withdraw))
+    tab = service.driver.open_tab("/promises")
+    tab.click("Filter by Status")
+    tab.click(role(:checkbox, "At the depot"))
+    tab.press("escape")
+    filtered = tab.address()
+    tab.type(css(search_box), "Pryce")
+    wait(1s)
+    expect tab.texts(css("td a")) == ["Mysteries"]
+    expect filtered.contains("waiting") and tab.address() == filtered
+
+    tab.click("Mysteries")
+    expect tab.is_visible("Mrs. Pryce") and not has_kept(tab, "Pryce")
+    tab.back()
+    expect tab.address() == filtered and not has_kept(tab, "Pryce")
+    for button in ["Account menu", "Sign out"] { tab.click(button) }
+    expect tab.is_visible("Forgot your password?") and not has_kept(tab, "Pryce")
   })
 }
