@@ -93,3 +93,42 @@ test "a search for a reader isn't left in the browser, but its filter is"
     expect tab.is_visible("Forgot your password?") and not has_kept(tab, "Pryce")
   })
 }
+
+type Browsing = search | sort | turn_page | open_row | leave | back | reload | hide
+
+test "whatever follows a search, the browser keeps none of it" (steps: [Browsing; 6])
+    with scenarios, test_tabs {
+  set_time_limit(120s)
+  play(() => {
+    service = open_service()
+    for i in 0..11 {
+      _ = service.promise("Box {i}", "Ashby", reader: "Mrs. Pryce")
+    }
+
+    tab = service.driver.open_tab("/promises?page_size=10")
+    tab.type(css(search_box), "Pryce")
+    for step in steps {
+      is_listing = tab.is_visible(css(search_box))
+      match step {
+        :search if is_listing => tab.type(css(search_box), "mrs pryce")
+        :sort if is_listing => tab.click("Promise")
+        :turn_page if is_listing => {
+          tab.click(if tab.is_enabled("Next page") { "Next page" } else { "Previous page" })
+        }
+        :open_row if is_listing => tab.click(css("tbody tr:first-child a"))
+        :leave if is_listing => tab.click("Depot")
+        :back if not is_listing => tab.back()
+        :reload => tab.reload()
+        :hide => {
+          tab.hide()
+          expect not has_kept(tab, "Pryce")
+          tab.show()
+        }
+        else => tab.click("Promises")
+      }
+
+      wait(2s)
+      expect not has_kept(tab, "Pryce")
+    }
+  })
+}
