@@ -8,7 +8,6 @@ The brief doesn't settle these. Each says what the app does for now.
 - **Where do stranded jobs go?** Last, since they have no departure, with a warning at the top of the board.
 - **Is there more than one van?** The app assumes one, so two trips can't leave in the same minute, and any driver may act on any trip.
 - **Has a job missed a trip if it was already loaded for a later one?** No, since the depot may have put it off on purpose. But it may also be that a sooner trip was added afterward. The board says that a trip goes sooner and the driver is warned on leaving, but no miss is counted. The alternative is to count one whenever a job's deadline leaves without it.
-- **May a search for a reader stay in the browser's history?** It does, since the ledger keeps its search in the address. That matters if a driver shares a browser with depot staff. The alternative is a search that Back and a reload forget.
 - **May the coordinator do the others' work?** Yes, since a small service needs cover.
 
 ## Rules that must always hold
@@ -19,6 +18,7 @@ Who may see and do what:
 - **Depot staff** claim jobs, prepare them and load them.
 - **Coordinators** enter the stops and trips, manage people, and may stand in for either of the others.
 - Depot staff never see which reader a promise is for. Only coordinators see email addresses.
+- Searching for a reader leaves no trace of them in the browser.
 - No rename or invitation gives two people the same name.
 
 Deadlines:
@@ -62,5 +62,6 @@ Jobs and trips:
 - Two stops can't have the same name, whatever its capitals.
 - A driver who is leaving is shown each job for the trip's stops that stays behind, even one that's loaded for another trip that hasn't departed, and the wait from this trip to the next. For a trip whose day is over, that leaves out promises made after it was due.
 - The van's screen has today's trips, earlier ones that aren't finished, and the next to leave. The timetable shows the ten latest trips that have departed.
+- A reload or Back forgets what's typed in the search on Promises. Its filter, order and page stay in the address.
 - Saving needs a connection. With no signal, what was typed stays in the open form, to be sent again.
 - Escape, or a tap beside a form, asks before it throws away what was typed. Cancel doesn't ask.

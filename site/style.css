@@ -10,6 +10,7 @@
 
 .brand { font-family: var(--font-heading) }
 .short-form { max-width: 28rem }
+.full-form { max-width: none }
 .pair { display: grid; grid-template-columns: repeat(2, minmax(0, 1fr)); gap: 1rem }
 .grow { flex: 1 }
 .columns { --gap: 2.5rem }

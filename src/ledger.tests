@@ -84,6 +84,7 @@ test "a search for a reader isn't left in the browser, but its filter is"
     wait(1s)
     expect tab.texts(css("td a")) == ["Mysteries"]
     expect filtered.contains("waiting") and tab.address() == filtered
+    expect tab.count(css("[data-never-store][autocomplete=off] {search_box}")) == 1
 
     tab.click("Mysteries")
     expect tab.is_visible("Mrs. Pryce") and not has_kept(tab, "Pryce")
@@ -130,5 +131,28 @@ test "whatever follows a search, the browser keeps none of it" (steps: [Browsing
       wait(2s)
       expect not has_kept(tab, "Pryce")
     }
+  })
+}
+
+test "a search's rows can be paged, follow changes, and go when it's reset"
+    with scenarios, test_tabs {
+  play(() => {
+    service = midweek()
+    for i in 0..10 {
+      _ = service.promise("Box {i}", "Ashby", reader: "Mrs. Pryce")
+    }
+
+    tab = service.driver.open_tab("/promises?page=3&page_size=10")
+    tab.type(css(search_box), "Pryce")
+    tab.press("enter")
+    wait(1s)
+    expect tab.is_visible("1–10 of 11")
+    tab.click("Next page")
+    expect tab.texts(css("td a")) == ["Mysteries"] and tab.address().contains("page=2")
+    _ = service.promise("Odes", "Brook", reader: "Mrs. Pryce")
+    wait(5s)
+    expect tab.texts(css("td a")) == ["Box 0", "Mysteries"]
+    tab.click("Reset")
+    expect tab.is_visible("1–10 of 22") and tab.value(css(search_box)) == ""
   })
 }

@@ -21,7 +21,9 @@ pub fn add_first_coordinator() {
     "ADMIN_PASSWORD",
     database,
     Role.coordinator.rank,
-    (draft, admin) => { draft.state.names.insert(admin.id, free_name(draft.state, admin.id)) },
+    (draft, admin) => {
+      draft.state.names.insert(admin.id, free_name(draft.state, admin.id))
+    },
   )
 }
 

@@ -1,4 +1,5 @@
 // Every promise, to search when a reader asks what became of one.
+import calls
 import locale
 import extra/data_table { DataTable, FilterOption, Query }
 import ../../share/standing { Standing }
@@ -18,14 +19,15 @@ live columns = [
 ]
 
 view LedgerScreen(
-  edit search: Text = "",
   edit filter: Text = "",
   edit sort: Text = "",
   edit page: Int = 1,
   edit page_size: Int = 25,
 ) at "/promises" in Shell {
-  live found = await Server.ledger.search(Query {
-    search: @search,
+  // This may be a reader's name, so it isn't a parameter, which would put it in the address.
+  var search = ""
+
+  live unsearched = await Server.ledger.search(Query {
     filter: @filter,
     sort: @sort,
     page: @page,
@@ -39,6 +41,11 @@ view LedgerScreen(
     page: @page,
     page_size: @page_size,
   }
+
+  // An awaited query can only take parameters, so the search has one that isn't awaited.
+  live searched = Server.ledger.search(@query)
+  live latest = calls.keep_previous(@searched)
+  live found = if @search.is_empty() { @unsearched } else { @latest.value else @unsearched }
 
   live table = data_table.table(
     @found.rows,
@@ -57,18 +64,23 @@ view LedgerScreen(
       <h1>"Promises"</h1><p>"Everything that has been promised, and what became of it."</p>
     </hgroup>
   </header>
-  <DataTable table={@table} label="Promises" empty="No promises have been recorded yet.">
-    view cell(entry, field) {
-      match field {
-        "title" => {
-          <a class="row-link" href="/promises/{entry.id}">{entry.title}</a>
-          if not entry.reader.is_empty() { <small>" for {entry.reader}"</small> }
+
+  // Stet stores what's typed in a field, and so does the browser, to restore a tab. The table has
+  // no way to tell its search box otherwise, so the box gets that from this form.
+  <form class="full-form" data-never-store="" autocomplete="off" on.submit={}>
+    <DataTable table={@table} label="Promises" empty="No promises have been recorded yet.">
+      view cell(entry, field) {
+        match field {
+          "title" => {
+            <a class="row-link" href="/promises/{entry.id}">{entry.title}</a>
+            if not entry.reader.is_empty() { <small>" for {entry.reader}"</small> }
+          }
+          "stop" => "{entry.stop}"
+          "promised" => "{locale.date(entry.promised)}"
+          "standing" => <span class="badge {entry.standing.tone}">{entry.standing.label}</span>
+          else => "{entry.deadline.map(date => dates.day(date)) else ""}"
         }
-        "stop" => "{entry.stop}"
-        "promised" => "{locale.date(entry.promised)}"
-        "standing" => <span class="badge {entry.standing.tone}">{entry.standing.label}</span>
-        else => "{entry.deadline.map(date => dates.day(date)) else ""}"
       }
-    }
-  </DataTable>
+    </DataTable>
+  </form>
 }
