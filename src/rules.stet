@@ -51,6 +51,20 @@ pub State is saved_state.Stored {
     kept_free = tx.keeps_rule("nobody is given a name that someone else has", is_free)
     proved require kept_free
 
+    no_twins = stops.all_changes(before.stops, (id, was, now) => {
+      now is not some(stop) or was?.name == stop.name or after.twin_stop(id, stop.name) is none
+    })
+
+    kept_no_twins = tx.keeps_rule("no stop is given a name that another has", no_twins)
+    proved require kept_no_twins
+
+    all_visible = names.all_new_values(before.names, name => name, it => spelling.is_visible(it))
+      and stops.all_new_values(before.stops, stop => stop.name, it => spelling.is_visible(it))
+      and trips.all_new_values(before.trips, trip => trip.plan.name, it => spelling.is_visible(it))
+      and jobs.all_new_values(before.jobs, job => job.promise.title, it => spelling.is_visible(it))
+    kept_visible = tx.keeps_rule("a new name or title has something visible", all_visible)
+    proved require kept_visible
+
     // ## Departures
 
     // A delivery leaves a job's trip as it was, so this only tests a job that's being loaded.
@@ -213,6 +227,18 @@ pub fn State.has_namesake(self, user_id: Text, name: Str) -> Bool {
   }
 
   @names.all_with_key(it => it.spelling, spelling.key(name)).keys().any(id => id != user_id)
+}
+
+// Another stop that has this name.
+pub fn State.twin_stop(self, stop_id: Text, name: Str) -> Stop? {
+  claim (result is not none) == any id: Text {
+    id != stop_id
+      and @stops.row(id) is some(other)
+      and spelling.key(other.name) == spelling.key(name)
+  }
+
+  namesakes = @stops.all_with_key(it => it.spelling, spelling.key(name)).to_list()
+  namesakes.first_where(((id, _)) => id != stop_id)?.1
 }
 
 fn is_in_order(was: Job?, now: Job?) -> Bool {

@@ -12,6 +12,8 @@ pub fn key(name: Str) -> Text {
   unicode.name_key(unicode.words(shown).join(" "))
 }
 
+pub fn is_visible(name: Str) -> Bool { not key(name).is_empty() }
+
 // Unicode calls the empty braille cell a symbol, but it's drawn as a space.
 fn is_gap(c: Char) -> Bool { c.is_space() or c == '\u{2800}' }
 

@@ -49,6 +49,7 @@ test "two names have the same key just if they have the same words" (seed: u64) 
   name = written(edit rng, words)
   expect key(name) == key(written(edit rng, words))
   expect (key(name) == key(written(edit rng, others))) == (words == others)
+  expect is_visible(name) == not words.is_empty()
 }
 
 expect key("Straße") == key("STRASSE")

@@ -38,10 +38,14 @@ pub type Place = Text where it.char_count() <= 120, "Keep this to 120 characters
 // A village that the van visits. `place` is where it parks.
 pub data Stop { name: StopName, place: Place }
 
-pub data StopIndexes { name: store.Index<Text> }
+// `name` gives their order. `spelling` isn't unique, since an earlier release let twins be saved.
+pub data StopIndexes { name: store.Index<Text>, spelling: store.Index<Text> }
 
 pub StopIndexes is store.Indexes<Text, Stop> {
-  fn add_keys(edit self, _id: Text, stop: Stop) { @name.add_unique(unicode.name_key(stop.name)) }
+  fn add_keys(edit self, _id: Text, stop: Stop) {
+    @name.add_unique(unicode.name_key(stop.name))
+    @spelling.add(spelling.key(stop.name))
+  }
 }
 
 // ## Trips

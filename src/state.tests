@@ -84,6 +84,23 @@ test "nobody is given a name that someone else has" {
   expect broken_rule(db => db.names.put("second dai", each("DAI", "Dai K"))) is none
 }
 
+test "no stop is given a name that another has" {
+  rule = "no stop is given a name that another has"
+  twin = Stop { name: "Ash\u{200b}by", place: "" }
+  expect broken_rule(db => db.stops.put(each("new", "brook"), twin)) == rule
+  expect broken_rule(db => db.stops.put("ashby", twin)) is none
+}
+
+test "a new name or title has something visible" {
+  rule = "a new name or title has something visible"
+  var trip = trip_to("ashby", 2), job = job_at(:open)
+  (trip.plan.name, job.promise.title) = ("\u{200e}", "\u{200e}")
+  expect broken_rule(db => db.names.put(each("new", "eve"), "\u{200e}")) == rule
+  expect broken_rule(db => db.stops.put("unused", Stop { name: "\u{200e}", place: "" })) == rule
+  expect broken_rule(db => db.trips.put("here", trip)) == rule
+  expect saving("new", job, :promised) == rule and saving("open", job, :edited) == rule
+}
+
 test "only a coordinator changes the timetable" {
   (rule, role) = ("only a coordinator changes the timetable", each(Role.depot, Role.driver))
   stop = Stop { name: "Fenwick", place: "" }
