@@ -59,7 +59,9 @@ Jobs and trips:
 - A name is refused if another account has it, whether that's active, invited or disabled. The field says so, and nothing is changed or mailed. Withdrawing an invitation frees its name.
 - People may restyle their own name, and an invitation may be sent again under its name, even if an earlier release let someone else share it.
 - A coordinator who is added at startup gets the first free name of "Coordinator", "Coordinator 2" and so on.
-- Two stops can't have the same name, whatever its capitals.
+- A stop isn't given a name that another stop has.
+- A person's, stop's or trip's name or a promise's title is refused if it has nothing visible, as an empty one is. A joiner inside a real name is kept.
+- A name that an earlier release saved may stay while the rest is edited, and can be corrected. As with any other change, that isn't so for a trip that has departed, or a promise that isn't waiting at the depot.
 - A driver who is leaving is shown each job for the trip's stops that stays behind, even one that's loaded for another trip that hasn't departed, and the wait from this trip to the next. For a trip whose day is over, that leaves out promises made after it was due.
 - The van's screen has today's trips, earlier ones that aren't finished, and the next to leave. The timetable shows the ten latest trips that have departed.
 - A reload or Back forgets what's typed in the search on Promises. Its filter, order and page stay in the address.

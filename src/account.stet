@@ -40,11 +40,17 @@ export mutation rename(
 pub fn set_name(edit db: State, user_id: Text, name: UserName) {
   // The store's rule would hold if every name were refused, so this says exactly which are.
   claim succeeds
-    == (not (old db).has_namesake(user_id, name)
-      or ((old db).names.row(user_id) is some(own) and spelling.key(own) == spelling.key(name)))
+    == ((old db).names.row(user_id) == name
+      or (spelling.is_visible(name)
+        and (not (old db).has_namesake(user_id, name)
+          or ((old db).names.row(user_id) is some(own)
+            and spelling.key(own) == spelling.key(name)))))
   claim if succeeds { db.names.row(user_id) == name }
 
-  is_own = db.names.get(user_id) is some(own) and spelling.key(own) == spelling.key(name)
+  saved = db.names.get(user_id)
+  if saved == name { return }
+  spelling.check_visible(name, "name", "Enter a name of up to 100 characters.")
+  is_own = saved is some(own) and spelling.key(own) == spelling.key(name)
   if not is_own and db.has_namesake(user_id, name) {
     fail calls.invalid("Someone else already has that name.", field: "name")
   }

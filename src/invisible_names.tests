@@ -36,12 +36,13 @@ test "each form refuses a name with nothing visible as it does a blank one, but 
       ("/stops", "Add a stop", "Village", "Save"),
       ("/stops", "Edit Ashby", "Village", "Save"),
       ("/trips", "Edit Trip 2 on Tue, Mar 2", "Name", "Save"),
-      ("/van", "Record a promise at Ashby", "What did you promise?", "Save"),
+      ("/van", "Record a promise", "What did you promise?", "Save"),
       ("/promises/{id}", "Edit", "What did you promise?", "Save"),
       ("/account", "Your name", "Your name", "Change name"),
     )
     tab = service.coordinator.open_tab(address)
     tab.click(opener)
+    if address == "/van" { tab.type("Stop", "Ashby") }
     told = [" ", "\u{200b}", "\u{200e} \u{3164}"].map(name => {
       tab.type(field, name)
       tab.click(button)

@@ -22,7 +22,8 @@ pub fn add_first_coordinator() {
     database,
     Role.coordinator.rank,
     (draft, admin) => {
-      draft.state.names.insert(admin.id, free_name(draft.state, admin.id))
+      name = free_name(draft.state, admin.id)
+      account.set_name(edit draft.state, admin.id, name) catch _ { panic("it's free and visible") }
     },
   )
 }

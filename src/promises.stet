@@ -8,6 +8,7 @@ import ./account
 import ./history
 import ./jobs
 import ./jobs { ListedJob, Viewpoint }
+import ./spelling
 import ./state { Happening, Job, Note, Promise, ReaderName, State, Title }
 
 pub data PromiseDetails { stop_id: Text, title: Title, note: Note = "", reader: ReaderName = "" }
@@ -44,13 +45,17 @@ export query story(user: User, db: State, now: Now, zone: ServerZone, id: Text) 
 }
 
 export mutation record(edit db: State, edit tx: Tx, details: PromiseDetails) -> Text {
-  claim succeeds == (roles.has_duty(old tx.role, :driving) and (old db).stops.has(details.stop_id))
+  claim succeeds
+    == (roles.has_duty(old tx.role, :driving)
+      and spelling.is_visible(details.title)
+      and (old db).stops.has(details.stop_id))
   claim if succeeds {
     db.jobs.row(result)?.promise
       == Promise { stop_id: details.stop_id, title: details.title, note: details.note }
   }
 
   access.permit(tx, :driving)
+  check_title(details.title)
   _ = access.stop(db, details.stop_id)
   id = tx.new_id()
   db.jobs.insert(id, Job { promise: details.promise(), promised_at: tx.now })
@@ -89,9 +94,14 @@ fn amend(edit db: State, edit tx: Tx, id: Str, job: Job, promise: Promise) {
     fail calls.invalid("This is no longer waiting at the depot, so only its reader can be changed.")
   }
 
+  if promise.title != job.promise.title { check_title(promise.title) }
   _ = access.stop(db, promise.stop_id)
 
   // A box that was packed for the old wording may be wrong, so someone has to look at it again.
   stage = if job.stage is :prepared { :open } else { job.stage }
   history.move(edit db, edit tx, id, Job { ..job, promise }, stage, :edited)
+}
+
+fn check_title(title: Str) {
+  spelling.check_visible(title, "title", "Say what was promised, in up to 120 characters.")
 }

@@ -1,4 +1,5 @@
 // Names as a reader sees them.
+import calls
 import unicode
 
 // Two names are the same if they have the same key. That leaves out capitals, invisible characters,
@@ -13,6 +14,12 @@ pub fn key(name: Str) -> Text {
 }
 
 pub fn is_visible(name: Str) -> Bool { not key(name).is_empty() }
+
+// The saved types can't ask this, since an earlier release saved names that would fail it. So pass
+// the message that the type gives for an empty name, and don't check a name that isn't changing.
+pub fn check_visible(name: Str, field: Str, message: Str) {
+  if not is_visible(name) { fail calls.invalid(message, field: field) }
+}
 
 // Unicode calls the empty braille cell a symbol, but it's drawn as a space.
 fn is_gap(c: Char) -> Bool { c.is_space() or c == '\u{2800}' }

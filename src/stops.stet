@@ -2,11 +2,11 @@
 import calls { Edit, Seen }
 import fields
 import time { Date }
-import unicode
 import server/backend { Now, ServerZone, Tx, User }
 import ./access
 import ./calendar
 import ./jobs
+import ./spelling
 import ./state { State, Stop }
 
 pub data StopDetails { name: state.StopName, place: state.Place }
@@ -80,9 +80,11 @@ export mutation remove(edit db: State, edit tx: Tx, seen: Seen<SeenStop>) {
 }
 
 fn save(edit db: State, id: Str, details: StopDetails) {
-  namesake = db.stops.find(it => it.name, unicode.name_key(details.name))
-  if namesake is some((other_id, other)) and other_id != id {
-    fail calls.invalid("There's already a stop called {other.name}.", field: "name")
+  if db.stops.get(id)?.name != details.name {
+    spelling.check_visible(details.name, "name", "Enter a name of up to 60 characters.")
+    if db.twin_stop(id, details.name) is some(other) {
+      fail calls.invalid("There's already a stop called {other.name}.", field: "name")
+    }
   }
 
   db.stops.put(id, Stop { name: details.name, place: details.place })

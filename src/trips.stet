@@ -6,7 +6,8 @@ import ./access
 import ./calendar
 import ./calendar { TripStatus }
 import ./history
-import ./state { Job, State, Trip }
+import ./spelling
+import ./state { Event, Job, State, Trip }
 import ./stops
 
 pub type Plan = state.Plan
@@ -124,6 +125,10 @@ fn check_date(date: Date, today: Date) {
 }
 
 fn check_plan(db: State, id: Str, plan: Plan) {
+  if db.trips.get(id)?.plan.name != plan.name {
+    spelling.check_visible(plan.name, "name", "Name the trip, in up to 60 characters.")
+  }
+
   if plan.stop_ids.is_empty() { fail calls.invalid("Choose at least one stop.") }
   if Set.of(plan.stop_ids).size < plan.stop_ids.size { fail calls.invalid("List each stop once.") }
   if not plan.stop_ids.all(stop_id => db.stops.has(stop_id)) {
@@ -145,6 +150,13 @@ fn unload(edit db: State, edit tx: Tx, trip_id: Text, kept_stops: [Text]) {
     }
   }
 
+  claim every key: (Text, Text) {
+    identical(db.history.row(key), (old db).history.row(key))
+      or ((old db).history.row(key) is none
+        and db.history.row(key) == Event { what: :replanned, stamp: history.stamp(old tx) }
+        and is_dropped((old db).jobs.row(key.0), trip_id, kept_stops))
+  }
+
   job_ids = db.jobs.all_with_key(it => it.on_board, trip_id).keys()
   for done, job_id in job_ids {
     invariant every id: Text { history.lines(db, id) >= history.lines(old db, id) }
@@ -158,7 +170,8 @@ fn unload(edit db: State, edit tx: Tx, trip_id: Text, kept_stops: [Text]) {
 
     invariant every key: (Text, Text) {
       identical(db.history.row(key), (old db).history.row(key))
-        or (db.history.row(key)?.what == :replanned
+        or ((old db).history.row(key) is none
+          and db.history.row(key) == Event { what: :replanned, stamp: history.stamp(old tx) }
           and is_dropped((old db).jobs.row(key.0), trip_id, kept_stops))
     }
 
