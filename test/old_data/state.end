@@ -1,0 +1,2 @@
+
+1642536841 19592 34 2 5042
