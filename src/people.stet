@@ -92,6 +92,7 @@ export mutation set_role(staff: Staff, edit db: State, edit tx: Tx, id: Text, ro
 
 fn give_role(staff: Staff, edit db: State, edit tx: Tx, id: Text, role: Role) {
   claim if succeeds and role is :driver { work.holds_nothing(db, id) }
+  claim if succeeds and role is :driver { work.are_released(id, old db, db) }
   claim if role is not :driver { identical(db, old db) }
 
   members.set_role(edit tx, id, role.rank, members.as_staff(staff), database)
@@ -107,6 +108,7 @@ export mutation set_disabled(
   is_disabled: Bool,
 ) {
   claim if succeeds and is_disabled { work.holds_nothing(db, id) }
+  claim if succeeds and is_disabled { work.are_released(id, old db, db) }
   claim if not is_disabled { identical(db, old db) }
 
   if is_disabled {

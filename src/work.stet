@@ -45,13 +45,7 @@ export mutation take_step(edit db: State, edit tx: Tx, seen: Seen<SeenJob>, step
 
 // Gives the depot back every job that someone holds.
 pub fn release_all(edit db: State, edit tx: Tx, holder_id: Text) {
-  claim every id: Text {
-    if (old db).jobs.row(id)?.stage == :claimed(holder_id) {
-      is_released(id, old db, db)
-    } else {
-      is_untouched(id, old db, db)
-    }
-  }
+  claim are_released(holder_id, old db, db)
 
   job_ids = db.jobs.all_with_key(it => it.place, state.at_depot).keys()
   for done, job_id in job_ids {
@@ -161,6 +155,16 @@ table happening(step: Step) -> Happening {
 
 pub spec fn holds_nothing(db: State, user_id: Text) -> Bool {
   every id: Text { db.jobs.row(id)?.stage != :claimed(user_id) }
+}
+
+pub spec fn are_released(holder_id: Text, before: State, after: State) -> Bool {
+  every id: Text {
+    if before.jobs.row(id)?.stage == :claimed(holder_id) {
+      is_released(id, before, after)
+    } else {
+      is_untouched(id, before, after)
+    }
+  }
 }
 
 // The job is unclaimed, with one more line in its history, and is otherwise as it was.
