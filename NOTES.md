@@ -1,14 +1,7 @@
 # Notes
 
 ## Open questions
-The brief doesn't settle these. Each says what the app does for now.
-- **Does a trip still count once its time has passed, if nobody marked it departed?** Yes, until its day ends, since vans run late. After that it's nobody's deadline and takes no more jobs, and the app asks for it to be marked departed, moved or canceled.
-- **Is a job stranded if it's loaded on such a trip, and no coming trip visits its stop?** No, since the van may have gone. The board only counts it in its warning about that trip. The alternative is to list it as stranded too.
-- **Where does a job go in the order if no trip follows its next one?** First among that departure's jobs, since the village would wait with no end in sight.
-- **Where do stranded jobs go?** Last, since they have no departure, with a warning at the top of the board.
-- **Is there more than one van?** The app assumes one, so two trips can't leave in the same minute, and any driver may act on any trip.
-- **Has a job missed a trip if it was already loaded for a later one?** No, since the depot may have put it off on purpose. But it may also be that a sooner trip was added afterward. The board says that a trip goes sooner and the driver is warned on leaving, but no miss is counted. The alternative is to count one whenever a job's deadline leaves without it.
-- **May the coordinator do the others' work?** Yes, since a small service needs cover.
+There are none.
 
 ## Rules that must always hold
 Who may see and do what:
@@ -16,7 +9,7 @@ Who may see and do what:
 - Everyone who is signed in sees the stops, the trips, the jobs and each job's history.
 - **Drivers** record, edit and withdraw promises, mark trips departed, and confirm deliveries.
 - **Depot staff** claim jobs, prepare them and load them.
-- **Coordinators** enter the stops and trips, manage people, and may stand in for either of the others.
+- **Coordinators** enter the stops and trips, manage people, and may cover for anyone.
 - Depot staff never see which reader a promise is for. Only coordinators see email addresses.
 - Searching for a reader leaves no trace of them in the browser.
 - No rename or invitation gives two people the same name.
@@ -24,9 +17,12 @@ Who may see and do what:
 Deadlines:
 - A job's deadline is the next departure that visits its stop. It's stranded if there is none.
 - The wait if it's missed is the number of days from that departure to the following one that visits its stop.
-- The depot's work is ordered by next departure, and then by the longest wait.
+- The depot's work is ordered by next departure, and then by the longest wait. A job with no following trip goes first under its departure. Stranded jobs go last.
+- A trip that nobody has marked departed counts until its day ends. A job that's loaded on it isn't stranded afterward.
+- A job that's loaded for a later trip hasn't missed a sooner one.
 
 Jobs and trips:
+- There's one van, so two trips can't leave in the same minute.
 - Nobody loads a job onto a trip that has been marked departed.
 - A trip that has departed is never changed, canceled or called back.
 - A job is only ever on a trip that visits its stop.
@@ -41,6 +37,9 @@ Jobs and trips:
 
 ## Other rules that people will notice
 - Jobs with the same departure and the same wait go oldest first.
+- The top of the board warns of stranded jobs.
+- Once an unmarked trip's day is over, it's nobody's deadline and takes no more jobs. The board asks for it to be marked departed, moved or canceled, and counts the jobs on it.
+- Any driver may act on any trip.
 - A wait counts calendar days, so a second visit on the same day is a wait of 0 days.
 - Anyone at the depot can load a prepared job, unload it, or take it back for more work.
 - As someone is disabled or made a driver, each job that they hold becomes unclaimed, with one line of history saying that the coordinator released it. Their other jobs are untouched, and enabling them gives nothing back. Moving between depot staff and coordinator releases nothing.
