@@ -6,7 +6,9 @@ A task list for a bookmobile. The driver records promises at rural stops, the co
 
 Open http://127.0.0.1:8081 and sign in as that coordinator. Add the stops and the trips, and invite the others from People, in the menu under your name. `stet run` prints the mail that it would send, and needs Node 22.15 or later.
 
-NOTES.md has the rules and the open questions. To read the code, start with share/schedule.stet for deadlines, src/state.stet for the data and src/rules.stet for its rules. The screens are in site/src/.
+Nobody can take a name that someone else has, and nor can a stop. But letters from different alphabets that merely look alike count as different, so "Dai" with a Cyrillic "а" is another name. So is one that's spelled backward behind a character that reverses the direction of writing.
+
+NOTES.md has the rules. To read the code, start with share/schedule.stet for deadlines, src/state.stet for the data and src/rules.stet for its rules. The screens are in site/src/.
 
 ## What's proved and what's tested
 Run `stet prove --thorough` and `stet test --thorough --scripts`. After changing a saved type, run `stet accept`.
@@ -18,14 +20,18 @@ The proofs take it that Stet's store works as it says, and say nothing of a call
 - A departed trip is never changed, and a job is only delivered from one.
 - A job is only ever on a trip that visits its stop, however the trip is changed. A stop that a trip or a promise uses isn't removed.
 - A job skips no stage and is never deleted. Nobody claims one for someone else, or while another holds it.
+- Nobody claims a job while they're disabled or a driver, even by a call that began before they were.
+- Nobody is given a name that someone else has, no stop is given another's, and no new name or title is invisible. Which spellings count as the same, and which characters as invisible, is only tested (src/spelling.tests).
 - Each step is taken by the role whose work it is, or by a coordinator. Only its holder or a coordinator prepares or releases a job.
 - Only a coordinator changes stops, trips' plans or someone else's name. Only a driver or a coordinator records a promise, rewords one or marks a departure.
 - A promise is only reworded or moved while it waits at the depot, and then has to be prepared again. It keeps the time when it was recorded.
 - Each change to a job adds a line to its history, with who made it and when. A new line fits what happened to the job, and no line is changed or removed. A miss is only recorded as a trip to the job's stop is marked departed, and has that trip's date.
 
-These go by people's accounts, and not by the names that are shown, which two people can share. Rows that another release saved aren't covered. A start checks that their stops and trips agree.
+Rows that another release saved aren't covered, so they may still have namesakes, invisible names, or a job that's held by someone who has left. A start checks that their stops and trips agree.
 
 **Proved of what the server accepts:** recording a promise, taking a step, loading a job and marking a departure succeed exactly when NOTES.md allows them, as long as the person's screen was up to date. A job is only loaded for the day and time that the page sent as chosen. A departure adds one line of history to each job that missed it, and none to any other.
+
+**Proved of changes to accounts** (src/people.stet): someone who is disabled or made a driver is left holding no job. Each that they held becomes unclaimed, with one more line of history, and no other job changes. Enabling someone, or giving them another role, changes no job. No other code in the app can disable someone or set a role.
 
 **Proved of what the server sends:**
 - The depot's board has each waiting job exactly once, under its deadline or as stranded, and no other job as waiting. They go by departure, then by longest wait, then oldest first.
@@ -37,11 +43,13 @@ These start from the depot's date and the moment that a trip is due. Working tho
 
 **Proved of the page:** it only marks a departure, cancels a trip or removes a stop after a yes in a dialog. What the dialog asks is only tested, and so is asking before a form's typing is thrown away.
 
-**Checked on every change, and tested:** no two stops have the same name, and no two trips leave in the same minute.
+**Checked on every change, and tested:** no two trips leave in the same minute.
 
-**Only tested:** that visitors and people who have left see nothing, that only coordinators see email addresses, which edits to stops, trips and promises are accepted, the count of missed trips that's shown, and all that the screens show.
+**Only tested:** that visitors and people who have left see nothing, that only coordinators see email addresses, that a search leaves nothing in the browser, that a refused invitation mails nothing, which edits to stops, trips and promises are accepted, the count of missed trips that's shown, and all that the screens show.
 - src/long_run.tests has four people take long runs of mixed actions over several days, and compares the server with the plain model in src/model.tests after each.
 - src/access.tests plays scenes that differ only in readers' names, with jobs at every stage, and compares what depot staff get from every route.
+- src/old_data.tests starts the server on data that an earlier release saved, with namesakes and invisible names.
+- test/shared_browser.py searches for a reader in Chromium, and then looks for their name in every file of its profile. No other browser is tested.
 - Others have races, stale screens, lost replies and crashes. test/busy_year.py checks the built server's board with 250 trips and 1,000 jobs.
 
 ## The page's parts
