@@ -1,16 +1,17 @@
 # Notes
 
 ## Open questions
-There are none.
+- **Should a delivery be undoable while its next job is withdrawn?** The ticket refuses the undo "unless the next job is unclaimed", so it's refused, and the refusal says to reopen that job first.
+- **Should a standing promise be pausable between jobs?** Only a waiting job can be withdrawn, so one for every 2nd, 3rd or 4th visit can't be paused until its next job is made. Meanwhile it can be set to once.
 
 ## Rules that must always hold
 Who may see and do what:
 - Only people whom a coordinator has invited can sign in. A visitor sees no stop, trip or job.
 - Everyone who is signed in sees the stops, the trips, the jobs and each job's history.
-- **Drivers** record, edit and withdraw promises, mark trips departed, and confirm deliveries.
+- **Drivers** record, edit and withdraw promises, choose how often they repeat, mark trips departed, and confirm deliveries.
 - **Depot staff** claim jobs, prepare them and load them.
 - **Coordinators** enter the stops and trips, manage people, and may cover for anyone.
-- Depot staff never see which reader a promise is for. Only coordinators see email addresses.
+- Depot staff never see which reader a promise is for, even a standing one. Only coordinators see email addresses.
 - Searching for a reader leaves no trace of them in the browser.
 - No rename or invitation gives two people the same name.
 
@@ -35,6 +36,13 @@ Jobs and trips:
 - No promise is ever deleted. Each change to a job adds a line to its history, which is never rewritten.
 - A stop that a trip or a promise uses isn't removed.
 
+Standing promises:
+- A promise is for once, or is *standing*: for every visit, or every 2nd, 3rd or 4th. Each box is a job of its own, and the choice belongs to the whole promise.
+- A promise never has two jobs that are waiting or on board at once.
+- For every Nth visit, the next job is due when the latest is delivered, and N − 1 trips to its stop that are later in the timetable than the one that delivered it have been marked departed.
+- A standing promise is never forgotten: the delivery, departure or choice that makes its next job due also makes that job.
+- A job that was withdrawn by undoing the delivery before it is never reopened.
+
 ## Other rules that people will notice
 - Jobs with the same departure and the same wait go oldest first.
 - The top of the board warns of stranded jobs.
@@ -48,9 +56,15 @@ Jobs and trips:
 - A job can be loaded for a later trip than its deadline. The board then says that a trip goes sooner.
 - A trip can't be marked departed before its day, but can be afterward.
 - A job has missed a trip if it was promised before that trip was due to leave, and was still at the depot when it was marked departed. Being brought back undelivered counts too, and the job is then ready to load again.
-- A delivery can be undone, which leaves the job on the trip that it was on.
-- If a prepared promise is reworded or moved, it's unclaimed again. A withdrawn one can be reopened.
+- A delivery can be undone, which leaves the job on the trip that it was on. If the promise's next job has been made, that's withdrawn with a line of history, and the one on board is the latest again. Unless that next job is unclaimed, the undo is refused and says why, even if the promise is now for once.
+- If a prepared promise is reworded or moved, it's unclaimed again. A withdrawn job can be reopened if it's its promise's latest.
 - Who a promise is for can be corrected at any stage. That adds no line to its history, which depot staff can read.
+- How often can be changed from any of a promise's jobs, at any stage. That adds one line to the job that was then the latest, and alters no stage. Setting it to once ends the repeats, and leaves its jobs alone. Promises that an earlier release saved are for once.
+- A next job is unclaimed, and copies the stop, title, note and reader that the latest has then. Its first line of history says that it repeats an earlier job, and names whoever made it due. It counts as promised at that moment, and hasn't missed the trip whose departure made it. Editing one job leaves the others alone.
+- Withdrawing the latest job pauses a standing promise, and reopening it resumes it.
+- A standing promise's job says how often wherever it's listed. A job's page links to the job before and the job after, and one that an undo withdrew isn't the job after any.
+- On the van and on its page, a standing promise's latest delivery says when the next box is expected, that no trip is planned for it, or that the promise is paused. The day is the next job's deadline, or its trip if it's loaded. If it isn't made yet, it's the deadline that it would get if every coming trip ran, which leaves out an unmarked trip whose day is over.
+- Everyone who is signed in has the list of standing promises, by their latest job's stop and then by when they were first recorded. Each appears once, with its latest job's title and reader, how often, and its expected day or that it's paused.
 - Canceling a trip, or dropping one of its stops, puts the jobs concerned back to prepared.
 - A trip needs at least one stop, lists each once, and is planned for today or up to two years ahead. Repeating it adds up to 26 separate trips, 1 to 12 weeks apart, or none if any is refused.
 - A day is shown with its year, unless that's the year in which the page was opened.
@@ -60,9 +74,10 @@ Jobs and trips:
 - A coordinator who is added at startup gets the first free name of "Coordinator", "Coordinator 2" and so on.
 - A stop isn't given a name that another stop has.
 - A person's, stop's or trip's name or a promise's title is refused if it has nothing visible, as an empty one is. A joiner inside a real name is kept.
-- A name that an earlier release saved may stay while the rest is edited, and can be corrected. As with any other change, that isn't so for a trip that has departed, or a promise that isn't waiting at the depot.
+- A name that an earlier release saved may stay while the rest is edited, and can be corrected. As with any other change, that isn't so for a trip that has departed, or a promise that isn't waiting at the depot. A standing promise's next job copies such a title too.
 - A driver who is leaving is shown each job for the trip's stops that stays behind, even one that's loaded for another trip that hasn't departed, and the wait from this trip to the next. For a trip whose day is over, that leaves out promises made after it was due.
 - The van's screen has today's trips, earlier ones that aren't finished, and the next to leave. The timetable shows the ten latest trips that have departed.
 - A reload or Back forgets what's typed in the search on Promises. Its filter, order and page stay in the address.
+- A field's refusal looks like an error, and not like a hint.
 - Saving needs a connection. With no signal, what was typed stays in the open form, to be sent again.
 - Escape, or a tap beside a form, asks before it throws away what was typed. Cancel doesn't ask.
