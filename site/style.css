@@ -18,7 +18,9 @@
 .alert { max-width: none }
 .alert a { color: inherit; font-weight: 600 }
 form > p { margin: 0 }
-small { color: var(--muted-foreground) }
+
+/* Any rule here overrides the look, which draws a field's refusal as an error. */
+small:where(:not(.field-error)) { color: var(--muted-foreground) }
 
 .sign-in { width: calc(100% - 2rem); max-width: 26rem; margin: 12vh auto 2rem }
 .sign-in .emblem { width: 2.75rem; height: 2.75rem; color: var(--primary-text) }

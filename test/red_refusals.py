@@ -1,0 +1,53 @@
+#!/usr/bin/env python3
+"""Has each form refused in a real Chromium, by day and by night, and checks that its refusals are
+red and its hints aren't. Scenes can't read a color. It's skipped if there's no Chromium."""
+import tempfile
+
+from chromium import signed_in_browser
+
+# Each form's screen, the button that opens it if there is one, and the button that sends it.
+FORMS = [
+    ("/account", None, "Change name"),
+    ("/account", None, "Change password"),
+    ("/people", None, "Invite"),
+    ("/stops", "Add a stop", "Save"),
+    ("/trips", "Add a trip", "Save"),
+    ("/van", "Record a promise", "Save"),
+]
+
+# A canvas turns any way of writing a color into red, green and blue.
+ARE_RED = """[...document.querySelectorAll('%s')].map(element => {
+    const pen = document.createElement('canvas').getContext('2d');
+    pen.fillStyle = getComputedStyle(element).color;
+    pen.fillRect(0, 0, 1, 1);
+    const [red, green, blue] = pen.getImageData(0, 0, 1, 1).data;
+    return red > Math.max(green, blue) + 60;
+})"""
+
+
+def press(browser, label):
+    button = f"[...document.querySelectorAll('button')].find(it => it.innerText.trim() == '{label}')"
+    browser.until(f"!!{button}")
+    browser.run(f"{button}.click()")
+
+
+def check_form(browser, path, opener, sender):
+    browser.visit(path)
+    if opener:
+        press(browser, opener)
+    if sender == "Change name":  # The server refuses this one, and the page refuses the blank ones.
+        browser.until("!!document.querySelector('input')")
+        browser.run("document.querySelector('input').select()")
+        browser.send("Input.insertText", text="\u200b")
+    press(browser, sender)
+    browser.until("!!document.querySelector('.field-error')")
+    for scheme in ["light", "dark"]:
+        features = [{"name": "prefers-color-scheme", "value": scheme}]
+        browser.send("Emulation.setEmulatedMedia", features=features)
+        assert all(browser.run(ARE_RED % ".field-error")), (path, sender, scheme)
+        assert not any(browser.run(ARE_RED % "small:not(.field-error)")), (path, sender, scheme)
+
+
+with tempfile.TemporaryDirectory() as profile, signed_in_browser(profile) as browser:
+    for form in FORMS:
+        check_form(browser, *form)
