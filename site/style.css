@@ -46,6 +46,7 @@ small:where(:not(.field-error)) { color: var(--muted-foreground) }
 .job-text b { color: var(--foreground); font-weight: 500 }
 .job-title { color: inherit; font-weight: 600; text-decoration: none }
 .job-title:hover { text-decoration: underline }
+.frequency { display: flex; align-items: center; gap: 0.3em; color: var(--primary-text); font-weight: 500 }
 .job-note { font-style: italic }
 .job-stage { width: 8.5rem }
 .job-stage .status { white-space: normal }

@@ -2,6 +2,7 @@
 import time { Date }
 import zone { Zone }
 import server/backend { User }
+import ../share/frequency { Frequency }
 import ../share/roles
 import ../share/schedule { Departure, Run, Visits }
 import ../share/stage { Stage, Step }
@@ -22,6 +23,7 @@ pub data ListedJob {
   job: SeenJob,
   stop_name: Text,
   reader: Text,
+  frequency: Frequency,
   promised_at: Moment,
   promised_on: Date,
   holder: Text?,
@@ -67,6 +69,7 @@ pub fn listed(db: State, viewpoint: Viewpoint, id: Text, job: Job) -> ListedJob 
     job: seen(id, job),
     stop_name: stops.name_of(db, job.promise.stop_id),
     reader: viewpoint.readers.name(id),
+    frequency: db.series_at(id).frequency,
     promised_at: job.promised_at,
     promised_on: viewpoint.zone.to_local(job.promised_at).date,
     holder: if job.stage is :claimed(holder_id) { account.name_of(db, holder_id) } else { none },

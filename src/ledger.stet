@@ -5,6 +5,7 @@ import time { Date }
 import unicode
 import extra/data_table { Query, ServerPage }
 import server/backend { Now, ServerZone, User }
+import ../share/frequency { Frequency }
 import ../share/standing { Standing }
 import ./calendar
 import ./jobs { Viewpoint }
@@ -15,6 +16,7 @@ pub data Entry {
   id: Text,
   title: Text,
   reader: Text,
+  frequency: Frequency,
   stop: Text,
   promised: Date,
   standing: Standing,
@@ -60,6 +62,7 @@ fn entries(db: State, viewpoint: Viewpoint) -> List<Entry> {
       id,
       title: job.promise.title,
       reader: viewpoint.readers.name(id),
+      frequency: db.series_at(id).frequency,
       stop: stops.name_of(db, stop_id),
       promised: viewpoint.zone.to_local(job.promised_at).date,
       standing: Standing.of_job(job.stage, has_deadline: deadline is not none),

@@ -2,16 +2,25 @@
 import calls { Edit }
 import time { Date, TimeOfDay }
 import server/backend { Now, ServerZone, Tx, User }
+import ../share/frequency { Frequency }
 import ../share/roles
 import ./access
 import ./account
 import ./history
 import ./jobs
 import ./jobs { ListedJob, Viewpoint }
+import ./repeats
 import ./spelling
-import ./state { Happening, Job, Note, Promise, ReaderName, State, Title }
+import ./state { Happening, Job, Note, Promise, ReaderName, Series, State, Title }
 
-pub data PromiseDetails { stop_id: Text, title: Title, note: Note = "", reader: ReaderName = "" }
+// `frequency` belongs to the whole promise, and the rest to one of its jobs.
+pub data PromiseDetails {
+  stop_id: Text,
+  title: Title,
+  note: Note = "",
+  reader: ReaderName = "",
+  frequency: Frequency = :once,
+}
 
 pub data HistoryLine { what: Happening, who: Text, date: Date, time: TimeOfDay }
 
@@ -28,7 +37,8 @@ fn PromiseDetails.promise(self) -> Promise {
 
 fn details_of(db: State, user: User, id: Str, job: Job) -> PromiseDetails {
   Promise { stop_id, title, note } = job.promise
-  PromiseDetails { stop_id, title, note, reader: access.readers(db, user).name(id) }
+  reader = access.readers(db, user).name(id)
+  PromiseDetails { stop_id, title, note, reader, frequency: db.series_at(id).frequency }
 }
 
 export query story(user: User, db: State, now: Now, zone: ServerZone, id: Text) -> Story {
@@ -59,6 +69,7 @@ export mutation record(edit db: State, edit tx: Tx, details: PromiseDetails) -> 
   _ = access.stop(db, details.stop_id)
   id = tx.new_id()
   db.jobs.insert(id, Job { promise: details.promise(), promised_at: tx.now })
+  db.series.insert(id, Series { frequency: details.frequency, latest_id: id })
   access.set_reader(edit db, id, details.reader)
   history.record(edit db, edit tx, id, :promised)
   id
@@ -77,7 +88,9 @@ export mutation update(
       == Promise { stop_id: result.stop_id, title: result.title, note: result.note }
   }
 
-  claim if succeeds and db.jobs.row(id)?.promise == (old db).jobs.row(id)?.promise {
+  claim if succeeds
+      and db.jobs.row(id)?.promise == (old db).jobs.row(id)?.promise
+      and result.frequency == (old db).series_at(id).frequency {
     identical(db, State { ..old db, readers: db.readers })
   }
 
@@ -86,12 +99,15 @@ export mutation update(
   details = change.over(details_of(db, user, id, job))
   access.set_reader(edit db, id, details.reader)
   if details.promise() != job.promise { amend(edit db, edit tx, id, job, details.promise()) }
+  repeats.choose(edit db, edit tx, id, details.frequency)
   details
 }
 
 fn amend(edit db: State, edit tx: Tx, id: Str, job: Job, promise: Promise) {
   if not job.stage.is_waiting() {
-    fail calls.invalid("This is no longer waiting at the depot, so only its reader can be changed.")
+    fail calls.invalid(
+      "This is no longer waiting at the depot, so only its reader and how often can be changed."
+    )
   }
 
   if promise.title != job.promise.title { check_title(promise.title) }

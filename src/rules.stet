@@ -9,7 +9,7 @@ pub State is saved_state.Stored {
 
   fn rules(before: State, after: State, edit tx: saved_state.Tx) {
     // A new table won't compile until it's listed here, which is a reminder to give it rules.
-    State { names, stops, trips, jobs, readers, history } = after
+    State { names, stops, trips, jobs, series, readers, history } = after
     (may_plan, may_drive) = (roles.has_duty(tx.role, :planning), roles.has_duty(tx.role, :driving))
     own_stamp = Stamp { user_id: tx.user_id, at: tx.now }
 
@@ -36,6 +36,7 @@ pub State is saved_state.Stored {
 
     same_promises = readers.all_changes(before.readers, (_, _, _) => false)
       and jobs.all_changes(before.jobs, (_, was, now) => was?.promise == now?.promise)
+      and series.all_changes(before.series, (_, _, _) => false)
     kept_promises = tx.keeps_rule("only a driver records a promise", may_drive or same_promises)
     proved require kept_promises
 
@@ -290,6 +291,9 @@ fn has_happened(what: Happening, job_id: Text, before: State, after: State) -> B
   earlier = before.jobs.get(job_id) else return what is :promised
   match (what, earlier.stage, job.stage) {
     (:edited, _, _) => earlier.promise != job.promise
+    (:frequency_set(chosen), _, _) => {
+      before.series_at(job_id).frequency != chosen and after.series_at(job_id).frequency == chosen
+    }
     (:missed(date), :open | :claimed(_) | :prepared, _) => {
       earlier == job and has_just_left(date, job.promise.stop_id, before, after)
     }

@@ -1,6 +1,7 @@
 // What the server saves. Rows are held in memory, and each change is synced to a log on disk before
 // the reply is sent. rules.stet has what every change has to follow.
 part rules
+part series
 
 import time { Date, TimeOfDay }
 import unicode
@@ -8,6 +9,7 @@ import server/members
 import server/private_rows { Private }
 import server/saved_state
 import server/store
+import ../share/frequency { Frequency }
 import ../share/roles { Role }
 import ../share/schedule
 import ../share/stage { Stage }
@@ -115,6 +117,9 @@ pub JobIndexes is store.Indexes<Text, Job> {
   }
 }
 
+// What belongs to a whole promise, and not to one of its jobs.
+pub data Series { frequency: Frequency, latest_id: Text }
+
 pub type Happening =
   | promised
   | edited
@@ -131,6 +136,7 @@ pub type Happening =
   | brought_back
   | withdrawn
   | reopened
+  | frequency_set(Frequency)
 
 pub data Event { what: Happening, stamp: Stamp }
 
@@ -142,6 +148,9 @@ pub type State {
   pub stops: store.Table<Text, Stop, store.InMemory, StopIndexes> = store.Table(),
   pub trips: store.Table<Text, Trip, store.InMemory, TripIndexes> = store.Table(),
   pub jobs: store.Table<Text, Job, store.InMemory, JobIndexes> = store.Table(),
+
+  // By the id of the promise's first job. Read it with `series_at`.
+  pub series: store.Table<Text, Series> = store.Table(),
 
   // Who asked for each job, by its id. What someone borrows is their own business.
   pub readers: store.Table<Text, Private<ReaderName>> = store.Table(),

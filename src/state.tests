@@ -123,6 +123,8 @@ test "only a driver records a promise" {
   expect moving("new", :open, :promised, :driver) is none
   expect broken_rule(:depot, db => db.jobs.put(each("new", "open"), job_at(:open, "brook"))) == rule
   expect broken_rule(:depot, db => db.readers.put("open", Private("van", "Mrs. Pryce"))) == rule
+  standing = Series { frequency: :every_visit, latest_id: "open" }
+  expect broken_rule(:depot, db => db.series.put("open", standing)) == rule
 }
 
 test "nobody loads a job onto a departed trip" {

@@ -1,4 +1,6 @@
 // A job in a list.
+import icons { Icon }
+import ../../share/frequency { Frequency }
 import ../../share/schedule { Visits }
 import ../../src/jobs { ListedJob }
 import ./dates
@@ -26,6 +28,7 @@ pub view JobRow(
           </span>
         }
       </small>
+      <HowOften frequency={listed.frequency}/>
       if not listed.job.promise.note.is_empty() {
         <small class="job-note">{listed.job.promise.note}</small>
       }
@@ -40,6 +43,13 @@ pub view JobRow(
     </span>
     <JobButtons listed={listed}/>
   </li>
+}
+
+// A promise for once isn't marked.
+pub view HowOften(frequency: Frequency) {
+  if frequency.is_standing() {
+    <small class="frequency"><Icon name={icons.repeat}/>{frequency.label}</small>
+  }
 }
 
 pub view StageBadge(listed: ListedJob) {

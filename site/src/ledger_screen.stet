@@ -5,6 +5,7 @@ import extra/data_table { DataTable, FilterOption, Query }
 import ../../share/standing { Standing }
 import ../../src/ledger
 import ./dates
+import ./job_row { HowOften }
 import ./layout { Shell }
 
 live columns = [
@@ -74,6 +75,7 @@ view LedgerScreen(
           "title" => {
             <a class="row-link" href="/promises/{entry.id}">{entry.title}</a>
             if not entry.reader.is_empty() { <small>" for {entry.reader}"</small> }
+            <HowOften frequency={entry.frequency}/>
           }
           "stop" => "{entry.stop}"
           "promised" => "{locale.date(entry.promised)}"

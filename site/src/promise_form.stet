@@ -2,6 +2,7 @@
 import editing { Draft }
 import icons { Icon }
 import widgets/toasts
+import ../../share/frequency { Frequency }
 import ../../src/jobs { SeenJob }
 import ../../src/promises { PromiseDetails }
 import ../../src/stops { ListedStop }
@@ -50,7 +51,7 @@ pub view EditPromiseDialog(
       <h2>"Edit promise"</h2>
       if job.stage is :prepared {
         <p class="muted">
-          "If you change more than who it's for, the depot will prepare it again."
+          "If you change more than who it's for or how often, the depot will prepare it again."
         </p>
       }
       <PromiseFields promise={edit @draft} all_stops={all_stops} on.close={on.close()}/>
@@ -80,6 +81,12 @@ view PromiseFields(edit promise: Draft<PromiseDetails>, all_stops: List<ListedSt
     "Who is it for?"
     <input value={edit @promise.reader} autocomplete="off"/>
     <small>"Optional. Depot staff don't see this."</small>
+  </label>
+  <label>
+    "How often?"
+    <select value={edit @promise.frequency}>
+      for choice in Frequency.all key choice { <option value={choice}>{choice.label}</option> }
+    </select>
   </label>
   <label>"Note for the depot" <textarea value={edit @promise.note}></textarea></label>
   <footer>

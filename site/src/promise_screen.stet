@@ -74,6 +74,10 @@ view Facts(listed: ListedJob, today: Date) {
         </dd>
       }
     }
+    if listed.frequency.is_standing() {
+      <dt>"How often"</dt>
+      <dd>{listed.frequency.label}</dd>
+    }
     if not listed.reader.is_empty() {
       <dt>"For"</dt>
       <dd>{listed.reader}</dd>
@@ -103,5 +107,6 @@ fn describe(line: HistoryLine) -> Text {
     :brought_back => "{who} brought it back undelivered"
     :withdrawn => "{who} withdrew the promise"
     :reopened => "{who} reopened the promise"
+    :frequency_set(chosen) => "{who} set it to {chosen.label.lower_ascii()}"
   }
 }
