@@ -51,6 +51,11 @@ pub fn set_reader(edit db: State, job_id: Str, name: ReaderName) {
   db.readers.put(job_id, Private(van_crew, name))
 }
 
+// This moves the name without looking at it.
+pub fn copy_reader(edit db: State, from_id: Str, to_id: Str) {
+  if db.readers.get(from_id) is some(stored) { db.readers.put(to_id, stored) }
+}
+
 // Only its holder may prepare or release a claimed job, or a coordinator if they're away.
 pub fn may_step(user_id: Str, rank: Int, job: Job, step: Step) -> Bool {
   needs_holder = step is :prepare | :release and not roles.has_duty(rank, :planning)

@@ -69,7 +69,7 @@ pub fn listed(db: State, viewpoint: Viewpoint, id: Text, job: Job) -> ListedJob 
     job: seen(id, job),
     stop_name: stops.name_of(db, job.promise.stop_id),
     reader: viewpoint.readers.name(id),
-    frequency: db.series_at(id).frequency,
+    frequency: db.series_of(id, job).frequency,
     promised_at: job.promised_at,
     promised_on: viewpoint.zone.to_local(job.promised_at).date,
     holder: if job.stage is :claimed(holder_id) { account.name_of(db, holder_id) } else { none },

@@ -62,7 +62,7 @@ fn entries(db: State, viewpoint: Viewpoint) -> List<Entry> {
       id,
       title: job.promise.title,
       reader: viewpoint.readers.name(id),
-      frequency: db.series_at(id).frequency,
+      frequency: db.series_of(id, job).frequency,
       stop: stops.name_of(db, stop_id),
       promised: viewpoint.zone.to_local(job.promised_at).date,
       standing: Standing.of_job(job.stage, has_deadline: deadline is not none),

@@ -10,6 +10,7 @@ import server/scenarios { TestClient, anonymous, checkpoint }
 import ./account { mailed_code, signed_in }
 import ./main { play_on }
 import ./promises { PromiseDetails }
+import ./repeats { set_frequency }
 import ./service { Service, march }
 import ./stops { StopDetails }
 import ./trips { Plan }
@@ -127,5 +128,20 @@ test "an invisible trip can be moved and renamed, and an invisible title reworde
     tab.type("What did you promise?", "Odes")
     tab.click("Save")
     expect tab.texts(css("h1")) == ["Odes"]
+  })
+}
+
+test "an invisible title doesn't stop a promise from repeating" {
+  play(() => {
+    service = reopened()
+    id = job_called(service, unseen)
+    trip = service.driver.send(Server.trips.timetable()).at_depot[0].trip
+    set_frequency(service.driver, id, :every_visit)
+    service.prepare(id)
+    service.omar.send(service.loading(id, trip))
+    service.depart(trip)
+    service.driver.send(service.stepping(id, :deliver))
+    next = job_called(service, unseen)
+    expect next != id and service.job(next).job.stage is :open
   })
 }

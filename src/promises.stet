@@ -38,7 +38,7 @@ fn PromiseDetails.promise(self) -> Promise {
 fn details_of(db: State, user: User, id: Str, job: Job) -> PromiseDetails {
   Promise { stop_id, title, note } = job.promise
   reader = access.readers(db, user).name(id)
-  PromiseDetails { stop_id, title, note, reader, frequency: db.series_at(id).frequency }
+  PromiseDetails { stop_id, title, note, reader, frequency: db.series_of(id, job).frequency }
 }
 
 export query story(user: User, db: State, now: Now, zone: ServerZone, id: Text) -> Story {
@@ -90,7 +90,7 @@ export mutation update(
 
   claim if succeeds
       and db.jobs.row(id)?.promise == (old db).jobs.row(id)?.promise
-      and result.frequency == (old db).series_at(id).frequency {
+      and (old db).jobs.row(id) is some(job) and result.frequency == (old db).series_of(id, job).frequency {
     identical(db, State { ..old db, readers: db.readers })
   }
 
@@ -99,7 +99,7 @@ export mutation update(
   details = change.over(details_of(db, user, id, job))
   access.set_reader(edit db, id, details.reader)
   if details.promise() != job.promise { amend(edit db, edit tx, id, job, details.promise()) }
-  repeats.choose(edit db, edit tx, id, details.frequency)
+  repeats.choose(edit db, edit tx, job.first_id(id), details.frequency)
   details
 }
 

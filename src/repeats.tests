@@ -1,13 +1,18 @@
 // Standing promises. The numbered cases are the owner's.
-import calls { Edit }
+import calls { Edit, Seen }
+import tasks
 import test_tabs { css }
-import server/scenarios { TestClient }
+import extra/data_table { Query }
+import server/scenarios { TestClient, move_clock }
 import ../share/stage { Step }
 import ./main { play }
 import ./promises { PromiseDetails }
-import ./service { Service, open_service }
+import ./service { Service, march, open_service, refusal }
 import ./state { Happening }
 import ./trips { SeenTrip }
+import ./ledger
+import ./board
+import ./van
 
 with scenarios, test_tabs
 
@@ -99,5 +104,191 @@ test "the driver chooses how often in the form, and each list says so" {
 
     expect tab.texts(css(".history span"))
       == ["dai made the promise", "dai set it to every 4th visit", "dai set it to once"]
+  })
+}
+
+// Every job's id, oldest first.
+pub fn Regular.job_ids(self) -> List<Text> {
+  @service.pia.send(Server.ledger.search(Query { sort: "promised" })).rows.map(it => it.id)
+}
+
+// The job's under this day on the depot's board, unclaimed and with no misses.
+pub fn Regular.is_fresh(self, id: Str, day: Int) -> Bool {
+  deadlines = @service.pia.send(Server.board.show()).deadlines
+  deadlines.any(deadline => {
+    deadline.listed.trip.plan.date == march(day)
+      and deadline.waiting.any(
+        it => it.job.id == id and it.job.stage is :open and it.times_missed == 0
+      )
+  })
+}
+
+// Lets a week go by, and marks that day's trip departed at about 09:00.
+pub fn Regular.next_week(self, trip: Int) {
+  move_clock(168h)
+  @service.depart(@trips[trip])
+}
+
+// The same, with this job on board, which is then delivered.
+pub fn Regular.deliver_next_week(self, id: Str, trip: Int) {
+  if @service.job(id).job.stage is :open { @service.prepare(id) }
+  @service.pia.send(@service.loading(id, @trips[trip]))
+  @next_week(trip)
+  @drive(id, :deliver)
+}
+
+test "case 1: a delivery that two people confirm at once makes one new job" {
+  play(() => {
+    scene = regular(:every_visit)
+    service = scene.service
+    (racers, confirming) =
+      ([service.driver, service.coordinator], service.stepping(scene.first, :deliver))
+    told = simulate(only: [], () => tasks.map_index(2, i => refusal(racers[i], confirming)))
+    expect told.sorted() == ["", "This job has already been delivered."]
+
+    [_, second] = scene.job_ids() else panic("there's exactly one new job")
+    story = service.driver.send(Server.promises.story(second))
+    expect scene.is_fresh(second, 8) and story.listed.visits.extra_days() == 7
+    expect story.details == service.driver.send(Server.promises.story(scene.first)).details
+    expect (story.details.note, story.listed.reader) == ("Large print", "Mrs. Pryce")
+    expect story.listed.frequency is :every_visit
+    expect story.history.map(line => (line.what, line.who))
+      == [(Happening.repeated, if told[0] == "" { "dai" } else { "Coordinator" })]
+    expect not service.pia.post_call(Server.promises.story(second)).contains("Pryce")
+  })
+}
+
+test "case 2: a canceled trip doesn't count, and a job hasn't missed the trip that made it" {
+  play(() => {
+    scene = regular(:every_third)
+    scene.drive(scene.first, :deliver)
+    scene.service.coordinator.send(Server.trips.cancel(Seen.of(scene.trips[1])))
+    move_clock(168h)
+    scene.next_week(2)
+    expect scene.job_ids().size == 1
+
+    move_clock(50m)
+    scene.next_week(3)
+    [_, second] = scene.job_ids() else panic("there's exactly one new job")
+    expect scene.is_fresh(second, 29) and scene.service.job(second).visits.following is none
+    expect scene.lines(second) == [:repeated]
+  })
+}
+
+test "case 3: a job that's brought back or misses a trip makes no second one" {
+  play(() => {
+    scene = regular(:every_visit)
+    scene.drive(scene.first, :bring_back)
+    scene.next_week(1)
+    expect scene.job_ids().size == 1 and scene.service.job(scene.first).times_missed == 2
+    scene.deliver_next_week(scene.first, 2)
+    [_, second] = scene.job_ids() else panic("there's exactly one new job")
+    expect scene.is_fresh(second, 22)
+  })
+}
+
+test "case 5: a new choice makes a job that's due, and is made from any of the promise's jobs" {
+  play(() => {
+    scene = regular(:once)
+    Regular { service, first, .. } = scene
+    scene.drive(first, :deliver)
+    scene.next_week(1)
+    expect scene.job_ids().size == 1
+
+    set_frequency(service.driver, first, :every_second)
+    [_, second] = scene.job_ids() else panic("there's exactly one new job")
+    expect scene.is_fresh(second, 15)
+    service.prepare(second)
+    set_frequency(service.driver, first, :every_visit)
+    expect service.job(second).job.stage is :prepared and scene.job_ids().size == 2
+    expect scene.lines(second) == [:repeated, :claimed, :prepared, :frequency_set(:every_visit)]
+    expect scene.lines(first)[4..] == [:delivered, :frequency_set(:every_second)]
+    expect set_frequency(service.pia, second, :once) fails e and e.kind is :forbidden
+    expect [first, second].all(id => service.job(id).frequency is :every_visit)
+  })
+}
+
+test "case 6: a job copies the latest, and editing one leaves the earlier ones alone" {
+  play(() => {
+    scene = regular(:every_visit)
+    scene.drive(scene.first, :deliver)
+    second = scene.job_ids()[1]
+    amend(scene.service.driver, second, it => {
+      (it.title, it.reader) = ("Westerns", "Mrs. Price")
+    })
+
+    scene.deliver_next_week(second, 1)
+    expect scene.job_ids()
+        .map(id => scene.service.job(id))
+        .map(it => (it.job.promise.title, it.reader))
+      == [("Mysteries", "Mrs. Pryce"), ("Westerns", "Mrs. Price"), ("Westerns", "Mrs. Price")]
+    expect scene.is_fresh(scene.job_ids()[2], 15)
+  })
+}
+
+test "case 7: a withdrawn job pauses the promise, and setting it to once ends it" {
+  play(() => {
+    scene = regular(:every_visit)
+    scene.drive(scene.first, :deliver)
+    second = scene.job_ids()[1]
+    scene.drive(second, :withdraw)
+    for trip in [1, 2] { scene.next_week(trip) }
+    scene.drive(second, :reopen)
+    expect scene.is_fresh(second, 22)
+
+    set_frequency(scene.service.driver, second, :once)
+    expect scene.is_fresh(second, 22)
+    scene.deliver_next_week(second, 3)
+    expect scene.job_ids().size == 2
+  })
+}
+
+test "only a departed trip to its stop that's later in the timetable counts toward the next job" {
+  play(() => {
+    scene = regular(:every_second)
+    service = scene.service
+    scene.drive(scene.first, :deliver)
+    service.depart(service.add_trip(1, ["Ashby"], hour: 8))
+    service.depart(service.add_trip(1, ["Brook"], hour: 15))
+    move_clock(192h)  // Nobody marked the trip on March 8.
+    expect scene.job_ids().size == 1
+    service.depart(scene.trips[1])
+    expect scene.is_fresh(scene.job_ids()[1], 15)
+  })
+}
+
+test "trips that left before a late confirmation count, and make just one job" {
+  play(() => {
+    scene = regular(each(:every_visit, :every_second, :every_third, :every_fourth))
+    for trip in [1, 2, 3] { scene.next_week(trip) }
+    scene.drive(scene.first, :deliver)
+    [_, second] = scene.job_ids() else panic("there's exactly one new job")
+    expect scene.is_fresh(second, 29)
+  })
+}
+
+test "a reader who is corrected in the form that makes a job due is the one that it copies" {
+  play(() => {
+    scene = regular(:once)
+    scene.drive(scene.first, :deliver)
+    amend(scene.service.driver, scene.first, it => {
+      (it.reader, it.frequency) = ("Mrs. Price", :every_visit)
+    })
+
+    expect scene.service.job(scene.job_ids()[1]).reader == "Mrs. Price"
+  })
+}
+
+test "a departure is saved once with the job that it makes, even if the server crashes" {
+  set_time_limit(120s)
+  play(() => {
+    scene = regular(:every_second)
+    scene.drive(scene.first, :deliver)
+    leaving = Server.van.depart(Seen.of(scene.service.add_trip(1, ["Ashby"], hour: 15)))
+    same_call = scene.service.driver.with_header("idempotency-key", "leaving")
+    _ = simulate(() => same_call.post_call(leaving))
+    same_call.send(leaving)
+    [_, second] = scene.job_ids() else panic("there's exactly one new job")
+    expect scene.is_fresh(second, 8)
   })
 }

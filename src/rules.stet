@@ -62,7 +62,7 @@ pub State is saved_state.Stored {
     all_visible = names.all_new_values(before.names, name => name, it => spelling.is_visible(it))
       and stops.all_new_values(before.stops, stop => stop.name, it => spelling.is_visible(it))
       and trips.all_new_values(before.trips, trip => trip.plan.name, it => spelling.is_visible(it))
-      and jobs.all_new_values(before.jobs, job => job.promise.title, it => spelling.is_visible(it))
+      and jobs.all_changes(before.jobs, (_, was, now) => before.is_fair_title(was, now))
     kept_visible = tx.keeps_rule("a new name or title has something visible", all_visible)
     proved require kept_visible
 
@@ -242,6 +242,18 @@ pub fn State.twin_stop(self, stop_id: Text, name: Str) -> Stop? {
   namesakes.first_where(((id, _)) => id != stop_id)?.1
 }
 
+// A job keeps its own title or takes that of the job that it repeats, whatever that's like.
+fn State.is_fair_title(self, was: Job?, now: Job?) -> Bool {
+  job = now else return true
+  source = if was is none and job.origin is some(origin) {
+    @jobs.get(origin.earlier_id)
+  } else {
+    was
+  }
+
+  source?.promise.title == job.promise.title or spelling.is_visible(job.promise.title)
+}
+
 fn is_in_order(was: Job?, now: Job?) -> Bool {
   job = now else return false
   earlier = was else return job.stage is :open
@@ -288,11 +300,13 @@ fn is_reworded(was: Job?, now: Job?) -> Bool { was is not none and was?.promise 
 
 fn has_happened(what: Happening, job_id: Text, before: State, after: State) -> Bool {
   job = after.jobs.get(job_id) else return false
-  earlier = before.jobs.get(job_id) else return what is :promised
+  earlier = before.jobs.get(job_id)
+    else return what == if job.origin is none { :promised } else { :repeated }
   match (what, earlier.stage, job.stage) {
     (:edited, _, _) => earlier.promise != job.promise
     (:frequency_set(chosen), _, _) => {
-      before.series_at(job_id).frequency != chosen and after.series_at(job_id).frequency == chosen
+      before.series_of(job_id, job).frequency != chosen
+        and after.series_of(job_id, job).frequency == chosen
     }
     (:missed(date), :open | :claimed(_) | :prepared, _) => {
       earlier == job and has_just_left(date, job.promise.stop_id, before, after)

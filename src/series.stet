@@ -5,3 +5,29 @@ part of state
 pub fn State.series_at(self, first_id: Text) -> Series {
   @series.get(first_id) else Series { frequency: :once, latest_id: first_id }
 }
+
+// The id of the promise that this job, whose own id is `id`, belongs to.
+pub fn Job.first_id(self, id: Text) -> Text { @origin?.first_id else id }
+
+pub fn State.series_of(self, id: Text, job: Job) -> Series { @series_at(job.first_id(id)) }
+
+// How many more trips have to depart before a promise's next job is due. It's none if the promise
+// is for once, or its latest job hasn't been delivered.
+pub fn State.trips_to_go(self, series: Series) -> Int? {
+  (visits, latest) = (try series.frequency.visits, try @jobs.get(series.latest_id))
+  :delivered(trip_id) = latest.stage else return none
+  delivering = try @trips.get(trip_id)
+  max(visits - 1 - @departures_after(delivering.plan.minute(), latest.promise.stop_id), 0)
+}
+
+pub fn State.is_due(self, first_id: Text) -> Bool { @trips_to_go(@series_at(first_id)) == 0 }
+
+fn State.departures_after(self, minute: Int, stop_id: Text) -> Int {
+  visiting = @trips.all_with_key(it => it.stop, stop_id).values()
+  visiting.count(trip => trip.departed is not none and minute < trip.plan.minute())
+}
+
+// The ids of the promises that aren't for once.
+pub fn State.standing_ids(self) -> List<Text> {
+  @series.all_with_key(it => it.kind, standing).keys()
+}

@@ -94,8 +94,11 @@ pub type ReaderName = Text where it.char_count() <= 120, "Keep this to 120 chara
 
 pub data Promise { stop_id: Text, title: Title, note: Note }
 
-// A promise, and how far the depot has got with keeping it.
-pub data Job { promise: Promise, promised_at: Moment, stage: Stage = :open }
+// The first job of a promise that has been repeated, and the job that this one repeats.
+pub data Origin { first_id: Text, earlier_id: Text }
+
+// One box of a promise, and how far the depot has got with it. Only a first job has no origin.
+pub data Job { promise: Promise, promised_at: Moment, stage: Stage = :open, origin: Origin? = none }
 
 // `on_board` has the jobs that are loaded and not yet delivered, by their trip.
 pub data JobIndexes {
@@ -120,6 +123,17 @@ pub JobIndexes is store.Indexes<Text, Job> {
 // What belongs to a whole promise, and not to one of its jobs.
 pub data Series { frequency: Frequency, latest_id: Text }
 
+// The key in `kind` of every promise that isn't for once.
+const standing = "standing"
+
+pub data SeriesIndexes { kind: store.Index<Text> }
+
+pub SeriesIndexes is store.Indexes<Text, Series> {
+  fn add_keys(edit self, _first_id: Text, series: Series) {
+    if series.frequency.is_standing() { @kind.add(standing) }
+  }
+}
+
 pub type Happening =
   | promised
   | edited
@@ -137,6 +151,7 @@ pub type Happening =
   | withdrawn
   | reopened
   | frequency_set(Frequency)
+  | repeated
 
 pub data Event { what: Happening, stamp: Stamp }
 
@@ -150,7 +165,7 @@ pub type State {
   pub jobs: store.Table<Text, Job, store.InMemory, JobIndexes> = store.Table(),
 
   // By the id of the promise's first job. Read it with `series_at`.
-  pub series: store.Table<Text, Series> = store.Table(),
+  pub series: store.Table<Text, Series, store.InMemory, SeriesIndexes> = store.Table(),
 
   // Who asked for each job, by its id. What someone borrows is their own business.
   pub readers: store.Table<Text, Private<ReaderName>> = store.Table(),

@@ -12,6 +12,7 @@ import ./calendar
 import ./history
 import ./jobs
 import ./jobs { ListedJob, Viewpoint }
+import ./repeats
 import ./state { Job, Plan, State, Trip }
 import ./trips
 import ./trips { ListedTrip, SeenTrip }
@@ -151,12 +152,13 @@ export mutation depart(edit db: State, edit tx: Tx, zone: ServerZone, seen: Seen
       and trip.plan.date <= calendar.today(old tx.now, zone))
   claim if succeeds { db.has_left(seen.value.id) }
 
-  // Each job that has missed the trip gets one line of history, and no other job gets any.
+  // Each job that has missed the trip gets one line of history, and no other job gets any, but
+  // for the first line of each that's made.
   claim if succeeds {
     every id: Text {
       history.lines(db, id)
         == history.lines(old db, id)
-          + if has_missed(
+          + if ((old db).jobs.row(id) is none and db.jobs.row(id) is not none) or has_missed(
             (old db).jobs.row(id),
             seen.value.plan,
             calendar.leaves_at(seen.value.plan, zone),
@@ -182,6 +184,9 @@ export mutation depart(edit db: State, edit tx: Tx, zone: ServerZone, seen: Seen
 
   db.trips.put(id, Trip { plan, departed: history.stamp(tx) })
   record_misses(edit db, edit tx, plan, calendar.leaves_at(plan, zone))
+
+  // This comes last, so that a job doesn't miss the trip that makes it due, even if that's early.
+  repeats.repeat_all_due(edit db, edit tx)
 }
 
 // A promise that was made after the van was due to leave, as on the trip itself, didn't miss it.

@@ -12,6 +12,7 @@ import ./calendar
 import ./history
 import ./jobs
 import ./jobs { SeenJob }
+import ./repeats
 import ./state { Happening, Job, State, Trip }
 
 export mutation take_step(edit db: State, edit tx: Tx, seen: Seen<SeenJob>, step: Step) {
@@ -41,6 +42,7 @@ export mutation take_step(edit db: State, edit tx: Tx, seen: Seen<SeenJob>, step
 
   seen.check_unchanged(jobs.seen(id, job))
   history.move(edit db, edit tx, id, job, stage, happening(step))
+  if step is :deliver { repeats.repeat_if_due(edit db, edit tx, job.first_id(id)) }
 }
 
 // Gives the depot back every job that someone holds.

@@ -107,6 +107,7 @@ fn describe(line: HistoryLine) -> Text {
     :brought_back => "{who} brought it back undelivered"
     :withdrawn => "{who} withdrew the promise"
     :reopened => "{who} reopened the promise"
+    :repeated => "It repeats an earlier job, and {who} made it due"
     :frequency_set(chosen) => "{who} set it to {chosen.label.lower_ascii()}"
   }
 }
