@@ -31,7 +31,10 @@ pub data ListedJob {
   visits: Visits,
   ride: Ride?,
   times_missed: Int,
-  steps: List<Step>,  // those that the user may take now
+
+  // Those that the user may take now. An undo is offered even if the next job would stop it, so that
+  // they're told why.
+  steps: List<Step>,
   may_load: Bool,
 }
 
@@ -80,6 +83,7 @@ pub fn listed(db: State, viewpoint: Viewpoint, id: Text, job: Job) -> ListedJob 
     steps: Step.all.filter(step => {
       job.stage.after(step, user.id, has_left) is not none
         and access.may_step(user.id, user.role, job, step)
+        and not db.is_called_off(id, job)
     }),
     may_load: job.stage is :prepared and roles.has_duty(user.role, :packing),
   }

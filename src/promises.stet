@@ -29,6 +29,8 @@ pub data Story {
   listed: ListedJob,
   details: PromiseDetails,
   history: List<HistoryLine>,
+  id_before: Text?,
+  id_after: Text?,
 }
 
 fn PromiseDetails.promise(self) -> Promise {
@@ -51,6 +53,8 @@ export query story(user: User, db: State, now: Now, zone: ServerZone, id: Text) 
       (who, local) = (account.name_of(db, event.stamp.user_id), zone.to_local(event.stamp.at))
       HistoryLine { what: event.what, who, date: local.date, time: local.time }
     }),
+    id_before: job.origin?.earlier_id,
+    id_after: db.id_after(id),
   }
 }
 

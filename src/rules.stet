@@ -308,6 +308,7 @@ fn has_happened(what: Happening, job_id: Text, before: State, after: State) -> B
       before.series_of(job_id, job).frequency != chosen
         and after.series_of(job_id, job).frequency == chosen
     }
+    (:called_off, :open, :withdrawn) => not after.is_latest(job_id, job)
     (:missed(date), :open | :claimed(_) | :prepared, _) => {
       earlier == job and has_just_left(date, job.promise.stop_id, before, after)
     }

@@ -11,6 +11,22 @@ pub fn Job.first_id(self, id: Text) -> Text { @origin?.first_id else id }
 
 pub fn State.series_of(self, id: Text, job: Job) -> Series { @series_at(job.first_id(id)) }
 
+pub fn State.is_latest(self, id: Text, job: Job) -> Bool { @series_of(id, job).latest_id == id }
+
+pub fn State.latest_job(self, first_id: Text) -> Job {
+  @jobs.get(@series_at(first_id).latest_id) else panic("a job is never deleted")
+}
+
+// Whether the job was withdrawn by undoing the delivery before it.
+pub fn State.is_called_off(self, id: Text, job: Job) -> Bool {
+  job.stage is :withdrawn and not @is_latest(id, job)
+}
+
+pub fn State.id_after(self, id: Text) -> Text? {
+  repeats = @jobs.all_with_key(it => it.earlier, id).to_list()
+  repeats.first_where(((later_id, later)) => not @is_called_off(later_id, later))?.0
+}
+
 // How many more trips have to depart before a promise's next job is due. It's none if the promise
 // is for once, or its latest job hasn't been delivered.
 pub fn State.trips_to_go(self, series: Series) -> Int? {

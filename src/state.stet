@@ -106,11 +106,13 @@ pub data JobIndexes {
   place: store.Index<Text>,
   on_board: store.Index<Text>,
   delivered: store.Index<Text>,
+  earlier: store.Index<Text>,
 }
 
 pub JobIndexes is store.Indexes<Text, Job> {
   fn add_keys(edit self, _id: Text, job: Job) {
     @stop.add(job.promise.stop_id)
+    if job.origin is some(origin) { @earlier.add(origin.earlier_id) }
     match job.stage {
       :open | :claimed(_) | :prepared => @place.add(at_depot)
       :loaded(trip_id) => @on_board.add(trip_id)
@@ -152,6 +154,7 @@ pub type Happening =
   | reopened
   | frequency_set(Frequency)
   | repeated
+  | called_off
 
 pub data Event { what: Happening, stamp: Stamp }
 

@@ -294,7 +294,9 @@ test "each change to a job adds to its history" {
 
 test "a line of history says what happened" {
   rule = "a line of history says what happened"
-  lines = fair_moves().map(it => it.2) + [:promised, :edited, :missed(march(1)), :loaded(march(3))]
+  lines = fair_moves().map(it => it.2)
+    + [:promised, :edited, :missed(march(1)), :loaded(march(3))]
+    + [:repeated, :called_off, :frequency_set(:once), :frequency_set(:every_visit)]
   for (job_id, stage, what, _) in fair_moves() {
     for other in lines.filter(it => it != what) { expect moving(job_id, stage, other) == rule }
   }

@@ -5,7 +5,7 @@ import time { Date }
 import server/backend { ServerZone, Tx }
 import ../share/roles
 import ../share/schedule { Departure }
-import ../share/stage { Stage, Step }
+import ../share/stage { Step }
 import ./access
 import ./account
 import ./calendar
@@ -20,7 +20,7 @@ export mutation take_step(edit db: State, edit tx: Tx, seen: Seen<SeenJob>, step
   claim succeeds
     == ((old db).jobs.row(seen.value.id) is some(job)
       and is_as_seen(job, seen.value)
-      and is_allowed(step, job.stage, old db, old tx))
+      and is_allowed(step, seen.value.id, job, old db, old tx))
   claim if succeeds and (old db).jobs.row(seen.value.id) is some(job) {
     db.jobs.row(seen.value.id)?.stage
       == job.stage.after(step, old tx.user_id, (old db).has_left(job.stage.trip()))
@@ -40,7 +40,14 @@ export mutation take_step(edit db: State, edit tx: Tx, seen: Seen<SeenJob>, step
     fail calls.forbidden(step.duty.refusal)
   }
 
+  if db.is_called_off(id, job) {
+    fail calls.invalid(
+      "This job was withdrawn by undoing the delivery before it, so it can't be reopened."
+    )
+  }
+
   seen.check_unchanged(jobs.seen(id, job))
+  if step is :undeliver { repeats.call_off_next(edit db, edit tx, id, job) }
   history.move(edit db, edit tx, id, job, stage, happening(step))
   if step is :deliver { repeats.repeat_if_due(edit db, edit tx, job.first_id(id)) }
 }
@@ -186,7 +193,8 @@ spec fn is_as_seen(job: Job, seen: SeenJob) -> Bool {
 }
 
 // Who may take each step and when, as NOTES.md says.
-spec fn is_allowed(step: Step, stage: Stage, db: State, tx: Tx) -> Bool {
+spec fn is_allowed(step: Step, id: Text, job: Job, db: State, tx: Tx) -> Bool {
+  (stage, latest_id) = (job.stage, db.series_of(id, job).latest_id)
   (packs, drives) = (roles.has_duty(tx.role, :packing), roles.has_duty(tx.role, :driving))
   may_hold = packs and not state.is_stood_down(tx.members, tx.user_id)
   match step {
@@ -196,8 +204,13 @@ spec fn is_allowed(step: Step, stage: Stage, db: State, tx: Tx) -> Bool {
     :unprepare => may_hold and stage is :prepared
     :unload => packs and stage is :loaded(trip_id) and not db.has_left(trip_id)
     :deliver | :bring_back => drives and stage is :loaded(trip_id) and db.has_left(trip_id)
-    :undeliver => drives and stage is :delivered(_)
+    :undeliver => drives
+      and stage is :delivered(_)
+      and (latest_id == id
+        or (db.jobs.row(latest_id) is some(next)
+          and next.origin?.earlier_id == id
+          and next.stage is :open))
     :withdraw => drives and stage is :open | :claimed(_) | :prepared
-    :reopen => drives and stage is :withdrawn
+    :reopen => drives and stage is :withdrawn and latest_id == id
   }
 }

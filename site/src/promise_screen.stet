@@ -30,6 +30,16 @@ view PromiseScreen(id: Text) at "/promises/{id}" in Shell {
     }
     <JobButtons listed={@listed}/>
   </header>
+  if @story.id_before is not none or @story.id_after is not none {
+    <div class="row">
+      if @story.id_before is some(before) {
+        <a class="button" href="/promises/{before}"><Icon name={icons.arrow_left}/>"Job before"</a>
+      }
+      if @story.id_after is some(after) {
+        <a class="button" href="/promises/{after}">"Job after" <Icon name={icons.arrow_right}/></a>
+      }
+    </div>
+  }
   <div class="columns">
     <Facts listed={@listed} today={@story.today}/>
     <div class="stack">
@@ -108,6 +118,7 @@ fn describe(line: HistoryLine) -> Text {
     :withdrawn => "{who} withdrew the promise"
     :reopened => "{who} reopened the promise"
     :repeated => "It repeats an earlier job, and {who} made it due"
+    :called_off => "{who} undid the delivery before it, which withdrew it for good"
     :frequency_set(chosen) => "{who} set it to {chosen.label.lower_ascii()}"
   }
 }
