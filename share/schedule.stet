@@ -77,6 +77,13 @@ pub fn visit_after(runs: [Run], stop_id: Text, today: Date, leaving: Departure) 
   first_visit(runs, stop_id, max(first_minute_of(today), leaving.minute() + 1))
 }
 
+// The visit that comes once `passed` others have followed `leaving`.
+pub fn visit_beyond(runs: [Run], stop_id: Text, today: Date, leaving: Departure, passed: Int) -> Departure? {
+  var found = try visit_after(runs, stop_id, today, leaving)
+  for _ in 0..passed { found = try visit_after(runs, stop_id, today, found) }
+  found
+}
+
 fn first_visit(runs: [Run], stop_id: Text, from_minute: Int) -> Departure? {
   going = runs.filter(run => {
     not run.has_departed and run.stop_ids.has(stop_id) and run.departure.minute() >= from_minute

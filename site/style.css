@@ -47,6 +47,8 @@ small:where(:not(.field-error)) { color: var(--muted-foreground) }
 .job-title { color: inherit; font-weight: 600; text-decoration: none }
 .job-title:hover { text-decoration: underline }
 .frequency { display: flex; align-items: center; gap: 0.3em; color: var(--primary-text); font-weight: 500 }
+.next-box { font-weight: 600 }
+.job-text > .next-box { margin-block-start: 0.25rem }
 .job-note { font-style: italic }
 .job-stage { width: 8.5rem }
 .job-stage .status { white-space: normal }

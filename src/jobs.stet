@@ -10,6 +10,8 @@ import ./access
 import ./account
 import ./calendar
 import ./calendar { TripStatus }
+import ./outlook
+import ./outlook { Outlook }
 import ./state { Job, Promise, State }
 import ./stops
 
@@ -30,6 +32,7 @@ pub data ListedJob {
   is_mine: Bool,
   visits: Visits,
   ride: Ride?,
+  next_box: Outlook?,
   times_missed: Int,
 
   // Those that the user may take now. An undo is offered even if the next job would stop it, so that
@@ -79,6 +82,7 @@ pub fn listed(db: State, viewpoint: Viewpoint, id: Text, job: Job) -> ListedJob 
     is_mine: job.stage == :claimed(user.id),
     visits: viewpoint.visits(db, job.promise.stop_id),
     ride,
+    next_box: outlook.after_delivery(db, viewpoint.runs, viewpoint.today, id, job),
     times_missed: events.count(event => event.what is :missed(_) | :brought_back),
     steps: Step.all.filter(step => {
       job.stage.after(step, user.id, has_left) is not none

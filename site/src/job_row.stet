@@ -3,6 +3,7 @@ import icons { Icon }
 import ../../share/frequency { Frequency }
 import ../../share/schedule { Visits }
 import ../../src/jobs { ListedJob }
+import ../../src/outlook { Outlook }
 import ./dates
 import ./job_buttons { JobButtons }
 
@@ -32,6 +33,7 @@ pub view JobRow(
       if not listed.job.promise.note.is_empty() {
         <small class="job-note">{listed.job.promise.note}</small>
       }
+      if listed.next_box is some(outlook) { <NextBox outlook={outlook}/> }
     </div>
     children()
     <span class="job-stage">
@@ -50,6 +52,17 @@ pub view HowOften(frequency: Frequency) {
   if frequency.is_standing() {
     <small class="frequency"><Icon name={icons.repeat}/>{frequency.label}</small>
   }
+}
+
+// What the driver can tell the reader.
+pub view NextBox(outlook: Outlook) {
+  <strong class="next-box" class.danger={outlook is :no_trip}>
+    match outlook {
+      :expected(date) => "The next box is expected on {dates.day(date)}."
+      :no_trip => "No trip is planned for the next box."
+      :paused => "This promise is paused."
+    }
+  </strong>
 }
 
 pub view StageBadge(listed: ListedJob) {

@@ -8,7 +8,7 @@ import ../../src/promises { HistoryLine }
 import ../../src/stops
 import ./dates
 import ./job_buttons { JobButtons }
-import ./job_row { StageBadge, Wait }
+import ./job_row { NextBox, StageBadge, Wait }
 import ./layout { Shell }
 import ./promise_form { EditPromiseDialog }
 
@@ -87,6 +87,10 @@ view Facts(listed: ListedJob, today: Date) {
     if listed.frequency.is_standing() {
       <dt>"How often"</dt>
       <dd>{listed.frequency.label}</dd>
+    }
+    if listed.next_box is some(outlook) {
+      <dt>"Next"</dt>
+      <dd><NextBox outlook={outlook}/></dd>
     }
     if not listed.reader.is_empty() {
       <dt>"For"</dt>
