@@ -71,6 +71,11 @@ small:where(:not(.field-error)) { color: var(--muted-foreground) }
   .brand { line-height: 1.1 }
 }
 
+/* The bar is along the top here, with no room for its links' icons. */
+@media (48rem < width < 60rem) {
+  .shell > header > nav svg { display: none }
+}
+
 @media (width < 40rem) {
   .stats { grid-template-columns: repeat(4, auto); gap: 0.75rem }
   .stats dt { font-size: 0.75rem }

@@ -7,6 +7,7 @@ import ./account { signed_in }
 import ./main { play }
 import ./people { invited }
 import ./promises { PromiseDetails }
+import ./repeats { set_frequency }
 import ./service { Service, open_service }
 import ./stops { StopDetails }
 import ./trips
@@ -55,6 +56,11 @@ test "depot staff can't tell who a promise is for, at any stage" with scenarios 
     service.depart(gone)
     service.driver.send(service.stepping(delivered, :deliver))
     service.driver.send(service.stepping(withdrawn, :withdraw))
+    for id in [claimed, delivered, withdrawn] { set_frequency(service.driver, id, :every_visit) }
+    for step in [Step.undeliver, :deliver] {
+      service.driver.send(service.stepping(delivered, step))
+    }
+
     was = service.driver.send(Server.promises.story(reworded)).details
     now = PromiseDetails { ..was, title: "Atlas" }
     _ = service.driver.send(Server.promises.update(reworded, Edit.of(was, now)))
@@ -84,6 +90,7 @@ test "depot staff can't tell that a reader's name was corrected, at any stage" w
 
     service.depart(gone)
     service.driver.send(service.stepping(ids[2], :deliver))
+    for id in ids[1..] { set_frequency(service.driver, id, :every_second) }
     _ = worlds.secretly(owner: service.driver, outsiders: [service.pia, anonymous()], () => {
       for id in ids {
         was = service.driver.send(Server.promises.story(id)).details

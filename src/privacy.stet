@@ -12,13 +12,14 @@ import ./board
 import ./jobs { SeenJob }
 import ./ledger
 import ./promises
+import ./regulars
 import ./state { ReaderName, State }
 import ./stops
 import ./trips
 import ./van
 import ./work
 
-pub type Question = board | round | story(id: Text) | ledger(Query) | stops | timetable | me
+pub type Question = board | round | story(id: Text) | ledger(Query) | regulars | stops | timetable | me
 pub type Action = take_step(Step) | load(Departure)
 
 // Any one job's reader is given any name.
@@ -40,6 +41,7 @@ pub fn no_query_tells_the_depot(
     :round => ignores(edit db, renaming, it => van.round(user, it, now, zone))
     :story(id) => ignores(edit db, renaming, it => promises.story(user, it, now, zone, id))
     :ledger(query) => ignores(edit db, renaming, it => ledger.search(user, it, now, zone, query))
+    :regulars => ignores(edit db, renaming, it => regulars.list(user, it, now, zone))
     :stops => ignores(edit db, renaming, it => stops.list(user, it, now, zone))
     :timetable => ignores(edit db, renaming, it => trips.timetable(user, it, now, zone))
     :me => ignores(edit db, renaming, it => account.me(user, it))

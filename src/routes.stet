@@ -7,6 +7,7 @@ import ./board
 import ./ledger
 import ./people
 import ./promises
+import ./regulars
 import ./reset
 import ./state { database }
 import ./stops
@@ -28,6 +29,7 @@ pub fn add(edit router: backend.Router) {
   ledger.add_routes(edit router)
   people.add_routes(edit router)
   promises.add_routes(edit router)
+  regulars.add_routes(edit router)
   reset.add_routes(edit router)
   stops.add_routes(edit router)
   trips.add_routes(edit router)
