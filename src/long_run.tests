@@ -5,16 +5,21 @@ import random
 import time { Date }
 import extra/data_table { Query }
 import server/scenarios { TestClient, kill, move_clock, start }
+import ../share/frequency { Frequency }
 import ../share/roles { Role }
 import ../share/stage { Step }
 import ./account { signed_in }
 import ./board
 import ./jobs { ListedJob }
 import ./ledger
+import ./ledger { Entry }
 import ./main { play }
 import ./model { Action, Model, Person, Progress, Village, day_of }
+import ./outlook { Outlook }
 import ./people { id_of }
 import ./promises { PromiseDetails }
+import ./regulars
+import ./repeats { set_frequency }
 import ./service { Service, march, open_service }
 import ./stops
 import ./trips { Plan, SeenTrip }
@@ -27,6 +32,25 @@ const turns = 150
 test "the server agrees with a plain model, over a long run of mixed actions" (seed: u64) {
   set_time_limit(5m)
   play(() => { _ = long_run(seed) })
+}
+
+test "the server agrees with the model over a run that keeps to a few regulars" (seed: u64) {
+  set_time_limit(5m)
+  play(() => { _ = long_run(seed, mix: :regulars) })
+}
+
+test "a run with regulars makes jobs in each way, and calls them off" {
+  set_time_limit(5m)
+  play(() => {
+    outcomes = long_run(1, 800, mix: :regulars)
+    for kind in ["deliver", "depart", "set_frequency"] {
+      expect outcomes.has(("{kind} made a job", true))
+    }
+
+    expect outcomes.has(("undeliver with a next job", true))
+      and outcomes.has(("undeliver with a next job", false))
+    expect outcomes.has(("set_frequency", false))
+  })
 }
 
 test "long runs reach every kind of action, and have each refused" {
@@ -42,7 +66,7 @@ test "long runs reach every kind of action, and have each refused" {
 }
 
 // Returns the kinds of action that were tried, each with whether it was accepted.
-fn long_run(seed: u64, length: Int = turns) -> Set<(Text, Bool)> {
+fn long_run(seed: u64, length: Int = turns, mix: Mix = :everything) -> Set<(Text, Bool)> {
   var rng = random.new(seed), run = Run { service: open_service() }, outcomes = Set<(Text, Bool)>()
   for _ in 0..length {
     if rng.below(8) == 0 {
@@ -56,10 +80,21 @@ fn long_run(seed: u64, length: Int = turns) -> Set<(Text, Bool)> {
       start([])
     }
 
-    (who, action) = choose(edit rng, run.model)
+    (who, action) = choose(edit rng, run.model, mix)
     if action is :depart(trip) { run.check_warning(trip) }
     is_accepted = run.send(who, action)
+    if action is :step(job, "undeliver")
+        and run.model.job_after(job) is not none
+        and who is :dai | :coordinator {
+      outcomes.add(("undeliver with a next job", is_accepted))
+    }
+
     expect (who, action, is_accepted) == (who, action, run.model.act(who, action))
+    if run.job_ids.size < run.model.jobs.size {
+      outcomes.add(("{kind_of(action)} made a job", true))
+      run.job_ids += run.ledger(:pia)[run.job_ids.size..].map(it => it.id)
+    }
+
     outcomes.add((kind_of(action), is_accepted))
     run.compare(Person.all[rng.below(4)])
   }
@@ -70,7 +105,8 @@ fn long_run(seed: u64, length: Int = turns) -> Set<(Text, Bool)> {
 
 fn kind_of(action: Action) -> Text {
   match action {
-    :promise(_) => "promise"
+    :promise(_, _) => "promise"
+    :set_frequency(_, _) => "set_frequency"
     :move_promise(_, _) => "move_promise"
     :step(_, name) => name
     :load(_, _) => "load"
@@ -84,15 +120,18 @@ fn kind_of(action: Action) -> Text {
 
 // ## Choosing what happens
 
+// With every kind of action, few promises get beyond their first job.
+type Mix = everything | regulars
+
 // Most actions that are drawn blindly are refused, so this usually looks for one that isn't.
-fn choose(edit rng: random.Rng, model: Model) -> (Person, Action) {
-  (kind, tries) = (rng.below(31), if rng.below(4) == 0 { 0 } else { 60 })
+fn choose(edit rng: random.Rng, model: Model, mix: Mix) -> (Person, Action) {
+  (kind, tries) = (rng.below(32), if rng.below(4) == 0 { 0 } else { 60 })
   for _ in 0..tries {
-    (who, action) = (Person.all[rng.below(4)], draw(edit rng, model, kind))
+    (who, action) = (Person.all[rng.below(4)], draw(edit rng, model, kind, mix))
     if model.accepts(who, action) { return (who, action) }
   }
 
-  (Person.all[rng.below(4)], draw(edit rng, model, kind))
+  (Person.all[rng.below(4)], draw(edit rng, model, kind, mix))
 }
 
 // Steps forward are the likeliest, so that jobs get as far as being delivered.
@@ -101,11 +140,12 @@ const weighted_steps: List<Text> = [
   "unprepare", "unload", "bring_back", "undeliver", "withdraw", "reopen",
 ]
 
-fn draw(edit rng: random.Rng, model: Model, kind: Int) -> Action {
+fn draw(edit rng: random.Rng, model: Model, kind: Int, mix: Mix) -> Action {
+  if mix is :regulars { return draw_for_regulars(edit rng, model, kind) }
   (village, hour) = (Village.all[rng.below(4)], model.hour - 12 + rng.below(72))
   route = List.filled_by(rng.below(4), _ => Village.all[rng.below(4)])
   if kind < 3 or model.trips.is_empty() { return :add_trip(hour, route) }
-  if kind < 6 or model.jobs.is_empty() { return :promise(village) }
+  if kind < 6 or model.jobs.is_empty() { return :promise(village, max(rng.below(8) - 3, 0)) }
   (job, trip) = (rng.below(model.jobs.size), rng.below(model.trips.size))
   match kind {
     6 => :move_promise(job, village)
@@ -114,7 +154,32 @@ fn draw(edit rng: random.Rng, model: Model, kind: Int) -> Action {
     10 | 11 => :depart(trip)
     12..=15 => :load(job, trip)
     30 => :stand_down(Person.all[rng.below(4)], rng.below(2) == 0)
+    31 => :set_frequency(job, rng.below(5))
     else => :step(job, weighted_steps[kind - 16])
+  }
+}
+
+// Four promises at two villages, whose trips are soon.
+fn draw_for_regulars(edit rng: random.Rng, model: Model, kind: Int) -> Action {
+  village = Village.all[rng.below(2)]
+  route: List<Village> = if rng.below(3) == 0 { [village] } else { [:ashby, :brook] }
+  if model.visits_apart.size < 4 { return :promise(village, rng.below(4)) }
+  if kind < 4 or model.visits(village).is_empty() {
+    return :add_trip(model.hour + rng.below(14), route)
+  }
+
+  (job, trip) = (rng.below(model.jobs.size), rng.below(model.trips.size))
+  match kind {
+    4 => :depart(trip)
+    5..=8 => :depart(model.visits(village).first() else trip)
+    9 | 10 => :set_frequency(job, rng.below(5))
+    11 => if job % 2 == 0 { :cancel(trip) } else { :move_promise(job, village) }
+    12..=15 => :load(job, model.visits(model.jobs[job].village).first() else trip)
+    16..=19 => :step(job, "take_on")
+    20..=23 => :step(job, "prepare")
+    24..=27 => :step(job, "deliver")
+    28 => :step(job, "undeliver")
+    else => :step(job, Step.all[rng.below(Step.all.size)].name)
   }
 }
 
@@ -140,6 +205,14 @@ table name_of(person: Person) -> Str {
   :dai         => "dai"
   :pia         => "pia"
   :omar        => "omar"
+}
+
+table frequency_of(visits_apart: Int) -> Frequency {
+  1    => :every_visit
+  2    => :every_second
+  3    => :every_third
+  4    => :every_fourth
+  else => :once
 }
 
 fn Run.client(self, who: Person) -> TestClient {
@@ -169,11 +242,19 @@ fn Run.send(edit self, who: Person, action: Action) -> Bool {
 
 fn Run.try_to_send(edit self, client: TestClient, action: Action) {
   match action {
-    :promise(village) => {
+    :promise(village, visits_apart) => {
       (stop_id, title) = (@service.stop_id(stop_name(village)), "Box {@job_ids.size}")
-      details = PromiseDetails { stop_id, title, reader: "Reader {@job_ids.size}" }
+      details = PromiseDetails {
+        stop_id,
+        title,
+        reader: "Reader {@model.visits_apart.size}",
+        frequency: frequency_of(visits_apart),
+      }
+
       @job_ids.push(client.send(Server.promises.record(details)))
     }
+    :set_frequency(job, visits_apart) =>
+      set_frequency(client, @job_ids[job], frequency_of(visits_apart))
     :move_promise(job, to) => {
       was = client.send(Server.promises.story(@job_ids[job])).details
       now = PromiseDetails { ..was, stop_id: @service.stop_id(stop_name(to)) }
@@ -220,6 +301,7 @@ fn Run.compare(self, who: Person) {
   @compare_board(who)
   @compare_van(who)
   @compare_lists(who)
+  @compare_regulars(who)
 }
 
 // Before a trip leaves, the driver has been shown each job that its leaving will make late: those
@@ -301,11 +383,12 @@ fn Run.compare_lists(self, who: Person) {
       == @model.jobs.count(it => it.village == village and it.progress.is_at_depot())
   }
 
-  entries = @client(who).send(Server.ledger.search(Query { sort: "promised", page_size: 100 })).rows
+  entries = @ledger(who)
   expect entries.map(it => it.id) == @job_ids
   for i, job in @model.jobs {
     deadline = if job.progress.is_at_depot() { @deadline(job.village) } else { none }
-    expect entries[i].deadline == deadline and entries[i].reader == reader_of(i, who)
+    expect entries[i].deadline == deadline and entries[i].reader == reader_of(job.promise, who)
+    expect entries[i].frequency == frequency_of(@model.visits_apart[job.promise])
     expect entries[i].standing.name == match job.progress {
       :aboard(_) => "on_board"
       :handed_over(_) => "delivered"
@@ -315,27 +398,65 @@ fn Run.compare_lists(self, who: Person) {
   }
 }
 
+fn Run.ledger(self, who: Person) -> List<Entry> {
+  var entries = List<Entry>(), page = 1
+  loop {
+    found =
+      @client(who).send(Server.ledger.search(Query { sort: "promised", page, page_size: 100 }))
+    entries += found.rows
+    if entries.size >= found.total { return entries }
+    page += 1
+  }
+}
+
+fn Run.compare_regulars(self, who: Person) {
+  standing =
+    List.filled_by(@model.visits_apart.size, i => i).filter(i => @model.visits_apart[i] > 0)
+  expected = standing.sorted_by(promise => Int(@model.jobs[@model.latest(promise)].village))
+  shown = @client(who).send(Server.regulars.list())
+  expect shown.map(it => it.latest_id) == expected.map(promise => @job_ids[@model.latest(promise)])
+  for i, promise in expected {
+    expect shown[i].reader == reader_of(promise, who) and shown[i].outlook == @outlook(promise)
+    expect shown[i].frequency == frequency_of(@model.visits_apart[promise])
+  }
+}
+
+fn Run.outlook(self, promise: Int) -> Outlook {
+  match @model.forecast(promise) {
+    :on_day(day) => :expected(march(1 + day))
+    :unplanned => :no_trip
+    :on_hold => :paused
+  }
+}
+
 fn Run.deadline(self, village: Village) -> Date? {
   date_of(@model.trips[try @model.visits(village).first()].hour)
 }
 
-fn reader_of(job: Int, who: Person) -> Text {
-  if who is :pia | :omar { "" } else { "Reader {job}" }
+fn reader_of(promise: Int, who: Person) -> Text {
+  if who is :pia | :omar { "" } else { "Reader {promise}" }
 }
 
 fn Run.compare_jobs(self, who: Person, shown: [ListedJob], expected: [Int]) {
   expect shown.map(it => it.job.id) == expected.map(job => @job_ids[job])
   for i, number in expected {
     (listed, job) = (shown[i], @model.jobs[number])
-    expect listed.stop_name == stop_name(job.village) and listed.reader == reader_of(number, who)
+    expect listed.stop_name == stop_name(job.village)
+      and listed.reader == reader_of(job.promise, who)
     expect listed.promised_on == date_of(job.promised_hour) and listed.times_missed == job.misses
     expect listed.visits.next?.date == @deadline(job.village)
     expect listed.visits.extra_days() == @model.extra_days(job.village)
     expect listed.holder == if job.progress is :held(holder) { Text(name_of(holder)) } else { none }
     expect listed.is_mine == (job.progress == :held(who))
     expect listed.may_load == (job.progress is :ready and who is not :dai)
-    expect listed.steps
-      == Step.all.filter(step => @model.after_step(who, job.progress, step.name) is not none)
+    expect listed.steps == Step.all.filter(
+      step => not job.is_called_off and @model.after_step(who, job.progress, step.name) is not none
+    )
+
+    visits_apart = @model.visits_apart[job.promise]
+    has_outlook = visits_apart > 0 and @model.is_latest_delivery(number)
+    expect listed.frequency == frequency_of(visits_apart)
+    expect listed.next_box == if has_outlook { some(@outlook(job.promise)) } else { none }
   }
 }
 
@@ -343,6 +464,7 @@ fn Run.compare_histories(self) {
   for i, job in @model.jobs {
     story = @service.coordinator.send(Server.promises.story(@job_ids[i]))
     @compare_jobs(:coordinator, [story.listed], [i])
+    expect story.id_after == @model.job_after(i).map(next => @job_ids[next])
     expect story.history.map(line => line.who) == job.authors.map(who => Text(name_of(who)))
   }
 }

@@ -21,10 +21,13 @@ pub data Errand {
   progress: Progress = :unclaimed,
   misses: Int = 0,
   authors: List<Person>,  // of its lines of history
+  promise: Int,
+  is_called_off: Bool = false,
 }
 
 pub type Action =
-  | promise(Village)
+  | promise(village: Village, visits_apart: Int)
+  | set_frequency(job: Int, visits_apart: Int)
   | move_promise(job: Int, to: Village)
   | step(job: Int, name: Text)
   | load(job: Int, trip: Int)
@@ -34,7 +37,10 @@ pub type Action =
   | depart(trip: Int)
   | stand_down(whom: Person, is_disabled: Bool)  // or else made a driver, and then put back
 
-pub data Model { hour: Int = 9, trips: List<Outing> = [], jobs: List<Errand> = [] }
+// A promise is known by its place in `visits_apart`, which has 0 if it's for once.
+pub data Model { hour: Int = 9, trips: List<Outing> = [], jobs: List<Errand> = [], visits_apart: List<Int> = [] }
+
+pub type Forecast = on_day(Int) | unplanned | on_hold
 
 pub fn day_of(hour: Int) -> Int { hour.floor_div(24) }
 
@@ -46,9 +52,16 @@ pub fn Progress.is_at_depot(self) -> Bool { self is :unclaimed | :held(_) | :rea
 pub fn Model.act(edit self, who: Person, action: Action) -> Bool {
   (drives, plans) = (who is :dai | :coordinator, who is :coordinator)
   match action {
-    :promise(village) => {
+    :promise(village, visits_apart) => {
       if not drives { return false }
-      @jobs.push(Errand { village, promised_hour: @hour, authors: [who] })
+      @jobs.push(Errand { village, promised_hour: @hour, authors: [who], promise: @visits_apart.size })
+      @visits_apart.push(visits_apart)
+    }
+    :set_frequency(job, visits_apart) => {
+      if not drives { return false }
+      promise = @jobs[job].promise
+      if @visits_apart[promise] != visits_apart { @jobs[@latest(promise)].authors.push(who) }
+      @visits_apart[promise] = visits_apart
     }
     :move_promise(job, to) => {
       if not drives { return false }
@@ -63,6 +76,13 @@ pub fn Model.act(edit self, who: Person, action: Action) -> Bool {
     }
     :step(job, name) => {
       progress = @after_step(who, @jobs[job].progress, name) else return false
+      if @jobs[job].is_called_off { return false }
+      if name == "undeliver" and @job_after(job) is some(next) {
+        if @jobs[next].progress is not :unclaimed { return false }
+        @advance(next, who, :dropped)
+        @jobs[next].is_called_off = true
+      }
+
       if name == "bring_back" { @jobs[job].misses += 1 }
       @advance(job, who, progress)
     }
@@ -104,7 +124,22 @@ pub fn Model.act(edit self, who: Person, action: Action) -> Bool {
     }
   }
 
+  // Whatever was done, no standing promise is forgotten.
+  for promise in 0..@visits_apart.size {
+    if @is_due(promise) {
+      village = @jobs[@latest(promise)].village
+      @jobs.push(Errand { village, promised_hour: @hour, authors: [who], promise })
+    }
+  }
+
   true
+}
+
+fn Model.is_due(self, promise: Int) -> Bool {
+  Errand { progress, village, .. } = @jobs[@latest(promise)]
+  :handed_over(trip) = progress else return false
+  since = @trips.count(it => it.has_left and it.route.has(village) and it.hour > @trips[trip].hour)
+  @visits_apart[promise] > 0 and since >= @visits_apart[promise] - 1
 }
 
 pub fn Model.accepts(take self, who: Person, action: Action) -> Bool { @act(who, action) }
@@ -195,6 +230,34 @@ pub fn Model.left_behind(self, trip: Int, village: Village) -> List<Int> {
 pub fn Model.days_after(self, trip: Int, village: Village) -> Int? {
   following = try @visits(village).first_where(other => @trips[other].hour > @trips[trip].hour)
   day_of(@trips[following].hour) - day_of(@trips[trip].hour)
+}
+
+fn Model.jobs_of(self, promise: Int) -> List<Int> {
+  @jobs_where(it => it.promise == promise and not it.is_called_off)
+}
+
+pub fn Model.latest(self, promise: Int) -> Int { @jobs_of(promise).last() else panic("it has a job") }
+
+pub fn Model.job_after(self, job: Int) -> Int? {
+  if @jobs[job].is_called_off { return none }
+  @jobs_of(@jobs[job].promise).first_where(other => other > job)
+}
+
+pub fn Model.is_latest_delivery(self, job: Int) -> Bool {
+  @jobs_of(@jobs[job].promise).last_where(other => @jobs[other].progress is :handed_over(_)) == job
+}
+
+// If the next job isn't made yet, this runs the coming trips until it is.
+pub fn Model.forecast(take self, promise: Int) -> Forecast {
+  loop {
+    Errand { progress, village, .. } = copy @jobs[@latest(promise)]
+    if progress is :dropped { return :on_hold }
+    if progress is :aboard(trip) { return :on_day(day_of(@trips[trip].hour)) }
+    next = @visits(village).first() else return :unplanned
+    if progress.is_at_depot() { return :on_day(day_of(@trips[next].hour)) }
+    @hour = @trips[next].hour
+    if not @act(:dai, :depart(next)) { panic("a coming trip can leave on its day") }
+  }
 }
 
 // Today's trips, earlier ones that aren't finished, and the next to leave.
