@@ -1,6 +1,6 @@
 #!/usr/bin/env python3
 """Fills the built server with a year of trips and a large backlog, and compares the depot's board
-with an order that's worked out here from the brief."""
+with an order that's worked out here from the brief. Then has a thousand standing promises repeat."""
 import datetime
 import http.client
 import json
@@ -12,6 +12,10 @@ import time
 import uuid
 
 EMAIL, PASSWORD = "ines@example.com", "a-long-password"
+
+# The depot is wherever it's about noon, so that its day doesn't end partway through.
+NOW = datetime.datetime.now(datetime.timezone.utc)
+ZONE, TODAY = f"DEPOT{NOW.hour - 12}", NOW.date()
 
 
 class Client:
@@ -50,7 +54,7 @@ def check_board(client):
     visits = {stop: [] for stop in stops}
     for day in choose.sample(range(3, 365), 250):
         route = choose.sample(stops[: choose.randint(6, len(stops))], 6)
-        date = datetime.date.today() + datetime.timedelta(day)
+        date = TODAY + datetime.timedelta(day)
         plan = {"name": "Round", "date": str(date), "time": "09:00", "stop_ids": route}
         client.call("trips/add", plan=plan)
         for stop in route:
@@ -72,9 +76,53 @@ def check_board(client):
     assert len(board["stranded"]) == sum(row[0] == datetime.date.max for row in expected) > 0
 
 
+def timed(client, export, **arguments):
+    began = time.monotonic()
+    reply = client.call(export, **arguments)
+    print(f"{export} took {time.monotonic() - began:.3f} s.")
+    return reply
+
+
+def check_regulars(client):
+    stop = client.call("stops/add", details={"name": "School", "place": ""})
+    trips = []
+    for minute in range(254):
+        at = f"{minute // 60:02}:{minute % 60:02}"
+        plan = {"name": "Round", "date": str(TODAY), "time": at, "stop_ids": [stop]}
+        trips.append({"id": client.call("trips/add", plan=plan)[0], "plan": plan})
+    for trip in trips[:250]:
+        client.call("van/depart", seen=trip)
+
+    def as_seen(job_id):
+        return client.call("promises/story", id=job_id)["listed"]["job"]
+
+    delivering, job_ids = trips[250], []
+    departure = {"trip_id": delivering["id"], "date": str(TODAY), "time": delivering["plan"]["time"]}
+    for number in range(1000):
+        frequency = ["every_visit", "every_second", "every_third", "every_fourth"][number % 4]
+        details = {"stop_id": stop, "title": f"Crate {number}", "frequency": frequency}
+        job_ids.append(job_id := client.call("promises/record", details=details))
+        for step in ["take_on", "prepare"]:
+            client.call("work/take_step", seen=as_seen(job_id), step=step)
+        client.call("work/load", seen=as_seen(job_id), chosen=departure)
+
+    client.call("van/depart", seen=delivering)
+    for job_id in job_ids:
+        client.call("work/take_step", seen=as_seen(job_id), step="deliver")
+    timed(client, "van/round")
+
+    # The deliveries made a quarter of the next jobs, and each departure makes another quarter.
+    for visits, trip in enumerate(trips[251:], 2):
+        timed(client, "van/depart", seen=trip)
+        listed = timed(client, "regulars/list")
+        assert [it["first_id"] for it in listed] == job_ids
+        repeated = [it["latest_id"] != it["first_id"] for it in listed]
+        assert repeated == [number % 4 < visits for number in range(1000)]
+
+
 def main():
     with tempfile.TemporaryDirectory() as data:
-        settings = {"DATA": data, "ADMIN_EMAIL": EMAIL, "ADMIN_PASSWORD": PASSWORD}
+        settings = {"DATA": data, "ADMIN_EMAIL": EMAIL, "ADMIN_PASSWORD": PASSWORD, "TZ": ZONE}
         server = subprocess.Popen(
             [os.environ["PROGRAM"]], env=os.environ | settings, stderr=subprocess.DEVNULL
         )
@@ -82,6 +130,7 @@ def main():
             client = Client(int(os.environ["PORT"]))
             client.call("account/sign_in", email=EMAIL, password=PASSWORD)
             check_board(client)
+            check_regulars(client)
         finally:
             server.kill()
             server.wait()
