@@ -78,7 +78,13 @@ pub fn visit_after(runs: [Run], stop_id: Text, today: Date, leaving: Departure) 
 }
 
 // The visit that comes once `passed` others have followed `leaving`.
-pub fn visit_beyond(runs: [Run], stop_id: Text, today: Date, leaving: Departure, passed: Int) -> Departure? {
+pub fn visit_beyond(
+  runs: [Run],
+  stop_id: Text,
+  today: Date,
+  leaving: Departure,
+  passed: Int,
+) -> Departure? {
   var found = try visit_after(runs, stop_id, today, leaving)
   for _ in 0..passed { found = try visit_after(runs, stop_id, today, found) }
   found

@@ -35,8 +35,8 @@ pub data ListedJob {
   next_box: Outlook?,
   times_missed: Int,
 
-  // Those that the user may take now. An undo is offered even if the next job would stop it, so that
-  // they're told why.
+  // Those that the user may take now. An undo is offered even if the next job would stop it, so
+  // that they're told why.
   steps: List<Step>,
   may_load: Bool,
 }

@@ -32,8 +32,11 @@ export query search(
   zone: ServerZone,
   query: Query,
 ) -> ServerPage<Entry> {
+  answer(entries(db, Viewpoint(db, user, now, zone)), query)
+}
+
+fn answer(take found: List<Entry>, query: Query) -> ServerPage<Entry> {
   (words, standings) = (query.search_words(), query.filter_values("standing"))
-  var found = entries(db, Viewpoint(db, user, now, zone))
   found.retain(entry => standings.is_empty() or standings.has(entry.standing.name))
   found.retain(entry => {
     words.all(word => text_search.contains("{entry.title} {entry.stop} {entry.reader}", word))

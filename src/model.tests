@@ -38,7 +38,12 @@ pub type Action =
   | stand_down(whom: Person, is_disabled: Bool)  // or else made a driver, and then put back
 
 // A promise is known by its place in `visits_apart`, which has 0 if it's for once.
-pub data Model { hour: Int = 9, trips: List<Outing> = [], jobs: List<Errand> = [], visits_apart: List<Int> = [] }
+pub data Model {
+  hour: Int = 9,
+  trips: List<Outing> = [],
+  jobs: List<Errand> = [],
+  visits_apart: List<Int> = [],
+}
 
 pub type Forecast = on_day(Int) | unplanned | on_hold
 
@@ -54,7 +59,13 @@ pub fn Model.act(edit self, who: Person, action: Action) -> Bool {
   match action {
     :promise(village, visits_apart) => {
       if not drives { return false }
-      @jobs.push(Errand { village, promised_hour: @hour, authors: [who], promise: @visits_apart.size })
+      @jobs.push(Errand {
+        village,
+        promised_hour: @hour,
+        authors: [who],
+        promise: @visits_apart.size,
+      })
+
       @visits_apart.push(visits_apart)
     }
     :set_frequency(job, visits_apart) => {
@@ -236,7 +247,9 @@ fn Model.jobs_of(self, promise: Int) -> List<Int> {
   @jobs_where(it => it.promise == promise and not it.is_called_off)
 }
 
-pub fn Model.latest(self, promise: Int) -> Int { @jobs_of(promise).last() else panic("it has a job") }
+pub fn Model.latest(self, promise: Int) -> Int {
+  @jobs_of(promise).last() else panic("it has a job")
+}
 
 pub fn Model.job_after(self, job: Int) -> Int? {
   if @jobs[job].is_called_off { return none }

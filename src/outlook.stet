@@ -10,7 +10,7 @@ pub type Outlook = expected(Date) | no_trip | paused
 pub fn of_promise(db: State, runs: [Run], today: Date, first_id: Text) -> Outlook {
   proved require calendar.are_runs(db, runs)
 
-  latest = db.latest_job(first_id)
+  (_, latest) = db.latest(first_id)
   stop_id = latest.promise.stop_id
   taking = match latest.stage {
     :withdrawn => return :paused
@@ -33,9 +33,9 @@ pub fn after_delivery(db: State, runs: [Run], today: Date, id: Text, job: Job) -
     return none
   }
 
-  latest = db.latest_job(job.first_id(id))
+  (latest_id, latest) = db.latest(job.first_id(id))
   is_followed_by_latest = latest.origin?.earlier_id == id and latest.stage is not :delivered(_)
-  if not db.is_latest(id, job) and not is_followed_by_latest { return none }
+  if latest_id != id and not is_followed_by_latest { return none }
   of_promise(db, runs, today, job.first_id(id))
 }
 

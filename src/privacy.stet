@@ -19,7 +19,16 @@ import ./trips
 import ./van
 import ./work
 
-pub type Question = board | round | story(id: Text) | ledger(Query) | regulars | stops | timetable | me
+pub type Question =
+  | board
+  | round
+  | story(id: Text)
+  | ledger(Query)
+  | regulars
+  | stops
+  | timetable
+  | me
+
 pub type Action = take_step(Step) | load(Departure)
 
 // Any one job's reader is given any name.
@@ -41,11 +50,25 @@ pub fn no_query_tells_the_depot(
     :round => ignores(edit db, renaming, it => van.round(user, it, now, zone))
     :story(id) => ignores(edit db, renaming, it => promises.story(user, it, now, zone, id))
     :ledger(query) => ignores(edit db, renaming, it => ledger.search(user, it, now, zone, query))
-    :regulars => ignores(edit db, renaming, it => regulars.list(user, it, now, zone))
+    :regulars => regulars_ignore(edit db, renaming, user, now, zone)
     :stops => ignores(edit db, renaming, it => stops.list(user, it, now, zone))
     :timetable => ignores(edit db, renaming, it => trips.timetable(user, it, now, zone))
     :me => ignores(edit db, renaming, it => account.me(user, it))
   }
+}
+
+// The proof above would be too large with this in it.
+fn regulars_ignore(
+  edit db: State,
+  renaming: Renaming,
+  user: User,
+  now: Now,
+  zone: ServerZone,
+) -> ProofOnly<Bool> {
+  proved require user.role == Role.depot.rank
+  claim result
+
+  ignores(edit db, renaming, it => regulars.list(user, it, now, zone))
 }
 
 // Whatever the name, a step is refused in the same words, or saves the same rows.
@@ -59,22 +82,98 @@ pub fn no_step_tells_the_depot(
 ) -> ProofOnly<Bool> fails nothing {
   claim result
 
+  // One proof of all of these would be too large.
+  match action {
+    :take_step(:deliver) => delivery_ignores(edit db, renaming, edit tx, seen)
+    :take_step(:undeliver) => undo_ignores(edit db, renaming, edit tx, seen)
+    :take_step(step) => step_ignores(edit db, renaming, edit tx, seen, step)
+    :load(chosen) => load_ignores(edit db, renaming, edit tx, zone, seen, chosen)
+  }
+}
+
+fn delivery_ignores(
+  edit db: State,
+  renaming: Renaming,
+  edit tx: Tx,
+  seen: Seen<SeenJob>,
+) -> ProofOnly<Bool> {
+  claim result
+
+  acts_alike(
+    edit db,
+    renaming,
+    edit tx,
+    (world, its_tx) => work.take_step(edit world, edit its_tx, seen, :deliver),
+  )
+}
+
+fn undo_ignores(
+  edit db: State,
+  renaming: Renaming,
+  edit tx: Tx,
+  seen: Seen<SeenJob>,
+) -> ProofOnly<Bool> {
+  claim result
+
+  acts_alike(
+    edit db,
+    renaming,
+    edit tx,
+    (world, its_tx) => work.take_step(edit world, edit its_tx, seen, :undeliver),
+  )
+}
+
+fn step_ignores(
+  edit db: State,
+  renaming: Renaming,
+  edit tx: Tx,
+  seen: Seen<SeenJob>,
+  step: Step,
+) -> ProofOnly<Bool> {
+  proved require step is not :deliver | :undeliver
+  claim result
+
+  acts_alike(
+    edit db,
+    renaming,
+    edit tx,
+    (world, its_tx) => work.take_step(edit world, edit its_tx, seen, step),
+  )
+}
+
+fn load_ignores(
+  edit db: State,
+  renaming: Renaming,
+  edit tx: Tx,
+  zone: ServerZone,
+  seen: Seen<SeenJob>,
+  chosen: Departure,
+) -> ProofOnly<Bool> {
+  claim result
+
+  acts_alike(
+    edit db,
+    renaming,
+    edit tx,
+    (world, its_tx) => work.load(edit world, edit its_tx, zone, seen, chosen),
+  )
+}
+
+fn acts_alike<E: Owned>(
+  edit db: State,
+  renaming: Renaming,
+  edit tx: Tx,
+  act: fn(edit State, edit Tx) fails E,
+) -> ProofOnly<Bool> {
   var other = copy db, other_tx = copy tx
 
   // allow(lost-edit): The other world is only there to be compared.
   access.set_reader(edit other, renaming.job_id, renaming.name)
-  first = outcome(() => act(edit db, edit tx, zone, seen, action))
+  first = outcome(() => act(edit db, edit tx))
 
   // allow(lost-edit): The other world is only there to be compared.
-  second = outcome(() => act(edit other, edit other_tx, zone, seen, action))
+  second = outcome(() => act(edit other, edit other_tx))
   proof_only(identical(first, second) and identical(db, State { ..other, readers: db.readers }))
-}
-
-fn act(edit db: State, edit tx: Tx, zone: ServerZone, seen: Seen<SeenJob>, action: Action) {
-  match action {
-    :take_step(step) => work.take_step(edit db, edit tx, seen, step)
-    :load(chosen) => work.load(edit db, edit tx, zone, seen, chosen)
-  }
 }
 
 // A refusal could give a name away too, so it's caught and compared.

@@ -68,6 +68,8 @@ export mutation record(edit db: State, edit tx: Tx, details: PromiseDetails) -> 
       == Promise { stop_id: details.stop_id, title: details.title, note: details.note }
   }
 
+  claim if succeeds { db.series_at(result).frequency == details.frequency }
+
   access.permit(tx, :driving)
   check_title(details.title)
   _ = access.stop(db, details.stop_id)
@@ -94,8 +96,20 @@ export mutation update(
 
   claim if succeeds
       and db.jobs.row(id)?.promise == (old db).jobs.row(id)?.promise
-      and (old db).jobs.row(id) is some(job) and result.frequency == (old db).series_of(id, job).frequency {
+      and (old db).jobs.row(id) is some(job)
+      and result.frequency == (old db).series_of(id, job).frequency {
     identical(db, State { ..old db, readers: db.readers })
+  }
+
+  // How often is saved for the whole promise. Unless this job is reworded, no job is altered.
+  claim if succeeds and (old db).jobs.row(id) is some(job) {
+    db.series_of(id, job).frequency == result.frequency
+      and if db.jobs.row(id)?.promise == job.promise {
+        every other: Text {
+          (old db).jobs.row(other) is none
+            or identical(db.jobs.row(other), (old db).jobs.row(other))
+        }
+      }
   }
 
   access.permit(tx, :driving)

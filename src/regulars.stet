@@ -3,6 +3,7 @@ import fields
 import unicode
 import server/backend { Now, ServerZone, User }
 import ../share/frequency { Frequency }
+import ./calendar
 import ./jobs { Viewpoint }
 import ./outlook
 import ./outlook { Outlook }
@@ -22,21 +23,28 @@ pub data StandingPromise {
 
 pub StandingPromise is fields.Fields
 
-// They go by their stop's name, and then oldest first, which is the order of their ids.
+// They go by their stop's name, and then oldest first.
 export query list(user: User, db: State, now: Now, zone: ServerZone) -> List<StandingPromise> {
-  viewpoint = Viewpoint(db, user, now, zone)
-  unsorted = db.standing_ids().map(first_id => {
-    (series, promise) = (db.series_at(first_id), db.latest_job(first_id).promise)
+  by_stop(oldest_first(db, Viewpoint(db, user, now, zone)))
+}
+
+fn by_stop(promises: [StandingPromise]) -> List<StandingPromise> {
+  promises.sorted_by(it => unicode.name_key(it.stop))
+}
+
+fn oldest_first(db: State, viewpoint: Viewpoint) -> List<StandingPromise> {
+  proved require calendar.are_runs(db, viewpoint.runs)
+
+  db.standing_ids().map(first_id => {
+    (latest_id, latest) = db.latest(first_id)
     StandingPromise {
       first_id,
-      latest_id: series.latest_id,
-      title: promise.title,
-      reader: viewpoint.readers.name(series.latest_id),
-      stop: stops.name_of(db, promise.stop_id),
-      frequency: series.frequency,
+      latest_id,
+      title: latest.promise.title,
+      reader: viewpoint.readers.name(latest_id),
+      stop: stops.name_of(db, latest.promise.stop_id),
+      frequency: db.series_at(first_id).frequency,
       outlook: outlook.of_promise(db, viewpoint.runs, viewpoint.today, first_id),
     }
   })
-
-  unsorted.sorted_by(it => (unicode.name_key(it.stop), it.first_id[..]))
 }

@@ -5,11 +5,11 @@ import ../share/frequency { Frequency }
 import ./access
 import ./account
 import ./history
-import ./state { Job, Origin, Series, State }
+import ./state { Event, Job, Origin, Series, Stamp, State }
 
 pub fn choose(edit db: State, edit tx: Tx, first_id: Text, chosen: Frequency) {
-  Series { frequency: earlier, latest_id } = db.series_at(first_id)
-  if chosen == earlier { return }
+  if chosen == db.series_at(first_id).frequency { return }
+  (latest_id, _) = db.latest(first_id)
   db.series.put(first_id, Series { frequency: chosen, latest_id })
   history.record(edit db, edit tx, latest_id, :frequency_set(chosen))
   repeat_if_due(edit db, edit tx, first_id)
@@ -17,40 +17,97 @@ pub fn choose(edit db: State, edit tx: Tx, first_id: Text, chosen: Frequency) {
 
 pub fn repeat_if_due(edit db: State, edit tx: Tx, first_id: Text) {
   if not db.is_due(first_id) { return }
-  series = db.series_at(first_id)
-  latest = db.latest_job(first_id)
-  (id, origin) = (tx.new_id(), Origin { first_id, earlier_id: series.latest_id })
+  (earlier_id, latest) = db.latest(first_id)
+  if not db.stops.has(latest.promise.stop_id) { panic("a stop that's used is never removed") }
+  (id, origin) = (tx.new_id(), Origin { first_id, earlier_id })
   db.jobs.insert(id, Job { promise: latest.promise, promised_at: tx.now, origin })
-  access.copy_reader(edit db, series.latest_id, id)
-  db.series.put(first_id, Series { ..series, latest_id: id })
+  access.copy_reader(edit db, earlier_id, id)
+  set_latest(edit db, first_id, id)
   history.record(edit db, edit tx, id, :repeated)
 }
 
 pub fn repeat_all_due(edit db: State, edit tx: Tx) {
-  for first_id in db.standing_ids() { repeat_if_due(edit db, edit tx, first_id) }
+  claim db.forgets_none() and has_only_repeated(old db, db, history.stamp(old tx))
+
+  first_ids = db.standing_ids()
+  for done, first_id in first_ids {
+    invariant every id: Text { first_ids[done..].has(id) or not db.is_owed(id) }
+    invariant has_only_repeated(old db, db, history.stamp(old tx))
+
+    repeat_if_due(edit db, edit tx, first_id)
+  }
 }
 
 // Makes a delivered job its promise's latest again, by withdrawing the next if that's been made.
 pub fn call_off_next(edit db: State, edit tx: Tx, id: Text, job: Job) {
   if db.is_latest(id, job) { return }
-  series = db.series_of(id, job)
-  latest = db.latest_job(job.first_id(id))
-
-  // If the latest job isn't the next one, it was made after that was delivered.
-  if latest.origin?.earlier_id != id { fail too_late("The next job has been delivered") }
-  match latest.stage {
-    :open => {}
-    :claimed(holder_id) => fail too_late("{account.name_of(db, holder_id)} has claimed the next job")
-    :prepared => fail too_late("The next job has been prepared")
-    :loaded(_) => fail too_late("The next job is on board")
-    :delivered(_) => fail too_late("The next job has been delivered")
-    :withdrawn => fail calls.invalid("The next job is withdrawn. Reopen it to undo this delivery.")
+  (latest_id, latest) = db.latest(job.first_id(id))
+  if latest.origin?.earlier_id != id or latest.stage is not :open {
+    fail calls.invalid(why_too_late(db, id, latest))
   }
 
-  history.move(edit db, edit tx, series.latest_id, latest, :withdrawn, :called_off)
-  db.series.put(job.first_id(id), Series { ..series, latest_id: id })
+  history.move(edit db, edit tx, latest_id, latest, :withdrawn, :called_off)
+  set_latest(edit db, job.first_id(id), id)
 }
 
-fn too_late(reason: Str) -> calls.CallError {
-  calls.invalid("{reason}, so this delivery can't be undone.")
+fn set_latest(edit db: State, first_id: Text, latest_id: Text) {
+  series = db.series_at(first_id)
+  db.series.put(first_id, Series { ..series, latest_id })
+}
+
+// If the latest job isn't the next one, it was made after that was delivered.
+fn why_too_late(db: State, delivered_id: Text, latest: Job) -> Text {
+  reason = match (latest.origin?.earlier_id == delivered_id, latest.stage) {
+    (true, :withdrawn) => return "The next job is withdrawn. Reopen it to undo this delivery."
+    (true, :claimed(holder_id)) => "{account.name_of(db, holder_id)} has claimed the next job"
+    (true, :prepared) => "The next job has been prepared"
+    (true, :loaded(_)) => "The next job is on board"
+    else => "The next job has been delivered"
+  }
+
+  "{reason}, so this delivery can't be undone."
+}
+
+// ## What's proved
+
+// All that has changed is that some promises which were due have their next jobs.
+spec fn has_only_repeated(before: State, after: State, stamp: Stamp) -> Bool {
+  every id: Text {
+    if identical(after.jobs.row(id), before.jobs.row(id)) {
+      history.lines(after, id) == history.lines(before, id)
+    } else {
+      is_repeat(id, before, after, stamp)
+    }
+  }
+    and every id: Text {
+      identical(after.series.row(id), before.series.row(id))
+        or (before.is_owed(id)
+          and after.series.row(id) is some(series)
+          and series.frequency == before.series_at(id).frequency
+          and before.jobs.row(series.latest_id) is none
+          and after.jobs.row(series.latest_id)?.origin?.first_id == id)
+    }
+    and every key: (Text, Text) {
+      identical(after.history.row(key), before.history.row(key))
+        or (before.history.row(key) is none
+          and after.history.row(key) == Event { what: :repeated, stamp }
+          and before.jobs.row(key.0) is none
+          and after.jobs.row(key.0) is not none)
+    }
+}
+
+// The job is new and unclaimed, with one line of history, and has taken over from the one it
+// copies.
+spec fn is_repeat(id: Text, before: State, after: State, stamp: Stamp) -> Bool {
+  job = after.jobs.row(id) else return false
+  Origin { first_id, earlier_id } = job.origin else return false
+  before.jobs.row(id) is none
+    and job.stage is :open
+    and job.promised_at == stamp.at
+    and before.is_owed(first_id)
+    and before.series_at(first_id).latest_id == earlier_id
+    and after.series_at(first_id).latest_id == id
+    and before.jobs.row(earlier_id)?.promise == job.promise
+    and before.stops.has(job.promise.stop_id)
+    and history.lines(after, id) == history.lines(before, id) + 1
 }

@@ -137,6 +137,36 @@ pub State is saved_state.Stored {
     kept_true_time = tx.keeps_rule("a promise keeps the time when it was recorded", true_time)
     proved require kept_true_time
 
+    // ## Standing promises
+
+    on_time = jobs.all_changes(before.jobs, (id, was, now) => {
+      was is not none or now is not some(job) or is_fair_repeat(id, job, before, after)
+    })
+
+    kept_on_time = tx.keeps_rule("a next job copies the latest, and only when it's due", on_time)
+    proved require kept_on_time
+
+    is_noted = series.all_changes(before.series, (id, _, _) => {
+      Series { frequency: earlier, latest_id } = before.series_at(id)
+      after.series_at(id).frequency == earlier
+        or history.count_under(latest_id) > before.history.count_under(latest_id)
+    })
+
+    kept_noted = tx.keeps_rule("a change to how often adds to the latest job's history", is_noted)
+    proved require kept_noted
+
+    stays_off = jobs.all_changes(before.jobs, (id, was, _) => {
+      was is not some(job) or not before.is_called_off(id, job)
+    })
+      and series.all_changes(before.series, (id, _, _) => {
+        latest_id = after.series_at(id).latest_id
+        latest_id == before.series_at(id).latest_id
+          or before.jobs.get(latest_id)?.stage != :withdrawn
+      })
+
+    kept_off = tx.keeps_rule("a job that an undo withdrew is never reopened", stays_off)
+    proved require kept_off
+
     // ## History
 
     is_honest = history.all_old_rows(before.history, _ => false)
@@ -196,7 +226,33 @@ pub State is saved_state.Stored {
     kept_all_exist = checks.keeps_rule("every stop that's used exists", all_exist)
     proved require kept_all_exist
 
+    // ## Standing promises
+
+    is_own = keeps_own_latest(before, after)
+    kept_own = checks.keeps_rule("a promise's latest job is one of its own", is_own)
+    proved require kept_own
+
+    is_single = keeps_one_under_way(before, after)
+    kept_single = checks.keeps_rule("only a promise's latest job is waiting or on board", is_single)
+    proved require kept_single
+
+    none_due = leaves_none_due(before, after)
+    kept_none_due = checks.keeps_rule("a standing promise is never forgotten", none_due)
+    proved require kept_none_due
+
     proved require if before.is_consistent() and checks.have_passed() { after.is_consistent() }
+    proved require if before.has_own_latest() and checks.have_passed() { after.has_own_latest() }
+    proved require if before.has_one_under_way() and checks.have_passed() {
+      after.has_one_under_way()
+    }
+
+    proof nothing_else_falls_due(before, after)
+    proved require if before.forgets_none()
+        and checks.have_passed()
+        and after.is_consistent()
+        and after.has_own_latest() {
+      after.forgets_none()
+    }
   }
 }
 
@@ -305,7 +361,8 @@ fn has_happened(what: Happening, job_id: Text, before: State, after: State) -> B
   match (what, earlier.stage, job.stage) {
     (:edited, _, _) => earlier.promise != job.promise
     (:frequency_set(chosen), _, _) => {
-      before.series_of(job_id, job).frequency != chosen
+      before.is_latest(job_id, job)
+        and before.series_of(job_id, job).frequency != chosen
         and after.series_of(job_id, job).frequency == chosen
     }
     (:called_off, :open, :withdrawn) => not after.is_latest(job_id, job)

@@ -2,6 +2,7 @@
 // the reply is sent. rules.stet has what every change has to follow.
 part rules
 part series
+part series_rules
 
 import time { Date, TimeOfDay }
 import unicode
@@ -82,6 +83,8 @@ pub TripIndexes is store.Indexes<Text, Trip> {
     for stop_id in trip.plan.stop_ids { @stop.add(stop_id) }
   }
 }
+
+pub type Trips = store.Table<Text, Trip, store.InMemory, TripIndexes>
 
 // ## Jobs
 
@@ -164,7 +167,7 @@ pub type State {
   // By user id. Show these to others, and not email addresses.
   pub names: store.Table<Text, UserName, store.InMemory, NameIndexes> = store.Table(),
   pub stops: store.Table<Text, Stop, store.InMemory, StopIndexes> = store.Table(),
-  pub trips: store.Table<Text, Trip, store.InMemory, TripIndexes> = store.Table(),
+  pub trips: Trips = store.Table(),
   pub jobs: store.Table<Text, Job, store.InMemory, JobIndexes> = store.Table(),
 
   // By the id of the promise's first job. Read it with `series_at`.

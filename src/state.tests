@@ -321,6 +321,161 @@ test "a job only misses a trip to its stop, as that trip is marked departed" {
   expect departing("here", ("loaded", "2"), missed) == rule
 }
 
+// ## Standing promises
+
+fn repeat_of(earlier_id: Str, stage: Stage = :open) -> Job {
+  Job { ..job_at(stage), origin: Origin { first_id: earlier_id, earlier_id } }
+}
+
+fn note(edit db: State, job_id: Str, what: Happening) {
+  db.history.put((job_id, "3"), Event { what, stamp: stamp("ann") })
+}
+
+// Gives a promise its second job, called "next".
+fn repeat(edit db: State, first_id: Str, how_often: Frequency, job: Job) {
+  db.jobs.put("next", job)
+  db.series.put(first_id, Series { frequency: how_often, latest_id: "next" })
+  note(edit db, "next", :repeated)
+}
+
+// Like `broken_rule`, for a change that comes after `set_up`.
+fn broken_after(set_up: fn(edit State), make_edit: fn(edit State)) -> Text? {
+  var before = sample_state(), tx = saved_state.fake_tx("ann", Moment.epoch(), Role.driver.rank)
+  set_up(edit before)
+  before.history.remove(("next", "3"))
+  var after = copy before
+  make_edit(edit after)
+  saved_state.run_rules(before, after, edit tx)
+  rule_broken_by(tx)
+}
+
+fn stand(edit db: State, first_id: Str, how_often: Frequency) {
+  db.series.put(first_id, Series { frequency: how_often, latest_id: first_id })
+}
+
+fn move(edit db: State, job_id: Str, stage: Stage, what: Happening) {
+  _ = db.jobs.update(job_id, job => { job.stage = stage })
+  note(edit db, job_id, what)
+}
+
+fn mark_departed(edit db: State, trip_id: Str) {
+  _ = db.trips.update(trip_id, trip => { trip.departed = stamp("ann") })
+}
+
+test "a standing promise is never forgotten" {
+  rule = "a standing promise is never forgotten"
+  for (how_often, broken) in [(Frequency.every_visit, rule), (Frequency.every_second, "")] {
+    expect (broken_after(
+      db => stand(edit db, "out", how_often),
+      db => move(edit db, "out", :delivered("gone"), :delivered),
+    ) else "") == broken
+    expect (broken_rule(db => {
+      stand(edit db, "delivered", how_often)
+      note(edit db, "delivered", :frequency_set(how_often))
+    }) else "") == broken
+  }
+
+  for (trip_id, broken) in [("here", rule), ("elsewhere", "")] {
+    expect (broken_after(
+      db => stand(edit db, "delivered", :every_second),
+      db => mark_departed(edit db, trip_id),
+    ) else "") == broken
+  }
+}
+
+// Marks a trip departed, and gives a promise this second job.
+fn repeating(first_id: Str, how_often: Frequency, job: Job) -> Text? {
+  broken_after(
+    db => stand(edit db, first_id, how_often),
+    db => {
+      mark_departed(edit db, "here")
+      repeat(edit db, first_id, how_often, job)
+    },
+  )
+}
+
+test "a next job copies the latest, and only when it's due" {
+  rule = "a next job copies the latest, and only when it's due"
+  var job = repeat_of("delivered")
+  expect repeating("delivered", :every_second, job) is none
+  expect repeating("delivered", each(:once, :every_third), job) == rule
+  for id in ["open", "out", "withdrawn"] {
+    expect repeating(id, :every_visit, repeat_of(id)) == rule
+  }
+
+  job.promise.note = "For Mrs. Pryce"
+  expect repeating("delivered", :every_second, job) == rule
+  job.promise.title = "\u{200e}"
+  expect repeating("delivered", :every_second, job) == "a new name or title has something visible"
+}
+
+// The delivered job has been followed by one at this stage, and then this change is made.
+fn with_next(stage: Stage, make_edit: fn(edit State)) -> Text? {
+  broken_after(
+    db => repeat(edit db, "delivered", :every_visit, repeat_of("delivered", stage)),
+    make_edit,
+  )
+}
+
+test "only a promise's latest job is waiting or on board" {
+  (calls_off, goes_back) = (each(false, true), each(false, true))
+  broken = with_next(:open, db => {
+    move(edit db, "delivered", :loaded("gone"), :undelivered)
+    if calls_off { move(edit db, "next", :withdrawn, :withdrawn) }
+    if goes_back { stand(edit db, "delivered", :every_visit) }
+  })
+
+  expect (broken else "")
+    == if calls_off and goes_back {
+      ""
+    } else {
+      "only a promise's latest job is waiting or on board"
+    }
+}
+
+test "a job that an undo withdrew is never reopened" {
+  expect with_next(:withdrawn, db => move(edit db, "next", :open, :reopened)) is none
+  reopens = each(false, true)
+  expect broken_after(
+    db => db.jobs.put("next", repeat_of("withdrawn", :withdrawn)),
+    db => {
+      if reopens {
+        move(edit db, "next", :open, :reopened)
+      } else {
+        db.series.put("withdrawn", Series { frequency: :once, latest_id: "next" })
+      }
+    },
+  ) == "a job that an undo withdrew is never reopened"
+}
+
+test "a promise's latest job is one of its own" {
+  rule = "a promise's latest job is one of its own"
+  expect broken_rule(db => db.series.put("delivered", Series {
+    frequency: :once,
+    latest_id: each("open", "missing"),
+  })) == rule
+
+  expect saving("open", repeat_of("delivered", :withdrawn), :withdrawn) == rule
+}
+
+test "a change to how often adds to the latest job's history" {
+  changed = Series { frequency: :once, latest_id: "next" }
+  noted_on = each("next", "delivered")
+  broken = with_next(:open, db => {
+    db.series.put("delivered", changed)
+    note(edit db, noted_on, :frequency_set(:once))
+  })
+
+  expect (broken else "")
+    == if noted_on == "next" {
+      ""
+    } else {
+      "a change to how often adds to the latest job's history"
+    }
+}
+
+// ## Stops
+
 test "a job is only ever on a trip that visits its stop" {
   expect moving("prepared", :loaded(each("elsewhere", "missing")), :loaded(march(3)))
     == "a job is loaded onto a trip to its stop"

@@ -67,6 +67,10 @@ export mutation add(
   access.permit(tx, :planning)
   var ids = List<Text>()
   for number in 0..count {
+    invariant every id: Text {
+      identical(db.trips.row(id), (old db).trips.row(id)) or db.trips.row(id)?.departed is none
+    }
+
     date = plan.date.plus_days(number * weeks_apart * 7) else fail too_far_ahead()
     (id, repeat) = (tx.new_id(), Plan { ..copy plan, date })
     check_date(date, calendar.today(tx.now, zone))

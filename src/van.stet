@@ -158,15 +158,16 @@ export mutation depart(edit db: State, edit tx: Tx, zone: ServerZone, seen: Seen
     every id: Text {
       history.lines(db, id)
         == history.lines(old db, id)
-          + if ((old db).jobs.row(id) is none and db.jobs.row(id) is not none) or has_missed(
-            (old db).jobs.row(id),
-            seen.value.plan,
-            calendar.leaves_at(seen.value.plan, zone),
-          ) {
-            1
-          } else {
-            0
-          }
+          + if ((old db).jobs.row(id) is none and db.jobs.row(id) is not none)
+              or has_missed(
+                (old db).jobs.row(id),
+                seen.value.plan,
+                calendar.leaves_at(seen.value.plan, zone),
+              ) {
+                1
+              } else {
+                0
+              }
     }
   }
 

@@ -40,7 +40,7 @@ export mutation take_step(edit db: State, edit tx: Tx, seen: Seen<SeenJob>, step
     fail calls.forbidden(step.duty.refusal)
   }
 
-  if db.is_called_off(id, job) {
+  if step is :reopen and db.is_called_off(id, job) {
     fail calls.invalid(
       "This job was withdrawn by undoing the delivery before it, so it can't be reopened."
     )

@@ -44,7 +44,9 @@ pub view Shell(children: view()) in Layout {
         <a href="/promises" aria-current={current("promises")}>
           <Icon name={icons.book_open}/>"Promises"
         </a>
-        <a href="/standing" aria-current={current("standing")}><Icon name={icons.repeat}/>"Standing"</a>
+        <a href="/standing" aria-current={current("standing")}>
+          <Icon name={icons.repeat}/>"Standing"
+        </a>
       </nav>
       <div class="row"><AccountMenu me={@me}/></div>
     </header>
