@@ -17,6 +17,8 @@ import ./trips { Plan }
 import ./reset
 import ./ledger
 import ./people
+import ./board
+import ./regulars
 
 with scenarios, test_tabs
 
@@ -143,5 +145,29 @@ test "an invisible title doesn't stop a promise from repeating" {
     service.driver.send(service.stepping(id, :deliver))
     next = job_called(service, unseen)
     expect next != id and service.job(next).job.stage is :open
+  })
+}
+
+// Each job on the board, as its page shows it.
+fn board_in_words(service: Service) -> List<Text> {
+  work = service.driver.send(Server.board.show())
+  listed = work.deadlines.flat_map(it => it.waiting + it.on_board) + work.stranded
+  listed.map(it => {
+    tab = service.driver.open_tab("/promises/{it.job.id}")
+    (tab.texts(css("h1")) + tab.texts(css("dd")) + tab.texts(css(".history span"))).join("; ")
+  })
+}
+
+test "promises from before they could stand are for once, with the same board and histories" {
+  play(() => {
+    service = reopened()
+
+    // This is what the last release showed.
+    due = "The van leaves today at 10:00 AM; +1 day if missed, to Mar 2"
+    expect board_in_words(service) == [
+      "{unseen}; Unclaimed; {due}; Dai made the promise",
+      "Plays; Pia has it; {due}; Dai made the promise; Pia claimed it",
+    ]
+    expect service.driver.send(Server.regulars.list()).is_empty()
   })
 }
