@@ -55,7 +55,7 @@ small:where(:not(.field-error)) { color: var(--muted-foreground) }
 .job-buttons { display: flex; justify-content: end; gap: 0.25rem }
 .job > .job-buttons { min-width: 11.5rem; margin-inline-start: auto }
 
-.wait { --tone: var(--primary-text); display: grid; gap: 0.3rem; width: 14rem; color: var(--muted-foreground); font-size: 0.85rem }
+.wait { --tone: var(--primary-text); display: grid; gap: 0.3rem; width: 14rem; max-width: 100%; color: var(--muted-foreground); font-size: 0.85rem }
 .wait.long { --tone: light-dark(#a15c07, #f0b35b) }
 .wait.endless { --tone: light-dark(#b42318, #ff9288) }
 .wait b { color: var(--tone); font-size: 1rem }

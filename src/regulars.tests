@@ -97,5 +97,9 @@ test "the list, the van and the bar that leads to them fit a phone, either way u
         expect not tab.overflows_horizontally(css("main")) and menu.x + menu.width <= F64(width)
       }
     }
+
+    tab.resize(320, 600)
+    tab.visit("/promises/{scene.service.promise("Maps", "Ashby")}")
+    expect not tab.overflows_horizontally(css(".facts"))
   })
 }

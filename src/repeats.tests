@@ -97,6 +97,7 @@ test "the driver chooses how often in the form, and each list says so" {
     tab.click("Mysteries")
     for (chosen, shown) in [("Every 4th visit", 1), ("Once", 0)] {
       tab.click("Edit")
+      expect tab.has_text(css("dialog"), "How often is for the whole promise.")
       tab.type("How often?", chosen)
       tab.click("Save")
       expect tab.count(css("dd", text: chosen)) == shown

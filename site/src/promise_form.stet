@@ -49,6 +49,11 @@ pub view EditPromiseDialog(
       }
     >
       <h2>"Edit promise"</h2>
+      if details.frequency.is_standing() {
+        <p class="muted">
+          "How often is for the whole promise. The rest is for this job, and not for any other that's already been made."
+        </p>
+      }
       if job.stage is :prepared {
         <p class="muted">
           "If you change more than who it's for or how often, the depot will prepare it again."

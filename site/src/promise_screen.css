@@ -1,6 +1,6 @@
 h1, dd { overflow-wrap: anywhere }
 
-.facts { display: grid; grid-template-columns: auto 1fr; align-items: baseline; align-self: start; gap: 1rem 2rem }
+.facts { display: grid; grid-template-columns: auto minmax(0, 1fr); align-items: baseline; align-self: start; gap: 1rem 2rem }
 .facts dt { color: var(--muted-foreground) }
 .facts dd { margin: 0 }
 .note { white-space: pre-line }
