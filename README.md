@@ -2,13 +2,15 @@
 
 A task list for a bookmobile. The driver records promises at rural stops, the coordinator keeps the timetable, and depot staff claim, prepare and load each job. The depot's board puts the soonest departure first, and then the village that would wait longest if its job were missed. A job that no coming trip will take is shown as stranded.
 
+A promise can be *standing*: for every visit, or every 2nd, 3rd or 4th. Once its latest box has been delivered and enough trips have gone, its next job appears by itself. The van says when that box is expected, and Standing lists them all.
+
     ADMIN_EMAIL=you@example.com ADMIN_PASSWORD=… stet run --watch
 
 Open http://127.0.0.1:8081 and sign in as that coordinator. Add the stops and the trips, and invite the others from People, in the menu under your name. `stet run` prints the mail that it would send, and needs Node 22.15 or later.
 
 Nobody can take a name that someone else has, and nor can a stop. But letters from different alphabets that merely look alike count as different, so "Dai" with a Cyrillic "а" is another name. So is one that's spelled backward behind a character that reverses the direction of writing.
 
-NOTES.md has the rules. To read the code, start with share/schedule.stet for deadlines, src/state.stet for the data and src/rules.stet for its rules. The screens are in site/src/.
+NOTES.md has the rules. To read the code, start with share/schedule.stet for deadlines, src/state.stet for the data and src/rules.stet for its rules. src/series.stet says when a standing promise's next job is due, and src/repeats.stet makes it. The screens are in site/src/.
 
 ## What's proved and what's tested
 Run `stet prove --thorough` and `stet test --thorough --scripts`. After changing a saved type, run `stet accept`.
@@ -21,15 +23,19 @@ The proofs take it that Stet's store works as it says, and say nothing of a call
 - A job is only ever on a trip that visits its stop, however the trip is changed. A stop that a trip or a promise uses isn't removed.
 - A job skips no stage and is never deleted. Nobody claims one for someone else, or while another holds it.
 - Nobody claims a job while they're disabled or a driver, even by a call that began before they were.
-- Nobody is given a name that someone else has, no stop is given another's, and no new name or title is invisible. Which spellings count as the same, and which characters as invisible, is only tested (src/spelling.tests).
+- Nobody is given a name that someone else has, no stop is given another's, and no new name or title is invisible, though a next job may copy an old title that is. Which spellings count as the same, and which characters as invisible, is only tested (src/spelling.tests).
 - Each step is taken by the role whose work it is, or by a coordinator. Only its holder or a coordinator prepares or releases a job.
-- Only a coordinator changes stops, trips' plans or someone else's name. Only a driver or a coordinator records a promise, rewords one or marks a departure.
+- Only a coordinator changes stops, trips' plans or someone else's name. Only a driver or a coordinator records a promise, rewords one, changes how often it's for or marks a departure.
 - A promise is only reworded or moved while it waits at the depot, and then has to be prepared again. It keeps the time when it was recorded.
 - Each change to a job adds a line to its history, with who made it and when. A new line fits what happened to the job, and no line is changed or removed. A miss is only recorded as a trip to the job's stop is marked departed, and has that trip's date.
+- A promise never has two jobs that are waiting or on board at once. A job that an undo withdrew is never reopened.
+- A standing promise is never forgotten: no change ends with a next job due and not made.
+- A next job is only made when it's due. It's unclaimed, and has the latest job's stop, title and note. That it has the same reader is only tested.
+- A change to how often adds to the latest job's history.
 
-Rows that another release saved aren't covered, so they may still have namesakes, invisible names, or a job that's held by someone who has left. A start checks that their stops and trips agree.
+Rows that another release saved aren't covered, so they may still have namesakes, invisible names, or a job that's held by someone who has left. A start checks that their stops and trips agree, and that no promise has two jobs under way or one that's due and not made.
 
-**Proved of what the server accepts:** recording a promise, taking a step, loading a job and marking a departure succeed exactly when NOTES.md allows them, as long as the person's screen was up to date. A job is only loaded for the day and time that the page sent as chosen. A departure adds one line of history to each job that missed it, and none to any other.
+**Proved of what the server accepts:** recording a promise, taking a step, loading a job and marking a departure succeed exactly when NOTES.md allows them, as long as the person's screen was up to date. A job is only loaded for the day and time that the page sent as chosen. A departure adds one line of history to each job that missed it, and none to any other but the first line of each that it makes. Recording or editing a promise saves how often as it was chosen, and an edit alters no job unless it rewords or moves one.
 
 **Proved of changes to accounts** (src/people.stet): someone who is disabled or made a driver is left holding no job. Each that they held becomes unclaimed, with one more line of history, and no other job changes. Enabling someone, or giving them another role, changes no job. No other code in the app can disable someone or set a role.
 
@@ -37,7 +43,7 @@ Rows that another release saved aren't covered, so they may still have namesakes
 - The depot's board has each waiting job exactly once, under its deadline or as stranded, and no other job as waiting. They go by departure, then by longest wait, then oldest first.
 - Of all the saved trips, a job's deadline is the soonest that's still going to its stop, and there's none only if no trip is. The wait is the days until the following one, and is never negative. The other screens' queries get theirs from the same function. Apart from the next point, which jobs and trips they list is only tested, and so is the board's list of jobs on board.
 - Under each trip that it has, the van's screen gets just the jobs that the trip would leave behind, which include all that would count as having missed it. The wait that's shown with them is only tested.
-- Changing a reader's name changes no reply or refusal that depot staff get from the board, the van, a promise, the ledger, the stops, the timetable, a step or a load (src/privacy.stet). A new export isn't covered until it's listed there, and nor is how long a reply takes. A name that's typed into a title or a note isn't hidden.
+- Changing a reader's name changes no reply or refusal that depot staff get from the board, the van, a promise, the ledger, the standing promises, the stops, the timetable, a step or a load (src/privacy.stet). A new export isn't covered until it's listed there, and nor is how long a reply takes. A name that's typed into a title or a note isn't hidden.
 
 These start from the depot's date and the moment that a trip is due. Working those out in its time zone is only tested.
 
@@ -45,17 +51,19 @@ These start from the depot's date and the moment that a trip is due. Working tho
 
 **Checked on every change, and tested:** no two trips leave in the same minute.
 
-**Only tested:** that visitors and people who have left see nothing, that only coordinators see email addresses, that a search leaves nothing in the browser, that a refused invitation mails nothing, which edits to stops, trips and promises are accepted, the count of missed trips that's shown, and all that the screens show.
-- src/long_run.tests has four people take long runs of mixed actions over several days, and compares the server with the plain model in src/model.tests after each.
+**Only tested:** that visitors and people who have left see nothing, that only coordinators see email addresses, that a search leaves nothing in the browser, that a refused invitation mails nothing, which edits to stops, trips and promises are accepted, the count of missed trips that's shown, when a next box is expected, the list of standing promises, the links between a promise's jobs, and all that the screens show.
+- src/long_run.tests has four people take long runs of mixed actions over several days, and compares the server with the plain model in src/model.tests after each. Some runs keep to a few standing promises.
 - src/access.tests plays scenes that differ only in readers' names, with jobs at every stage, and compares what depot staff get from every route.
 - src/old_data.tests starts the server on data that an earlier release saved, with namesakes and invisible names.
 - test/shared_browser.py searches for a reader in Chromium, and then looks for their name in every file of its profile. No other browser is tested.
-- Others have races, stale screens, lost replies and crashes. test/busy_year.py checks the built server's board with 250 trips and 1,000 jobs.
+- test/red_refusals.py has six forms refused in Chromium, and reads the color of what they say.
+- Others have races, stale screens, lost replies and crashes. test/busy_year.py checks the built server's board with 250 trips and 1,000 jobs, and then repeats 1,000 standing promises.
 
 ## The page's parts
 It uses Stet's look, data tables, sortable list, combobox, dialogs, menus, toasts and icons. It leaves these:
 - **MultiSelect,** since a trip's stops have an order. A combobox adds them to a sortable list.
 - **A data table** for the board and the timetable, whose order is the point and shouldn't be sorted away, and for the short list of people.
+- **A data table's search and sorting** on Standing, whose order is fixed, and where a search could leave a reader's name in the browser.
 - **Tabs,** since the board's three buttons filter one list, and **tooltips** and **shortcuts,** since the van and the depot floor use phones.
 
 ## Putting it online
@@ -64,7 +72,7 @@ Stet's pages are experimental.
 For a hosting service, run `stet release --verify --target x86_64-linux-gnu` and then `stet deploy docker`, which adds a Dockerfile and out/backup. Ship everything in out/, and give it these settings. `stet doc DEPLOY BACKUPS` has the rest.
 - HOST=0.0.0.0 serves other machines, and PORT is 8080 by default. HOSTS lists the names that people call it by, separated by commas, such as notes.example.com or a router's nas.lan or nas.fritz.box. The server refuses any other, apart from an address or a local name such as localhost.
 - STET_BEHIND_PROXY=https says that a proxy in front of it handles TLS. With no proxy, as on a local network, set it to `none`. Passwords and cookies then travel unencrypted.
-- DATA is the folder that it saves in, which has to be on a disk that lasts. After the first start, set DATA_THERE=1, so that it won't start empty if that disk is missing. Back it up with `out/backup --from FOLDER --to NEW_FOLDER`, and never with cp.
+- DATA is the folder that it saves in, which has to be on a disk that lasts. After the first start, set DATA_THERE=1, so that it won't start empty if that disk is missing. Back it up with `out/backup --from FOLDER --to NEW_FOLDER`, and never with cp. Do that before you upgrade to standing promises, since an earlier release refuses what this one saves.
 - ADMIN_EMAIL and ADMIN_PASSWORD add a coordinator. Use an address that's yours, since its mail can reset the password. If no coordinator can sign in, a new address adds another. Any coordinator can demote or disable the others.
 - TZ is the depot's time zone, such as Europe/London. Every date and time is in it, and it decides when a trip's day ends. Without it the machine's zone is used, which is often UTC.
 - SMTP is the mail relay's HOST:PORT, and SMTP_LOGIN is user:password@HOST if it needs a login. MAIL_FROM is the sender's address, and SITE_URL is where a mail's links lead.
