@@ -1,8 +1,7 @@
 # Notes
 
 ## Open questions
-- **Should a delivery be undoable while its next job is withdrawn?** The ticket refuses the undo "unless the next job is unclaimed", so it's refused, and the refusal says to reopen that job first.
-- **Should a standing promise be pausable between jobs?** Only a waiting job can be withdrawn, so one for every 2nd, 3rd or 4th visit can't be paused until its next job is made. Meanwhile it can be set to once.
+- **Should the yes to canceling a stretch of days be refused if only its warnings are out of date?** The ticket refuses it when the trips on those days change, so nothing else does. A job that's loaded while the question is open goes back uncounted, and a stop whose last other trip is canceled meanwhile isn't named.
 
 ## Rules that must always hold
 Who may see and do what:
@@ -26,6 +25,9 @@ Jobs and trips:
 - There's one van, so two trips can't leave in the same minute.
 - Nobody loads a job onto a trip that has been marked departed.
 - A trip that has departed is never changed, canceled or called back.
+- The trips of a stretch of days are canceled all together or not at all.
+- No trip is canceled that the coordinator wasn't shown.
+- No job is lost, or left on a trip that's been canceled.
 - A job is only ever on a trip that visits its stop.
 - A job is claimed, prepared, loaded and delivered in that order, and skips none of them.
 - Nobody claims a job in someone else's name, or one that someone else holds.
@@ -56,16 +58,20 @@ Standing promises:
 - A job can be loaded for a later trip than its deadline. The board then says that a trip goes sooner.
 - A trip can't be marked departed before its day, but can be afterward.
 - A job has missed a trip if it was promised before that trip was due to leave, and was still at the depot when it was marked departed. Being brought back undelivered counts too, and the job is then ready to load again.
-- A delivery can be undone, which leaves the job on the trip that it was on. If the promise's next job has been made, that's withdrawn with a line of history, and the one on board is the latest again. Unless that next job is unclaimed, the undo is refused and says why, even if the promise is now for once.
+- A delivery can be undone, which leaves the job on the trip that it was on. If the promise's next job has been made, that's withdrawn with a line of history, and the one on board is the latest again. Unless that next job is unclaimed, the undo is refused and says why, even if the promise is now for once. If it's withdrawn, the refusal says to reopen it first.
 - If a prepared promise is reworded or moved, it's unclaimed again. A withdrawn job can be reopened if it's its promise's latest.
 - Who a promise is for can be corrected at any stage. That adds no line to its history, which depot staff can read.
 - How often can be changed from any of a promise's jobs, at any stage. That adds one line to the job that was then the latest, and alters no stage. Setting it to once ends the repeats, and leaves its jobs alone. Promises that an earlier release saved are for once.
 - A next job is unclaimed, and copies the stop, title, note and reader that the latest has then. Its first line of history says that it repeats an earlier job, and names whoever made it due. It counts as promised at that moment, and hasn't missed the trip whose departure made it. Editing one job leaves the others alone.
-- Withdrawing the latest job pauses a standing promise, and reopening it resumes it.
+- Withdrawing the latest job pauses a standing promise, and reopening it resumes it. There's no pause between jobs, since a promise can be set to once and back.
 - A standing promise's job says how often wherever it's listed. A job's page links to the job before and the job after, and one that an undo withdrew isn't the job after any.
 - On the van and on its page, a standing promise's latest delivery says when the next box is expected, that no trip is planned for it, or that the promise is paused. The day is the next job's deadline, or its trip if it's loaded. If it isn't made yet, it's the deadline that it would get if every coming trip ran, which leaves out an unmarked trip whose day is over.
 - Everyone who is signed in has the list of standing promises, by their latest job's stop and then by when they were first recorded. Each appears once, with its latest job's title and reader, how often, and its expected day or that it's paused.
 - Canceling a trip, or dropping one of its stops, puts the jobs concerned back to prepared.
+- On Trips, a coordinator can cancel the trips from a first day to a last. Both are included, by the depot's calendar, and they may be the same day or in the past. Trips that have departed stay, and aren't listed. A last day before the first is refused at that field, and if there's nothing to cancel the form says so.
+- One question comes first. It lists the trips in timetable order, counts the jobs on board, and names each of their stops that would then have no coming trip, before those days or after. That includes a stop with no job waiting, and one that has no coming trip already.
+- The yes cancels nothing, and says that the timetable has changed, unless the trips on those days are still just as they were listed. So one that's been edited, canceled, marked departed, added or moved there stops it. After that or a no, the form keeps its days.
+- Afterward the page says how many trips were canceled. The days aren't closed, so trips can still be added on them.
 - A trip needs at least one stop, lists each once, and is planned for today or up to two years ahead. Repeating it adds up to 26 separate trips, 1 to 12 weeks apart, or none if any is refused.
 - A day is shown with its year, unless that's the year in which the page was opened.
 - Two names are the same if they differ only in capitals, invisible characters, white space at the ends, or the amount or kind of it between words.
