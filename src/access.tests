@@ -107,7 +107,8 @@ test "depot staff can't tell that a reader's name was corrected, at any stage" w
 
 // What the other roles may use follows `except`, so that a route that's added later is refused too.
 const only_for_coordinators = """
-  /_calls/stops/* /_calls/trips/* except /_calls/stops/list /_calls/trips/timetable
+  /_calls/stops/* /_calls/stretches/* /_calls/trips/*
+  except /_calls/stops/list /_calls/trips/timetable
   """
 
 const only_for_drivers = """

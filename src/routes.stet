@@ -11,6 +11,7 @@ import ./regulars
 import ./reset
 import ./state { database }
 import ./stops
+import ./stretches
 import ./trips
 import ./van
 import ./work
@@ -32,6 +33,7 @@ pub fn add(edit router: backend.Router) {
   regulars.add_routes(edit router)
   reset.add_routes(edit router)
   stops.add_routes(edit router)
+  stretches.add_routes(edit router)
   trips.add_routes(edit router)
   van.add_routes(edit router)
   work.add_routes(edit router)
