@@ -1,8 +1,9 @@
 // Canceling the trips for a stretch of days, as when the van is off the road.
-import calls
+import calls { Seen }
 import time { Date }
 import unicode
-import server/backend { Now, ServerZone, Staff }
+import server/backend { Now, ServerZone, Staff, Tx }
+import ./access
 import ./calendar
 import ./state { State }
 import ./stops
@@ -13,9 +14,12 @@ pub data Stretch { first_day: Date, last_day: Date }
 
 fn Stretch.has(self, day: Date) -> Bool { @first_day <= day <= @last_day }
 
+// A stretch and its trips, as a coordinator saw them when they chose to cancel them.
+pub data SeenStretch { stretch: Stretch, trips: List<SeenTrip> }
+
 // What a coordinator is told before they cancel. `unserved` names the stops of these trips that
 // would then have no coming trip.
-pub data Preview { trips: List<SeenTrip>, on_board: Int, unserved: List<Text> }
+pub data Preview { shown: SeenStretch, on_board: Int, unserved: List<Text> }
 
 export query preview(
   _staff: Staff,
@@ -37,7 +41,31 @@ export query preview(
   Preview {
     on_board: chosen.sum(trip => db.jobs.count_by(it => it.on_board, trip.id)),
     unserved: stop_ids.map(id => stops.name_of(db, id)).sorted_by(name => unicode.name_key(name)),
-    trips: chosen,
+    shown: SeenStretch { stretch, trips: chosen },
+  }
+}
+
+// Cancels every trip that was shown, or none if the stretch's trips have changed. Returns how many.
+export mutation cancel(edit db: State, edit tx: Tx, seen: Seen<SeenStretch>) -> Int {
+  access.permit(tx, :planning)
+  stretch = seen.value.stretch
+  chosen = trips_in(db, stretch)
+  seen.check_unchanged(
+    SeenStretch { stretch, trips: chosen },
+    message: "The timetable has changed, so nothing was canceled. Check the trips again.",
+  )
+  check_choice(stretch, chosen)
+  for trip in chosen { trips.remove(edit db, edit tx, trip.id) }
+  chosen.size
+}
+
+fn check_choice(stretch: Stretch, chosen: [SeenTrip]) {
+  if stretch.last_day < stretch.first_day {
+    fail calls.invalid("The last day can't be before the first.", field: "last_day")
+  }
+
+  if chosen.is_empty() {
+    fail calls.invalid("There's nothing to cancel on those days.")
   }
 }
 

@@ -1,7 +1,15 @@
 // The numbered cases are the owner's.
+import calls { Edit, ExportCall }
+import tasks
+import time { TimeOfDay }
 import server/scenarios { move_clock }
+import ./board
 import ./main { play, play_in_zone }
+import ./repeats { regular }
 import ./service { Service, march, open_service }
+import ./state { Happening, Plan }
+import ./promises
+import ./van
 
 with scenarios
 
@@ -28,14 +36,30 @@ fn ask(service: Service, first: Int, last: Int) -> Preview {
   service.coordinator.send(Server.stretches.preview(days(first, last)))
 }
 
+// Returns the call that a yes would make, if the question were asked now.
+fn canceling(service: Service, first: Int, last: Int) -> ExportCall<Int> {
+  Server.stretches.cancel(Seen.of(ask(service, first, last).shown))
+}
+
+// The day of the month of each trip that hasn't departed.
+fn planned_days(service: Service) -> List<Int> {
+  service.pia.send(Server.trips.timetable()).at_depot.map(it => Int(it.trip.plan.date.day))
+}
+
+fn lines(service: Service, id: Str) -> List<Happening> {
+  service.pia.send(Server.promises.story(id)).history.map(line => line.what)
+}
+
+const has_changed = "The timetable has changed, so nothing was canceled. Check the trips again."
+
 // ## The question
 
 test "the question has the trips in order, the jobs on board and the stops left with no trip" {
   play(() => {
     Spring { service, trips, .. } = spring()
-    expect ask(service, 8, 15)
-      == Preview { trips: [trips[8], trips[10], trips[15]], on_board: 1, unserved: ["Brook"] }
-    expect ask(service, 15, 15) == Preview { trips: [trips[15]], on_board: 0, unserved: [] }
+    shown = SeenStretch { stretch: days(8, 15), trips: [trips[8], trips[10], trips[15]] }
+    expect ask(service, 8, 15) == Preview { shown, on_board: 1, unserved: ["Brook"] }
+    expect ask(service, 15, 15).on_board == 0
 
     // Ashby still has its trip of March 8, which comes before these days.
     expect ask(service, 9, 29).unserved == ["Brook"]
@@ -43,7 +67,7 @@ test "the question has the trips in order, the jobs on board and the stops left 
     _ = service.loaded("Plays", "Ashby", trips[22])
     early = service.add_trip(8, ["Eyam", "Carr", "Ashby"], hour: 7)
     everything = ask(service, -9_000, 9_000)
-    expect everything.trips == [early, trips[8], trips[10], trips[15], trips[22], trips[29]]
+    expect everything.shown.trips == [early, trips[8], trips[10], trips[15], trips[22], trips[29]]
     expect everything.on_board == 3 and everything.unserved == ["Ashby", "Brook", "Carr", "Eyam"]
   })
 }
@@ -57,7 +81,8 @@ test "a trip that has departed isn't listed, and nor does it or a lapsed one kee
     move_clock(168h)
     service.depart(gone)
     expect ask(service, 10, 10).unserved == ["Brook"]
-    expect ask(service, 8, 8) == Preview { trips: [trips[8]], on_board: 1, unserved: [] }
+    shown = SeenStretch { stretch: days(8, 8), trips: [trips[8]] }
+    expect ask(service, 8, 8) == Preview { shown, on_board: 1, unserved: [] }
   })
 }
 
@@ -80,5 +105,205 @@ test "there's no question for days that are backward or empty, or for anyone but
     for person in [service.driver, service.pia] {
       expect person.send(Server.stretches.preview(days(8, 15))) fails e and e.kind is :forbidden
     }
+  })
+}
+
+// ## Canceling
+
+test "case 1: the trips go together, with the usual effect on jobs and deadlines" {
+  play(() => {
+    Spring { service, trips, maps, sagas, poems } = spring()
+    before = [maps, sagas, poems].map(id => lines(service, id))
+    expect service.coordinator.send(canceling(service, 8, 15)) == 3
+    expect planned_days(service) == [22, 29]
+    expect [maps, sagas, poems].map(id => lines(service, id))
+      == [before[0] + [Happening.replanned], before[1], before[2]]
+
+    work = service.pia.send(Server.board.show())
+    ([deadline], [stranded]) = (work.deadlines, work.stranded) else panic("there's one of each")
+    [waiting] = deadline.waiting else panic("one job came back")
+    expect deadline.listed.trip == trips[22] and deadline.on_board.map(it => it.job.id) == [sagas]
+    expect waiting.job.id == maps and waiting.job.stage is :prepared
+    expect waiting.visits.extra_days() == 7 and waiting.times_missed == 0
+    expect stranded.job.id == poems and stranded.is_mine
+
+    _ = service.add_trip(9, ["Brook"])
+    expect planned_days(service) == [9, 22, 29]
+  })
+}
+
+test "case 2: the days run from midnight to midnight at the depot" {
+  play_in_zone("NZST-12NZDT,M9.5.0,M4.1.0/3", () => {
+    Spring { service, .. } = spring()
+    for (day, hour, minute) in [(7, 23, 59), (8, 0, 0), (15, 23, 59), (16, 0, 0)] {
+      at = TimeOfDay.of(hour, minute, 0) else never
+      _ = service.coordinator.send(Server.trips.add(Plan {
+        ..service.plan(day, ["Carr"]),
+        time: at,
+      }))
+    }
+
+    expect service.coordinator.send(canceling(service, 8, 15)) == 5
+    expect planned_days(service) == [7, 16, 22, 29]
+  })
+}
+
+test "case 3: one day can be canceled, and only by a coordinator" {
+  play(() => {
+    Spring { service, .. } = spring()
+    yes = canceling(service, 10, 10)
+    for person in [service.driver, service.pia] {
+      expect person.send(yes) fails e and e.kind is :forbidden
+    }
+
+    expect service.coordinator.send(yes) == 1 and planned_days(service) == [8, 15, 22, 29]
+  })
+}
+
+test "a yes that no question gave cancels nothing" {
+  play(() => {
+    Spring { service, trips, .. } = spring()
+    gone = service.add_trip(1, ["Ashby"])
+    service.depart(gone)
+    forgeries: List<(Stretch, List<SeenTrip>, Text)> = [
+      (days(15, 8), [], "The last day can't be before the first."),
+      (days(2, 7), [], "There's nothing to cancel on those days."),
+      (days(8, 10), [], has_changed),
+      (days(8, 10), [trips[8], trips[8]], has_changed),
+      (days(8, 8), [trips[8], trips[29]], has_changed),
+      (days(1, 1), [gone], has_changed),
+    ]
+
+    for (stretch, listed, message) in forgeries {
+      yes = Server.stretches.cancel(Seen.of(SeenStretch { stretch, trips: listed }))
+      expect service.coordinator.send(yes) fails e and e.message == message
+    }
+
+    expect planned_days(service) == [8, 10, 15, 22, 29]
+  })
+}
+
+type Meddling = added | moved_in | moved_out | renamed | rerouted | replaced | canceled | departed
+
+fn meddle(scene: Spring, how: Meddling) {
+  Spring { service, trips, .. } = scene
+  (trip, plan) = match how {
+    :added => {
+      _ = service.add_trip(12, ["Carr"])
+      return
+    }
+    :replaced | :canceled => {
+      service.coordinator.send(Server.trips.cancel(Seen.of(trips[10])))
+      if how is :replaced { _ = service.add_trip(10, ["Brook"]) }
+      return
+    }
+    :departed => {
+      move_clock(216h)
+      return service.depart(trips[10])
+    }
+    :moved_in => (trips[29], service.plan(9, ["Ashby"]))
+    :moved_out => (trips[15], service.plan(16, ["Ashby"]))
+    :renamed => (trips[15], Plan { ..trips[15].plan, name: "Hills" })
+    :rerouted => (trips[15], service.plan(15, ["Ashby", "Carr"]))
+  }
+
+  _ = service.coordinator.send(Server.trips.update(trip.id, Edit.of(trip.plan, plan)))
+}
+
+test "case 4: if the trips on those days change before the yes, nothing is canceled" {
+  play(() => {
+    scene = spring()
+    service = scene.service
+    yes = canceling(service, 8, 15)
+    meddle(scene, Meddling.all[each(0..Meddling.all.size)])
+    before = service.pia.send(Server.trips.timetable())
+    expect service.coordinator.send(yes) fails e and e.message == has_changed
+    expect service.pia.send(Server.trips.timetable()) == before
+    expect service.job(scene.maps).job.stage == :loaded(scene.trips[8].id)
+  })
+}
+
+test "case 4: a trip on another day doesn't stop the yes, and nor does a load, which comes back" {
+  play(() => {
+    Spring { service, trips, .. } = spring()
+    yes = canceling(service, 8, 15)
+    _ = service.add_trip(20, ["Ashby"])
+    plays = service.loaded("Plays", "Ashby", trips[15])
+    expect service.coordinator.send(yes) == 3 and planned_days(service) == [20, 22, 29]
+    expect service.job(plays).job.stage is :prepared
+  })
+}
+
+test "case 5: days that are over can be canceled, and the board stops asking about them" {
+  play(() => {
+    Spring { service, trips, maps, .. } = spring()
+    move_clock(240h)
+    expect service.pia.send(Server.board.show()).lapsed.map(it => it.trip) == [trips[8], trips[10]]
+    expect ask(service, 8, 10).unserved == ["Brook"]
+    expect service.coordinator.send(canceling(service, 8, 10)) == 2
+    work = service.pia.send(Server.board.show())
+    expect work.lapsed.is_empty() and work.deadlines[0].listed.trip == trips[15]
+    expect work.deadlines[0].waiting.map(it => (it.job.id, it.times_missed)) == [(maps, 0)]
+    expect service.job(maps).job.stage is :prepared
+  })
+}
+
+test "case 6: a standing promise's next box is put off, and no job is made" {
+  play(() => {
+    scene = regular(:every_second)
+    scene.drive(scene.first, :deliver)
+    expect scene.service.job(scene.first).next_box == :expected(march(15))
+    expect scene.service.coordinator.send(canceling(scene.service, 8, 10)) == 1
+    expect scene.job_ids() == [scene.first]
+    expect scene.service.job(scene.first).next_box == :expected(march(22))
+  })
+}
+
+test "a trip that has departed stays with its jobs, while the rest of its days are canceled" {
+  play(() => {
+    scene = regular(:once)
+    expect scene.service.coordinator.send(canceling(scene.service, 1, 8)) == 1
+    departed = scene.service.pia.send(Server.trips.timetable()).departed
+    expect departed.map(it => (it.trip, it.on_board)) == [(scene.trips[0], 1)]
+  })
+}
+
+// ## Races and crashes
+
+test "if the yes races a load, a departure and another yes, no job is left on a canceled trip" {
+  play(() => {
+    Spring { service, trips, maps, .. } = spring()
+    move_clock(168h)
+    plays = service.prepared("Plays", "Ashby")
+    (yes, loading) = (canceling(service, 8, 15), service.loading(plays, trips[15]))
+    statuses = simulate(only: [], () => tasks.map_index(4, i => match i {
+      0 => service.pia.post_call(loading).status()
+      1 => service.driver.post_call(Server.van.depart(Seen.of(trips[8]))).status()
+      else => service.coordinator.post_call(yes).status()
+    }))
+
+    expect statuses.all(status => status < 500) and statuses[1..].count(it => it < 300) == 1
+    stages = [maps, plays].map(id => service.job(id).job.stage)
+    if statuses[1] < 300 {
+      expect planned_days(service) == [10, 15, 22, 29]
+      expect stages == [:loaded(trips[8].id), :loaded(trips[15].id)]
+    } else {
+      expect planned_days(service) == [22, 29] and stages == [:prepared, :prepared]
+    }
+  })
+}
+
+test "the trips are canceled all together or not at all, even if the server crashes" {
+  set_time_limit(120s)
+  play(() => {
+    Spring { service, trips, maps, .. } = spring()
+    (yes, before) = (canceling(service, 8, 15), lines(service, maps))
+    same_call = service.coordinator.with_header("idempotency-key", "snow")
+    _ = simulate(() => same_call.post_call(yes))
+    outcome = (planned_days(service), service.job(maps).job.stage)
+    expect outcome == ([22, 29], :prepared)
+      or outcome == ([8, 10, 15, 22, 29], :loaded(trips[8].id))
+    expect same_call.send(yes) == 3 and planned_days(service) == [22, 29]
+    expect lines(service, maps) == before + [Happening.replanned]
   })
 }

@@ -102,6 +102,11 @@ export mutation cancel(edit db: State, edit tx: Tx, seen: Seen<SeenTrip>) {
   id = seen.value.id
   saved = changeable_trip(db, tx, id)
   seen.check_unchanged(SeenTrip { id, plan: saved.plan })
+  remove(edit db, edit tx, id)
+}
+
+// Takes a trip off the timetable, and gives the depot back the jobs that were on board.
+pub fn remove(edit db: State, edit tx: Tx, id: Text) {
   db.trips.remove(id)
   unload(edit db, edit tx, id, kept_stops: [])
 }
