@@ -19,6 +19,9 @@
 .alert a { color: inherit; font-weight: 600 }
 form > p { margin: 0 }
 
+/* A question may have a list, which scrolls by itself so that its top and the buttons both show. */
+dialog.confirm p { max-height: 55dvh; overflow-y: auto; overflow-wrap: anywhere; white-space: pre-line }
+
 /* Any rule here overrides the look, which draws a field's refusal as an error. */
 small:where(:not(.field-error)) { color: var(--muted-foreground) }
 

@@ -1,17 +1,19 @@
 // The numbered cases are the owner's.
 import calls { Edit, ExportCall }
 import tasks
+import test_tabs { BrowserTab, css }
 import time { TimeOfDay }
-import server/scenarios { move_clock }
+import server/scenarios { becomes_true, move_clock, wait }
 import ./board
 import ./main { play, play_in_zone }
 import ./repeats { regular }
 import ./service { Service, march, open_service }
 import ./state { Happening, Plan }
+import ./people { invited }
 import ./promises
 import ./van
 
-with scenarios
+with scenarios, test_tabs
 
 // Trips leave at 10:00 for Ashby on March 8, 15, 22 and 29, and for Brook on March 10. Maps is on
 // board the first, and Sagas is on board March 22's. Pia has claimed Poems, for Brook.
@@ -305,5 +307,125 @@ test "the trips are canceled all together or not at all, even if the server cras
       or outcome == ([8, 10, 15, 22, 29], :loaded(trips[8].id))
     expect same_call.send(yes) == 3 and planned_days(service) == [22, 29]
     expect lines(service, maps) == before + [Happening.replanned]
+  })
+}
+
+// ## Through the page
+
+fn open_form(service: Service) -> BrowserTab {
+  tab = service.coordinator.open_tab("/trips")
+  tab.click("Cancel trips")
+  tab
+}
+
+fn choose(tab: BrowserTab, first: Int, last: Int) {
+  tab.type("First day", "{march(first)}")
+  tab.type("Last day", "{march(last)}")
+  tab.click("Show the trips")
+}
+
+fn question(tab: BrowserTab) -> Text { tab.texts(css("dialog.confirm :is(h2, p)")).join(" ") }
+
+test "case 1: a coordinator is asked once, says no, and then says yes" {
+  play(() => {
+    Spring { service, .. } = spring()
+    (tab, before) = (open_form(service), service.pia.send(Server.board.show()))
+    choose(tab, 8, 15)
+    expect question(tab)
+      == "Cancel 3 trips? 1 job on board will go back to the depot. "
+        + "Brook will have no coming trip. • Mon, Mar 8 at 10:00 AM: Trip 8 "
+        + "• Wed, Mar 10 at 10:00 AM: Trip 10 • Mon, Mar 15 at 10:00 AM: Trip 15"
+    tab.click("Keep them")
+    expect planned_days(service) == [8, 10, 15, 22, 29]
+    expect service.pia.send(Server.board.show()) == before
+
+    for button in ["Show the trips", "Cancel the trips"] { tab.click(button) }
+    expect tab.is_visible("3 trips were canceled.") and tab.count(css("dialog")) == 0
+    expect tab.texts(css(".date-stamp b")) == ["22", "29"]
+  })
+}
+
+test "case 3: the form refuses backward and empty days, takes one day, and is for coordinators" {
+  play(() => {
+    Spring { service, .. } = spring()
+    tab = open_form(service)
+    choose(tab, 15, 8)
+    expect tab.texts(css(".field-error")) == ["The last day can't be before the first."]
+    expect tab.attribute("Last day", "aria-invalid") == "true"
+    choose(tab, 2, 7)
+    expect tab.is_visible("There's nothing to cancel on those days.") and question(tab) == ""
+    choose(tab, 10, 10)
+    expect question(tab)
+      == "Cancel 1 trip? No job is on board. Brook will have no coming trip. "
+        + "• Wed, Mar 10 at 10:00 AM: Trip 10"
+    tab.click("Cancel the trip")
+    expect tab.is_visible("1 trip was canceled.") and planned_days(service) == [8, 15, 22, 29]
+    for person in [service.driver, service.pia] {
+      expect not person.open_tab("/trips").is_visible("Cancel trips")
+    }
+  })
+}
+
+test "case 4: an open question stays as it was asked, even once the page has heard of a change" {
+  play(() => {
+    Spring { service, maps, .. } = spring()
+    (tab, other) = (open_form(service), invited("cy", :coordinator).0)
+    choose(tab, 8, 15)
+    asked = question(tab)
+    _ = other.send(Server.trips.add(service.plan(12, ["Carr"])))
+    wait(30s)
+    expect tab.count(css("#planned > li")) == 6 and question(tab) == asked
+    tab.click("Cancel the trips")
+    expect tab.is_visible(has_changed) and not tab.screen().contains("were canceled")
+    expect planned_days(service).size == 6 and service.job(maps).job.stage is :loaded(_)
+
+    tab.click("Show the trips")
+    expect question(tab).contains("Brook and Carr will have no coming trip.")
+    _ = other.send(Server.trips.add(service.plan(20, ["Ashby"])))
+    wait(30s)
+    tab.click("Cancel the trips")
+    expect tab.is_visible("4 trips were canceled.") and planned_days(service) == [20, 22, 29]
+  })
+}
+
+test "a yes whose reply is lost still says how many trips were canceled" {
+  play(() => {
+    tab = open_form(spring().service)
+    choose(tab, 15, 22)
+    expect question(tab).contains("go back to the depot. • Mon, Mar 15")
+    tab.set_network(:lost_reply(1))
+    tab.click("Cancel the trips")
+    expect becomes_true(45s, () => tab.is_visible("2 trips were canceled."))
+  })
+}
+
+test "on a small phone, a long question opens with its warnings and its buttons in sight" {
+  play(() => {
+    Spring { service, .. } = spring()
+    _ = service.coordinator.send(Server.trips.add(service.plan(32, ["Carr"]), 26, 1))
+    tab = open_form(service)
+    tab.resize(320, 568)
+    choose(tab, 8, 400)
+    expect question(tab).starts_with("Cancel 31 trips? 2 jobs on board will go back")
+    for part in [css("dialog.confirm h2"), "Keep them", "Cancel the trips"] {
+      box = tab.bounding_box(part)
+      expect box.y >= 0.0 and box.y + box.height <= 568.0 and box.x + box.width <= 320.0
+    }
+  })
+}
+
+test "Escape asks before it throws away the days, and answers no to the question" {
+  play(() => {
+    Spring { service, .. } = spring()
+    tab = open_form(service)
+    choose(tab, 8, 15)
+    tab.press("escape")
+    expect planned_days(service).size == 5 and tab.value("Last day") == "2027-03-15"
+    tab.click("Close")
+    tab.click("Cancel trips")
+    expect tab.value("Last day") == ""
+    tab.type("First day", "2027-03-08")
+    tab.press("escape")
+    expect tab.is_visible("Discard what you typed?")
   })
 }

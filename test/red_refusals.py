@@ -12,6 +12,7 @@ FORMS = [
     ("/people", None, "Invite"),
     ("/stops", "Add a stop", "Save"),
     ("/trips", "Add a trip", "Save"),
+    ("/trips", "Cancel trips", "Show the trips"),
     ("/van", "Record a promise", "Save"),
 ]
 

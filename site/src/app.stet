@@ -4,6 +4,7 @@ import calls { CallError }
 import site
 import widgets/dialog
 import ../../src/stops
+import ../../src/stretches
 import ../../src/trips
 import ../../src/van
 import ./layout { Layout }
@@ -22,6 +23,7 @@ import ./van_screen
 // No screen does what can't be undone until the person has been asked, and has said yes.
 claim before Server.van.depart(_) { dialog.confirm returned true }
 claim before Server.trips.cancel(_) { dialog.confirm returned true }
+claim before Server.stretches.cancel(_) { dialog.confirm returned true }
 claim before Server.stops.remove(_) { dialog.confirm returned true }
 
 // The page's settings, which an ordinary app leaves as they are.

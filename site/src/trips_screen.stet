@@ -7,6 +7,7 @@ import ../../src/account
 import ../../src/trips { ListedTrip }
 import ./dates { DateStamp }
 import ./layout { Shell }
+import ./stretch_form { CancelStretchDialog }
 import ./trip_form { EditTripDialog, NewTripDialog }
 
 view TripsScreen() at "/trips" in Shell {
@@ -14,14 +15,20 @@ view TripsScreen() at "/trips" in Shell {
   live timetable = await Server.trips.timetable()
   live may_plan = @me.duties.has(:planning)
   var is_adding = false
+  var is_canceling = false
 
   <title>"Trips"</title>
   <header>
     <hgroup><h1>"Trips"</h1><p>"Every deadline comes from this timetable."</p></hgroup>
     if @may_plan {
-      <button class="primary" on.click={@is_adding = true}>
-        <Icon name={icons.plus}/>"Add a trip"
-      </button>
+      <div class="row">
+        <button on.click={@is_canceling = true}>
+          <Icon name={icons.calendar_x}/>"Cancel trips"
+        </button>
+        <button class="primary" on.click={@is_adding = true}>
+          <Icon name={icons.plus}/>"Add a trip"
+        </button>
+      </div>
     }
   </header>
   if @timetable.at_depot.is_empty() {
@@ -43,6 +50,7 @@ view TripsScreen() at "/trips" in Shell {
     </section>
   }
   if @is_adding { <NewTripDialog on.close={@is_adding = false}/> }
+  if @is_canceling { <CancelStretchDialog on.close={@is_canceling = false}/> }
 }
 
 view TripRow(listed: ListedTrip, today: Date, may_change: Bool) {
