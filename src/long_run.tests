@@ -22,6 +22,7 @@ import ./regulars
 import ./repeats { set_frequency }
 import ./service { Service, march, open_service }
 import ./stops
+import ./stretches { Preview, Stretch }
 import ./trips { Plan, SeenTrip }
 import ./van
 
@@ -59,6 +60,7 @@ test "long runs reach every kind of action, and have each refused" {
     outcomes = long_run(1, 800)
     kinds = Step.all.map(it => Text(it.name))
       + ["promise", "move_promise", "load", "add_trip", "replan", "cancel", "depart", "stand_down"]
+      + ["cancel_days"]
     for kind in kinds {
       expect outcomes.has((kind, true)) and outcomes.has((kind, false))
     }
@@ -113,6 +115,7 @@ fn kind_of(action: Action) -> Text {
     :add_trip(_, _) => "add_trip"
     :replan(_, _, _) => "replan"
     :cancel(_) => "cancel"
+    :cancel_days(_, _) => "cancel_days"
     :depart(_) => "depart"
     :stand_down(_, _) => "stand_down"
   }
@@ -125,7 +128,7 @@ type Mix = everything | regulars
 
 // Most actions that are drawn blindly are refused, so this usually looks for one that isn't.
 fn choose(edit rng: random.Rng, model: Model, mix: Mix) -> (Person, Action) {
-  (kind, tries) = (rng.below(32), if rng.below(4) == 0 { 0 } else { 60 })
+  (kind, tries) = (rng.below(33), if rng.below(4) == 0 { 0 } else { 60 })
   for _ in 0..tries {
     (who, action) = (Person.all[rng.below(4)], draw(edit rng, model, kind, mix))
     if model.accepts(who, action) { return (who, action) }
@@ -141,6 +144,11 @@ const weighted_steps: List<Text> = [
 ]
 
 fn draw(edit rng: random.Rng, model: Model, kind: Int, mix: Mix) -> Action {
+  if kind == 32 {
+    first = day_of(model.hour) - 3 + rng.below(7)
+    return :cancel_days(first, first - 1 + rng.below(4))
+  }
+
   if mix is :regulars { return draw_for_regulars(edit rng, model, kind) }
   (village, hour) = (Village.all[rng.below(4)], model.hour - 12 + rng.below(72))
   route = List.filled_by(rng.below(4), _ => Village.all[rng.below(4)])
@@ -272,6 +280,13 @@ fn Run.try_to_send(edit self, client: TestClient, action: Action) {
       @trips[trip].plan = client.send(Server.trips.update(@trips[trip].id, change))
     }
     :cancel(trip) => client.send(Server.trips.cancel(Seen.of(@trips[trip])))
+    :cancel_days(first, last) => {
+      stretch = Stretch { first_day: march(1 + first), last_day: march(1 + last) }
+      preview = client.send(Server.stretches.preview(stretch))
+      @check_preview(preview, first, last)
+      expect client.send(Server.stretches.cancel(Seen.of(preview.shown)))
+        == preview.shown.trips.size
+    }
     :depart(trip) => client.send(Server.van.depart(Seen.of(@trips[trip])))
     :stand_down(whom, is_disabled) => @stand_down(client, whom, is_disabled)
   }
@@ -319,6 +334,22 @@ fn Run.check_warning(self, trip: Int) {
       expect warned_of.has(@job_ids[i])
     }
   }
+}
+
+// Before a stretch is canceled, the coordinator has been told what then happens.
+fn Run.check_preview(self, preview: Preview, first: Int, last: Int) {
+  var later = copy @model
+  expect later.act(:coordinator, :cancel_days(first, last))
+  gone = @model.timetable().filter(trip => later.trips[trip].is_canceled)
+  expect preview.shown.trips == gone.map(trip => @trips[trip])
+  expect preview.on_board
+    == later.jobs.count(it => it.progress is :ready)
+      - @model.jobs.count(it => it.progress is :ready)
+  unserved = Village.all.filter(village => {
+    gone.any(trip => @model.trips[trip].route.has(village)) and later.visits(village).is_empty()
+  })
+
+  expect preview.unserved == unserved.map(village => Text(stop_name(village)))
 }
 
 fn Run.compare_board(self, who: Person) {

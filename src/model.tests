@@ -34,6 +34,7 @@ pub type Action =
   | add_trip(hour: Int, route: List<Village>)
   | replan(trip: Int, hour: Int, route: List<Village>)
   | cancel(trip: Int)
+  | cancel_days(first: Int, last: Int)  // March 1 is day 0.
   | depart(trip: Int)
   | stand_down(whom: Person, is_disabled: Bool)  // or else made a driver, and then put back
 
@@ -117,6 +118,14 @@ pub fn Model.act(edit self, who: Person, action: Action) -> Bool {
       if not plans or not @is_planned(trip) { return false }
       @trips[trip].is_canceled = true
       @give_back(who, trip, kept: [])
+    }
+    :cancel_days(first, last) => {
+      chosen = @planned_between(first, last)
+      if not plans or chosen.is_empty() { return false }
+      for trip in chosen {
+        @trips[trip].is_canceled = true
+        @give_back(who, trip, kept: [])
+      }
     }
     :depart(trip) => {
       Outing { hour, route, .. } = copy @trips[trip]
@@ -202,6 +211,10 @@ pub fn Model.is_coming(self, trip: Int) -> Bool {
 pub fn Model.timetable(self) -> List<Int> {
   kept = List.filled_by(@trips.size, i => i).filter(trip => not @trips[trip].is_canceled)
   kept.sorted_by(trip => @trips[trip].hour)
+}
+
+pub fn Model.planned_between(self, first: Int, last: Int) -> List<Int> {
+  @timetable().filter(trip => @is_planned(trip) and first <= day_of(@trips[trip].hour) <= last)
 }
 
 pub fn Model.visits(self, village: Village) -> List<Int> {
