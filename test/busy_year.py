@@ -1,6 +1,7 @@
 #!/usr/bin/env python3
 """Fills the built server with a year of trips and a large backlog, and compares the depot's board
-with an order that's worked out here from the brief. Then has a thousand standing promises repeat."""
+with an order that's worked out here from the brief. Then has a thousand standing promises repeat,
+and cancels two years of trips at once."""
 import datetime
 import http.client
 import json
@@ -83,6 +84,17 @@ def timed(client, export, **arguments):
     return reply
 
 
+def as_seen(client, job_id):
+    return client.call("promises/story", id=job_id)["listed"]["job"]
+
+
+def load(client, job_id, trip):
+    for step in ["take_on", "prepare"]:
+        client.call("work/take_step", seen=as_seen(client, job_id), step=step)
+    departure = {"trip_id": trip["id"], "date": trip["plan"]["date"], "time": trip["plan"]["time"]}
+    client.call("work/load", seen=as_seen(client, job_id), chosen=departure)
+
+
 def check_regulars(client):
     stop = client.call("stops/add", details={"name": "School", "place": ""})
     trips = []
@@ -93,22 +105,16 @@ def check_regulars(client):
     for trip in trips[:250]:
         client.call("van/depart", seen=trip)
 
-    def as_seen(job_id):
-        return client.call("promises/story", id=job_id)["listed"]["job"]
-
     delivering, job_ids = trips[250], []
-    departure = {"trip_id": delivering["id"], "date": str(TODAY), "time": delivering["plan"]["time"]}
     for number in range(1000):
         frequency = ["every_visit", "every_second", "every_third", "every_fourth"][number % 4]
         details = {"stop_id": stop, "title": f"Crate {number}", "frequency": frequency}
         job_ids.append(job_id := client.call("promises/record", details=details))
-        for step in ["take_on", "prepare"]:
-            client.call("work/take_step", seen=as_seen(job_id), step=step)
-        client.call("work/load", seen=as_seen(job_id), chosen=departure)
+        load(client, job_id, delivering)
 
     client.call("van/depart", seen=delivering)
     for job_id in job_ids:
-        client.call("work/take_step", seen=as_seen(job_id), step="deliver")
+        client.call("work/take_step", seen=as_seen(client, job_id), step="deliver")
     timed(client, "van/round")
 
     # The deliveries made a quarter of the next jobs, and each departure makes another quarter.
@@ -118,6 +124,28 @@ def check_regulars(client):
         assert [it["first_id"] for it in listed] == job_ids
         repeated = [it["latest_id"] != it["first_id"] for it in listed]
         assert repeated == [number % 4 < visits for number in range(1000)]
+
+
+def check_stretch(client):
+    school, *stops = [stop["id"] for stop in client.call("stops/list")]  # by name
+    trips = []
+    for day in range(732):
+        route = [school] + [stops[(day + n) % len(stops)] for n in range(5)]
+        date = TODAY + datetime.timedelta(day)
+        plan = {"name": "Round", "date": str(date), "time": "14:00", "stop_ids": route}
+        trips.append({"id": client.call("trips/add", plan=plan)[0], "plan": plan})
+    job_ids = [it["latest_id"] for it in client.call("regulars/list")]
+    for number, job_id in enumerate(job_ids):
+        load(client, job_id, trips[number % len(trips)])
+
+    stretch = {"first_day": "0001-01-01", "last_day": "9999-12-31"}
+    preview = timed(client, "stretches/preview", stretch=stretch)
+    assert preview["on_board"] == 1000 and len(preview["unserved"]) == 151
+    assert timed(client, "stretches/cancel", seen=preview["shown"]) == 250 + 732
+    assert client.call("trips/timetable")["at_depot"] == []
+    stranded = [listed["job"] for listed in client.call("board/show")["stranded"]]
+    assert len(stranded) == 2000
+    assert sorted(job["id"] for job in stranded if job["stage"] == "prepared") == sorted(job_ids)
 
 
 def main():
@@ -131,6 +159,7 @@ def main():
             client.call("account/sign_in", email=EMAIL, password=PASSWORD)
             check_board(client)
             check_regulars(client)
+            check_stretch(client)
         finally:
             server.kill()
             server.wait()
