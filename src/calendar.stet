@@ -111,6 +111,6 @@ spec fn is_visit(db: State, leaving: Departure, stop_id: Text, date: Date) -> Bo
     and leaving.time == trip.plan.time
 }
 
-spec fn is_going(trip: Trip, stop_id: Text, date: Date) -> Bool {
+pub spec fn is_going(trip: Trip, stop_id: Text, date: Date) -> Bool {
   trip.departed is none and trip.plan.stop_ids.has(stop_id) and date <= trip.plan.date
 }

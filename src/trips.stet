@@ -196,7 +196,7 @@ spec fn is_dropped(row: Job?, trip_id: Text, kept_stops: [Text]) -> Bool {
 }
 
 // The job is prepared again, with a line in its history, and is otherwise as it was.
-spec fn is_back(id: Text, before: State, after: State) -> Bool {
+pub spec fn is_back(id: Text, before: State, after: State) -> Bool {
   before.jobs.row(id) is some(job)
     and identical(after.jobs.row(id), some(Job { ..job, stage: :prepared }))
     and history.lines(after, id) > history.lines(before, id)
