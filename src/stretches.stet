@@ -30,6 +30,7 @@ export query preview(
   zone: ServerZone,
   stretch: Stretch,
 ) -> Preview {
+  claim fails == trips_in(db, stretch).is_empty()
   claim if succeeds {
     result.shown.stretch == stretch and lists_all(db, stretch, result.shown.trips)
   }
@@ -43,15 +44,8 @@ export query preview(
     }
   }
 
-  if stretch.last_day < stretch.first_day {
-    fail calls.invalid("The last day can't be before the first.", field: "last_day")
-  }
-
   chosen = trips_in(db, stretch)
-  if chosen.is_empty() {
-    fail calls.invalid("There's nothing to cancel on those days.")
-  }
-
+  check_choice(stretch, chosen)
   stop_ids = unserved_stop_ids(db, stretch, calendar.today(now, zone))
   Preview {
     on_board: chosen.sum(trip => db.jobs.count_by(it => it.on_board, trip.id)),
