@@ -4,13 +4,15 @@ A task list for a bookmobile. The driver records promises at rural stops, the co
 
 A promise can be *standing*: for every visit, or every 2nd, 3rd or 4th. Once its latest box has been delivered and enough trips have gone, its next job appears by itself. The van says when that box is expected, and Standing lists them all.
 
+When the van is off the road, a coordinator can cancel the trips for a stretch of days together, from Trips. One question lists them, and names each village that would have no coming trip.
+
     ADMIN_EMAIL=you@example.com ADMIN_PASSWORD=… stet run --watch
 
 Open http://127.0.0.1:8081 and sign in as that coordinator. Add the stops and the trips, and invite the others from People, in the menu under your name. `stet run` prints the mail that it would send, and needs Node 22.15 or later.
 
 Nobody can take a name that someone else has, and nor can a stop. But letters from different alphabets that merely look alike count as different, so "Dai" with a Cyrillic "а" is another name. So is one that's spelled backward behind a character that reverses the direction of writing.
 
-NOTES.md has the rules. To read the code, start with share/schedule.stet for deadlines, src/state.stet for the data and src/rules.stet for its rules. src/series.stet says when a standing promise's next job is due, and src/repeats.stet makes it. The screens are in site/src/.
+NOTES.md has the rules. To read the code, start with share/schedule.stet for deadlines, src/state.stet for the data and src/rules.stet for its rules. src/series.stet says when a standing promise's next job is due, and src/repeats.stet makes it. src/stretches.stet cancels a stretch of days. The screens are in site/src/.
 
 ## What's proved and what's tested
 Run `stet prove --thorough` and `stet test --thorough --scripts`. After changing a saved type, run `stet accept`.
@@ -20,7 +22,7 @@ The proofs take it that Stet's store works as it says, and say nothing of a call
 **Proved for every change that the server can make,** including any that's added later (src/rules.stet):
 - Nobody loads a job onto a trip that has been marked departed. Undoing a delivery only puts a job back on the trip that it left on.
 - A departed trip is never changed, and a job is only delivered from one.
-- A job is only ever on a trip that visits its stop, however the trip is changed. A stop that a trip or a promise uses isn't removed.
+- A job is only ever on a trip that visits its stop, however the trip is changed, so none is left on one that's canceled. A stop that a trip or a promise uses isn't removed.
 - A job skips no stage and is never deleted. Nobody claims one for someone else, or while another holds it.
 - Nobody claims a job while they're disabled or a driver, even by a call that began before they were.
 - Nobody is given a name that someone else has, no stop is given another's, and no new name or title is invisible, though a next job may copy an old title that is. Which spellings count as the same, and which characters as invisible, is only tested (src/spelling.tests).
@@ -37,6 +39,12 @@ Rows that another release saved aren't covered, so they may still have namesakes
 
 **Proved of what the server accepts:** recording a promise, taking a step, loading a job and marking a departure succeed exactly when NOTES.md allows them, as long as the person's screen was up to date. A job is only loaded for the day and time that the page sent as chosen. A departure adds one line of history to each job that missed it, and none to any other but the first line of each that it makes. Recording or editing a promise saves how often as it was chosen, and an edit alters no job unless it rewords or moves one.
 
+**Proved of canceling a stretch of days** (src/stretches.stet):
+- The server's answer for the question has each trip on those days that hasn't departed, in timetable order, and no other. It names just those of their stops that would have no coming trip. Its count of jobs on board is only tested.
+- The yes succeeds exactly when it's a coordinator's, and the trips that it lists are still all of those trips, unchanged, and there's at least one. Then they all go, no other trip changes, and the count that's returned is theirs. That a refusal or a crash saves nothing is the store's doing, and is tested.
+- No trip is canceled that the yes didn't list. That the page sends the list that it showed is only tested.
+- Each job that was on board one of them is prepared again, with more history, and no other job changes. That it's just one more line is only tested.
+
 **Proved of changes to accounts** (src/people.stet): someone who is disabled or made a driver is left holding no job. Each that they held becomes unclaimed, with one more line of history, and no other job changes. Enabling someone, or giving them another role, changes no job. No other code in the app can disable someone or set a role.
 
 **Proved of what the server sends:**
@@ -47,7 +55,7 @@ Rows that another release saved aren't covered, so they may still have namesakes
 
 These start from the depot's date and the moment that a trip is due. Working those out in its time zone is only tested.
 
-**Proved of the page:** it only marks a departure, cancels a trip or removes a stop after a yes in a dialog. What the dialog asks is only tested, and so is asking before a form's typing is thrown away.
+**Proved of the page:** it only marks a departure, cancels one trip or several, or removes a stop after a yes in a dialog. What the dialog asks is only tested, and so is asking before a form's typing is thrown away.
 
 **Checked on every change, and tested:** no two trips leave in the same minute.
 
@@ -56,13 +64,13 @@ These start from the depot's date and the moment that a trip is due. Working tho
 - src/access.tests plays scenes that differ only in readers' names, with jobs at every stage, and compares what depot staff get from every route.
 - src/old_data.tests starts the server on data that an earlier release saved, with namesakes and invisible names.
 - test/shared_browser.py searches for a reader in Chromium, and then looks for their name in every file of its profile. No other browser is tested.
-- test/red_refusals.py has six forms refused in Chromium, and reads the color of what they say.
-- Others have races, stale screens, lost replies and crashes. test/busy_year.py checks the built server's board with 250 trips and 1,000 jobs, and then repeats 1,000 standing promises.
+- test/red_refusals.py has seven forms refused in Chromium, and reads the color of what they say.
+- Others have races, stale screens, lost replies and crashes. test/busy_year.py checks the built server's board with 250 trips and 1,000 jobs, then repeats 1,000 standing promises, and then cancels 982 trips at once with 1,000 jobs on board.
 
 ## The page's parts
 It uses Stet's look, data tables, sortable list, combobox, dialogs, menus, toasts and icons. It leaves these:
 - **MultiSelect,** since a trip's stops have an order. A combobox adds them to a sortable list.
-- **A data table** for the board and the timetable, whose order is the point and shouldn't be sorted away, and for the short list of people.
+- **A data table** for the board and the timetable, whose order is the point and shouldn't be sorted away, for the trips in a question, which has only text, and for the short list of people.
 - **A data table's search and sorting** on Standing, whose order is fixed, and where a search could leave a reader's name in the browser.
 - **Tabs,** since the board's three buttons filter one list, and **tooltips** and **shortcuts,** since the van and the depot floor use phones.
 
