@@ -17,7 +17,7 @@ NOTES.md has the rules. To read the code, start with share/schedule.stet for dea
 ## What's proved and what's tested
 Run `stet prove --thorough` and `stet test --thorough --scripts`. After changing a saved type, run `stet accept`.
 
-The proofs take it that Stet's store works as it says, and say nothing of a call that panics.
+The proofs take it that Stet's store works as it says, and say nothing of a call that panics. They start from the depot's date and the moment that a trip is due, and working those out in its time zone is only tested.
 
 **Proved for every change that the server can make,** including any that's added later (src/rules.stet):
 - Nobody loads a job onto a trip that has been marked departed. Undoing a delivery only puts a job back on the trip that it left on.
@@ -25,41 +25,44 @@ The proofs take it that Stet's store works as it says, and say nothing of a call
 - A job is only ever on a trip that visits its stop, however the trip is changed, so none is left on one that's canceled. A stop that a trip or a promise uses isn't removed.
 - A job skips no stage and is never deleted. Nobody claims one for someone else, or while another holds it.
 - Nobody claims a job while they're disabled or a driver, even by a call that began before they were.
-- Nobody is given a name that someone else has, no stop is given another's, and no new name or title is invisible, though a next job may copy an old title that is. Which spellings count as the same, and which characters as invisible, is only tested (src/spelling.tests).
+- No person or stop is given a name that another has. No new name or title is invisible, unless a standing promise's next job copies an old one. Which spellings count as the same, and which characters as invisible, is only tested (src/spelling.tests).
 - Each step is taken by the role whose work it is, or by a coordinator. Only its holder or a coordinator prepares or releases a job.
 - Only a coordinator changes stops, trips' plans or someone else's name. Only a driver or a coordinator records a promise, rewords one, changes how often it's for or marks a departure.
 - A promise is only reworded or moved while it waits at the depot, and then has to be prepared again. It keeps the time when it was recorded.
-- Each change to a job adds a line to its history, with who made it and when. A new line fits what happened to the job, and no line is changed or removed. A miss is only recorded as a trip to the job's stop is marked departed, and has that trip's date.
+- Each change to a job adds a line to its history, with who made it and when. Correcting who it's for adds none. A new line fits what happened to the job, and no line is changed or removed. A miss is only recorded as a trip to the job's stop is marked departed, and has that trip's date.
 - A promise never has two jobs that are waiting or on board at once. A job that an undo withdrew is never reopened.
-- A standing promise is never forgotten: no change ends with a next job due and not made.
+- A standing promise is never forgotten: whatever makes its next job due also makes that job.
 - A next job is only made when it's due. It's unclaimed, and has the latest job's stop, title and note. That it has the same reader is only tested.
-- A change to how often adds to the latest job's history.
+- Changing how often a promise is for adds a line to its latest job's history. That a driver's other steps, such as a withdrawal or an undo, leave how often alone is only tested.
 
 Rows that another release saved aren't covered, so they may still have namesakes, invisible names, or a job that's held by someone who has left. A start checks that their stops and trips agree, and that no promise has two jobs under way or one that's due and not made.
 
-**Proved of what the server accepts:** recording a promise, taking a step, loading a job and marking a departure succeed exactly when NOTES.md allows them, as long as the person's screen was up to date. A job is only loaded for the day and time that the page sent as chosen. A departure adds one line of history to each job that missed it, and none to any other but the first line of each that it makes. Recording or editing a promise saves how often as it was chosen, and an edit alters no job unless it rewords or moves one.
+**Proved of what the server accepts:**
+- Recording a promise, taking a step, loading a job and marking a departure succeed exactly when NOTES.md allows them, as long as the person's screen was up to date.
+- A job is only loaded for the trip, day and time that the page asked for. Which trip a Load button asks for isn't proved.
+- A departure adds one line of history to each job that missed it, and none to any other job that was already there.
+- A new promise's stop, title and note are saved as they were entered, and so is how often it's for.
+- An edit alters no job unless it rewords or moves one. That an edit saves what was entered, including how often, is only tested.
 
 **Proved of canceling a stretch of days** (src/stretches.stet):
-- The server's answer for the question has each trip on those days that hasn't departed, in timetable order, and no other. It names just those of their stops that would have no coming trip. Its count of jobs on board is only tested.
-- The yes succeeds exactly when it's a coordinator's, and the trips that it lists are still all of those trips, unchanged, and there's at least one. Then they all go, no other trip changes, and the count that's returned is theirs. That a refusal or a crash saves nothing is the store's doing, and is tested.
-- No trip is canceled that the yes didn't list. That the page sends the list that it showed is only tested.
-- Each job that was on board one of them is prepared again, with more history, and no other job changes. That it's just one more line is only tested.
+- For the question, the server lists each trip on those days that hasn't departed, in timetable order, and no other. It names just those of their stops that would have no coming trip. Its count of jobs on board is only tested.
+- Canceling succeeds exactly when a coordinator asks, there's a trip to cancel, and those days' trips are still just as the page lists them. That the page sends back the list that it showed is only tested.
+- Then every listed trip is canceled, no other trip changes, and the server says how many went. That a refusal or a crash cancels none is the store's doing, and is tested.
+- Each job that was on board one of them is prepared again, and no other job changes. Its history grows, but that it's by just one line is only tested.
 
 **Proved of changes to accounts** (src/people.stet): someone who is disabled or made a driver is left holding no job. Each that they held becomes unclaimed, with one more line of history, and no other job changes. Enabling someone, or giving them another role, changes no job. No other code in the app can disable someone or set a role.
 
 **Proved of what the server sends:**
 - The depot's board has each waiting job exactly once, under its deadline or as stranded, and no other job as waiting. They go by departure, then by longest wait, then oldest first.
-- Of all the saved trips, a job's deadline is the soonest that's still going to its stop, and there's none only if no trip is. The wait is the days until the following one, and is never negative. The other screens' queries get theirs from the same function. Apart from the next point, which jobs and trips they list is only tested, and so is the board's list of jobs on board.
-- Under each trip that it has, the van's screen gets just the jobs that the trip would leave behind, which include all that would count as having missed it. The wait that's shown with them is only tested.
+- Of all the saved trips, a job's deadline is the soonest that's still going to its stop, and there's none only if no trip is. The wait is the days until the following one, and is never negative. That's proved for the board. The other screens use the same function, but the deadlines that they end up with are only tested.
+- For each trip on the van's screen, the server lists just the jobs that it would leave behind. Those include all that would count as having missed it. The wait that's shown with them is only tested.
 - Changing a reader's name changes no reply or refusal that depot staff get from the board, the van, a promise, the ledger, the standing promises, the stops, the timetable, a step or a load (src/privacy.stet). A new export isn't covered until it's listed there, and nor is how long a reply takes. A name that's typed into a title or a note isn't hidden.
 
-These start from the depot's date and the moment that a trip is due. Working those out in its time zone is only tested.
-
-**Proved of the page:** it only marks a departure, cancels one trip or several, or removes a stop after a yes in a dialog. What the dialog asks is only tested, and so is asking before a form's typing is thrown away.
+**Proved of the page:** it only marks a departure, cancels one trip or several, or removes a stop after a yes in a dialog. That doesn't show that the person had time to read the question, or that its warnings still hold. They're from when it opened, so a job that's loaded or unloaded before the yes isn't mentioned. What the dialog asks is only tested, and so is asking before a form's typing is thrown away.
 
 **Checked on every change, and tested:** no two trips leave in the same minute.
 
-**Only tested:** that visitors and people who have left see nothing, that only coordinators see email addresses, that a search leaves nothing in the browser, that a refused invitation mails nothing, which edits to stops, trips and promises are accepted, the count of missed trips that's shown, when a next box is expected, the list of standing promises, the links between a promise's jobs, and all that the screens show.
+**Only tested:** that visitors and people who have left see nothing, that only coordinators see email addresses, that a search leaves nothing in the browser, that a refused invitation mails nothing, which edits to stops, trips and promises are accepted, the count of missed trips that's shown, when a next box is expected, the list of standing promises, the links between a promise's jobs, any other list of jobs or trips, and all that the screens show.
 - src/long_run.tests has four people take long runs of mixed actions over several days, and compares the server with the plain model in src/model.tests after each. Some runs keep to a few standing promises.
 - src/access.tests plays scenes that differ only in readers' names, with jobs at every stage, and compares what depot staff get from every route.
 - src/old_data.tests starts the server on data that an earlier release saved, with namesakes and invisible names.
