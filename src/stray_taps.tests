@@ -1,9 +1,10 @@
 // A tap that's meant for what was there a moment ago, on a phone.
-import test_tabs { BrowserTab, css, open_blank_tab }
-import server/scenarios { TestClient, wait }
+import random
+import test_tabs { BoundingBox, BrowserTab, css, open_blank_tab }
+import server/scenarios { TestClient, becomes_true, wait }
 import ./main { play }
 import ./service { Service, open_service }
-import ./trips
+import ./trips { SeenTrip }
 import ./promises
 
 with scenarios, test_tabs
@@ -25,11 +26,17 @@ fn point_in(tab: BrowserTab, target: Str) -> Point {
   Point { x: box.x + box.width / 2.0, y: box.y + box.height * 0.7 }
 }
 
-fn put_finger_on(tab: BrowserTab, point: Point) {
+// A step can only reach what's on top, and measures from that element's corner.
+fn in_top_layer(tab: BrowserTab, point: Point) -> (Text, Point) {
   layers = ["dialog.confirm", "dialog", "html"].map(selector => css(selector))
   top = layers.first_where(layer => tab.count(layer) > 0) else never
   box = tab.bounding_box(top)
-  tab.finger_down(top, point.x - box.x, point.y - box.y)
+  (top, Point { x: point.x - box.x, y: point.y - box.y })
+}
+
+fn put_finger_on(tab: BrowserTab, point: Point) {
+  (layer, within) = in_top_layer(tab, point)
+  tab.finger_down(layer, within.x, within.y)
 }
 
 // Unlike `tab.tap`, this neither looks at what's there nor waits for it.
@@ -111,5 +118,108 @@ test "a second tap on Mark prepared doesn't load the job" {
     tap_twice(tab, "Mark prepared: Maps", "Load: Maps", 1200ms, 1s)
     wait(5s)
     expect service.job(maps).job.stage is :prepared
+  })
+}
+
+// ## Any question, and any change
+
+fn click_at(tab: BrowserTab, point: Point) {
+  (layer, within) = in_top_layer(tab, point)
+  tab.point_at(layer, within.x, within.y)
+  tab.pointer_down()
+  tab.pointer_up()
+}
+
+test "a question's yes takes no tap or click that begins in its first second" {
+  set_time_limit(3m)
+  play(() => {
+    tab = open_phone(open_with_trips().coordinator, "/")
+    for (address, opener) in [
+      ("/van", "Mark departed"),
+      ("/trips", "Cancel Trip 8 on Mon, Mar 8"),
+      ("/stops", "Remove Eyam"),
+      ("/stops", "Add a stop"),
+    ] {
+      tab.visit(address)
+      tab.click(opener)
+      if opener == "Add a stop" {
+        tab.type("Village", "Fenwick")
+        tab.press("escape")
+      }
+
+      yes = point_in(tab, css("dialog.confirm :is(.primary, .danger)"))
+      asked_at = Clock.now()
+      tap_at(tab, yes)
+      wait(asked_at + 850ms - Clock.now())
+      click_at(tab, yes)
+      put_finger_on(tab, yes)
+      wait(300ms)
+      tab.finger_up()
+      wait(5s)
+      expect (opener, tab.count(css("dialog.confirm"))) == (opener, 1)
+      tap_at(tab, yes)
+      expect (opener, tab.count(css("dialog"))) == (opener, 0)
+    }
+  })
+}
+
+// The button that moves a job forward, as the person sees it.
+data Sight { label: Text, box: BoundingBox }
+
+fn sight_of(tab: BrowserTab, id: Str) -> Sight? {
+  button = css(".job:has(a[href$='{id}']) .job-buttons > button:not(.icon)")
+  Sight { label: try tab.texts(button).first(), box: tab.bounding_box(button) }
+}
+
+fn is_unmoved(before: Sight?, after: Sight) -> Bool {
+  before is some(was)
+    and was.label == after.label
+    and (was.box.x - after.box.x).abs() < 1.0
+    and (was.box.y - after.box.y).abs() < 1.0
+}
+
+// The coordinator moves a job on or back, or records another.
+fn change_something(service: Service, edit rng: random.Rng, edit ids: List<Text>, trip: SeenTrip) {
+  id = ids[rng.below(ids.size)]
+  listed = service.job(id)
+  match rng.below(4) {
+    0 => ids.push(service.prepared("Box {ids.size}", ["Ashby", "Brook"][rng.below(2)]))
+    1 if listed.may_load => service.coordinator.send(service.loading(id, trip))
+    else =>
+      service.coordinator.send(service.stepping(id, listed.steps[rng.below(listed.steps.size)]))
+  }
+}
+
+test "whatever has changed, a job's button takes a tap just if it's been in its place a second" {
+  set_time_limit(5m)
+  play(() => {
+    service = open_service()
+    trip = service.add_trip(1, ["Ashby", "Brook"], hour: 14)
+    var ids = List.filled_by(8, n => service.promise("Box {n}", ["Ashby", "Brook"][n % 2]))
+    var rng = random.new(1), outcomes = Set<(Bool, Bool)>()
+    tab = open_phone(service.coordinator, each("/depot", "/van"))
+    for _ in 0..30 {
+      tab.reload()  // Otherwise a step could be stopped for an earlier round's change.
+      wait(2s)
+      tab.scroll_by(css("html"), 0.0, F64(rng.below(900) - 400))
+      (before, shown) = (ids.map(id => sight_of(tab, id)), tab.screen())
+      change_something(service, edit rng, edit ids, trip)
+      expect becomes_true(3s, () => tab.screen() != shown)
+      in_reach = ids.filter_map(id => {
+        sight = try sight_of(tab, id)
+        if 100.0 < sight.box.y < 620.0 { (id, sight) } else { none }
+      })
+
+      (id, sight) = in_reach.get(rng.below(max(in_reach.size, 1))) else continue
+      has_moved = not is_unmoved(before.get(ids.find(id) else never) else none, sight)
+      (is_soon, lines) = (rng.below(3) > 0, count_lines(service, id))
+      wait(if is_soon { 750ms } else { 1100ms })
+      tap_at(tab, Point { x: sight.box.x + 10.0, y: sight.box.y + 10.0 })
+      wait(3s)
+      expect count_lines(service, id) == lines + if has_moved and is_soon { 0 } else { 1 }
+      outcomes.add((has_moved, is_soon))
+    }
+
+    expect outcomes.size == 4
   })
 }
