@@ -85,6 +85,8 @@ Standing promises:
 - A driver who is leaving is shown each job for the trip's stops that stays behind, even one that's loaded for another trip that hasn't departed, and the wait from this trip to the next. For a trip whose day is over, that leaves out promises made after it was due.
 - The van's screen has today's trips, earlier ones that aren't finished, and the next to leave. The timetable shows the ten latest trips that have departed.
 - A reload or Back forgets what's typed in the search on Promises. Its filter, order and page stay in the address.
+- A tap that's ignored in a button's first second isn't acted on later, even if the finger is still down. A button is brought to a place if it's new, moved or reworded, or if a dialog, menu or notice that covered it goes.
+- A job's menu takes a tap as soon as it's opened, since it never opens under the finger. It waits its second if a change then moves or rewords it.
 - A field's refusal looks like an error, and not like a hint.
 - Saving needs a connection. With no signal, what was typed stays in the open form, to be sent again.
 - Escape, or a tap beside a form, asks before it throws away what was typed. Cancel doesn't ask.

@@ -12,7 +12,9 @@ Open http://127.0.0.1:8081 and sign in as that coordinator. Add the stops and th
 
 Nobody can take a name that someone else has, and nor can a stop. But letters from different alphabets that merely look alike count as different, so "Dai" with a Cyrillic "а" is another name. So is one that's spelled backward behind a character that reverses the direction of writing.
 
-NOTES.md has the rules. To read the code, start with share/schedule.stet for deadlines, src/state.stet for the data and src/rules.stet for its rules. src/series.stet says when a standing promise's next job is due, and src/repeats.stet makes it. src/stretches.stet cancels a stretch of days. The screens are in site/src/.
+When a change on the screen brings a question's yes or a job's button to a place, it's dimmed, and takes no tap or click there for one second. Scrolling isn't such a change, and a key never has to wait. That's the limit of it: a stray tap that comes later is taken like any other, and a meant one within the second has to be made again.
+
+NOTES.md has the rules. To read the code, start with share/schedule.stet for deadlines, src/state.stet for the data and src/rules.stet for its rules. src/series.stet says when a standing promise's next job is due, and src/repeats.stet makes it. src/stretches.stet cancels a stretch of days. The screens are in site/src/, where stray_taps.stet ignores a tap that comes too soon.
 
 ## What's proved and what's tested
 Run `stet prove --thorough` and `stet test --thorough --scripts`. After changing a saved type, run `stet accept`.
@@ -66,6 +68,7 @@ Rows that another release saved aren't covered, so they may still have namesakes
 - src/long_run.tests has four people take long runs of mixed actions over several days, and compares the server with the plain model in src/model.tests after each. Some runs keep to a few standing promises.
 - src/access.tests plays scenes that differ only in readers' names, with jobs at every stage, and compares what depot staff get from every route.
 - src/old_data.tests starts the server on data that an earlier release saved, with namesakes and invisible names.
+- src/stray_taps.tests taps places on a phone's screen in Chromium, after drawn changes and scrolls, and checks which taps are taken. Any scene that shows a job's button or a question needs Chromium too.
 - test/shared_browser.py searches for a reader in Chromium, and then looks for their name in every file of its profile. No other browser is tested.
 - test/red_refusals.py has seven forms refused in Chromium, and reads the color of what they say.
 - Others have races, stale screens, lost replies and crashes. test/busy_year.py checks the built server's board with 250 trips and 1,000 jobs, then repeats 1,000 standing promises, and then cancels 982 trips at once with 1,000 jobs on board.

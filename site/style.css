@@ -22,6 +22,13 @@ form > p { margin: 0 }
 /* A question may have a list, which scrolls by itself so that its top and the buttons both show. */
 dialog.confirm p { max-height: 55dvh; overflow-y: auto; overflow-wrap: anywhere; white-space: pre-line }
 
+/* A question holds still, since src/stray_taps.stet begins its second again whenever it moves. */
+dialog.confirm { animation: none }
+.confirm-buttons { margin-block-end: 0 }
+
+/* The look dims a button that's settling, but not a menu. */
+[role=menu][data-settling] { opacity: 0.45 }
+
 /* Any rule here overrides the look, which draws a field's refusal as an error. */
 small:where(:not(.field-error)) { color: var(--muted-foreground) }
 

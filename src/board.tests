@@ -3,7 +3,7 @@ import test_tabs { css, role }
 import server/scenarios { becomes_true, wait }
 import ./account { signed_in }
 import ./main { play }
-import ./service { midweek, open_service }
+import ./service { look_and_click, midweek, open_service }
 import ./trips
 
 with scenarios
@@ -58,13 +58,13 @@ test "a job is claimed, prepared, loaded, and moved to the following trip" with 
     expect becomes_true(15s, () => tab.is_visible("Maps"))
 
     tab.set_network(:lost_reply(1))
-    tab.click("Claim: Maps")
+    look_and_click(tab, "Claim: Maps")
     wait(45s)
-    for button in ["Mark prepared: Maps", "Load: Maps"] { tab.click(button) }
+    for button in ["Mark prepared: Maps", "Load: Maps"] { look_and_click(tab, button) }
     expect tab.texts(css(".loading")) == ["1 of 1 on board"]
     expect tab.is_visible("“Maps” is on board for Tue, Mar 2.")
     for button in ["More: Maps", "Unload", "More: Maps", "Load for Mar 9 instead"] {
-      tab.click(button)
+      look_and_click(tab, button)
     }
 
     expect tab.is_visible("A trip goes sooner, on Mar 2")
@@ -79,7 +79,7 @@ test "someone who presses Load just as the van leaves is told, and sees the new 
     _ = service.prepared("Maps", "Ashby")
     tab = service.pia.open_tab("/depot")
     tab.set_network(:late_request(2s))
-    tab.click("Load: Maps")
+    look_and_click(tab, "Load: Maps")
     service.depart(trip)
     expect becomes_true(
       5s,
@@ -100,7 +100,7 @@ test "someone who presses Load just as the trip is put off is told, and nothing 
     putting_off = Edit.of(trip.plan, service.plan(30, ["Ashby"]))
     tab = service.pia.open_tab("/depot")
     tab.set_network(:late_request(2s))
-    tab.click("Load: Maps")
+    look_and_click(tab, "Load: Maps")
     _ = service.coordinator.send(Server.trips.update(trip.id, putting_off))
     wait(3s)
     expect not tab.screen().contains("is on board for") and service.job(id).job.stage is :prepared
@@ -167,13 +167,13 @@ test "the board offers each person just their own steps" with test_tabs {
     depot = service.pia.open_tab("/depot")
     expect depot.texts(css(".job-buttons > button:not(.icon)"))
       == ["Load for Mar 2", "Mark prepared"]
-    depot.click("More: Poems")
+    look_and_click(depot, "More: Poems")
     expect depot.texts(role(:menuitem)) == ["Release"]
     expect not depot.received_text().contains("Roy")
 
     van = service.driver.open_tab("/depot")
     expect van.count(css(".job-buttons > button:not(.icon)")) == 0
-    van.click("More: Maps")
+    look_and_click(van, "More: Maps")
     expect van.texts(role(:menuitem)) == ["Withdraw"]
   })
 }

@@ -2,7 +2,7 @@
 import test_tabs { BrowserTab, css }
 import server/scenarios
 import ./main { play }
-import ./service { open_service }
+import ./service { look_and_click, open_service }
 
 with scenarios, test_tabs
 
@@ -32,7 +32,7 @@ test "Escape only throws away what was typed once the person has said so" {
     tab.click("Keep editing")
     expect tab.value(field) == "Comics"
     tab.press("escape")
-    tab.click("Discard")
+    look_and_click(tab, "Discard")
     expect tab.count(css("dialog")) == 0 and not tab.screen().contains("Comics")
   })
 }

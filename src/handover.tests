@@ -6,7 +6,7 @@ import server/scenarios { wait }
 import ./main { play }
 import ./people { id_of }
 import ./promises { HistoryLine }
-import ./service { Service, open_service, refusal }
+import ./service { Service, look_and_click, open_service, refusal }
 
 with scenarios, test_tabs
 
@@ -41,7 +41,7 @@ test "disabling someone releases the jobs that they've claimed, and no others" {
     expect [atlas, sagas, plays].map(id => office.send(Server.promises.story(id))) == stories
     tab = service.omar.open_tab("/promises/{maps}")
     expect tab.is_visible("Unclaimed") and tab.is_visible("Coordinator released it")
-    tab.click("Claim: Maps")
+    look_and_click(tab, "Claim: Maps")
 
     office.send(Server.people.set_disabled(id_of(office, "pia"), false))
     expect service.job(maps).holder == "omar" and service.job(poems).holder is none

@@ -4,7 +4,7 @@ import test_tabs { css }
 import server/scenarios { move_clock, wait }
 import ./main { play }
 import ./repeats { Regular, amend, regular, set_frequency }
-import ./service { march }
+import ./service { look_and_click, march }
 import ./trips
 import ./board
 
@@ -21,7 +21,7 @@ test "case 1: the van and the job's page say when the next box is expected, once
     scene = regular(:every_visit)
     tab = scene.service.driver.open_tab("/van")
     expect tab.count(css(".next-box")) == 0
-    tab.click("Confirm delivery: Mysteries")
+    look_and_click(tab, "Confirm delivery: Mysteries")
     expect tab.texts(css(".next-box")) == ["The next box is expected on Mon, Mar 8."]
     scene.drive(scene.job_ids()[1], :withdraw)
     wait(5s)

@@ -3,7 +3,7 @@ import test_tabs { css }
 import server/scenarios { kill, move_clock, start, wait }
 import ../share/stage { Step }
 import ./main { play }
-import ./service { march, midweek, open_service }
+import ./service { look_and_click, march, midweek, open_service }
 import ./trips
 
 test "a job's deadline follows the timetable, and the calendar" with scenarios {
@@ -92,7 +92,7 @@ test "a promise's screen has its deadline and history, and the driver can move i
     tab.click("Save")
     expect tab.texts(css("dd"))
       == ["Unclaimed", "Stranded. No coming trip visits Brook.", "Mr. Roy"]
-    for button in ["More: Maps", "Withdraw"] { tab.click(button) }
+    for button in ["More: Maps", "Withdraw"] { look_and_click(tab, button) }
     expect tab.texts(css("dd")) == ["Withdrawn", "Mr. Roy"]
     expect tab.texts(css(".history span")) == [
       "dai made the promise",

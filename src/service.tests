@@ -1,8 +1,9 @@
 // A small bookmobile service for scenes to start from. A scene begins on Monday, March 1, 2027,
 // just after 09:00.
 import calls { Edit, ExportCall, Seen }
+import test_tabs { BrowserTab }
 import time { Date, TimeOfDay }
-import server/scenarios { TestClient, move_clock }
+import server/scenarios { TestClient, move_clock, wait }
 import ../share/stage { Step }
 import ./account { signed_in }
 import ./calendar
@@ -138,4 +139,10 @@ pub fn midweek() -> Service {
 pub fn refusal(person: TestClient, call: ExportCall<()>) -> Text {
   person.send(call) catch error { return error.message }
   ""
+}
+
+// A question's yes or a job's button takes no click until it's been in its place for a second.
+pub fn look_and_click(tab: BrowserTab, target: Str) {
+  wait(1s)
+  tab.click(target)
 }

@@ -2,7 +2,7 @@ import test_tabs { css }
 import server/scenarios
 import ./account { signed_in }
 import ./main { play }
-import ./service { midweek, open_service, refusal }
+import ./service { look_and_click, midweek, open_service, refusal }
 
 test "a coordinator adds stops, but not the same one twice" with scenarios, test_tabs {
   play(() => {
@@ -53,7 +53,7 @@ test "a stop can be renamed, and is only removed while nothing uses it" with sce
 
     tab = service.coordinator.open_tab("/stops")
     expect not tab.is_visible("Remove Ashby") and not tab.is_visible("Remove Brook")
-    for button in ["Remove Carr", "Remove", "Edit Ashby"] { tab.click(button) }
+    for button in ["Remove Carr", "Remove", "Edit Ashby"] { look_and_click(tab, button) }
     tab.type("Village", "Great Ashby")
     tab.click("Save")
     expect tab.texts(css(".stop-name")) == ["Brook", "Dale", "Eyam", "Great Ashby"]

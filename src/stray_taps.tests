@@ -3,7 +3,7 @@ import random
 import test_tabs { BoundingBox, BrowserTab, css, open_blank_tab }
 import server/scenarios { TestClient, becomes_true, wait }
 import ./main { play }
-import ./service { Service, open_service }
+import ./service { Service, look_and_click, open_service }
 import ./trips { SeenTrip }
 import ./promises
 
@@ -50,7 +50,8 @@ fn is_at(tab: BrowserTab, target: Str, point: Point) -> Bool {
   box.x < point.x < box.x + box.width and box.y < point.y < box.y + box.height
 }
 
-// Taps `first`, and then the same place again, by when `second` has come there.
+// Taps `first`, and then the same place again, by when `second` has come there. A test's finger
+// lets 0.7 seconds pass before it touches a new dialog, so there a shorter gap comes to that.
 fn tap_twice(tab: BrowserTab, first: Str, second: Str, gap: Duration, reply_time: Duration) {
   point = point_in(tab, first)
   tab.set_network(:late_reply(reply_time), only: "/_calls/")
@@ -221,5 +222,91 @@ test "whatever has changed, a job's button takes a tap just if it's been in its 
     }
 
     expect outcomes.size == 4
+  })
+}
+
+// ## What counts as a change
+
+test "an ignored tap leaves no mark, and a key doesn't have to wait" {
+  play(() => {
+    service = open_with_trips()
+    maps = service.prepared("Maps", "Ashby")
+    tab = open_phone(service.pia, "/trips")
+    tab.tap("Depot")
+    shown = tab.screen()
+    for button in ["Load: Maps", "More: Maps"] { click_at(tab, point_in(tab, button)) }
+    expect tab.screen() == shown and tab.count(css("[aria-busy=true], .job-buttons :focus")) == 0
+    expect tab.attribute("Load: Maps", "aria-disabled") == "true"
+    tab.press_in("Load: Maps", "enter")
+    expect service.job(maps).job.stage is :loaded(_)
+  })
+}
+
+test "scrolling a button under a finger doesn't stop it, even if the page then changes elsewhere" {
+  play(() => {
+    service = open_with_trips()
+    ids = List.filled_by(6, n => service.prepared("Box {n}", "Ashby"))
+    tab = open_phone(service.pia, "/depot")
+    tab.scroll_by(css("html"), 0.0, 400.0)
+    service.pia.send(service.stepping(ids[5], :unprepare))
+    expect becomes_true(3s, () => tab.count("Mark prepared: Box 5") == 1)
+    tap_at(tab, point_in(tab, "Load: Box 2"))
+    expect service.job(ids[2]).job.stage is :loaded(_)
+  })
+}
+
+test "a menu takes a tap as soon as it's opened, but not once a change has moved it" {
+  play(() => {
+    service = open_with_trips()
+    (maps, poems) = (service.promise("Maps", "Ashby"), service.prepared("Poems", "Ashby"))
+    tab = service.coordinator.open_tab("/depot")
+    look_and_click(tab, "More: Poems")
+    is_moved = each(false, true)
+    if is_moved {
+      service.driver.send(service.stepping(maps, :withdraw))
+      expect becomes_true(3s, () => not tab.is_visible("Maps"))
+      wait(750ms)
+    }
+
+    click_at(tab, point_in(tab, "Withdraw"))
+    wait(3s)
+    expect service.job(poems).job.stage == if is_moved { :prepared } else { :withdrawn }
+  })
+}
+
+test "a button that was behind a menu takes no tap as the menu goes" {
+  play(() => {
+    service = open_with_trips()
+    (_, poems) = (service.prepared("Maps", "Ashby"), service.prepared("Poems", "Ashby"))
+    tab = open_phone(service.coordinator, "/depot")
+    tab.resize(390, 1000)
+    look_and_click(tab, "More: Maps")
+    point = point_in(tab, "Load: Poems")
+    expect tab.bounding_box(css(".floating-panel")).overlaps(tab.bounding_box("Load: Poems"))
+    tab.press("escape")
+    wait(750ms)
+    tap_at(tab, point)
+    wait(3s)
+    expect service.job(poems).job.stage is :prepared
+    tap_at(tab, point)
+    expect service.job(poems).job.stage is :loaded(_)
+  })
+}
+
+test "a new screen's buttons take no tap at first, wherever it's scrolled to" {
+  play(() => {
+    service = open_with_trips()
+    ids = List.filled_by(30, n => service.promise("Box {n}", "Ashby"))
+    tab = open_phone(service.pia, "/depot")
+    tab.scroll_by(css("html"), 0.0, 9000.0)
+    tab.tap("Van")
+    click_at(tab, point_in(tab, "Claim: Box 0"))
+    wait(3s)
+    tab.back()
+    click_at(tab, point_in(tab, "Claim: Box 28"))
+    wait(3s)
+    expect ids.all(id => service.job(id).job.stage is :open)
+    click_at(tab, point_in(tab, "Claim: Box 28"))
+    expect service.job(ids[28]).holder == "pia"
   })
 }

@@ -7,7 +7,7 @@ import server/scenarios { becomes_true, move_clock, wait }
 import ./board
 import ./main { play, play_in_zone }
 import ./repeats { regular }
-import ./service { Service, march, open_service }
+import ./service { Service, look_and_click, march, open_service }
 import ./state { Happening, Plan }
 import ./people { invited }
 import ./promises
@@ -339,7 +339,7 @@ test "case 1: a coordinator is asked once, says no, and then says yes" {
     expect planned_days(service) == [8, 10, 15, 22, 29]
     expect service.pia.send(Server.board.show()) == before
 
-    for button in ["Show the trips", "Cancel the trips"] { tab.click(button) }
+    for button in ["Show the trips", "Cancel the trips"] { look_and_click(tab, button) }
     expect tab.is_visible("3 trips were canceled.") and tab.count(css("dialog")) == 0
     expect tab.texts(css(".date-stamp b")) == ["22", "29"]
   })
@@ -358,7 +358,7 @@ test "case 3: the form refuses backward and empty days, takes one day, and is fo
     expect question(tab)
       == "Cancel 1 trip? No job is on board. Brook will have no coming trip. "
         + "• Wed, Mar 10 at 10:00 AM: Trip 10"
-    tab.click("Cancel the trip")
+    look_and_click(tab, "Cancel the trip")
     expect tab.is_visible("1 trip was canceled.") and planned_days(service) == [8, 15, 22, 29]
     for person in [service.driver, service.pia] {
       expect not person.open_tab("/trips").is_visible("Cancel trips")
@@ -394,7 +394,7 @@ test "a yes whose reply is lost still says how many trips were canceled" {
     choose(tab, 15, 22)
     expect question(tab).contains("go back to the depot. • Mon, Mar 15")
     tab.set_network(:lost_reply(1))
-    tab.click("Cancel the trips")
+    look_and_click(tab, "Cancel the trips")
     expect becomes_true(45s, () => tab.is_visible("2 trips were canceled."))
   })
 }

@@ -1,7 +1,7 @@
 import test_tabs { css, role }
 import server/scenarios { wait }
 import ./main { play }
-import ./service { march, midweek, open_service }
+import ./service { look_and_click, march, midweek, open_service }
 
 test "a trip that makes no sense is refused, and the coordinator is told why" with scenarios {
   play(() => {
@@ -113,7 +113,7 @@ test "a coordinator plans a repeating trip, edits one and cancels another"
     tab.click("Drop Carr")
     tab.click("Save")
     tab.click("Cancel Hills on Tue, Mar 16")
-    tab.click("Cancel the trip")
+    look_and_click(tab, "Cancel the trip")
     expect tab.texts(css(".route")) == ["Carr → Ashby", "Ashby"]
 
     tab.click("Edit Hills on Tue, Mar 2")

@@ -6,7 +6,7 @@ import ../share/stage { Step }
 import ./main { play }
 import ./promises { Story }
 import ./repeats { Regular, regular, set_frequency }
-import ./service { refusal }
+import ./service { look_and_click, refusal }
 
 with scenarios, test_tabs
 
@@ -121,7 +121,7 @@ test "a job's page links to the jobs before and after it, and says why an undo i
 
     tab.click("Job before")
     expect tab.address() == "/promises/{first}" and not tab.is_visible("Job before")
-    for button in ["More: Mysteries", "Undo delivery"] { tab.click(button) }
+    for button in ["More: Mysteries", "Undo delivery"] { look_and_click(tab, button) }
     expect tab.is_visible("The next job has been prepared, so this delivery can't be undone.")
     tab.click("Job after")
     expect tab.address() == "/promises/{third}" and not tab.is_visible("Job after")

@@ -3,7 +3,7 @@ import test_tabs { css }
 import extra/data_table { Query }
 import server/scenarios { wait }
 import ./main { play, play_in_zone }
-import ./service { midweek, open_service, refusal }
+import ./service { look_and_click, midweek, open_service, refusal }
 import ./ledger
 import ./promises
 
@@ -92,11 +92,11 @@ test "the driver is told who will wait, leaves, delivers and records a promise"
     tab.click("Mark departed")
     warning = "3 jobs aren't on board. Brook has no later trip. Ashby will wait 14 more days."
     expect tab.has_text(css("dialog"), warning)
-    tab.click("Yes, it has left")
+    look_and_click(tab, "Yes, it has left")
     expect tab.is_visible("for Mr. Roy · promised Mar 1") and not tab.is_visible("Mark departed")
 
-    tab.click("Confirm delivery: Maps")
-    tab.click("More: Poems")
+    look_and_click(tab, "Confirm delivery: Maps")
+    look_and_click(tab, "More: Poems")
     tab.click("Bring back")
     expect service.job(poems).job.stage is :prepared and service.job(poems).times_missed == 1
 
@@ -137,7 +137,7 @@ test "the driver is warned of a job that will count as missed, though its deadli
     tab = service.driver.open_tab("/van")
     tab.click(css("article:nth-of-type(2) .depart"))
     expect tab.has_text(css("dialog"), "1 job isn't on board. Ashby will wait 14 more days.")
-    tab.click("Yes, it has left")
+    look_and_click(tab, "Yes, it has left")
     expect service.job(id).times_missed == 1
   })
 }
@@ -151,7 +151,7 @@ test "an earlier trip stays on the driver's screen until it's finished" with sce
     tab = service.driver.open_tab("/van")
     expect tab.is_visible("Nobody marked this trip departed. Did it go?")
     for button in ["Mark departed", "Yes, it has left", "Confirm delivery: Maps"] {
-      tab.click(button)
+      look_and_click(tab, button)
     }
 
     expect tab.count(css("article")) == 0 and tab.is_visible("No more trips are planned.")
@@ -250,7 +250,7 @@ test "a trip only departs once the driver has said yes" with scenarios, test_tab
     expect tab.texts(css(".summary")) == ["0 on board, 0 still at the depot"]
     expect not tab.is_visible("No more trips are planned.")
 
-    for button in ["Mark departed", "Yes, it has left"] { tab.click(button) }
+    for button in ["Mark departed", "Yes, it has left"] { look_and_click(tab, button) }
     expect tab.texts(css(".summary")) == ["Departed · 0 delivered, 0 to go"]
     expect tab.is_visible("No more trips are planned.")
   })

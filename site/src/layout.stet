@@ -7,6 +7,7 @@ import widgets/menus
 import widgets/toasts
 import ../../src/account { Me }
 import ./sign_in { SignInAgain }
+import ./stray_taps
 
 // Goes around every screen, including the sign-in form.
 pub view Layout(children: view()) {
@@ -31,7 +32,7 @@ pub view Shell(children: view()) in Layout {
 
   task live { await Server.follow_changes() }
 
-  <div class="shell">
+  <div class="shell" on.mount={stray_taps.watch()}>
     <header>
       <a class="brand" href="/"><Icon name={icons.bus}/>"Before the Van Leaves"</a>
       <nav>
