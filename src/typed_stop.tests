@@ -1,0 +1,76 @@
+// A stop that's typed into a trip's form, but not picked from the list.
+import test_tabs { BrowserTab, css, role }
+import server/scenarios
+import ./main { play }
+import ./service { Service, march, open_service }
+import ./trips
+
+with scenarios, test_tabs
+
+const pick_or_clear = "Pick this stop from the list, or clear it."
+
+fn is_refused_at_the_field(tab: BrowserTab) -> Bool {
+  tab.texts(css(".field-error")) == [pick_or_clear]
+    and tab.attribute("Add a stop", "aria-invalid") == "true"
+}
+
+fn timetable(service: Service) -> List<(Text, Text)> {
+  planned = service.pia.send(Server.trips.timetable()).at_depot
+  planned.map(it => (it.trip.plan.name, it.stop_names.join(" ")))
+}
+
+fn pick(tab: BrowserTab, name: Str) {
+  tab.type("Add a stop", name)
+  tab.click(role(:option, name))
+}
+
+fn begin_new_trip(tab: BrowserTab) {
+  tab.click("Add a trip")
+  tab.type("Name", "Hills")
+  tab.type("Date", "2027-03-02")
+  tab.type("Leaves the depot at", "14:00")
+  pick(tab, "Ashby")
+}
+
+fn repeat(tab: BrowserTab, count: Int) {
+  tab.click("Repeat this trip")
+  tab.type("Trips in all", "{count}")
+}
+
+test "an edit isn't saved until the stop that's typed has been picked" {
+  play(() => {
+    service = open_service()
+    for day in [1, 8] { _ = service.add_trip(day, ["Ashby"], hour: 14) }
+    (hymns, tab) = (service.promise("Hymns", "Dale"), service.coordinator.open_tab("/trips"))
+    tab.click("Edit Trip 8 on Mon, Mar 8")
+    tab.type("Name", "Hills")
+    (typed, key) = each(("Dale", ""), ("Dale", "tab"), ("Dael", "enter"))
+    tab.type("Add a stop", typed)
+    if key != "" { tab.press(key) }
+    if key != "enter" { tab.click("Save") }
+    expect timetable(service) == [("Trip 1", "Ashby"), ("Trip 8", "Ashby")]
+    expect tab.value("Name") == "Hills" and tab.value("Add a stop") == typed
+    expect is_refused_at_the_field(tab)
+
+    pick(tab, "Dale")
+    expect tab.count(css(".field-error")) == 0
+    tab.click("Save")
+    expect timetable(service) == [("Trip 1", "Ashby"), ("Hills", "Ashby Dale")]
+    expect service.job(hymns).visits.next?.date == march(8)
+  })
+}
+
+test "a new trip and its repeats aren't added while a stop is typed, but spaces don't count" {
+  play(() => {
+    service = open_service()
+    tab = service.coordinator.open_tab("/trips")
+    begin_new_trip(tab)
+    repeat(tab, 10)
+    tab.type("Add a stop", "Dale")
+    tab.click("Save")
+    expect timetable(service) == [] and is_refused_at_the_field(tab)
+    tab.type("Add a stop", "  ")
+    tab.click("Save")
+    expect timetable(service).size == 10
+  })
+}
