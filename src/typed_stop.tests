@@ -1,4 +1,5 @@
 // A stop that's typed into a trip's form, but not picked from the list.
+import random
 import test_tabs { BrowserTab, css, role }
 import server/scenarios
 import ./main { play }
@@ -72,5 +73,56 @@ test "a new trip and its repeats aren't added while a stop is typed, but spaces 
     tab.type("Add a stop", "  ")
     tab.click("Save")
     expect timetable(service).size == 10
+  })
+}
+
+// Whole names, parts of several, one that's already on the route, no stop's, and blanks.
+const texts: List<Text> = ["Dale", " carr ", "a", "Ashby", "Dael", "?", "", " ", "\u{a0}"]
+
+fn fiddle(tab: BrowserTab, edit rng: random.Rng) {
+  match rng.below(6) {
+    0 => tab.press_in("Add a stop", "tab")
+    1 => tab.press_in("Add a stop", "backspace")
+    2 => tab.paste("Add a stop", texts[rng.below(texts.size)])
+    3 if tab.count(role(:option)) > 0 => tab.press_in("Add a stop", "enter")
+    else => tab.type("Add a stop", texts[rng.below(texts.size)])
+  }
+}
+
+test "whatever is done in that field, a trip is saved just if it's left blank, and as it's shown" {
+  set_time_limit(3m)
+  play(() => {
+    service = open_service()
+    _ = service.add_trip(1, ["Ashby"])
+    tab = service.coordinator.open_tab("/trips")
+    var rng = random.new(1), outcomes = Set<(Bool, Bool)>()
+    for round in 0..20 {
+      (is_new, name, before) = (rng.below(2) == 0, "Round {round}", timetable(service))
+      if is_new {
+        begin_new_trip(tab)
+      } else {
+        tab.click(css("#planned > li:first-child .icon:first-child"))
+      }
+
+      if is_new { tab.type("Leaves the depot at", "14:{round.zero_pad(2)}") }
+      if is_new and rng.below(2) == 0 { repeat(tab, 2) }
+      tab.type("Name", name)
+      for _ in 0..1 + rng.below(3) { fiddle(tab, edit rng) }
+
+      (typed, route) = (tab.value("Add a stop"), tab.texts(css("dialog li .row")))
+      if rng.below(2) == 0 { tab.press_in("Name", "enter") } else { tab.press_in("Save", "space") }
+      if typed.is_blank() {
+        expect timetable(service).has((name, route.join(" "))) and tab.count(css("dialog")) == 0
+      } else {
+        expect timetable(service) == before and is_refused_at_the_field(tab)
+        expect (tab.value("Name"), tab.value("Add a stop")) == (name, typed)
+        expect tab.texts(css("dialog li .row")) == route
+        tab.press_in("Cancel", "space")
+      }
+
+      outcomes.add((is_new, typed.is_blank()))
+    }
+
+    expect outcomes.size == 4
   })
 }

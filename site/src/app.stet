@@ -17,6 +17,7 @@ import ./regulars_screen
 import ./reset_screens
 import ./sign_in { SignInForm }
 import ./stops_screen
+import ./trip_form
 import ./trips_screen
 import ./van_screen
 
@@ -25,6 +26,10 @@ claim before Server.van.depart(_) { dialog.confirm returned true }
 claim before Server.trips.cancel(_) { dialog.confirm returned true }
 claim before Server.stretches.cancel(_) { dialog.confirm returned true }
 claim before Server.stops.remove(_) { dialog.confirm returned true }
+
+// No screen saves a trip without first looking for a stop that's typed but not picked.
+claim before Server.trips.add(_) { trip_form.check_nothing_typed returned _ }
+claim before Server.trips.update(_) { trip_form.check_nothing_typed returned _ }
 
 // The page's settings, which an ordinary app leaves as they are.
 const config = site.Config {}

@@ -1,4 +1,5 @@
 // The forms that add a trip and change one.
+import calls
 import editing { Draft }
 import icons { Icon }
 import text_search
@@ -8,6 +9,15 @@ import ../../src/stops
 import ../../src/trips { Plan, SeenTrip }
 import ./form_dialog { FormDialog, form_id }
 import ./layout { Field }
+
+// A stop isn't part of the plan until it's picked, so saving would drop one that's only typed.
+pub fn check_nothing_typed(typed_stop: Str) {
+  claim succeeds == typed_stop.is_blank()
+
+  if not typed_stop.is_blank() {
+    fail calls.invalid("Pick this stop from the list, or clear it.", field: "typed_stop")
+  }
+}
 
 pub view NewTripDialog(on.close) {
   var draft = Draft<Plan>.blank()
