@@ -28,6 +28,7 @@ Jobs and trips:
 - The trips of a stretch of days are canceled all together or not at all.
 - No trip is canceled that the coordinator wasn't shown.
 - No job is lost, or left on a trip that's been canceled.
+- A trip is never saved while a stop is typed but not picked.
 - A job is only ever on a trip that visits its stop.
 - A job is claimed, prepared, loaded and delivered in that order, and skips none of them.
 - Nobody claims a job in someone else's name, or one that someone else holds.
@@ -74,6 +75,7 @@ Standing promises:
 - Afterward the page says how many trips were canceled. The days aren't closed, so trips can still be added on them.
 - A yes has to fit in the server's 2 MB for a request, which is about 6,000 trips of six stops. A larger one is refused whole.
 - A trip needs at least one stop, lists each once, and is planned for today or up to two years ahead. Repeating it adds up to 26 separate trips, 1 to 12 weeks apart, or none if any is refused.
+- While "Add a stop…" holds anything but spaces, Save saves nothing. The form stays as it was, and that field says to pick the stop or clear it.
 - A day is shown with its year, unless that's the year in which the page was opened.
 - Two names are the same if they differ only in capitals, invisible characters, white space at the ends, or the amount or kind of it between words.
 - A name is refused if another account has it, whether that's active, invited or disabled. The field says so, and nothing is changed or mailed. Withdrawing an invitation frees its name.

@@ -60,7 +60,7 @@ Rows that another release saved aren't covered, so they may still have namesakes
 - For each trip on the van's screen, the server lists just the jobs that it would leave behind. Those include all that would count as having missed it. The wait that's shown with them is only tested.
 - Changing a reader's name changes no reply or refusal that depot staff get from the board, the van, a promise, the ledger, the standing promises, the stops, the timetable, a step or a load (src/privacy.stet). A new export isn't covered until it's listed there, and nor is how long a reply takes. A name that's typed into a title or a note isn't hidden.
 
-**Proved of the page:** it only marks a departure, cancels one trip or several, or removes a stop after a yes in a dialog. That doesn't show that the person had time to read the question, or that its warnings still hold. They're from when it opened, so a job that's loaded or unloaded before the yes isn't mentioned. What the dialog asks is only tested, and so is asking before a form's typing is thrown away.
+**Proved of the page:** it only marks a departure, cancels one trip or several, or removes a stop after a yes in a dialog. That doesn't show that the person had time to read the question, or that its warnings still hold. They're from when it opened, so a job that's loaded or unloaded before the yes isn't mentioned. What the dialog asks is only tested, and so is asking before a form's typing is thrown away. It only saves a trip after a check that refuses any text in "Add a stop…" but spaces. That the check is given what the field shows is only tested.
 
 **Checked on every change, and tested:** no two trips leave in the same minute.
 
@@ -70,7 +70,7 @@ Rows that another release saved aren't covered, so they may still have namesakes
 - src/old_data.tests starts the server on data that an earlier release saved, with namesakes and invisible names.
 - src/stray_taps.tests taps places on a phone's screen in Chromium, after drawn changes and scrolls, and checks which taps are taken. Any scene that shows a job's button or a question needs Chromium too.
 - test/shared_browser.py searches for a reader in Chromium, and then looks for their name in every file of its profile. No other browser is tested.
-- test/red_refusals.py has seven forms refused in Chromium, and reads the color of what they say.
+- test/red_refusals.py has eight forms refused in Chromium, and reads the color of what they say.
 - Others have races, stale screens, lost replies and crashes. test/busy_year.py checks the built server's board with 250 trips and 1,000 jobs, then repeats 1,000 standing promises, and then cancels 982 trips at once with 1,000 jobs on board.
 
 ## The page's parts

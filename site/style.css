@@ -32,6 +32,9 @@ dialog.confirm { animation: none }
 /* Any rule here overrides the look, which draws a field's refusal as an error. */
 small:where(:not(.field-error)) { color: var(--muted-foreground) }
 
+/* The look mutes the small print in a list, which is where a trip's form opens. */
+.list .field-error { color: var(--destructive) }
+
 .sign-in { width: calc(100% - 2rem); max-width: 26rem; margin: 12vh auto 2rem }
 .sign-in .emblem { width: 2.75rem; height: 2.75rem; color: var(--primary-text) }
 .signed-out { visibility: hidden }

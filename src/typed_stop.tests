@@ -71,8 +71,22 @@ test "a new trip and its repeats aren't added while a stop is typed, but spaces 
     tab.click("Save")
     expect timetable(service) == [] and is_refused_at_the_field(tab)
     tab.type("Add a stop", "  ")
+    expect tab.count(css(".field-error")) == 0
     tab.click("Save")
     expect timetable(service).size == 10
+  })
+}
+
+test "Escape asks before it throws away a stop that's only typed" {
+  play(() => {
+    service = open_service()
+    _ = service.add_trip(8, ["Ashby"])
+    tab = service.coordinator.open_tab("/trips")
+    tab.click(each("Edit Trip 8 on Mon, Mar 8", "Add a trip"))
+    tab.type("Add a stop", "Dale")
+    for key in ["tab", "escape"] { tab.press(key) }
+    tab.click("Keep editing")
+    expect tab.value("Add a stop") == "Dale"
   })
 }
 

@@ -6,11 +6,12 @@ import widgets/dialog
 pub const form_id = "dialog-form"
 
 // Escape and a tap outside are easy to do by accident, so they ask before anything is lost.
-pub view FormDialog(label: Str, on.close, children: view()) {
+// `has_other_typing` is for text that's no part of the form's draft.
+pub view FormDialog(label: Str, has_other_typing: Bool = false, on.close, children: view()) {
   action dismiss() {
     skip if running
 
-    if form_state.is_dirty(form_id) {
+    if has_other_typing or form_state.is_dirty(form_id) {
       is_sure = await dialog.confirm(
         "Discard what you typed?",
         accept: "Discard",

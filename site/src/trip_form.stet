@@ -21,20 +21,22 @@ pub fn check_nothing_typed(typed_stop: Str) {
 
 pub view NewTripDialog(on.close) {
   var draft = Draft<Plan>.blank()
+  var typed_stop = ""
   var repeats = false
 
-  <FormDialog label="New trip" on.close={on.close()}>
+  <FormDialog label="New trip" has_other_typing={not @typed_stop.is_blank()} on.close={on.close()}>
     <form
       id={form_id}
       edits={edit @draft}
       key={1}
       on.submit={
+        check_nothing_typed(@typed_stop)
         _ = await Server.trips.add(form)
         await on.close()
       }
     >
       <h2>"New trip"</h2>
-      <PlanFields plan={edit @draft}/>
+      <PlanFields plan={edit @draft} typed_stop={edit @typed_stop}/>
       <label>
         <input type="checkbox" role="switch" checked={edit @repeats}/>"Repeat this trip"
       </label>
@@ -54,19 +56,21 @@ pub view NewTripDialog(on.close) {
 
 pub view EditTripDialog(trip: SeenTrip, on_board: Int, on.close) {
   var draft = Draft.of(trip.plan)
+  var typed_stop = ""
 
-  <FormDialog label="Edit trip" on.close={on.close()}>
+  <FormDialog label="Edit trip" has_other_typing={not @typed_stop.is_blank()} on.close={on.close()}>
     <form
       id={form_id}
       edits={edit @draft}
       key={trip.id}
       on.submit={
+        check_nothing_typed(@typed_stop)
         await Server.trips.update(trip.id, form)
         await on.close()
       }
     >
       <h2>"Edit trip"</h2>
-      <PlanFields plan={edit @draft}/>
+      <PlanFields plan={edit @draft} typed_stop={edit @typed_stop}/>
       if on_board > 0 {
         <p class="muted">"If you drop a stop, the jobs loaded for it go back to the depot."</p>
       }
@@ -78,20 +82,19 @@ pub view EditTripDialog(trip: SeenTrip, on_board: Int, on.close) {
   </FormDialog>
 }
 
-view PlanFields(edit plan: Draft<Plan>) {
+view PlanFields(edit plan: Draft<Plan>, edit typed_stop: Text) {
   <Field label="Name" value={edit @plan.name} placeholder="Upper valley" required autofocus/>
   <div class="pair">
     <Field label="Date" type="date" value={edit @plan.date} required/>
     <Field label="Leaves the depot at" type="time" value={edit @plan.time} required/>
   </div>
-  <RouteField route={edit @plan.stop_ids}/>
+  <RouteField route={edit @plan.stop_ids} search={edit @typed_stop}/>
 }
 
-view RouteField(edit route: Draft<List<Text>>) {
+view RouteField(edit route: Draft<List<Text>>, edit search: Text) {
   live all_stops = Server.stops.list()
   live names = Map.of(@all_stops else [], stop => (stop.id, stop.name))
   live chosen = @route.value() else []
-  var search = ""
   live offered = (@all_stops else []).filter(stop => {
     not @chosen.has(stop.id) and text_search.contains(stop.name, @search)
   })
@@ -128,6 +131,7 @@ view RouteField(edit route: Draft<List<Text>>) {
     }
     <Combobox
       aria-label="Add a stop"
+      name="typed_stop"
       placeholder="Add a stop…"
       text={@search}
       options={@offered}
