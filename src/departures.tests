@@ -1,0 +1,96 @@
+// What happens at the depot while the driver is being asked whether a trip has left.
+import test_tabs { BrowserTab, css }
+import server/scenarios { wait }
+import ./main { play }
+import ./promises
+import ./repeats { set_frequency }
+import ./service { Service, look_and_click, open_service }
+import ./trips { SeenTrip }
+
+with scenarios, test_tabs
+
+const has_changed = "What's staying behind has changed, so this trip wasn't marked departed."
+
+// Poems is on board today's trip to Ashby, and the next is a week later.
+fn with_poems_on_board() -> (Service, SeenTrip, Text) {
+  service = open_service()
+  (trip, _) = (service.add_trip(1, ["Ashby"], hour: 14), service.add_trip(8, ["Ashby"], hour: 14))
+  poems = service.loaded("Poems", "Ashby", trip)
+  (service, trip, poems)
+}
+
+fn ask(service: Service) -> BrowserTab {
+  tab = service.driver.open_tab("/van")
+  tab.click("Mark departed")
+  tab
+}
+
+fn count_departed(service: Service) -> Int {
+  service.pia.send(Server.trips.timetable()).departed.size
+}
+
+test "a yes is refused if a job was unloaded meanwhile, and asking again counts it" {
+  play(() => {
+    (service, _, poems) = with_poems_on_board()
+    tab = ask(service)
+    has_heard = each(true, false)
+    if not has_heard { tab.set_network(:hold_streams) }
+    service.pia.send(service.stepping(poems, :unload))
+    wait(3s)
+    expect tab.has_text(css("dialog"), "No job is waiting for this trip.")
+    expect tab.has_text(css("article:first-of-type .summary"), "1 still at the depot") == has_heard
+    tab.click("Yes, it has left")
+    expect count_departed(service) == 0 and service.job(poems).times_missed == 0
+    expect tab.is_visible(has_changed)
+
+    tab.click("Mark departed")
+    expect tab.has_text(css("dialog"), "1 job isn't on board. Ashby will wait 7 more days.")
+    look_and_click(tab, "Yes, it has left")
+    expect count_departed(service) == 1 and service.job(poems).times_missed == 1
+  })
+}
+
+test "only a job that the question didn't count stops the yes" {
+  set_time_limit(2m)
+  play(() => {
+    (service, trip, poems) = with_poems_on_board()
+    maps = service.prepared("Maps", "Ashby")
+    tab = ask(service)
+    expect tab.has_text(css("dialog"), "1 job isn't on board.")
+    (meanwhile, is_taken, misses) = each(
+      ("load", true, 0),
+      ("withdraw", true, 0),
+      ("swap", false, 0),
+      ("Ashby", false, 0),
+      ("Brook", true, 1),
+    )
+    match meanwhile {
+      "load" | "swap" => service.pia.send(service.loading(maps, trip))
+      "withdraw" => service.coordinator.send(service.stepping(maps, :withdraw))
+      else => _ = service.promise("Atlas", meanwhile)
+    }
+
+    if meanwhile == "swap" { service.pia.send(service.stepping(poems, :unload)) }
+    wait(3s)
+    tab.click("Yes, it has left")
+    expect (count_departed(service) == 1) == is_taken and tab.is_visible(has_changed) != is_taken
+    expect service.job(maps).times_missed == misses and service.job(poems).times_missed == 0
+  })
+}
+
+test "the job that a departure makes doesn't stop its yes" {
+  play(() => {
+    service = open_service()
+    earlier = service.add_trip(1, ["Ashby"], hour: 10)
+    for day in [1, 8] { _ = service.add_trip(day, ["Ashby"], hour: 14) }
+    mysteries = service.loaded("Mysteries", "Ashby", earlier)
+    set_frequency(service.driver, mysteries, :every_second)
+    service.depart(earlier)
+    service.driver.send(service.stepping(mysteries, :deliver))
+    tab = ask(service)
+    expect tab.has_text(css("dialog"), "No job is waiting for this trip.")
+    look_and_click(tab, "Yes, it has left")
+    next = service.pia.send(Server.promises.story(mysteries)).id_after else panic("it wasn't made")
+    expect count_departed(service) == 2 and service.job(next).times_missed == 0
+  })
+}
