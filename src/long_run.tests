@@ -60,7 +60,7 @@ test "long runs reach every kind of action, and have each refused" {
     outcomes = long_run(1, 800)
     kinds = Step.all.map(it => Text(it.name))
       + ["promise", "move_promise", "load", "add_trip", "replan", "cancel", "depart", "stand_down"]
-      + ["cancel_days"]
+      + ["cancel_days", "answer", "answer for a trip that may leave"]
     for kind in kinds {
       expect outcomes.has((kind, true)) and outcomes.has((kind, false))
     }
@@ -91,6 +91,10 @@ fn long_run(seed: u64, length: Int = turns, mix: Mix = :everything) -> Set<(Text
       outcomes.add(("undeliver with a next job", is_accepted))
     }
 
+    if action is :answer(trip) and run.model.accepts(who, :depart(trip)) {
+      outcomes.add(("answer for a trip that may leave", is_accepted))
+    }
+
     expect (who, action, is_accepted) == (who, action, run.model.act(who, action))
     if run.job_ids.size < run.model.jobs.size {
       outcomes.add(("{kind_of(action)} made a job", true))
@@ -117,6 +121,8 @@ fn kind_of(action: Action) -> Text {
     :cancel(_) => "cancel"
     :cancel_days(_, _) => "cancel_days"
     :depart(_) => "depart"
+    :ask(_) => "ask"
+    :answer(_) => "answer"
     :stand_down(_, _) => "stand_down"
   }
 }
@@ -128,7 +134,7 @@ type Mix = everything | regulars
 
 // Most actions that are drawn blindly are refused, so this usually looks for one that isn't.
 fn choose(edit rng: random.Rng, model: Model, mix: Mix) -> (Person, Action) {
-  (kind, tries) = (rng.below(33), if rng.below(4) == 0 { 0 } else { 60 })
+  (kind, tries) = (rng.below(37), if rng.below(4) == 0 { 0 } else { 60 })
   for _ in 0..tries {
     (who, action) = (Person.all[rng.below(4)], draw(edit rng, model, kind, mix))
     if model.accepts(who, action) { return (who, action) }
@@ -147,6 +153,13 @@ fn draw(edit rng: random.Rng, model: Model, kind: Int, mix: Mix) -> Action {
   if kind == 32 {
     first = day_of(model.hour) - 3 + rng.below(7)
     return :cancel_days(first, first - 1 + rng.below(4))
+  }
+
+  if kind > 32 {
+    shown = model.on_the_van().filter(trip => model.is_planned(trip))
+    if shown.is_empty() { return draw(edit rng, model, 0, mix) }
+    trip = shown[rng.below(shown.size)]
+    return if kind < 35 { :ask(trip) } else { :answer(trip) }
   }
 
   if mix is :regulars { return draw_for_regulars(edit rng, model, kind) }
@@ -199,6 +212,7 @@ data Run {
   model: Model = Model {},
   job_ids: List<Text> = [],
   trips: List<SeenTrip> = [],
+  counted: Map<Int, List<Text>> = Map(),
 }
 
 table stop_name(village: Village) -> Str {
@@ -287,7 +301,10 @@ fn Run.try_to_send(edit self, client: TestClient, action: Action) {
       expect client.send(Server.stretches.cancel(Seen.of(preview.shown)))
         == preview.shown.trips.size
     }
-    :depart(trip) => client.send(Server.van.depart(Seen.of(@trips[trip])))
+    :depart(trip) => client.send(@service.departing(@trips[trip]))
+    :ask(trip) => @counted[trip] = @service.staying_behind(@trips[trip]) else panic("it's shown")
+    :answer(trip) =>
+      client.send(Server.van.depart(Seen.of(@trips[trip]), @counted.get(trip) else []))
     :stand_down(whom, is_disabled) => @stand_down(client, whom, is_disabled)
   }
 }
@@ -324,9 +341,7 @@ fn Run.compare(self, who: Person) {
 fn Run.check_warning(self, trip: Int) {
   var later = copy @model
   if not later.act(:dai, :depart(trip)) { return }
-  manifests = @service.driver.send(Server.van.round()).manifests
-  shown = manifests.first_where(it => it.listed.trip == @trips[trip]) else panic("it isn't shown")
-  warned_of = shown.stops.flat_map(stop => stop.at_depot).map(it => it.job.id)
+  warned_of = @service.staying_behind(@trips[trip]) else panic("it isn't shown")
   for i, job in @model.jobs {
     is_elsewhere = job.progress is :aboard(other) and not later.trips[other].has_left
     is_due = @model.visits(job.village).first() == trip

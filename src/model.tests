@@ -35,7 +35,9 @@ pub type Action =
   | replan(trip: Int, hour: Int, route: List<Village>)
   | cancel(trip: Int)
   | cancel_days(first: Int, last: Int)  // March 1 is day 0.
-  | depart(trip: Int)
+  | depart(trip: Int)                   // The question is asked and answered at once.
+  | ask(trip: Int)
+  | answer(trip: Int)                            // a yes to the last question that was asked of it
   | stand_down(whom: Person, is_disabled: Bool)  // or else made a driver, and then put back
 
 // A promise is known by its place in `visits_apart`, which has 0 if it's for once.
@@ -44,6 +46,7 @@ pub data Model {
   trips: List<Outing> = [],
   jobs: List<Errand> = [],
   visits_apart: List<Int> = [],
+  counted: Map<Int, List<Int>> = Map(),  // the jobs in each trip's last question
 }
 
 pub type Forecast = on_day(Int) | unplanned | on_hold
@@ -137,6 +140,11 @@ pub fn Model.act(edit self, who: Person, action: Action) -> Bool {
           job.authors.push(who)
         }
       }
+    }
+    :ask(trip) => @counted[trip] = @all_left_behind(trip)
+    :answer(trip) => {
+      is_all_counted = @all_left_behind(trip).all(job => @counted.get(trip)?.has(job) == true)
+      return is_all_counted and @act(who, :depart(trip))
     }
     :stand_down(whom, _) => {
       if not plans or whom == who { return false }
@@ -249,6 +257,10 @@ pub fn Model.left_behind(self, trip: Int, village: Village) -> List<Int> {
     @jobs[job].village == village
       and (@is_coming(trip) or @jobs[job].promised_hour < @trips[trip].hour)
   })
+}
+
+fn Model.all_left_behind(self, trip: Int) -> List<Int> {
+  @trips[trip].route.flat_map(village => @left_behind(trip, village))
 }
 
 pub fn Model.days_after(self, trip: Int, village: Village) -> Int? {

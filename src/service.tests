@@ -94,7 +94,19 @@ pub fn Service.loaded(self, title: Str, stop_name: Str, trip: SeenTrip, reader: 
   id
 }
 
-pub fn Service.depart(self, trip: SeenTrip) { @driver.send(Server.van.depart(Seen.of(trip))) }
+// The jobs that the driver's question would count, or none if the trip isn't on their screen.
+pub fn Service.staying_behind(self, trip: SeenTrip) -> List<Text>? {
+  manifests = @driver.send(Server.van.round()).manifests
+  shown = try manifests.first_where(it => it.listed.trip.id == trip.id)
+  shown.stops.flat_map(stop => stop.at_depot).map(it => it.job.id)
+}
+
+// The yes to a question that's asked now.
+pub fn Service.departing(self, trip: SeenTrip) -> ExportCall<()> {
+  Server.van.depart(Seen.of(trip), @staying_behind(trip) else [])
+}
+
+pub fn Service.depart(self, trip: SeenTrip) { @driver.send(@departing(trip)) }
 
 // Plays the service's first days, up to just after 09:00 on Wednesday, March 3. It leaves jobs and
 // trips in every state, with figures that differ, so that a screen can't mix two up unnoticed.

@@ -11,7 +11,6 @@ import ./service { Service, look_and_click, march, open_service }
 import ./state { Happening, Plan }
 import ./people { invited }
 import ./promises
-import ./van
 
 with scenarios, test_tabs
 
@@ -278,9 +277,10 @@ test "if the yes races a load, a departure and another yes, no job is left on a 
     move_clock(168h)
     plays = service.prepared("Plays", "Ashby")
     (yes, loading) = (canceling(service, 8, 15), service.loading(plays, trips[15]))
+    leaving = service.departing(trips[8])
     statuses = simulate(only: [], () => tasks.map_index(4, i => match i {
       0 => service.pia.post_call(loading).status()
-      1 => service.driver.post_call(Server.van.depart(Seen.of(trips[8]))).status()
+      1 => service.driver.post_call(leaving).status()
       else => service.coordinator.post_call(yes).status()
     }))
 

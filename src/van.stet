@@ -142,15 +142,32 @@ fn route_stop(
   }
 }
 
-// A lapsed trip can still be marked, since the driver may have forgotten to on the day.
-export mutation depart(edit db: State, edit tx: Tx, zone: ServerZone, seen: Seen<SeenTrip>) {
+// A lapsed trip can still be marked, since the driver may have forgotten to on the day. `counted`
+// has the ids of the jobs that they were told would stay behind.
+export mutation depart(
+  edit db: State,
+  edit tx: Tx,
+  zone: ServerZone,
+  seen: Seen<SeenTrip>,
+  counted: List<Text> = [],
+) {
   claim succeeds
     == (roles.has_duty(old tx.role, :driving)
       and (old db).trips.row(seen.value.id) is some(trip)
       and trip.plan == seen.value.plan
       and trip.departed is none
-      and trip.plan.date <= calendar.today(old tx.now, zone))
+      and trip.plan.date <= calendar.today(old tx.now, zone)
+      and counts_all(old db, seen.value.id, trip, calendar.today(old tx.now, zone), zone, counted))
   claim if succeeds { db.has_left(seen.value.id) }
+
+  // No job is charged with a miss that the driver wasn't warned of.
+  claim if succeeds {
+    every id: Text {
+      if (old db).jobs.row(id) is not none and not counted.has(id) {
+        history.lines(db, id) == history.lines(old db, id)
+      }
+    }
+  }
 
   // Each job that has missed the trip gets one line of history, and no other job gets any, but
   // for the first line of each that's made.
@@ -229,6 +246,20 @@ spec fn warns_truly(db: State, today: Date, zone: Zone, shown: Manifest) -> Bool
       and if trip.departed is none and has_missed(db.jobs.row(id), trip.plan, due_at) {
         is_shown_at_depot(shown, id)
       }
+  }
+}
+
+spec fn counts_all(
+  db: State,
+  trip_id: Text,
+  trip: Trip,
+  today: Date,
+  zone: Zone,
+  counted: [Text],
+) -> Bool {
+  due_at = calendar.leaves_at(trip.plan, zone)
+  every id: Text {
+    if stays_behind(db, db.jobs.row(id), trip_id, trip, today, due_at) { counted.has(id) }
   }
 }
 

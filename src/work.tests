@@ -5,7 +5,6 @@ import ./main { play }
 import ./promises { PromiseDetails }
 import ./service { march, open_service, refusal }
 import ./trips { SeenTrip }
-import ./van
 
 with scenarios
 
@@ -90,10 +89,7 @@ test "if a load races the departure, the job is either on board or has missed it
   play(() => {
     service = open_service()
     (trip, id) = (service.add_trip(1, ["Ashby"]), service.prepared("Maps", "Ashby"))
-    racers = [
-      (service.pia, service.loading(id, trip)),
-      (service.driver, Server.van.depart(Seen.of(trip))),
-    ]
+    racers = [(service.pia, service.loading(id, trip)), (service.driver, service.departing(trip))]
     told = simulate(only: [], () => tasks.map_index(2, i => refusal(racers[i].0, racers[i].1)))
     listed = service.job(id)
     expect told[1] == ""
@@ -120,8 +116,9 @@ test "a departure is saved once with its misses, even if the server crashes" {
     service = open_service()
     (trip, id) = (service.add_trip(1, ["Ashby"]), service.prepared("Maps", "Ashby"))
     same_call = service.driver.with_header("idempotency-key", "leaving")
-    _ = simulate(() => same_call.post_call(Server.van.depart(Seen.of(trip))))
-    same_call.send(Server.van.depart(Seen.of(trip)))
+    leaving = service.departing(trip)
+    _ = simulate(() => same_call.post_call(leaving))
+    same_call.send(leaving)
     expect service.job(id).times_missed == 1
     expect refusal(service.pia, service.loading(id, trip)).contains("already departed")
   })
