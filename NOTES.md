@@ -24,6 +24,7 @@ Deadlines:
 Jobs and trips:
 - There's one van, so two trips can't leave in the same minute.
 - Nobody loads a job onto a trip that has been marked departed.
+- No trip is marked departed while it leaves behind a job that the question didn't count.
 - A trip that has departed is never changed, canceled or called back.
 - The trips of a stretch of days are canceled all together or not at all.
 - No trip is canceled that the coordinator wasn't shown.
@@ -85,6 +86,7 @@ Standing promises:
 - A person's, stop's or trip's name or a promise's title is refused if it has nothing visible, as an empty one is. A joiner inside a real name is kept.
 - A name that an earlier release saved may stay while the rest is edited, and can be corrected. As with any other change, that isn't so for a trip that has departed, or a promise that isn't waiting at the depot. A standing promise's next job copies such a title too.
 - A driver who is leaving is shown each job for the trip's stops that stays behind, even one that's loaded for another trip that hasn't departed, and the wait from this trip to the next. For a trip whose day is over, that leaves out promises made after it was due.
+- If the driver's yes would leave behind such a job that the question didn't count, it marks nothing, records no miss, and says that what's staying behind has changed. Asking again counts that job. One that's been loaded on this trip or withdrawn meanwhile doesn't stop the yes, and nor does a job that this departure makes.
 - The van's screen has today's trips, earlier ones that aren't finished, and the next to leave. The timetable shows the ten latest trips that have departed.
 - A reload or Back forgets what's typed in the search on Promises. Its filter, order and page stay in the address.
 - A tap that's ignored in a button's first second isn't acted on later, even if the finger is still down. A button is brought to a place if it's new, moved or reworded, or if a dialog, menu or notice that covered it goes.

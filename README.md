@@ -42,6 +42,7 @@ Rows that another release saved aren't covered, so they may still have namesakes
 **Proved of what the server accepts:**
 - Recording a promise, taking a step, loading a job and marking a departure succeed exactly when NOTES.md allows them, as long as the person's screen was up to date.
 - A job is only loaded for the trip, day and time that the page asked for. Which trip a Load button asks for isn't proved.
+- A trip is only marked departed if the yes lists every job that it leaves behind, and no other job gets a miss. That the page lists just the jobs that its question counted is only tested.
 - A departure adds one line of history to each job that missed it, and none to any other job that was already there.
 - A new promise's stop, title and note are saved as they were entered, and so is how often it's for.
 - An edit alters no job unless it rewords or moves one. That an edit saves what was entered, including how often, is only tested.
@@ -60,7 +61,7 @@ Rows that another release saved aren't covered, so they may still have namesakes
 - For each trip on the van's screen, the server lists just the jobs that it would leave behind. Those include all that would count as having missed it. The wait that's shown with them is only tested.
 - Changing a reader's name changes no reply or refusal that depot staff get from the board, the van, a promise, the ledger, the standing promises, the stops, the timetable, a step or a load (src/privacy.stet). A new export isn't covered until it's listed there, and nor is how long a reply takes. A name that's typed into a title or a note isn't hidden.
 
-**Proved of the page:** it only marks a departure, cancels one trip or several, or removes a stop after a yes in a dialog. That doesn't show that the person had time to read the question, or that its warnings still hold. They're from when it opened, so a job that's loaded or unloaded before the yes isn't mentioned. What the dialog asks is only tested, and so is asking before a form's typing is thrown away. It only saves a trip after a check that refuses any text in "Add a stop…" but spaces. That the check is given what the field shows is only tested.
+**Proved of the page:** it only marks a departure, cancels one trip or several, or removes a stop after a yes in a dialog. That doesn't show that the person had time to read the question, or that its warnings still hold. They're from when it opened, so a job that's loaded before the yes to canceling isn't mentioned, and nor is a village's wait that has changed before the yes to a departure. What the dialog asks is only tested, and so is asking before a form's typing is thrown away. It only saves a trip after a check that refuses any text in "Add a stop…" but spaces. That the check is given what the field shows is only tested.
 
 **Checked on every change, and tested:** no two trips leave in the same minute.
 

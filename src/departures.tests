@@ -1,10 +1,11 @@
 // What happens at the depot while the driver is being asked whether a trip has left.
+import tasks
 import test_tabs { BrowserTab, css }
 import server/scenarios { wait }
 import ./main { play }
 import ./promises
 import ./repeats { set_frequency }
-import ./service { Service, look_and_click, open_service }
+import ./service { Service, look_and_click, open_service, refusal }
 import ./trips { SeenTrip }
 
 with scenarios, test_tabs
@@ -34,12 +35,14 @@ test "a yes is refused if a job was unloaded meanwhile, and asking again counts 
     (service, _, poems) = with_poems_on_board()
     tab = ask(service)
     has_heard = each(true, false)
-    if not has_heard { tab.set_network(:hold_streams) }
+    if not has_heard { tab.set_network(:offline) }
     service.pia.send(service.stepping(poems, :unload))
     wait(3s)
     expect tab.has_text(css("dialog"), "No job is waiting for this trip.")
     expect tab.has_text(css("article:first-of-type .summary"), "1 still at the depot") == has_heard
     tab.click("Yes, it has left")
+    tab.set_network(:ok)
+    wait(10s)
     expect count_departed(service) == 0 and service.job(poems).times_missed == 0
     expect tab.is_visible(has_changed)
 
@@ -92,5 +95,19 @@ test "the job that a departure makes doesn't stop its yes" {
     look_and_click(tab, "Yes, it has left")
     next = service.pia.send(Server.promises.story(mysteries)).id_after else panic("it wasn't made")
     expect count_departed(service) == 2 and service.job(next).times_missed == 0
+  })
+}
+
+test "if an unload races the yes, just one of them is taken, and nothing is missed" {
+  play(() => {
+    (service, trip, poems) = with_poems_on_board()
+    racers = [
+      (service.pia, service.stepping(poems, :unload)),
+      (service.driver, service.departing(trip)),
+    ]
+    told = simulate(only: [], () => tasks.map_index(2, i => refusal(racers[i].0, racers[i].1)))
+    expect told == ["", has_changed] or told == ["This job has already left on the van.", ""]
+    expect count_departed(service) == if told[1] == "" { 1 } else { 0 }
+    expect service.job(poems).times_missed == 0
   })
 }

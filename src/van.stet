@@ -97,10 +97,8 @@ fn manifest(
 
   (today, leaving) = (viewpoint.today, calendar.departure(id, trip.plan))
   due_at = calendar.leaves_at(trip.plan, viewpoint.zone)
-  left_behind = at_depot.filter(it => match calendar.status(trip, today) {
-    :coming => it.job.stage != :loaded(id)
-    :lapsed => it.job.stage != :loaded(id) and it.promised_at < due_at
-    :departed => false
+  left_behind = at_depot.filter(it => {
+    it.job.stage != :loaded(id) and is_expected(trip, today, due_at, it.promised_at)
   })
 
   stops = trip.plan.stop_ids.map(stop_id => {
@@ -115,6 +113,15 @@ fn manifest(
   }
 
   Manifest { listed: trips.listed(db, id, trip, today), stops }
+}
+
+// Whether a trip should take a job that was promised then, if it goes to the job's stop.
+fn is_expected(trip: Trip, today: Date, due_at: Moment, promised_at: Moment) -> Bool {
+  match calendar.status(trip, today) {
+    :coming => true
+    :lapsed => promised_at < due_at
+    :departed => false
+  }
 }
 
 fn route_stop(
@@ -190,14 +197,19 @@ export mutation depart(
 
   access.permit(tx, :driving)
   id = seen.value.id
-  Trip { plan, departed } = access.trip(db, id)
-  if departed is not none {
+  trip = access.trip(db, id)
+  (plan, today) = (trip.plan, calendar.today(tx.now, zone))
+  if trip.departed is not none {
     fail calls.invalid("That trip has already been marked departed.")
   }
 
   seen.check_unchanged(SeenTrip { id, plan })
-  if calendar.today(tx.now, zone) < plan.date {
+  if today < plan.date {
     fail calls.invalid("That trip's day hasn't come yet. To leave early, have it moved.")
+  }
+
+  if not is_all_counted(db, id, trip, today, zone, counted) {
+    fail calls.invalid("What's staying behind has changed, so this trip wasn't marked departed.")
   }
 
   db.trips.put(id, Trip { plan, departed: history.stamp(tx) })
@@ -205,6 +217,52 @@ export mutation depart(
 
   // This comes last, so that a job doesn't miss the trip that makes it due, even if that's early.
   repeats.repeat_all_due(edit db, edit tx)
+}
+
+fn is_all_counted(
+  db: State,
+  id: Text,
+  trip: Trip,
+  today: Date,
+  zone: Zone,
+  counted: [Text],
+) -> Bool {
+  claim result == counts_all(db, id, trip, today, zone, counted)
+
+  (known, due_at) = (Set.of(counted), calendar.leaves_at(trip.plan, zone))
+  rows_at_depot(db).all(((job_id, job)) => {
+    known.has(job_id)
+      or job.stage == :loaded(id)
+      or not trip.plan.stop_ids.has(job.promise.stop_id)
+      or not is_expected(trip, today, due_at, job.promised_at)
+  })
+}
+
+// The same jobs as `jobs_at_depot` has, without the cost of listing them for a screen.
+fn rows_at_depot(db: State) -> List<(Text, Job)> {
+  claim every (id, job) in result { db.jobs.row(id) == job and is_at_depot(db, job) }
+  claim every id: Text {
+    if db.jobs.row(id) is some(job) and is_at_depot(db, job) { result.any(row => row.0 == id) }
+  }
+
+  var found = jobs.waiting(db)
+  timetable = calendar.at_depot(db)
+  for done, (trip_id, _) in timetable {
+    invariant every (id, job) in found { db.jobs.row(id) == job and is_at_depot(db, job) }
+    invariant every id: Text {
+      if jobs.is_waiting(db, id) { found.any(row => row.0 == id) }
+    }
+
+    invariant every id: Text {
+      every k in 0..done {
+        if db.jobs.row(id)?.stage == :loaded(timetable[k].0) { found.any(row => row.0 == id) }
+      }
+    }
+
+    found += db.jobs.all_with_key(it => it.on_board, trip_id).to_list()
+  }
+
+  found
 }
 
 // A promise that was made after the van was due to leave, as on the trip itself, didn't miss it.

@@ -119,7 +119,10 @@ def check_regulars(client):
 
     # The deliveries made a quarter of the next jobs, and each departure makes another quarter.
     for visits, trip in enumerate(trips[251:], 2):
-        timed(client, "van/depart", seen=trip)
+        manifests = client.call("van/round")["manifests"]
+        shown = next(it for it in manifests if it["listed"]["trip"]["id"] == trip["id"])
+        counted = [listed["job"]["id"] for listed in shown["stops"][0]["at_depot"]]
+        timed(client, "van/depart", seen=trip, counted=counted)
         listed = timed(client, "regulars/list")
         assert [it["first_id"] for it in listed] == job_ids
         repeated = [it["latest_id"] != it["first_id"] for it in listed]

@@ -56,6 +56,8 @@ view TripHeader(manifest: Manifest, today: Date, may_drive: Bool) {
   action depart() {
     skip if running
 
+    // The screen may change while the question is open, but the question doesn't.
+    counted = manifest.stops.flat_map(stop => stop.at_depot.map(it => it.job.id))
     detail =
       "{cost_of_leaving(manifest.stops)} Nothing more can be loaded, and this can't be undone."
     if await dialog.confirm(
@@ -64,7 +66,7 @@ view TripHeader(manifest: Manifest, today: Date, may_drive: Bool) {
       accept: "Yes, it has left",
       decline: "Not yet",
     ) {
-      await Server.van.depart(@decision.seen)
+      await Server.van.depart(@decision.seen, counted)
     }
   }
 
