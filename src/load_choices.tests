@@ -1,10 +1,12 @@
 // Which trip a job's Load is for, when the van visits its stop more than once in a day.
 import calls { Edit }
+import random
 import test_tabs { css, role }
-import server/scenarios
+import server/scenarios { move_clock }
 import ./main { play }
 import ./service { Service, look_and_click, open_service }
 import ./trips { Plan, SeenTrip }
+import ./van
 
 with scenarios, test_tabs
 
@@ -43,5 +45,64 @@ test "the board's load choices give the time just if two trips share the day" {
     look_and_click(tab, "More: Maps")
     expect tab.texts("Load: Maps") == ["Load for Mar 1 at 8:00 PM"]
     expect tab.texts(role(:menuitem)) == ["Load for Mar 1 at 10:00 PM instead", "Needs more work"]
+  })
+}
+
+// ## Any timetable
+
+data Outing { id: Text, day: Int, hour: Int, visits_ashby: Bool }
+
+// Up to three trips on each of four days, soonest first.
+fn draw_timetable(service: Service, edit rng: random.Rng) -> List<Outing> {
+  var outings = List<Outing>()
+  for day in 1..=4 {
+    for hour in [13, 15, 17] {
+      if rng.below(2) == 0 { continue }
+      visits_ashby = rng.below(4) > 0
+      trip = service.add_trip(day, if visits_ashby { ["Brook", "Ashby"] } else { ["Brook"] }, hour)
+      outings.push(Outing { id: trip.id, day, hour, visits_ashby })
+    }
+  }
+
+  outings
+}
+
+fn words_for(outing: Outing, coming: [Outing]) -> Text {
+  shares_day = coming.count(other => other.day == outing.day) > 1 and coming.has(outing)
+  "Mar {outing.day}{if shares_day { " at {outing.hour - 12}:00 PM" } else { "" }}"
+}
+
+test "under any trip, each load choice names one trip, and the job goes on that one" {
+  set_time_limit(3m)
+  play(() => {
+    service = open_service()
+    var rng = random.new(each(1, 2, 3, 4))
+    (outings, maps) = (draw_timetable(service, edit rng), service.prepared("Maps", "Ashby"))
+    move_clock(24h)  // Nobody marked March 1's trips.
+    coming = outings.filter(it => it.visits_ashby and it.day > 1)
+    next_two = coming[..min(2, coming.size)]
+    tab = service.pia.open_tab("/van")
+    for i, manifest in service.pia.send(Server.van.round()).manifests {
+      under = outings.first_where(it => it.id == manifest.listed.trip.id) else never
+      if not under.visits_ashby { continue }
+      card = "article:nth-of-type({i + 1})"
+      first = if coming.has(under) { under } else { next_two.first() else continue }
+      for place, choice in [first] + next_two.filter(it => it != first) {
+        words = words_for(choice, coming)
+        tab.reload()
+        if place == 0 {
+          look_and_click(tab, css("{card} button", text: "Load for {words}"))
+        } else {
+          look_and_click(tab, css("{card} [aria-label='More: Maps']"))
+          tab.click("Load for {words} instead")
+        }
+
+        expect service.job(maps).job.stage == :loaded(choice.id)
+        expect tab.has_text(css(".toast"), ", {words}.")
+        expect tab.texts(css("{card} .job-stage"))
+          == [if choice == under { Text("On board") } else { "On another trip, {words}" }]
+        service.pia.send(service.stepping(maps, :unload))
+      }
+    }
   })
 }
