@@ -31,6 +31,7 @@ Jobs and trips:
 - No job is lost, or left on a trip that's been canceled.
 - A trip is never saved while a stop is typed but not picked.
 - A job is only ever on a trip that visits its stop.
+- A job is only loaded on the trip that its button was for.
 - A job is claimed, prepared, loaded and delivered in that order, and skips none of them.
 - Nobody claims a job in someone else's name, or one that someone else holds.
 - Only its holder or a coordinator prepares or releases a claimed job.
@@ -57,6 +58,8 @@ Standing promises:
 - As someone is disabled or made a driver, each job that they hold becomes unclaimed, with one line of history saying that the coordinator released it. Their other jobs are untouched, and enabling them gives nothing back. Moving between depot staff and coordinator releases nothing.
 - A claim that an earlier release left with such a person stays until a coordinator releases it.
 - A load is refused if its trip has been moved to another day or time since the screen showed it.
+- On Van, Load under a trip that can still take jobs is for that trip. Anywhere else it's for the job's deadline. The job's menu has whichever of its next two visits that leaves.
+- Where two coming trips to a job's stop share a day, its load choices, the notice afterward and "On another trip" give the time too. A trip that has its day to itself is named by the day alone.
 - A job can be loaded for a later trip than its deadline. The board then says that a trip goes sooner.
 - A trip can't be marked departed before its day, but can be afterward.
 - A job has missed a trip if it was promised before that trip was due to leave, and was still at the depot when it was marked departed. Being brought back undelivered counts too, and the job is then ready to load again.

@@ -41,7 +41,7 @@ Rows that another release saved aren't covered, so they may still have namesakes
 
 **Proved of what the server accepts:**
 - Recording a promise, taking a step, loading a job and marking a departure succeed exactly when NOTES.md allows them, as long as the person's screen was up to date.
-- A job is only loaded for the trip, day and time that the page asked for. Which trip a Load button asks for isn't proved.
+- A job is only loaded for the trip, day and time that the page asked for. Which trip a Load button asks for, and how it names that trip, is only tested.
 - A trip is only marked departed if the yes lists every job that it leaves behind, and no other job gets a miss. That the page lists just the jobs that its question counted is only tested.
 - A departure adds one line of history to each job that missed it, and none to any other job that was already there.
 - A new promise's stop, title and note are saved as they were entered, and so is how often it's for.

@@ -90,6 +90,15 @@ pub fn visit_beyond(
   found
 }
 
+// Whether two or more coming trips visit the stop on that day.
+pub fn is_shared_day(runs: [Run], stop_id: Text, today: Date, day: Date) -> Bool {
+  going = runs.count(run => {
+    run.departure.date == day and not run.has_departed and run.stop_ids.has(stop_id)
+  })
+
+  today <= day and going > 1
+}
+
 fn first_visit(runs: [Run], stop_id: Text, from_minute: Int) -> Departure? {
   going = runs.filter(run => {
     not run.has_departed and run.stop_ids.has(stop_id) and run.departure.minute() >= from_minute

@@ -66,6 +66,7 @@ small:where(:not(.field-error)) { color: var(--muted-foreground) }
 .job-stage { width: 8.5rem }
 .job-stage .status { white-space: normal }
 .job-buttons { display: flex; justify-content: end; gap: 0.25rem }
+.job-buttons > .primary { flex-shrink: 1; height: auto; line-height: 1.2; white-space: normal }
 .job > .job-buttons { min-width: 11.5rem; margin-inline-start: auto }
 
 .wait { --tone: var(--primary-text); display: grid; gap: 0.3rem; width: 14rem; max-width: 100%; color: var(--muted-foreground); font-size: 0.85rem }

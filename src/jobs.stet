@@ -4,6 +4,7 @@ import zone { Zone }
 import server/backend { User }
 import ../share/frequency { Frequency }
 import ../share/roles
+import ../share/schedule
 import ../share/schedule { Departure, Run, Visits }
 import ../share/stage { Stage, Step }
 import ./access
@@ -32,6 +33,11 @@ pub data ListedJob {
   is_mine: Bool,
   visits: Visits,
   ride: Ride?,
+
+  // Of the days that it can be loaded for or is on board for, those with two coming trips to its
+  // stop.
+  shared_days: List<Date>,
+
   next_box: Outlook?,
   times_missed: Int,
 
@@ -71,17 +77,27 @@ pub fn listed(db: State, viewpoint: Viewpoint, id: Text, job: Job) -> ListedJob 
   events = db.history.all().under(id).values()
   (user, ride) = (viewpoint.user, ride_of(db, job, viewpoint.today))
   has_left = ride?.status == :departed
+  (stop_id, visits) = (job.promise.stop_id, viewpoint.visits(db, job.promise.stop_id))
+  named: List<Departure?> = match job.stage {
+    :prepared => [visits.next, visits.following]
+    :loaded(_) => [ride?.departure]
+    else => []
+  }
+
   ListedJob {
     job: seen(id, job),
-    stop_name: stops.name_of(db, job.promise.stop_id),
+    stop_name: stops.name_of(db, stop_id),
     reader: viewpoint.readers.name(id),
     frequency: db.series_of(id, job).frequency,
     promised_at: job.promised_at,
     promised_on: viewpoint.zone.to_local(job.promised_at).date,
     holder: if job.stage is :claimed(holder_id) { account.name_of(db, holder_id) } else { none },
     is_mine: job.stage == :claimed(user.id),
-    visits: viewpoint.visits(db, job.promise.stop_id),
+    visits,
     ride,
+    shared_days: named
+      .filter_map(trip => trip?.date)
+      .filter(day => schedule.is_shared_day(viewpoint.runs, stop_id, viewpoint.today, day)),
     next_box: outlook.after_delivery(db, viewpoint.runs, viewpoint.today, id, job),
     times_missed: events.count(event => event.what is :missed(_) | :brought_back),
     steps: Step.all.filter(step => {

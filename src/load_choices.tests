@@ -52,13 +52,13 @@ test "the board's load choices give the time just if two trips share the day" {
 
 data Outing { id: Text, day: Int, hour: Int, visits_ashby: Bool }
 
-// Up to three trips on each of four days, soonest first.
-fn draw_timetable(service: Service, edit rng: random.Rng) -> List<Outing> {
-  var outings = List<Outing>()
+// Up to three trips on each of four days, soonest first. With no gaps, all go to Ashby.
+fn draw_timetable(service: Service, gaps: u8) -> List<Outing> {
+  var rng = random.new(gaps), outings = List<Outing>()
   for day in 1..=4 {
     for hour in [13, 15, 17] {
-      if rng.below(2) == 0 { continue }
-      visits_ashby = rng.below(4) > 0
+      if rng.below(5) < gaps { continue }
+      visits_ashby = rng.below(8) >= gaps
       trip = service.add_trip(day, if visits_ashby { ["Brook", "Ashby"] } else { ["Brook"] }, hour)
       outings.push(Outing { id: trip.id, day, hour, visits_ashby })
     }
@@ -76,8 +76,7 @@ test "under any trip, each load choice names one trip, and the job goes on that 
   set_time_limit(3m)
   play(() => {
     service = open_service()
-    var rng = random.new(each(1, 2, 3, 4))
-    (outings, maps) = (draw_timetable(service, edit rng), service.prepared("Maps", "Ashby"))
+    (outings, maps) = (draw_timetable(service, each(0, 1, 2, 3)), service.prepared("Maps", "Ashby"))
     move_clock(24h)  // Nobody marked March 1's trips.
     coming = outings.filter(it => it.visits_ashby and it.day > 1)
     next_two = coming[..min(2, coming.size)]
@@ -104,5 +103,18 @@ test "under any trip, each load choice names one trip, and the job goes on that 
         service.pia.send(service.stepping(maps, :unload))
       }
     }
+  })
+}
+
+test "on a small phone, a Load with a year and a time fits its row" {
+  play(() => {
+    service = open_service()
+    for hour in [10, 22] { _ = service.add_trip(390, ["Ashby"], hour) }
+    _ = service.prepared("Maps", "Ashby")
+    tab = service.pia.open_tab("/depot")
+    tab.resize(320, 568)
+    expect tab.texts("Load: Maps") == ["Load for Mar 24, 2028 at 10:00 AM"]
+    expect tab.bounding_box("Load: Maps").x >= tab.bounding_box(css(".job-text")).x
+    expect not tab.overflows_horizontally(css(".job-buttons > button"))
   })
 }

@@ -492,6 +492,7 @@ fn Run.compare_jobs(self, who: Person, shown: [ListedJob], expected: [Int]) {
     expect listed.promised_on == date_of(job.promised_hour) and listed.times_missed == job.misses
     expect listed.visits.next?.date == @deadline(job.village)
     expect listed.visits.extra_days() == @model.extra_days(job.village)
+    expect listed.shared_days == @model.shared_days(job).map(day => march(1 + day))
     expect listed.holder == if job.progress is :held(holder) { Text(name_of(holder)) } else { none }
     expect listed.is_mine == (job.progress == :held(who))
     expect listed.may_load == (job.progress is :ready and who is not :dai)

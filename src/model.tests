@@ -234,6 +234,18 @@ pub fn Model.extra_days(self, village: Village) -> Int? {
   day_of(@trips[following].hour) - day_of(@trips[next].hour)
 }
 
+// The days that a job's row has to give with a time.
+pub fn Model.shared_days(self, job: Errand) -> List<Int> {
+  days = @visits(job.village).map(trip => day_of(@trips[trip].hour))
+  named: List<Int> = match job.progress {
+    :ready => days[..min(2, days.size)]
+    :aboard(trip) => [day_of(@trips[trip].hour)]
+    else => []
+  }
+
+  named.filter(day => days.count(it => it == day) > 1)
+}
+
 // Oldest first.
 pub fn Model.jobs_where(self, is_wanted: fn(Errand) -> Bool) -> List<Int> {
   List.filled_by(@jobs.size, i => i).filter(job => is_wanted(@jobs[job]))

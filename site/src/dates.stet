@@ -1,6 +1,7 @@
 // How dates are written and drawn.
 import locale
 import time { Date, TimeOfDay }
+import ../../share/schedule { Departure }
 
 var opened_on = locale.local_date(Clock.now())
 
@@ -14,6 +15,16 @@ pub fn day(date: Date) -> Text { "{locale.date(date, :short_weekday)}, {short(da
 
 pub fn day_and_time(date: Date, of_day: TimeOfDay) -> Text {
   "{day(date)} at {locale.time(of_day)}"
+}
+
+// These two are `short` and `day`, with the time as well if the trip shares its day with another.
+pub fn of_trip(trip: Departure, shared_days: [Date]) -> Text {
+  at = if shared_days.has(trip.date) { " at {locale.time(trip.time)}" } else { "" }
+  "{short(trip.date)}{at}"
+}
+
+pub fn day_of_trip(trip: Departure, shared_days: [Date]) -> Text {
+  "{locale.date(trip.date, :short_weekday)}, {of_trip(trip, shared_days)}"
 }
 
 // As in "tomorrow at 9:30 AM".

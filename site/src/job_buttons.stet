@@ -12,13 +12,19 @@ import ./dates
 // A step forward gets a button, and the rest go in a menu.
 fn is_forward(step: Step) -> Bool { step is :take_on | :prepare | :deliver }
 
-pub view JobButtons(listed: ListedJob) {
+// Load is for the trip that the job is listed `under`, or else for its deadline. Whichever of its
+// next two visits that leaves are in the menu.
+pub view JobButtons(listed: ListedJob, under: Departure? = none) {
   live decision = calls.deciding_on(listed.job)
   live title = listed.job.promise.title
   live other_steps = listed.steps.filter(step => not is_forward(step))
+  live load_trip = if under is none { listed.visits.next } else { under }
+  live other_trips = [listed.visits.next, listed.visits.following]
+    .filter_map(visit => visit)
+    .filter(visit => visit != @load_trip)
 
   fn load(departure: Departure) {
-    news = "“{@title}” is on board for {dates.day(departure.date)}."
+    news = "“{@title}” is on board for {dates.day_of_trip(departure, listed.shared_days)}."
     await Server.work.load(@decision.seen, departure)
     toasts.show(news, kind: :success)
   }
@@ -32,17 +38,17 @@ pub view JobButtons(listed: ListedJob) {
         {step.label}
       </button>
     }
-    if listed.may_load and listed.visits.next is some(next) {
-      <button class="primary" aria-label="Load: {@title}" on.click={await load(next)}>
-        "Load for {dates.short(next.date)}"
+    if listed.may_load and @load_trip is some(trip) {
+      <button class="primary" aria-label="Load: {@title}" on.click={await load(trip)}>
+        "Load for {dates.of_trip(trip, listed.shared_days)}"
       </button>
     }
     if not @other_steps.is_empty() {
       <menus.Menu class="ghost icon" aria-label="More: {@title}">
         view label() { <Icon name={icons.ellipsis}/> }
-        if listed.may_load and listed.visits.following is some(following) {
-          <menus.MenuItem on.click={await load(following)}>
-            "Load for {dates.short(following.date)} instead"
+        for trip in @other_trips if listed.may_load key trip.trip_id {
+          <menus.MenuItem on.click={await load(trip)}>
+            "Load for {dates.of_trip(trip, listed.shared_days)} instead"
           </menus.MenuItem>
         }
         for step in @other_steps key step {

@@ -1,18 +1,20 @@
 // A job in a list.
 import icons { Icon }
 import ../../share/frequency { Frequency }
-import ../../share/schedule { Visits }
+import ../../share/schedule { Departure, Visits }
 import ../../src/jobs { ListedJob }
 import ../../src/outlook { Outlook }
 import ./dates
 import ./job_buttons { JobButtons }
 
 // The children go between the job's description and its stage. `names_trip` is for a row under a
-// trip that the job isn't on, where "On board" would mislead.
+// trip that the job isn't on, where "On board" would mislead. `under` is that trip, if it can
+// still take jobs.
 pub view JobRow(
   listed: ListedJob,
   shows_stop: Bool = true,
   names_trip: Bool = false,
+  under: Departure? = none,
   children: view(),
 ) {
   <li class="job" tabindex="-1">
@@ -38,12 +40,14 @@ pub view JobRow(
     children()
     <span class="job-stage">
       if names_trip and listed.ride?.departure is some(other) {
-        <span class="status warning">"On another trip, {dates.short(other.date)}"</span>
+        <span class="status warning">
+          "On another trip, {dates.of_trip(other, listed.shared_days)}"
+        </span>
       } else {
         <StageBadge listed={listed}/>
       }
     </span>
-    <JobButtons listed={listed}/>
+    <JobButtons listed={listed} under={under}/>
   </li>
 }
 

@@ -34,6 +34,7 @@ view VanScreen() at "/van" in Shell {
       for stop in manifest.stops {
         <StopCargo
           stop={stop}
+          takes_jobs={manifest.listed.status is :coming}
           may_promise={@may_drive and manifest.listed.status is :departed}
           on.promise={@promising_at = stop.id}
         />
@@ -105,7 +106,11 @@ fn cost_of_leaving(route: [RouteStop]) -> Text {
   "{left_behind.with_noun("job isn't", "jobs aren't")} on board. {waits.join(" ")}"
 }
 
-view StopCargo(stop: RouteStop, may_promise: Bool, on.promise) {
+view StopCargo(stop: RouteStop, takes_jobs: Bool, may_promise: Bool, on.promise) {
+  // A coming trip that's shown here is on its jobs' deadline's day, so their `shared_days` cover
+  // it.
+  live under = if takes_jobs { stop.visits.next } else { none }
+
   <div class="route-stop">
     <span class="stop-number"></span>
     <div class="grow"><h3>{stop.name}</h3><small>{stop.place}</small></div>
@@ -118,7 +123,7 @@ view StopCargo(stop: RouteStop, may_promise: Bool, on.promise) {
   <ul class="jobs" aria-label="Jobs for {stop.name}" tabindex="-1">
     for listed in stop.cargo key listed.job.id { <JobRow listed={listed} shows_stop={false}/> }
     for listed in stop.at_depot key listed.job.id {
-      <JobRow listed={listed} shows_stop={false} names_trip={true}>
+      <JobRow listed={listed} shows_stop={false} names_trip={true} under={@under}>
         <Wait visits={stop.visits}/>
       </JobRow>
     }
