@@ -1,7 +1,7 @@
 # Notes
 
 ## Open questions
-- **Should the yes to canceling a stretch of days be refused if only its warnings are out of date?** The ticket refuses it when the trips on those days change, so nothing else does. A job that's loaded while the question is open goes back uncounted, and a stop whose last other trip is canceled meanwhile isn't named.
+None.
 
 ## Rules that must always hold
 Who may see and do what:
@@ -75,7 +75,7 @@ Standing promises:
 - Canceling a trip, or dropping one of its stops, puts the jobs concerned back to prepared.
 - On Trips, a coordinator can cancel the trips from a first day to a last. Both are included, by the depot's calendar, and they may be the same day or in the past. Trips that have departed stay, and aren't listed. A last day before the first is refused at that field, and if there's nothing to cancel the form says so.
 - One question comes first. It lists the trips in timetable order, counts the jobs on board, and names each of their stops that would then have no coming trip, before those days or after. That includes a stop with no job waiting, and one that has no coming trip already.
-- The yes cancels nothing, and says that the timetable has changed, unless the trips on those days are still just as they were listed. So one that's been edited, canceled, marked departed, added or moved there stops it. After that or a no, the form keeps its days.
+- The yes cancels nothing, and says that the timetable has changed, unless the trips on those days are still just as they were listed. So one that's been edited, canceled, marked departed, added or moved there stops it. Nothing else does, even if the question's warnings are out of date. After that or a no, the form keeps its days.
 - Afterward the page says how many trips were canceled. The days aren't closed, so trips can still be added on them.
 - A yes has to fit in the server's 2 MB for a request, which is about 6,000 trips of six stops. A larger one is refused whole.
 - A trip needs at least one stop, lists each once, and is planned for today or up to two years ahead. Repeating it adds up to 26 separate trips, 1 to 12 weeks apart, or none if any is refused.

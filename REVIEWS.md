@@ -1,4 +1,5 @@
 # Reviews
+The five bugs below have been fixed. The owner has settled each of the questions as the program behaved then.
 
 ## 2027-01-08, at ad3721c
 I ran the built server with Chromium, at phone and desktop sizes, and used scenes to let days pass. Dai is the driver, and Pia is depot staff.
