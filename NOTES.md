@@ -77,7 +77,7 @@ Standing promises:
 - One question comes first. It lists the trips in timetable order, counts the jobs on board, and names each of their stops that would then have no coming trip, before those days or after. That includes a stop with no job waiting, and one that has no coming trip already.
 - The yes cancels nothing, and says that the timetable has changed, unless the trips on those days are still just as they were listed. So one that's been edited, canceled, marked departed, added or moved there stops it. Nothing else does, even if the question's warnings are out of date. After that or a no, the form keeps its days.
 - Afterward the page says how many trips were canceled. The days aren't closed, so trips can still be added on them.
-- A yes has to fit in the server's 2 MB for a request, which is about 6,000 trips of six stops. A larger one is refused whole.
+- A yes has to fit in the server's 2 MB for a request, which is about 6,000 trips of six stops, or for a departure 55,000 jobs that stay behind. A larger one is refused whole.
 - A trip needs at least one stop, lists each once, and is planned for today or up to two years ahead. Repeating it adds up to 26 separate trips, 1 to 12 weeks apart, or none if any is refused.
 - While "Add a stop…" holds anything but spaces, Save saves nothing. The form stays as it was, and that field says to pick the stop or clear it.
 - A day is shown with its year, unless that's the year in which the page was opened.

@@ -65,8 +65,8 @@ Rows that another release saved aren't covered, so they may still have namesakes
 
 **Checked on every change, and tested:** no two trips leave in the same minute.
 
-**Only tested:** that visitors and people who have left see nothing, that only coordinators see email addresses, that a search leaves nothing in the browser, that a refused invitation mails nothing, which edits to stops, trips and promises are accepted, the count of missed trips that's shown, when a next box is expected, the list of standing promises, the links between a promise's jobs, any other list of jobs or trips, and all that the screens show.
-- src/long_run.tests has four people take long runs of mixed actions over several days, and compares the server with the plain model in src/model.tests after each. Some runs keep to a few standing promises.
+**Only tested:** that visitors and people who have left see nothing, that only coordinators see email addresses, that a search leaves nothing in the browser, that a refused invitation mails nothing, which edits to stops, trips and promises are accepted, the count of missed trips that's shown, when a next box is expected, the list of standing promises, the links between a promise's jobs, which taps are ignored, any other list of jobs or trips, and all that the screens show.
+- src/long_run.tests has four people take long runs of mixed actions over several days, and compares the server with the plain model in src/model.tests after each. A driver's yes may come long after its question. Some runs keep to a few standing promises.
 - src/access.tests plays scenes that differ only in readers' names, with jobs at every stage, and compares what depot staff get from every route.
 - src/old_data.tests starts the server on data that an earlier release saved, with namesakes and invisible names.
 - src/stray_taps.tests taps places on a phone's screen in Chromium, after drawn changes and scrolls, and checks which taps are taken. Any scene that shows a job's button or a question needs Chromium too.
