@@ -26,10 +26,6 @@ fn ask(service: Service) -> BrowserTab {
   tab
 }
 
-fn count_departed(service: Service) -> Int {
-  service.pia.send(Server.trips.timetable()).departed.size
-}
-
 test "a yes is refused if a job was unloaded meanwhile, and asking again counts it" {
   play(() => {
     (service, _, poems) = with_poems_on_board()
@@ -43,13 +39,13 @@ test "a yes is refused if a job was unloaded meanwhile, and asking again counts 
     tab.click("Yes, it has left")
     tab.set_network(:ok)
     wait(10s)
-    expect count_departed(service) == 0 and service.job(poems).times_missed == 0
+    expect service.timetable().departed.size == 0 and service.job(poems).times_missed == 0
     expect tab.is_visible(has_changed)
 
     tab.click("Mark departed")
     expect tab.has_text(css("dialog"), "1 job isn't on board. Ashby will wait 7 more days.")
     look_and_click(tab, "Yes, it has left")
-    expect count_departed(service) == 1 and service.job(poems).times_missed == 1
+    expect service.timetable().departed.size == 1 and service.job(poems).times_missed == 1
   })
 }
 
@@ -76,7 +72,8 @@ test "only a job that the question didn't count stops the yes" {
     if meanwhile == "swap" { service.pia.send(service.stepping(poems, :unload)) }
     wait(3s)
     tab.click("Yes, it has left")
-    expect (count_departed(service) == 1) == is_taken and tab.is_visible(has_changed) != is_taken
+    expect (service.timetable().departed.size == 1) == is_taken
+      and tab.is_visible(has_changed) != is_taken
     expect service.job(maps).times_missed == misses and service.job(poems).times_missed == 0
   })
 }
@@ -94,7 +91,7 @@ test "the job that a departure makes doesn't stop its yes" {
     expect tab.has_text(css("dialog"), "No job is waiting for this trip.")
     look_and_click(tab, "Yes, it has left")
     next = service.pia.send(Server.promises.story(mysteries)).id_after else panic("it wasn't made")
-    expect count_departed(service) == 2 and service.job(next).times_missed == 0
+    expect service.timetable().departed.size == 2 and service.job(next).times_missed == 0
   })
 }
 
@@ -107,7 +104,7 @@ test "if an unload races the yes, just one of them is taken, and nothing is miss
     ]
     told = simulate(only: [], () => tasks.map_index(2, i => refusal(racers[i].0, racers[i].1)))
     expect told == ["", has_changed] or told == ["This job has already left on the van.", ""]
-    expect count_departed(service) == if told[1] == "" { 1 } else { 0 }
+    expect service.timetable().departed.size == if told[1] == "" { 1 } else { 0 }
     expect service.job(poems).times_missed == 0
   })
 }

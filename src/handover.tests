@@ -5,14 +5,10 @@ import test_tabs
 import server/scenarios { wait }
 import ./main { play }
 import ./people { id_of }
-import ./promises { HistoryLine }
 import ./service { Service, look_and_click, open_service, refusal }
+import ./promises
 
 with scenarios, test_tabs
-
-fn history_of(service: Service, id: Str) -> List<HistoryLine> {
-  service.coordinator.send(Server.promises.story(id)).history
-}
 
 // Each of the ways to take Pia off the depot's work.
 fn standing_pia_down(service: Service) -> ExportCall<()> {
@@ -34,8 +30,8 @@ test "disabling someone releases the jobs that they've claimed, and no others" {
     office.send(Server.people.set_disabled(id_of(office, "pia"), true))
     for id in [maps, poems] {
       expect service.job(id).job.stage is :open
-      expect history_of(service, id).map(it => it.who) == ["dai", "pia", "Coordinator"]
-      expect history_of(service, id).last()?.what == :released
+      expect service.history(id).map(it => it.who) == ["dai", "pia", "Coordinator"]
+      expect service.history(id).last()?.what == :released
     }
 
     expect [atlas, sagas, plays].map(id => office.send(Server.promises.story(id))) == stories
@@ -45,7 +41,7 @@ test "disabling someone releases the jobs that they've claimed, and no others" {
 
     office.send(Server.people.set_disabled(id_of(office, "pia"), false))
     expect service.job(maps).holder == "omar" and service.job(poems).holder is none
-    expect history_of(service, poems).size == 3
+    expect service.history(poems).size == 3
   })
 }
 
@@ -57,11 +53,11 @@ test "a job stays with someone who becomes a coordinator, but not a driver" {
     service.coordinator.send(Server.people.set_role(omar_id, :coordinator))
     service.coordinator.send(Server.people.set_role(omar_id, :depot))
     service.coordinator.send(Server.people.set_disabled(omar_id, false))
-    expect service.job(plays).holder == "omar" and history_of(service, plays).size == 2
+    expect service.job(plays).holder == "omar" and service.history(plays).size == 2
 
     service.coordinator.send(Server.people.set_role(omar_id, :driver))
     expect service.job(plays).job.stage is :open
-    expect history_of(service, plays).map(it => it.what) == [:promised, :claimed, :released]
+    expect service.happenings(plays) == [:promised, :claimed, :released]
   })
 }
 
@@ -87,7 +83,7 @@ test "a claim that races its maker being stood down ends up unclaimed" {
     ]
     told = simulate(only: [], () => tasks.map_index(2, i => refusal(racers[i].0, racers[i].1)))
     expect told[1] == "" and service.job(maps).job.stage is :open
-    expect history_of(service, maps).size == if told[0] == "" { 3 } else { 1 }
+    expect service.history(maps).size == if told[0] == "" { 3 } else { 1 }
   })
 }
 

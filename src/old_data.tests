@@ -57,8 +57,7 @@ test "people who share a name sign in and work, and can restyle it or give it up
   play(() => {
     service = reopened()
     id = service.prepared("Maps", "Ashby")
-    expect service.omar.send(Server.promises.story(id)).history.map(it => it.who)
-      == ["Dai", "Dai", "Dai"]
+    expect service.history(id).map(it => it.who) == ["Dai", "Dai", "Dai"]
 
     service.coordinator.send(Server.people.invite("Pia", "ann@example.com", :depot))
     _ = service.driver.send(Server.account.rename(Edit.of("Dai", "DAI")))
@@ -104,7 +103,7 @@ test "an invisible stop and a twin can be edited and renamed" {
 test "an invisible trip and title can be worked on, and a delivered one's reader corrected" {
   play(() => {
     service = reopened()
-    (id, timetable) = (job_called(service, unseen), service.driver.send(Server.trips.timetable()))
+    (id, timetable) = (job_called(service, unseen), service.timetable())
     trip = timetable.at_depot[0].trip
     service.prepare(id)
     service.omar.send(service.loading(id, trip))
@@ -119,7 +118,7 @@ test "an invisible trip and title can be worked on, and a delivered one's reader
 test "an invisible trip can be moved and renamed, and an invisible title reworded" {
   play(() => {
     service = reopened()
-    trip = service.driver.send(Server.trips.timetable()).at_depot[1].trip
+    trip = service.timetable().at_depot[1].trip
     moved = Plan { ..trip.plan, date: march(3) }
     for change in [Edit.of(trip.plan, moved), Edit.of(moved, Plan { ..moved, name: "Hills" })] {
       _ = service.coordinator.send(Server.trips.update(trip.id, change))
@@ -137,7 +136,7 @@ test "an invisible title doesn't stop a promise from repeating" {
   play(() => {
     service = reopened()
     id = job_called(service, unseen)
-    trip = service.driver.send(Server.trips.timetable()).at_depot[0].trip
+    trip = service.timetable().at_depot[0].trip
     set_frequency(service.driver, id, :every_visit)
     service.prepare(id)
     service.omar.send(service.loading(id, trip))

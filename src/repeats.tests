@@ -41,10 +41,6 @@ pub fn Regular.drive(self, id: Str, step: Step) {
   @service.driver.send(@service.stepping(id, step))
 }
 
-pub fn Regular.lines(self, id: Str) -> List<Happening> {
-  @service.pia.send(Server.promises.story(id)).history.map(line => line.what)
-}
-
 pub fn amend(person: TestClient, id: Str, change: fn(edit PromiseDetails)) {
   was = person.send(Server.promises.story(id)).details
   var now = copy was
@@ -172,7 +168,7 @@ test "case 2: a canceled trip doesn't count, and a job hasn't missed the trip th
     scene.next_week(3)
     [_, second] = scene.job_ids() else panic("there's exactly one new job")
     expect scene.is_fresh(second, 29) and scene.service.job(second).visits.following is none
-    expect scene.lines(second) == [:repeated]
+    expect scene.service.happenings(second) == [:repeated]
   })
 }
 
@@ -202,8 +198,9 @@ test "case 5: a new choice makes a job that's due, and is made from any of the p
     service.prepare(second)
     set_frequency(service.driver, first, :every_visit)
     expect service.job(second).job.stage is :prepared and scene.job_ids().size == 2
-    expect scene.lines(second) == [:repeated, :claimed, :prepared, :frequency_set(:every_visit)]
-    expect scene.lines(first)[4..] == [:delivered, :frequency_set(:every_second)]
+    expect scene.service.happenings(second)
+      == [:repeated, :claimed, :prepared, :frequency_set(:every_visit)]
+    expect scene.service.happenings(first)[4..] == [:delivered, :frequency_set(:every_second)]
     expect set_frequency(service.pia, second, :once) fails e and e.kind is :forbidden
     expect [first, second].all(id => service.job(id).frequency is :every_visit)
   })

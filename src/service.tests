@@ -9,9 +9,10 @@ import ./account { signed_in }
 import ./calendar
 import ./jobs { ListedJob }
 import ./people { invited }
-import ./promises { PromiseDetails }
+import ./promises { HistoryLine, PromiseDetails }
+import ./state { Happening }
 import ./stops { StopDetails }
-import ./trips { Plan, SeenTrip }
+import ./trips { Plan, SeenTrip, Timetable }
 import ./van
 import ./work
 
@@ -65,6 +66,25 @@ pub fn Service.promise(self, title: Str, stop_name: Str, reader: Str = "") -> Te
 
 pub fn Service.job(self, id: Str) -> ListedJob {
   @coordinator.send(Server.promises.story(id)).listed
+}
+
+// Omar reads it, so this works even in a scene that disables Pia.
+pub fn Service.history(self, id: Str) -> List<HistoryLine> {
+  @omar.send(Server.promises.story(id)).history
+}
+
+pub fn Service.happenings(self, id: Str) -> List<Happening> { @history(id).map(line => line.what) }
+
+pub fn Service.timetable(self) -> Timetable { @pia.send(Server.trips.timetable()) }
+
+// The day of the month of each trip that hasn't departed.
+pub fn Service.planned_days(self) -> List<Int> {
+  @timetable().at_depot.map(it => Int(it.trip.plan.date.day))
+}
+
+// The name and the stops of each trip that hasn't departed.
+pub fn Service.planned_routes(self) -> List<(Text, Text)> {
+  @timetable().at_depot.map(it => (it.trip.plan.name, it.stop_names.join(" ")))
 }
 
 // These return the call that a screen would make if it showed the job as it is now.

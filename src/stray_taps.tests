@@ -5,7 +5,6 @@ import server/scenarios { TestClient, becomes_true, wait }
 import ./main { play }
 import ./service { Service, look_and_click, open_service }
 import ./trips { SeenTrip }
-import ./promises
 
 with scenarios, test_tabs
 
@@ -61,8 +60,6 @@ fn tap_twice(tab: BrowserTab, first: Str, second: Str, gap: Duration, reply_time
   tap_at(tab, point)
 }
 
-fn count_trips(service: Service) -> Int { service.pia.send(Server.trips.timetable()).at_depot.size }
-
 test "a second tap on Show the trips leaves the question open" {
   play(() => {
     service = open_service()
@@ -74,9 +71,9 @@ test "a second tap on Show the trips leaves the question open" {
     (gap, reply_time) = each((1200ms, 1s), (500ms, 10ms))
     tap_twice(tab, "Show the trips", "Cancel the trips", gap, reply_time)
     wait(5s)
-    expect count_trips(service) == 10 and tab.is_visible("Cancel 10 trips?")
+    expect service.timetable().at_depot.size == 10 and tab.is_visible("Cancel 10 trips?")
     tab.tap("Cancel the trips")
-    expect count_trips(service) == 0
+    expect service.timetable().at_depot.size == 0
   })
 }
 
@@ -87,20 +84,16 @@ fn open_with_trips() -> Service {
   service
 }
 
-fn count_lines(service: Service, id: Str) -> Int {
-  service.pia.send(Server.promises.story(id)).history.size
-}
-
 test "a second tap on Load leaves the next job on the shelf" {
   play(() => {
     service = open_with_trips()
     (maps, poems) = (service.prepared("Maps", "Ashby"), service.prepared("Poems", "Ashby"))
-    (tab, lines) = (open_phone(service.pia, "/depot"), count_lines(service, poems))
+    (tab, lines) = (open_phone(service.pia, "/depot"), service.history(poems).size)
     (gap, reply_time) = each((1200ms, 1s), (1600ms, 1s), (600ms, 10ms))
     tap_twice(tab, "Load: Maps", "Load: Poems", gap, reply_time)
     wait(2s)
     expect service.job(maps).job.stage is :loaded(_) and service.job(poems).job.stage is :prepared
-    expect count_lines(service, poems) == lines
+    expect service.history(poems).size == lines
 
     van = service.driver.open_tab("/van")
     van.click("Mark departed")
@@ -213,11 +206,11 @@ test "whatever has changed, a job's button takes a tap just if it's been in its 
 
       (id, sight) = in_reach.get(rng.below(max(in_reach.size, 1))) else continue
       has_moved = not is_unmoved(before.get(ids.find(id) else never) else none, sight)
-      (is_soon, lines) = (rng.below(3) > 0, count_lines(service, id))
+      (is_soon, lines) = (rng.below(3) > 0, service.history(id).size)
       wait(if is_soon { 750ms } else { 1100ms })
       tap_at(tab, Point { x: sight.box.x + 10.0, y: sight.box.y + 10.0 })
       wait(3s)
-      expect count_lines(service, id) == lines + if has_moved and is_soon { 0 } else { 1 }
+      expect service.history(id).size == lines + if has_moved and is_soon { 0 } else { 1 }
       outcomes.add((has_moved, is_soon))
     }
 

@@ -10,7 +10,6 @@ import ./repeats { regular }
 import ./service { Service, look_and_click, march, open_service }
 import ./state { Happening, Plan }
 import ./people { invited }
-import ./promises
 
 with scenarios, test_tabs
 
@@ -40,15 +39,6 @@ fn ask(service: Service, first: Int, last: Int) -> Preview {
 // Returns the call that a yes would make, if the question were asked now.
 fn canceling(service: Service, first: Int, last: Int) -> ExportCall<Int> {
   Server.stretches.cancel(Seen.of(ask(service, first, last).shown))
-}
-
-// The day of the month of each trip that hasn't departed.
-fn planned_days(service: Service) -> List<Int> {
-  service.pia.send(Server.trips.timetable()).at_depot.map(it => Int(it.trip.plan.date.day))
-}
-
-fn lines(service: Service, id: Str) -> List<Happening> {
-  service.pia.send(Server.promises.story(id)).history.map(line => line.what)
 }
 
 const has_changed = "The timetable has changed, so nothing was canceled. Check the trips again."
@@ -114,10 +104,10 @@ test "there's no question for days that are backward or empty, or for anyone but
 test "case 1: the trips go together, with the usual effect on jobs and deadlines" {
   play(() => {
     Spring { service, trips, maps, sagas, poems } = spring()
-    before = [maps, sagas, poems].map(id => lines(service, id))
+    before = [maps, sagas, poems].map(id => service.happenings(id))
     expect service.coordinator.send(canceling(service, 8, 15)) == 3
-    expect planned_days(service) == [22, 29]
-    expect [maps, sagas, poems].map(id => lines(service, id))
+    expect service.planned_days() == [22, 29]
+    expect [maps, sagas, poems].map(id => service.happenings(id))
       == [before[0] + [Happening.replanned], before[1], before[2]]
 
     work = service.pia.send(Server.board.show())
@@ -129,7 +119,7 @@ test "case 1: the trips go together, with the usual effect on jobs and deadlines
     expect stranded.job.id == poems and stranded.is_mine
 
     _ = service.add_trip(9, ["Brook"])
-    expect planned_days(service) == [9, 22, 29]
+    expect service.planned_days() == [9, 22, 29]
   })
 }
 
@@ -145,7 +135,7 @@ test "case 2: the days run from midnight to midnight at the depot" {
     }
 
     expect service.coordinator.send(canceling(service, 8, 15)) == 5
-    expect planned_days(service) == [7, 16, 22, 29]
+    expect service.planned_days() == [7, 16, 22, 29]
   })
 }
 
@@ -157,7 +147,7 @@ test "case 3: one day can be canceled, and only by a coordinator" {
       expect person.send(yes) fails e and e.kind is :forbidden
     }
 
-    expect service.coordinator.send(yes) == 1 and planned_days(service) == [8, 15, 22, 29]
+    expect service.coordinator.send(yes) == 1 and service.planned_days() == [8, 15, 22, 29]
   })
 }
 
@@ -180,7 +170,7 @@ test "a yes that no question gave cancels nothing" {
       expect service.coordinator.send(yes) fails e and e.message == message
     }
 
-    expect planned_days(service) == [8, 10, 15, 22, 29]
+    expect service.planned_days() == [8, 10, 15, 22, 29]
   })
 }
 
@@ -217,9 +207,9 @@ test "case 4: if the trips on those days change before the yes, nothing is cance
     service = scene.service
     yes = canceling(service, 8, 15)
     meddle(scene, Meddling.all[each(0..Meddling.all.size)])
-    before = service.pia.send(Server.trips.timetable())
+    before = service.timetable()
     expect service.coordinator.send(yes) fails e and e.message == has_changed
-    expect service.pia.send(Server.trips.timetable()) == before
+    expect service.timetable() == before
     expect service.job(scene.maps).job.stage == :loaded(scene.trips[8].id)
   })
 }
@@ -230,7 +220,7 @@ test "case 4: a trip on another day doesn't stop the yes, and nor does a load, w
     yes = canceling(service, 8, 15)
     _ = service.add_trip(20, ["Ashby"])
     plays = service.loaded("Plays", "Ashby", trips[15])
-    expect service.coordinator.send(yes) == 3 and planned_days(service) == [20, 22, 29]
+    expect service.coordinator.send(yes) == 3 and service.planned_days() == [20, 22, 29]
     expect service.job(plays).job.stage is :prepared
   })
 }
@@ -264,7 +254,7 @@ test "a trip that has departed stays with its jobs, while the rest of its days a
   play(() => {
     scene = regular(:once)
     expect scene.service.coordinator.send(canceling(scene.service, 1, 8)) == 1
-    departed = scene.service.pia.send(Server.trips.timetable()).departed
+    departed = scene.service.timetable().departed
     expect departed.map(it => (it.trip, it.on_board)) == [(scene.trips[0], 1)]
   })
 }
@@ -287,10 +277,10 @@ test "if the yes races a load, a departure and another yes, no job is left on a 
     expect statuses.all(status => status < 500) and statuses[1..].count(it => it < 300) == 1
     stages = [maps, plays].map(id => service.job(id).job.stage)
     if statuses[1] < 300 {
-      expect planned_days(service) == [10, 15, 22, 29]
+      expect service.planned_days() == [10, 15, 22, 29]
       expect stages == [:loaded(trips[8].id), :loaded(trips[15].id)]
     } else {
-      expect planned_days(service) == [22, 29] and stages == [:prepared, :prepared]
+      expect service.planned_days() == [22, 29] and stages == [:prepared, :prepared]
     }
   })
 }
@@ -299,14 +289,14 @@ test "the trips are canceled all together or not at all, even if the server cras
   set_time_limit(120s)
   play(() => {
     Spring { service, trips, maps, .. } = spring()
-    (yes, before) = (canceling(service, 8, 15), lines(service, maps))
+    (yes, before) = (canceling(service, 8, 15), service.happenings(maps))
     same_call = service.coordinator.with_header("idempotency-key", "snow")
     _ = simulate(() => same_call.post_call(yes))
-    outcome = (planned_days(service), service.job(maps).job.stage)
+    outcome = (service.planned_days(), service.job(maps).job.stage)
     expect outcome == ([22, 29], :prepared)
       or outcome == ([8, 10, 15, 22, 29], :loaded(trips[8].id))
-    expect same_call.send(yes) == 3 and planned_days(service) == [22, 29]
-    expect lines(service, maps) == before + [Happening.replanned]
+    expect same_call.send(yes) == 3 and service.planned_days() == [22, 29]
+    expect service.happenings(maps) == before + [Happening.replanned]
   })
 }
 
@@ -336,7 +326,7 @@ test "case 1: a coordinator is asked once, says no, and then says yes" {
         + "Brook will have no coming trip. • Mon, Mar 8 at 10:00 AM: Trip 8 "
         + "• Wed, Mar 10 at 10:00 AM: Trip 10 • Mon, Mar 15 at 10:00 AM: Trip 15"
     tab.click("Keep them")
-    expect planned_days(service) == [8, 10, 15, 22, 29]
+    expect service.planned_days() == [8, 10, 15, 22, 29]
     expect service.pia.send(Server.board.show()) == before
 
     for button in ["Show the trips", "Cancel the trips"] { look_and_click(tab, button) }
@@ -359,7 +349,7 @@ test "case 3: the form refuses backward and empty days, takes one day, and is fo
       == "Cancel 1 trip? No job is on board. Brook will have no coming trip. "
         + "• Wed, Mar 10 at 10:00 AM: Trip 10"
     look_and_click(tab, "Cancel the trip")
-    expect tab.is_visible("1 trip was canceled.") and planned_days(service) == [8, 15, 22, 29]
+    expect tab.is_visible("1 trip was canceled.") and service.planned_days() == [8, 15, 22, 29]
     for person in [service.driver, service.pia] {
       expect not person.open_tab("/trips").is_visible("Cancel trips")
     }
@@ -377,14 +367,14 @@ test "case 4: an open question stays as it was asked, even once the page has hea
     expect tab.count(css("#planned > li")) == 6 and question(tab) == asked
     tab.click("Cancel the trips")
     expect tab.is_visible(has_changed) and not tab.screen().contains("were canceled")
-    expect planned_days(service).size == 6 and service.job(maps).job.stage is :loaded(_)
+    expect service.planned_days().size == 6 and service.job(maps).job.stage is :loaded(_)
 
     tab.click("Show the trips")
     expect question(tab).contains("Brook and Carr will have no coming trip.")
     _ = other.send(Server.trips.add(service.plan(20, ["Ashby"])))
     wait(30s)
     tab.click("Cancel the trips")
-    expect tab.is_visible("4 trips were canceled.") and planned_days(service) == [20, 22, 29]
+    expect tab.is_visible("4 trips were canceled.") and service.planned_days() == [20, 22, 29]
   })
 }
 
@@ -420,7 +410,7 @@ test "Escape asks before it throws away the days, and answers no to the question
     tab = open_form(service)
     choose(tab, 8, 15)
     tab.press("escape")
-    expect planned_days(service).size == 5 and tab.value("Last day") == "2027-03-15"
+    expect service.planned_days().size == 5 and tab.value("Last day") == "2027-03-15"
     tab.click("Close")
     tab.click("Cancel trips")
     expect tab.value("Last day") == ""

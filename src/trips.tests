@@ -29,7 +29,7 @@ test "a repeating trip is added every time or not at all" with scenarios {
     plan = service.plan(2, ["Ashby"])
     expect service.coordinator.send(Server.trips.add(plan, 3, 2)) fails _
     _ = service.coordinator.send(Server.trips.add(plan, 3, 3))
-    dates = service.pia.send(Server.trips.timetable()).at_depot.map(it => it.trip.plan.date)
+    dates = service.timetable().at_depot.map(it => it.trip.plan.date)
     expect dates == [march(2), march(16), march(23), march(44)]
   })
 }
@@ -66,9 +66,9 @@ test "a trip lapses when its day ends, and can then be moved on but not back" wi
     service = open_service()
     trip = service.add_trip(1, ["Ashby"])
     wait(14h)
-    expect service.pia.send(Server.trips.timetable()).at_depot[0].status is :coming
+    expect service.timetable().at_depot[0].status is :coming
     wait(1h)
-    expect service.pia.send(Server.trips.timetable()).at_depot[0].status is :lapsed
+    expect service.timetable().at_depot[0].status is :lapsed
 
     // Its route can still be corrected, before it's marked departed.
     rerouted = service.plan(1, ["Ashby", "Brook"])
@@ -79,7 +79,7 @@ test "a trip lapses when its day ends, and can then be moved on but not back" wi
     expect service.coordinator.send(back) fails e and e.message == "That day has already passed."
     later = Server.trips.update(trip.id, Edit.of(trip.plan, service.plan(2, ["Ashby"])))
     _ = service.coordinator.send(later)
-    expect service.pia.send(Server.trips.timetable()).at_depot[0].status is :coming
+    expect service.timetable().at_depot[0].status is :coming
   })
 }
 

@@ -4,7 +4,6 @@ import test_tabs { BrowserTab, css, role }
 import server/scenarios
 import ./main { play }
 import ./service { Service, march, open_service }
-import ./trips
 
 with scenarios, test_tabs
 
@@ -13,11 +12,6 @@ const pick_or_clear = "Pick this stop from the list, or clear it."
 fn is_refused_at_the_field(tab: BrowserTab) -> Bool {
   tab.texts(css(".field-error")) == [pick_or_clear]
     and tab.attribute("Add a stop", "aria-invalid") == "true"
-}
-
-fn timetable(service: Service) -> List<(Text, Text)> {
-  planned = service.pia.send(Server.trips.timetable()).at_depot
-  planned.map(it => (it.trip.plan.name, it.stop_names.join(" ")))
 }
 
 fn pick(tab: BrowserTab, name: Str) {
@@ -49,14 +43,14 @@ test "an edit isn't saved until the stop that's typed has been picked" {
     tab.type("Add a stop", typed)
     if key != "" { tab.press(key) }
     if key != "enter" { tab.click("Save") }
-    expect timetable(service) == [("Trip 1", "Ashby"), ("Trip 8", "Ashby")]
+    expect service.planned_routes() == [("Trip 1", "Ashby"), ("Trip 8", "Ashby")]
     expect tab.value("Name") == "Hills" and tab.value("Add a stop") == typed
     expect is_refused_at_the_field(tab)
 
     pick(tab, "Dale")
     expect tab.count(css(".field-error")) == 0
     tab.click("Save")
-    expect timetable(service) == [("Trip 1", "Ashby"), ("Hills", "Ashby Dale")]
+    expect service.planned_routes() == [("Trip 1", "Ashby"), ("Hills", "Ashby Dale")]
     expect service.job(hymns).visits.next?.date == march(8)
   })
 }
@@ -69,11 +63,11 @@ test "a new trip and its repeats aren't added while a stop is typed, but spaces 
     repeat(tab, 10)
     tab.type("Add a stop", "Dale")
     tab.click("Save")
-    expect timetable(service) == [] and is_refused_at_the_field(tab)
+    expect service.planned_routes() == [] and is_refused_at_the_field(tab)
     tab.type("Add a stop", "  ")
     expect tab.count(css(".field-error")) == 0
     tab.click("Save")
-    expect timetable(service).size == 10
+    expect service.planned_routes().size == 10
   })
 }
 
@@ -111,7 +105,7 @@ test "whatever is done in that field, a trip is saved just if it's left blank, a
     tab = service.coordinator.open_tab("/trips")
     var rng = random.new(1), outcomes = Set<(Bool, Bool)>()
     for round in 0..20 {
-      (is_new, name, before) = (rng.below(2) == 0, "Round {round}", timetable(service))
+      (is_new, name, before) = (rng.below(2) == 0, "Round {round}", service.planned_routes())
       if is_new {
         begin_new_trip(tab)
       } else {
@@ -126,9 +120,10 @@ test "whatever is done in that field, a trip is saved just if it's left blank, a
       (typed, route) = (tab.value("Add a stop"), tab.texts(css("dialog li .row")))
       if rng.below(2) == 0 { tab.press_in("Name", "enter") } else { tab.press_in("Save", "space") }
       if typed.is_blank() {
-        expect timetable(service).has((name, route.join(" "))) and tab.count(css("dialog")) == 0
+        expect service.planned_routes().has((name, route.join(" ")))
+          and tab.count(css("dialog")) == 0
       } else {
-        expect timetable(service) == before and is_refused_at_the_field(tab)
+        expect service.planned_routes() == before and is_refused_at_the_field(tab)
         expect (tab.value("Name"), tab.value("Add a stop")) == (name, typed)
         expect tab.texts(css("dialog li .row")) == route
         tab.press_in("Cancel", "space")

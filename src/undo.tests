@@ -33,7 +33,7 @@ test "case 4: an undo withdraws the next job for good, but only if it's unclaime
     second = scene.job_ids()[1]
     expect service.job(first).job.stage == :loaded(trips[0].id)
     expect service.job(second).job.stage is :withdrawn and service.job(second).steps.is_empty()
-    expect scene.lines(second) == [:repeated, :called_off]
+    expect scene.service.happenings(second) == [:repeated, :called_off]
     expect refused(scene, second, :reopen) == for_good
 
     scene.drive(first, :deliver)

@@ -5,7 +5,6 @@ import server/scenarios { wait }
 import ./main { play, play_in_zone }
 import ./service { look_and_click, midweek, open_service, refusal }
 import ./ledger
-import ./promises
 
 test "a trip can't depart before its day or twice, and is then fixed" with scenarios {
   play(() => {
@@ -51,7 +50,7 @@ test "days and departures go by the depot's clock" with scenarios {
     expect service.job(id).visits.next?.trip_id == tonight.id
     expect service.job(id).promised_on == tonight.plan.date
     expect service.pia.send(Server.ledger.search(Query {})).rows[0].promised == tonight.plan.date
-    first_line = service.pia.send(Server.promises.story(id)).history[0]
+    first_line = service.history(id)[0]
     expect first_line.date == tonight.plan.date and first_line.time.hour == 23
     expect refusal(service.driver, Server.van.depart(Seen.of(tomorrow))).contains("hasn't come yet")
     wait(1h)

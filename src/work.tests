@@ -16,7 +16,7 @@ test "a job goes from promise to delivery, and its history says who did what" {
     service.omar.send(service.loading(id, trip))
     service.depart(trip)
     service.driver.send(service.stepping(id, :deliver))
-    lines = service.pia.send(Server.promises.story(id)).history
+    lines = service.history(id)
     expect lines.map(it => it.who) == ["dai", "pia", "pia", "omar", "dai"]
     expect lines.map(it => it.what)
       == [:promised, :claimed, :prepared, :loaded(march(1)), :delivered]
