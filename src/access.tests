@@ -7,8 +7,7 @@ import ./account { signed_in }
 import ./main { play }
 import ./people { invited }
 import ./promises { PromiseDetails }
-import ./repeats { set_frequency }
-import ./service { Service, open_service }
+import ./service { Service, open_service, set_frequency }
 import ./stops { StopDetails }
 import ./trips
 import ./board

@@ -4,8 +4,7 @@ import test_tabs { BrowserTab, css }
 import server/scenarios { wait }
 import ./main { play }
 import ./promises
-import ./repeats { set_frequency }
-import ./service { Service, look_and_click, open_service, refusal }
+import ./service { Service, look_and_click, open_service, refusal, set_frequency }
 import ./trips { SeenTrip }
 
 with scenarios, test_tabs

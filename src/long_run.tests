@@ -19,8 +19,7 @@ import ./outlook { Outlook }
 import ./people { id_of }
 import ./promises { PromiseDetails }
 import ./regulars
-import ./repeats { set_frequency }
-import ./service { Service, march, open_service }
+import ./service { Service, march, open_service, set_frequency }
 import ./stops
 import ./stretches { Preview, Stretch }
 import ./trips { Plan, SeenTrip }

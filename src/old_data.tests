@@ -10,8 +10,7 @@ import server/scenarios { TestClient, anonymous, checkpoint }
 import ./account { mailed_code, signed_in }
 import ./main { play_on }
 import ./promises { PromiseDetails }
-import ./repeats { set_frequency }
-import ./service { Service, march }
+import ./service { Service, march, set_frequency }
 import ./stops { StopDetails }
 import ./trips { Plan }
 import ./reset

@@ -3,22 +3,22 @@ import calls { Seen }
 import test_tabs { css }
 import server/scenarios { move_clock, wait }
 import ./main { play }
-import ./repeats { Regular, amend, regular, set_frequency }
-import ./service { look_and_click, march }
+import ./service { amend, look_and_click, march, set_frequency }
+import ./standing_scene { StandingScene, mysteries_on_board }
 import ./trips
 import ./board
 
 with scenarios, test_tabs
 
-fn next_box(scene: Regular) -> Outlook? { scene.service.job(scene.first).next_box }
+fn next_box(scene: StandingScene) -> Outlook? { scene.service.job(scene.first).next_box }
 
-fn cancel(scene: Regular, trip: Int) {
+fn cancel(scene: StandingScene, trip: Int) {
   scene.service.coordinator.send(Server.trips.cancel(Seen.of(scene.trips[trip])))
 }
 
 test "case 1: the van and the job's page say when the next box is expected, once it's delivered" {
   play(() => {
-    scene = regular(:every_visit)
+    scene = mysteries_on_board(:every_visit)
     tab = scene.service.driver.open_tab("/van")
     expect tab.count(css(".next-box")) == 0
     look_and_click(tab, "Confirm delivery: Mysteries")
@@ -34,7 +34,7 @@ test "case 1: the van and the job's page say when the next box is expected, once
 
 test "case 2: a job that isn't made yet is expected when it would be if every coming trip ran" {
   play(() => {
-    scene = regular(:every_third)
+    scene = mysteries_on_board(:every_third)
     scene.drive(scene.first, :deliver)
     expect next_box(scene) == :expected(march(22))
     cancel(scene, 1)
@@ -49,7 +49,7 @@ test "case 2: a job that isn't made yet is expected when it would be if every co
 
 test "an earlier trip, another stop's or one whose day is over brings the next box no sooner" {
   play(() => {
-    scene = regular(:every_second)
+    scene = mysteries_on_board(:every_second)
     scene.drive(scene.first, :deliver)
     _ = (scene.service.add_trip(1, ["Ashby"], hour: 8), scene.service.add_trip(2, ["Brook"]))
     expect next_box(scene) == :expected(march(15))
@@ -62,8 +62,8 @@ test "an earlier trip, another stop's or one whose day is over brings the next b
 
 test "the next box follows its job to another trip or stop, and only the latest delivery has one" {
   play(() => {
-    scene = regular(each(:every_visit, :every_second))
-    Regular { service, trips, first } = scene
+    scene = mysteries_on_board(each(:every_visit, :every_second))
+    StandingScene { service, trips, first } = scene
     scene.drive(first, :deliver)
     scene.next_week(1)
     (second, _) = (scene.job_ids()[1], service.add_trip(17, ["Brook"]))
@@ -87,7 +87,7 @@ test "the next box follows its job to another trip or stop, and only the latest 
 test "case 8: with no later trips, the van says that none is planned for the next box" {
   play(() => {
     is_weekly = each(true, false)
-    scene = regular(if is_weekly { :every_visit } else { :every_second })
+    scene = mysteries_on_board(if is_weekly { :every_visit } else { :every_second })
     for trip in 1..5 { cancel(scene, trip) }
     scene.drive(scene.first, :deliver)
     stranded = scene.service.pia.send(Server.board.show()).stranded.map(it => it.job.id)

@@ -3,7 +3,8 @@ import calls { Seen }
 import test_tabs { css }
 import server/scenarios { TestClient }
 import ./main { play }
-import ./repeats { amend, regular, set_frequency }
+import ./service { amend, set_frequency }
+import ./standing_scene { mysteries_on_board }
 import ./stops { StopDetails }
 import ./trips
 
@@ -17,7 +18,7 @@ fn cells(person: TestClient) -> List<Text> {
 
 test "cases 1 and 6: a promise is listed once, as its latest job is, and Pia isn't told who it's for" {
   play(() => {
-    scene = regular(:every_visit)
+    scene = mysteries_on_board(:every_visit)
     service = scene.service
     expect cells(service.driver)
       == ["Mysteries for Mrs. Pryce", "Ashby", "Every visit", "Mon, Mar 1"]
@@ -41,7 +42,7 @@ test "cases 1 and 6: a promise is listed once, as its latest job is, and Pia isn
 
 test "case 7: the list says that a promise is paused, and drops one that's for once" {
   play(() => {
-    scene = regular(:every_visit)
+    scene = mysteries_on_board(:every_visit)
     scene.drive(scene.first, :deliver)
     second = scene.job_ids()[1]
     scene.drive(second, :withdraw)
@@ -57,7 +58,7 @@ test "case 7: the list says that a promise is paused, and drops one that's for o
 
 test "case 8: the list says if no trip is planned for a promise" {
   play(() => {
-    scene = regular(each(:every_visit, :every_second))
+    scene = mysteries_on_board(each(:every_visit, :every_second))
     for trip in scene.trips[1..] {
       scene.service.coordinator.send(Server.trips.cancel(Seen.of(trip)))
     }
@@ -69,7 +70,7 @@ test "case 8: the list says if no trip is planned for a promise" {
 
 test "the list goes by stop, and then by a promise's age and not its latest job's" {
   play(() => {
-    scene = regular(:every_visit)
+    scene = mysteries_on_board(:every_visit)
     service = scene.service
     _ = service.coordinator.send(Server.stops.add(StopDetails { name: "abbey", place: "" }))
     _ = service.promise("Once", "Ashby")
@@ -86,7 +87,7 @@ test "the list goes by stop, and then by a promise's age and not its latest job'
 test "the list, the van and the bar that leads to them fit a phone, either way up" {
   set_time_limit(120s)
   play(() => {
-    scene = regular(:every_third)
+    scene = mysteries_on_board(:every_third)
     scene.drive(scene.first, :deliver)
     tab = scene.service.coordinator.open_tab("/van")
     for width in [320, 667, 769, 844, 960] {

@@ -2,59 +2,20 @@
 import calls { Edit, Seen }
 import tasks
 import test_tabs { css }
-import extra/data_table { Query }
 import server/scenarios { TestClient, move_clock }
-import ../share/stage { Step }
 import ./main { play }
-import ./promises { PromiseDetails }
-import ./service { Service, march, open_service, refusal }
+import ./promises
+import ./service { Service, amend, march, open_service, refusal, set_frequency }
+import ./standing_scene { StandingScene, mysteries_on_board }
 import ./state { Happening }
 import ./trips { SeenTrip }
-import ./ledger
-import ./board
 import ./van
 
 with scenarios, test_tabs
 
-// Trips visit Ashby at 10:00 on March 1, 8, 15, 22 and 29. Mysteries is on board the first, which
-// has departed.
-pub data Regular { service: Service, trips: List<SeenTrip>, first: Text }
-
-pub fn regular(how_often: Frequency) -> Regular {
-  service = open_service()
-  trips = [1, 8, 15, 22, 29].map(day => service.add_trip(day, ["Ashby"]))
-  first = service.driver.send(Server.promises.record(PromiseDetails {
-    stop_id: service.stop_id("Ashby"),
-    title: "Mysteries",
-    note: "Large print",
-    reader: "Mrs. Pryce",
-    frequency: how_often,
-  }))
-
-  service.prepare(first)
-  service.pia.send(service.loading(first, trips[0]))
-  service.depart(trips[0])
-  Regular { service, trips, first }
-}
-
-pub fn Regular.drive(self, id: Str, step: Step) {
-  @service.driver.send(@service.stepping(id, step))
-}
-
-pub fn amend(person: TestClient, id: Str, change: fn(edit PromiseDetails)) {
-  was = person.send(Server.promises.story(id)).details
-  var now = copy was
-  change(edit now)
-  _ = person.send(Server.promises.update(id, Edit.of(was, now)))
-}
-
-pub fn set_frequency(person: TestClient, id: Str, chosen: Frequency) {
-  amend(person, id, details => { details.frequency = chosen })
-}
-
 test "how often can be changed at any stage, which adds one line and alters no stage" {
   play(() => {
-    Regular { service, trips, first } = regular(:once)
+    StandingScene { service, trips, first } = mysteries_on_board(:once)
     (claimed, withdrawn) = (service.promise("Maps", "Ashby"), service.promise("Odes", "Ashby"))
     service.pia.send(service.stepping(claimed, :take_on))
     service.driver.send(service.stepping(withdrawn, :withdraw))
@@ -104,39 +65,9 @@ test "the driver chooses how often in the form, and each list says so" {
   })
 }
 
-// Every job's id, oldest first.
-pub fn Regular.job_ids(self) -> List<Text> {
-  @service.pia.send(Server.ledger.search(Query { sort: "promised" })).rows.map(it => it.id)
-}
-
-// The job's under this day on the depot's board, unclaimed and with no misses.
-pub fn Regular.is_fresh(self, id: Str, day: Int) -> Bool {
-  deadlines = @service.pia.send(Server.board.show()).deadlines
-  deadlines.any(deadline => {
-    deadline.listed.trip.plan.date == march(day)
-      and deadline.waiting.any(
-        it => it.job.id == id and it.job.stage is :open and it.times_missed == 0
-      )
-  })
-}
-
-// Lets a week go by, and marks that day's trip departed at about 09:00.
-pub fn Regular.next_week(self, trip: Int) {
-  move_clock(168h)
-  @service.depart(@trips[trip])
-}
-
-// The same, with this job on board, which is then delivered.
-pub fn Regular.deliver_next_week(self, id: Str, trip: Int) {
-  if @service.job(id).job.stage is :open { @service.prepare(id) }
-  @service.pia.send(@service.loading(id, @trips[trip]))
-  @next_week(trip)
-  @drive(id, :deliver)
-}
-
 test "case 1: a delivery that two people confirm at once makes one new job" {
   play(() => {
-    scene = regular(:every_visit)
+    scene = mysteries_on_board(:every_visit)
     service = scene.service
     (racers, confirming) =
       ([service.driver, service.coordinator], service.stepping(scene.first, :deliver))
@@ -157,7 +88,7 @@ test "case 1: a delivery that two people confirm at once makes one new job" {
 
 test "case 2: a canceled trip doesn't count, and a job hasn't missed the trip that made it" {
   play(() => {
-    scene = regular(:every_third)
+    scene = mysteries_on_board(:every_third)
     scene.drive(scene.first, :deliver)
     scene.service.coordinator.send(Server.trips.cancel(Seen.of(scene.trips[1])))
     move_clock(168h)
@@ -174,7 +105,7 @@ test "case 2: a canceled trip doesn't count, and a job hasn't missed the trip th
 
 test "case 3: a job that's brought back or misses a trip makes no second one" {
   play(() => {
-    scene = regular(:every_visit)
+    scene = mysteries_on_board(:every_visit)
     scene.drive(scene.first, :bring_back)
     scene.next_week(1)
     expect scene.job_ids().size == 1 and scene.service.job(scene.first).times_missed == 2
@@ -186,8 +117,8 @@ test "case 3: a job that's brought back or misses a trip makes no second one" {
 
 test "case 5: a new choice makes a job that's due, and is made from any of the promise's jobs" {
   play(() => {
-    scene = regular(:once)
-    Regular { service, first, .. } = scene
+    scene = mysteries_on_board(:once)
+    StandingScene { service, first, .. } = scene
     scene.drive(first, :deliver)
     scene.next_week(1)
     expect scene.job_ids().size == 1
@@ -208,7 +139,7 @@ test "case 5: a new choice makes a job that's due, and is made from any of the p
 
 test "case 6: a job copies the latest, and editing one leaves the earlier ones alone" {
   play(() => {
-    scene = regular(:every_visit)
+    scene = mysteries_on_board(:every_visit)
     scene.drive(scene.first, :deliver)
     second = scene.job_ids()[1]
     amend(scene.service.driver, second, it => {
@@ -226,7 +157,7 @@ test "case 6: a job copies the latest, and editing one leaves the earlier ones a
 
 test "case 7: a withdrawn job pauses the promise, and setting it to once ends it" {
   play(() => {
-    scene = regular(:every_visit)
+    scene = mysteries_on_board(:every_visit)
     scene.drive(scene.first, :deliver)
     second = scene.job_ids()[1]
     scene.drive(second, :withdraw)
@@ -243,7 +174,7 @@ test "case 7: a withdrawn job pauses the promise, and setting it to once ends it
 
 test "only a departed trip to its stop that's later in the timetable counts toward the next job" {
   play(() => {
-    scene = regular(:every_second)
+    scene = mysteries_on_board(:every_second)
     service = scene.service
     scene.drive(scene.first, :deliver)
     service.depart(service.add_trip(1, ["Ashby"], hour: 8))
@@ -257,7 +188,7 @@ test "only a departed trip to its stop that's later in the timetable counts towa
 
 test "trips that left before a late confirmation count, and make just one job" {
   play(() => {
-    scene = regular(each(:every_visit, :every_second, :every_third, :every_fourth))
+    scene = mysteries_on_board(each(:every_visit, :every_second, :every_third, :every_fourth))
     for trip in [1, 2, 3] { scene.next_week(trip) }
     scene.drive(scene.first, :deliver)
     [_, second] = scene.job_ids() else panic("there's exactly one new job")
@@ -267,7 +198,7 @@ test "trips that left before a late confirmation count, and make just one job" {
 
 test "a reader who is corrected in the form that makes a job due is the one that it copies" {
   play(() => {
-    scene = regular(:once)
+    scene = mysteries_on_board(:once)
     scene.drive(scene.first, :deliver)
     amend(scene.service.driver, scene.first, it => {
       (it.reader, it.frequency) = ("Mrs. Price", :every_visit)
@@ -280,7 +211,7 @@ test "a reader who is corrected in the form that makes a job due is the one that
 test "a departure is saved once with the job that it makes, even if the server crashes" {
   set_time_limit(120s)
   play(() => {
-    scene = regular(:every_second)
+    scene = mysteries_on_board(:every_second)
     scene.drive(scene.first, :deliver)
     leaving = Server.van.depart(Seen.of(scene.service.add_trip(1, ["Ashby"], hour: 15)))
     same_call = scene.service.driver.with_header("idempotency-key", "leaving")

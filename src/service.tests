@@ -4,6 +4,7 @@ import calls { Edit, ExportCall, Seen }
 import test_tabs { BrowserTab }
 import time { Date, TimeOfDay }
 import server/scenarios { TestClient, move_clock, wait }
+import ../share/frequency { Frequency }
 import ../share/stage { Step }
 import ./account { signed_in }
 import ./calendar
@@ -112,6 +113,18 @@ pub fn Service.loaded(self, title: Str, stop_name: Str, trip: SeenTrip, reader: 
   id = @prepared(title, stop_name, reader)
   @pia.send(@loading(id, trip))
   id
+}
+
+// Has someone edit a promise, as its form would.
+pub fn amend(person: TestClient, id: Str, change: fn(edit PromiseDetails)) {
+  was = person.send(Server.promises.story(id)).details
+  var now = copy was
+  change(edit now)
+  _ = person.send(Server.promises.update(id, Edit.of(was, now)))
+}
+
+pub fn set_frequency(person: TestClient, id: Str, chosen: Frequency) {
+  amend(person, id, details => { details.frequency = chosen })
 }
 
 // The jobs that the driver's question would count, or none if the trip isn't on their screen.

@@ -6,8 +6,8 @@ import time { TimeOfDay }
 import server/scenarios { becomes_true, move_clock, wait }
 import ./board
 import ./main { play, play_in_zone }
-import ./repeats { regular }
 import ./service { Service, look_and_click, march, open_service }
+import ./standing_scene { mysteries_on_board }
 import ./state { Happening, Plan }
 import ./people { invited }
 
@@ -241,7 +241,7 @@ test "case 5: days that are over can be canceled, and the board stops asking abo
 
 test "case 6: a standing promise's next box is put off, and no job is made" {
   play(() => {
-    scene = regular(:every_second)
+    scene = mysteries_on_board(:every_second)
     scene.drive(scene.first, :deliver)
     expect scene.service.job(scene.first).next_box == :expected(march(15))
     expect scene.service.coordinator.send(canceling(scene.service, 8, 10)) == 1
@@ -252,7 +252,7 @@ test "case 6: a standing promise's next box is put off, and no job is made" {
 
 test "a trip that has departed stays with its jobs, while the rest of its days are canceled" {
   play(() => {
-    scene = regular(:once)
+    scene = mysteries_on_board(:once)
     expect scene.service.coordinator.send(canceling(scene.service, 1, 8)) == 1
     departed = scene.service.timetable().departed
     expect departed.map(it => (it.trip, it.on_board)) == [(scene.trips[0], 1)]

@@ -5,17 +5,17 @@ import server/scenarios
 import ../share/stage { Step }
 import ./main { play }
 import ./promises { Story }
-import ./repeats { Regular, regular, set_frequency }
-import ./service { look_and_click, refusal }
+import ./service { look_and_click, refusal, set_frequency }
+import ./standing_scene { StandingScene, mysteries_on_board }
 
 with scenarios, test_tabs
 
-fn stories(scene: Regular) -> List<Story> {
+fn stories(scene: StandingScene) -> List<Story> {
   scene.job_ids().map(id => scene.service.driver.send(Server.promises.story(id)))
 }
 
 // Returns what the driver is told, having checked that nothing has changed.
-fn refused(scene: Regular, id: Str, step: Step) -> Text {
+fn refused(scene: StandingScene, id: Str, step: Step) -> Text {
   before = stories(scene)
   told = refusal(scene.service.driver, scene.service.stepping(id, step))
   expect stories(scene) == before
@@ -27,8 +27,8 @@ const for_good =
 
 test "case 4: an undo withdraws the next job for good, but only if it's unclaimed" {
   play(() => {
-    scene = regular(:every_visit)
-    Regular { service, first, trips } = scene
+    scene = mysteries_on_board(:every_visit)
+    StandingScene { service, first, trips } = scene
     for step in [Step.deliver, :undeliver] { scene.drive(first, step) }
     second = scene.job_ids()[1]
     expect service.job(first).job.stage == :loaded(trips[0].id)
@@ -55,8 +55,8 @@ test "case 4: an undo withdraws the next job for good, but only if it's unclaime
 
 test "an undo says why it's refused at each stage of the next job, even once the repeats have ended" {
   play(() => {
-    scene = regular(:every_visit)
-    Regular { service, first, trips } = scene
+    scene = mysteries_on_board(:every_visit)
+    StandingScene { service, first, trips } = scene
     scene.drive(first, :deliver)
     second = scene.job_ids()[1]
     set_frequency(service.driver, first, each(:once, :every_visit))
@@ -76,7 +76,7 @@ test "an undo says why it's refused at each stage of the next job, even once the
 
 test "while a delivery is undone no job is due, and confirming it again counts the trips since" {
   play(() => {
-    scene = regular(:every_second)
+    scene = mysteries_on_board(:every_second)
     for step in [Step.deliver, :undeliver] { scene.drive(scene.first, step) }
     scene.next_week(1)
     expect scene.job_ids().size == 1
@@ -87,8 +87,8 @@ test "while a delivery is undone no job is due, and confirming it again counts t
 
 test "if an undo races a claim of the next job, just one of them is saved" {
   play(() => {
-    scene = regular(:every_visit)
-    Regular { service, first, .. } = scene
+    scene = mysteries_on_board(:every_visit)
+    StandingScene { service, first, .. } = scene
     scene.drive(first, :deliver)
     second = scene.job_ids()[1]
     racers = [
@@ -108,7 +108,7 @@ test "if an undo races a claim of the next job, just one of them is saved" {
 
 test "a job's page links to the jobs before and after it, and says why an undo is refused" {
   play(() => {
-    scene = regular(:every_visit)
+    scene = mysteries_on_board(:every_visit)
     for step in [Step.deliver, :undeliver, :deliver] { scene.drive(scene.first, step) }
     [first, called_off, third] = scene.job_ids() else panic("there are three jobs")
     scene.service.prepare(third)
