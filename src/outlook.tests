@@ -16,7 +16,7 @@ fn cancel(scene: StandingScene, trip: Int) {
   scene.service.coordinator.send(Server.trips.cancel(Seen.of(scene.trips[trip])))
 }
 
-test "case 1: the van and the job's page say when the next box is expected, once it's delivered" {
+test "the van and the job's page say when the next box is expected, once it's delivered" {
   play(() => {
     scene = mysteries_on_board(:every_visit)
     tab = scene.service.driver.open_tab("/van")
@@ -32,7 +32,7 @@ test "case 1: the van and the job's page say when the next box is expected, once
   })
 }
 
-test "case 2: a job that isn't made yet is expected when it would be if every coming trip ran" {
+test "a job that isn't made yet is expected when it would be if every coming trip ran" {
   play(() => {
     scene = mysteries_on_board(:every_third)
     scene.drive(scene.first, :deliver)
@@ -84,7 +84,7 @@ test "the next box follows its job to another trip or stop, and only the latest 
   })
 }
 
-test "case 8: with no later trips, the van says that none is planned for the next box" {
+test "with no later trips, the van says that none is planned for the next box" {
   play(() => {
     is_weekly = each(true, false)
     scene = mysteries_on_board(if is_weekly { :every_visit } else { :every_second })

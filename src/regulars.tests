@@ -16,7 +16,7 @@ fn cells(person: TestClient) -> List<Text> {
   tab.texts(css("tbody tr:has(.row-link) td"))
 }
 
-test "cases 1 and 6: a promise is listed once, as its latest job is, and Pia isn't told who it's for" {
+test "a promise is listed once, as its latest job is, and Pia isn't told who it's for" {
   play(() => {
     scene = mysteries_on_board(:every_visit)
     service = scene.service
@@ -40,7 +40,7 @@ test "cases 1 and 6: a promise is listed once, as its latest job is, and Pia isn
   })
 }
 
-test "case 7: the list says that a promise is paused, and drops one that's for once" {
+test "the list says that a promise is paused, and drops one that's for once" {
   play(() => {
     scene = mysteries_on_board(:every_visit)
     scene.drive(scene.first, :deliver)
@@ -56,7 +56,7 @@ test "case 7: the list says that a promise is paused, and drops one that's for o
   })
 }
 
-test "case 8: the list says if no trip is planned for a promise" {
+test "the list says if no trip is planned for a promise" {
   play(() => {
     scene = mysteries_on_board(each(:every_visit, :every_second))
     for trip in scene.trips[1..] {

@@ -1,4 +1,4 @@
-// Standing promises. The numbered cases are the owner's.
+// Standing promises.
 import calls { Edit, Seen }
 import tasks
 import test_tabs { css }
@@ -65,7 +65,7 @@ test "the driver chooses how often in the form, and each list says so" {
   })
 }
 
-test "case 1: a delivery that two people confirm at once makes one new job" {
+test "a delivery that two people confirm at once makes one new job" {
   play(() => {
     scene = mysteries_on_board(:every_visit)
     service = scene.service
@@ -86,7 +86,7 @@ test "case 1: a delivery that two people confirm at once makes one new job" {
   })
 }
 
-test "case 2: a canceled trip doesn't count, and a job hasn't missed the trip that made it" {
+test "a canceled trip doesn't count, and a job hasn't missed the trip that made it" {
   play(() => {
     scene = mysteries_on_board(:every_third)
     scene.drive(scene.first, :deliver)
@@ -103,7 +103,7 @@ test "case 2: a canceled trip doesn't count, and a job hasn't missed the trip th
   })
 }
 
-test "case 3: a job that's brought back or misses a trip makes no second one" {
+test "a job that's brought back or misses a trip makes no second one" {
   play(() => {
     scene = mysteries_on_board(:every_visit)
     scene.drive(scene.first, :bring_back)
@@ -115,7 +115,7 @@ test "case 3: a job that's brought back or misses a trip makes no second one" {
   })
 }
 
-test "case 5: a new choice makes a job that's due, and is made from any of the promise's jobs" {
+test "a new choice makes a job that's due, and is made from any of the promise's jobs" {
   play(() => {
     scene = mysteries_on_board(:once)
     StandingScene { service, first, .. } = scene
@@ -137,7 +137,7 @@ test "case 5: a new choice makes a job that's due, and is made from any of the p
   })
 }
 
-test "case 6: a job copies the latest, and editing one leaves the earlier ones alone" {
+test "a job copies the latest, and editing one leaves the earlier ones alone" {
   play(() => {
     scene = mysteries_on_board(:every_visit)
     scene.drive(scene.first, :deliver)
@@ -155,7 +155,7 @@ test "case 6: a job copies the latest, and editing one leaves the earlier ones a
   })
 }
 
-test "case 7: a withdrawn job pauses the promise, and setting it to once ends it" {
+test "a withdrawn job pauses the promise, and setting it to once ends it" {
   play(() => {
     scene = mysteries_on_board(:every_visit)
     scene.drive(scene.first, :deliver)

@@ -1,4 +1,4 @@
-// The numbered cases are the owner's.
+// Canceling the trips for a stretch of days.
 import calls { Edit, ExportCall }
 import tasks
 import test_tabs { BrowserTab, css }
@@ -101,7 +101,7 @@ test "there's no question for days that are backward or empty, or for anyone but
 
 // ## Canceling
 
-test "case 1: the trips go together, with the usual effect on jobs and deadlines" {
+test "the trips go together, with the usual effect on jobs and deadlines" {
   play(() => {
     Spring { service, trips, maps, sagas, poems } = spring()
     before = [maps, sagas, poems].map(id => service.happenings(id))
@@ -123,7 +123,7 @@ test "case 1: the trips go together, with the usual effect on jobs and deadlines
   })
 }
 
-test "case 2: the days run from midnight to midnight at the depot" {
+test "the days run from midnight to midnight at the depot" {
   play_in_zone("NZST-12NZDT,M9.5.0,M4.1.0/3", () => {
     Spring { service, .. } = spring()
     for (day, hour, minute) in [(7, 23, 59), (8, 0, 0), (15, 23, 59), (16, 0, 0)] {
@@ -139,7 +139,7 @@ test "case 2: the days run from midnight to midnight at the depot" {
   })
 }
 
-test "case 3: one day can be canceled, and only by a coordinator" {
+test "one day can be canceled, and only by a coordinator" {
   play(() => {
     Spring { service, .. } = spring()
     yes = canceling(service, 10, 10)
@@ -201,7 +201,7 @@ fn meddle(scene: Spring, how: Meddling) {
   _ = service.coordinator.send(Server.trips.update(trip.id, Edit.of(trip.plan, plan)))
 }
 
-test "case 4: if the trips on those days change before the yes, nothing is canceled" {
+test "if the trips on those days change before the yes, nothing is canceled" {
   play(() => {
     scene = spring()
     service = scene.service
@@ -214,7 +214,7 @@ test "case 4: if the trips on those days change before the yes, nothing is cance
   })
 }
 
-test "case 4: a trip on another day doesn't stop the yes, and nor does a load, which comes back" {
+test "a trip on another day doesn't stop the yes, and nor does a load, which comes back" {
   play(() => {
     Spring { service, trips, .. } = spring()
     yes = canceling(service, 8, 15)
@@ -225,7 +225,7 @@ test "case 4: a trip on another day doesn't stop the yes, and nor does a load, w
   })
 }
 
-test "case 5: days that are over can be canceled, and the board stops asking about them" {
+test "days that are over can be canceled, and the board stops asking about them" {
   play(() => {
     Spring { service, trips, maps, .. } = spring()
     move_clock(240h)
@@ -239,7 +239,7 @@ test "case 5: days that are over can be canceled, and the board stops asking abo
   })
 }
 
-test "case 6: a standing promise's next box is put off, and no job is made" {
+test "a standing promise's next box is put off, and no job is made" {
   play(() => {
     scene = mysteries_on_board(:every_second)
     scene.drive(scene.first, :deliver)
@@ -316,7 +316,7 @@ fn choose(tab: BrowserTab, first: Int, last: Int) {
 
 fn question(tab: BrowserTab) -> Text { tab.texts(css("dialog.confirm :is(h2, p)")).join(" ") }
 
-test "case 1: a coordinator is asked once, says no, and then says yes" {
+test "a coordinator is asked once, says no, and then says yes" {
   play(() => {
     Spring { service, .. } = spring()
     (tab, before) = (open_form(service), service.pia.send(Server.board.show()))
@@ -335,7 +335,7 @@ test "case 1: a coordinator is asked once, says no, and then says yes" {
   })
 }
 
-test "case 3: the form refuses backward and empty days, takes one day, and is for coordinators" {
+test "the form refuses backward and empty days, takes one day, and is for coordinators" {
   play(() => {
     Spring { service, .. } = spring()
     tab = open_form(service)
@@ -356,7 +356,7 @@ test "case 3: the form refuses backward and empty days, takes one day, and is fo
   })
 }
 
-test "case 4: an open question stays as it was asked, even once the page has heard of a change" {
+test "an open question stays as it was asked, even once the page has heard of a change" {
   play(() => {
     Spring { service, maps, .. } = spring()
     (tab, other) = (open_form(service), invited("cy", :coordinator).0)

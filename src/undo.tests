@@ -25,7 +25,7 @@ fn refused(scene: StandingScene, id: Str, step: Step) -> Text {
 const for_good =
   "This job was withdrawn by undoing the delivery before it, so it can't be reopened."
 
-test "case 4: an undo withdraws the next job for good, but only if it's unclaimed" {
+test "an undo withdraws the next job for good, but only if it's unclaimed" {
   play(() => {
     scene = mysteries_on_board(:every_visit)
     StandingScene { service, first, trips } = scene
