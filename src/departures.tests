@@ -1,10 +1,10 @@
 // What happens at the depot while the driver is being asked whether a trip has left.
 import tasks
 import test_tabs { BrowserTab, css }
-import server/scenarios { wait }
+import server/scenarios { move_clock, wait }
 import ./main { play }
 import ./promises
-import ./service { Service, look_and_click, open_service, refusal, set_frequency }
+import ./service { Service, look_and_click, open_service, open_with_trips, refusal, set_frequency }
 import ./trips { SeenTrip }
 
 with scenarios, test_tabs
@@ -13,8 +13,8 @@ const has_changed = "What's staying behind has changed, so this trip wasn't mark
 
 // Poems is on board today's trip to Ashby, and the next is a week later.
 fn with_poems_on_board() -> (Service, SeenTrip, Text) {
-  service = open_service()
-  (trip, _) = (service.add_trip(1, ["Ashby"], hour: 14), service.add_trip(8, ["Ashby"], hour: 14))
+  service = open_with_trips()
+  trip = service.timetable().at_depot[0].trip
   poems = service.loaded("Poems", "Ashby", trip)
   (service, trip, poems)
 }
@@ -74,6 +74,45 @@ test "only a job that the question didn't count stops the yes" {
     expect (service.timetable().departed.size == 1) == is_taken
       and tab.is_visible(has_changed) != is_taken
     expect service.job(maps).times_missed == misses and service.job(poems).times_missed == 0
+  })
+}
+
+test "a job that's reopened meanwhile stops the yes" {
+  play(() => {
+    service = open_with_trips()
+    maps = service.promise("Maps", "Ashby")
+    service.driver.send(service.stepping(maps, :withdraw))
+    tab = ask(service)
+    service.coordinator.send(service.stepping(maps, :reopen))
+    look_and_click(tab, "Yes, it has left")
+    expect tab.is_visible(has_changed) and service.timetable().departed.is_empty()
+    expect service.job(maps).times_missed == 0
+  })
+}
+
+test "a counted job that's loaded for a later trip meanwhile doesn't stop the yes, or miss it" {
+  play(() => {
+    service = open_with_trips()
+    (maps, later) = (service.prepared("Maps", "Ashby"), service.timetable().at_depot[1].trip)
+    tab = ask(service)
+    service.pia.send(service.loading(maps, later))
+    look_and_click(tab, "Yes, it has left")
+    expect service.timetable().departed.size == 1
+    expect service.job(maps).job.stage == :loaded(later.id) and service.job(maps).times_missed == 0
+  })
+}
+
+test "once a trip's day is over, a new promise doesn't stop its yes, or miss it" {
+  play(() => {
+    service = open_with_trips()
+    maps = service.promise("Maps", "Ashby")
+    move_clock(24h)
+    tab = ask(service)
+    expect tab.has_text(css("dialog"), "1 job isn't on board. Ashby will wait 7 more days.")
+    poems = service.promise("Poems", "Ashby")
+    look_and_click(tab, "Yes, it has left")
+    expect service.timetable().departed.size == 1
+    expect [maps, poems].map(id => service.job(id).times_missed) == [1, 0]
   })
 }
 

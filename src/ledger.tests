@@ -1,7 +1,7 @@
 import test_tabs { BrowserTab, TabStorageArea, css, role }
 import server/scenarios { wait }
 import ./main { play }
-import ./service { midweek, open_service }
+import ./service { midweek, open_service, open_with_trips }
 
 test "the ledger says where each promise stands, newest first" with scenarios, test_tabs {
   play(() => {
@@ -55,6 +55,21 @@ test "the ledger's rows can be read, sorted, filtered and paged" with scenarios,
     tab.click("Filter by Status")
     tab.click(role(:checkbox, "At the depot"))
     expect tab.texts(css("td a")) == ["Atlas", "Mysteries"]
+  })
+}
+
+test "an order and a filter by status go in the address, which opens the same list"
+    with scenarios, test_tabs {
+  play(() => {
+    service = open_with_trips()
+    for (title, stop) in [("Maps", "Ashby"), ("Hymns", "Dale"), ("Odes", "Eyam")] {
+      _ = service.promise(title, stop)
+    }
+
+    tab = service.pia.open_tab("/promises")
+    for button in ["Status", "Filter by Status", role(:checkbox, "Stranded")] { tab.click(button) }
+    expect tab.address() == "/promises?sort=standing&filter=standing%3Astranded"
+    expect service.pia.open_tab(tab.address()).texts(css("td a")) == ["Hymns", "Odes"]
   })
 }
 

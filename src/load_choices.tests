@@ -2,7 +2,7 @@
 import calls { Edit }
 import random
 import test_tabs { css, role }
-import server/scenarios { move_clock }
+import server/scenarios { move_clock, wait }
 import ./main { play }
 import ./service { Service, look_and_click, open_service }
 import ./trips { Plan, SeenTrip }
@@ -45,6 +45,19 @@ test "the board's load choices give the time just if two trips share the day" {
     look_and_click(tab, "More: Maps")
     expect tab.texts("Load: Maps") == ["Load for Mar 1 at 8:00 PM"]
     expect tab.texts(role(:menuitem)) == ["Load for Mar 1 at 10:00 PM instead", "Needs more work"]
+  })
+}
+
+test "on a job's page, Load gives the time only until the day's other trip has departed" {
+  play(() => {
+    service = open_service()
+    (early, _) = (add_today(service, "Early", 20), add_today(service, "Late", 22))
+    tab = service.pia.open_tab("/promises/{service.prepared("Maps", "Ashby")}")
+    expect tab.texts("Load: Maps") == ["Load for Mar 1 at 8:00 PM"]
+    service.depart(early)
+    wait(5s)
+    expect tab.texts("Load: Maps") == ["Load for Mar 1"]
+    expect tab.is_visible("The van leaves today at 10:00 PM")
   })
 }
 

@@ -34,6 +34,13 @@ pub fn open_service() -> Service {
   }
 }
 
+// Trips leave for Ashby at 14:00 on March 1 and 8.
+pub fn open_with_trips() -> Service {
+  service = open_service()
+  for day in [1, 8] { _ = service.add_trip(day, ["Ashby"], hour: 14) }
+  service
+}
+
 // A day that's past 31 is in a later month.
 pub fn march(day: Int) -> Date { Date.of(2027, 3, 1)?.plus_days(day - 1) else never }
 

@@ -1,8 +1,8 @@
 import test_tabs { css }
-import server/scenarios
+import server/scenarios { move_clock, wait }
 import ./account { signed_in }
 import ./main { play }
-import ./service { look_and_click, midweek, open_service, refusal }
+import ./service { look_and_click, midweek, open_service, open_with_trips, refusal }
 
 test "a coordinator adds stops, but not the same one twice" with scenarios, test_tabs {
   play(() => {
@@ -34,6 +34,24 @@ test "each stop shows its jobs, its next visit and its wait" with scenarios, tes
     expect tab.texts(css("tr:nth-child(3) td"))[..4] == ["Carr", "2", "None planned", "–"]
     expect tab.count(css(".outlook > span")) == 3 and not tab.is_visible("Edit Ashby")
     expect tab.attribute(css(".outlook > span:nth-child(2)"), "style")?.contains("50%") == true
+  })
+}
+
+test "a stop's visits include each of today's trips, until the day is over"
+    with scenarios, test_tabs {
+  play(() => {
+    service = open_with_trips()
+    _ = service.add_trip(1, ["Ashby"], hour: 16)
+    for (next_visit, if_missed, visits) in [
+      ("Mon, Mar 1", "+0 days", "3 visits"),
+      ("Mon, Mar 8", "No later trip", "1 visit"),
+    ] {
+      tab = service.pia.open_tab("/stops")
+      expect tab.texts(css("tr:nth-child(1) td"))[..4] == ["Ashby", "0", next_visit, if_missed]
+      expect tab.attribute(css("tr:nth-child(1) .outlook"), "aria-label") == visits
+      move_clock(24h)
+      wait(1s)  // A tab that opened in the same instant would get the last answer again.
+    }
   })
 }
 

@@ -3,7 +3,7 @@ import random
 import test_tabs { BoundingBox, BrowserTab, css, open_blank_tab }
 import server/scenarios { TestClient, becomes_true, wait }
 import ./main { play }
-import ./service { Service, look_and_click, open_service }
+import ./service { Service, look_and_click, open_service, open_with_trips }
 import ./trips { SeenTrip }
 
 with scenarios, test_tabs
@@ -75,13 +75,6 @@ test "a second tap on Show the trips leaves the question open" {
     tab.tap("Cancel the trips")
     expect service.timetable().at_depot.size == 0
   })
-}
-
-// Trips leave for Ashby at 14:00 on March 1 and 8.
-fn open_with_trips() -> Service {
-  service = open_service()
-  for day in [1, 8] { _ = service.add_trip(day, ["Ashby"], hour: 14) }
-  service
 }
 
 test "a second tap on Load leaves the next job on the shelf" {

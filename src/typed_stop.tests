@@ -3,7 +3,7 @@ import random
 import test_tabs { BrowserTab, css, role }
 import server/scenarios
 import ./main { play }
-import ./service { Service, march, open_service }
+import ./service { march, open_service, open_with_trips }
 
 with scenarios, test_tabs
 
@@ -34,8 +34,7 @@ fn repeat(tab: BrowserTab, count: Int) {
 
 test "an edit isn't saved until the stop that's typed has been picked" {
   play(() => {
-    service = open_service()
-    for day in [1, 8] { _ = service.add_trip(day, ["Ashby"], hour: 14) }
+    service = open_with_trips()
     (hymns, tab) = (service.promise("Hymns", "Dale"), service.coordinator.open_tab("/trips"))
     tab.click("Edit Trip 8 on Mon, Mar 8")
     tab.type("Name", "Hills")
@@ -81,6 +80,23 @@ test "Escape asks before it throws away a stop that's only typed" {
     for key in ["tab", "escape"] { tab.press(key) }
     tab.click("Keep editing")
     expect tab.value("Add a stop") == "Dale"
+  })
+}
+
+test "Cancel doesn't ask, and leaves neither the typed stop nor its refusal for the next time" {
+  play(() => {
+    service = open_with_trips()
+    tab = service.coordinator.open_tab("/trips")
+    tab.click("Edit Trip 8 on Mon, Mar 8")
+    tab.type("Add a stop", "Dale")
+    tab.click("Save")
+    expect is_refused_at_the_field(tab)
+    tab.click("Cancel")
+    expect tab.count(css("dialog")) == 0
+
+    tab.click("Edit Trip 8 on Mon, Mar 8")
+    expect tab.value("Add a stop") == "" and tab.count(css(".field-error")) == 0
+    expect service.planned_routes() == [("Trip 1", "Ashby"), ("Trip 8", "Ashby")]
   })
 }
 
