@@ -5,8 +5,8 @@ import time { Date, TimeOfDay }
 // When a trip leaves, by the depot's calendar and clock.
 pub data Departure { trip_id: Text, date: Date, time: TimeOfDay }
 
-// What a deadline needs to know of a trip.
-pub data Run { departure: Departure, stop_ids: List<Text>, has_departed: Bool }
+// A trip that hasn't been marked departed, with what a deadline needs to know of it.
+pub data Run { departure: Departure, stop_ids: List<Text> }
 
 // `next` is the deadline of a stop's jobs, which are stranded if there is none.
 pub data Visits { next: Departure?, following: Departure? }
@@ -20,11 +20,9 @@ pub fn first_minute_of(date: Date) -> Int { date.day_number() * 24 * 60 }
 
 pub fn Departure.minute(self) -> Int { minute_of(@date, @time) }
 
-// A van may run late, so a trip counts until it's marked departed or its day is over.
+// A van may run late, so a run counts until its day is over.
 spec fn will_visit(run: Run, stop_id: Text, today: Date) -> Bool {
-  run.stop_ids.has(stop_id)
-    and not run.has_departed
-    and run.departure.date.day_number() >= today.day_number()
+  run.stop_ids.has(stop_id) and run.departure.date.day_number() >= today.day_number()
 }
 
 // Finds a stop's next two visits. The runs may be in any order.
@@ -92,18 +90,12 @@ pub fn visit_beyond(
 
 // Whether two or more coming trips visit the stop on that day.
 pub fn is_shared_day(runs: [Run], stop_id: Text, today: Date, day: Date) -> Bool {
-  going = runs.count(run => {
-    run.departure.date == day and not run.has_departed and run.stop_ids.has(stop_id)
-  })
-
+  going = runs.count(run => run.departure.date == day and run.stop_ids.has(stop_id))
   today <= day and going > 1
 }
 
 fn first_visit(runs: [Run], stop_id: Text, from_minute: Int) -> Departure? {
-  going = runs.filter(run => {
-    not run.has_departed and run.stop_ids.has(stop_id) and run.departure.minute() >= from_minute
-  })
-
+  going = runs.filter(run => run.stop_ids.has(stop_id) and run.departure.minute() >= from_minute)
   soonest = try going.min_by(run => run.departure.minute())
   soonest.departure
 }

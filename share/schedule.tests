@@ -1,6 +1,6 @@
 const today = Date.parse("2027-03-01") else never
 
-fn run(leaves: Str, stop_ids: List<Text>, has_departed: Bool = false) -> Run {
+fn run(leaves: Str, stop_ids: List<Text>) -> Run {
   (date, of_day) = leaves.cut(' ')
   departure = Departure {
     trip_id: leaves,
@@ -8,14 +8,13 @@ fn run(leaves: Str, stop_ids: List<Text>, has_departed: Bool = false) -> Run {
     time: TimeOfDay.parse(of_day else "09:00") else never,
   }
 
-  Run { departure, stop_ids, has_departed }
+  Run { departure, stop_ids }
 }
 
-test "a deadline skips trips that have left, have lapsed or go elsewhere" {
+test "a deadline skips trips that have lapsed or go elsewhere" {
   runs = [
     run("2027-04-02", ["ashby"]),
     run("2027-03-02", ["brook"]),
-    run("2027-03-01", ["ashby"], has_departed: true),
     run("2027-05-01", ["ashby"]),
     run("2027-02-28 23:59", ["ashby"]),
     run("2027-03-05", ["brook", "ashby"]),

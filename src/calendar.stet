@@ -48,11 +48,8 @@ pub fn departure(trip_id: Str, plan: Plan) -> Departure {
 pub fn runs(db: State) -> List<Run> {
   claim are_runs(db, result)
 
-  at_depot(db).map(((id, trip)) => Run {
-    departure: departure(id, trip.plan),
-    stop_ids: trip.plan.stop_ids,
-    has_departed: trip.departed is not none,
-  })
+  at_depot(db)
+    .map(((id, trip)) => Run { departure: departure(id, trip.plan), stop_ids: trip.plan.stop_ids })
 }
 
 // A stop's next two visits. Take `all_runs` from `runs`, once for all the stops.
@@ -65,7 +62,7 @@ pub fn visits(db: State, all_runs: [Run], stop_id: Text, date: Date) -> Visits {
 
 // ## What's proved
 
-// Each run is a saved trip, and each saved trip that hasn't departed has a run.
+// The runs are just the saved trips that haven't departed.
 pub spec fn are_runs(db: State, all_runs: [Run]) -> Bool {
   every run in all_runs {
     db.trips.row(run.departure.trip_id) is some(trip) and is_run_of(run, trip)
@@ -81,7 +78,7 @@ spec fn is_run_of(run: Run, trip: Trip) -> Bool {
   run.departure.date == trip.plan.date
     and run.departure.time == trip.plan.time
     and run.stop_ids == trip.plan.stop_ids
-    and run.has_departed == (trip.departed is not none)
+    and trip.departed is none
 }
 
 // Of all the saved trips that are still going to the stop, `next` is the soonest, and `following`
