@@ -101,12 +101,7 @@ export mutation cancel(edit db: State, edit tx: Tx, seen: Seen<SeenStretch>) -> 
 
     invariant every id: Text { history.lines(db, id) >= history.lines(old db, id) }
     invariant are_back(chosen[..done], old db, db)
-    invariant every key: (Text, Text) {
-      identical(db.history.row(key), (old db).history.row(key))
-        or ((old db).history.row(key) is none
-          and db.history.row(key) == Event { what: :replanned, stamp: history.stamp(old tx) }
-          and is_on((old db).jobs.row(key.0), chosen[..done]))
-    }
+    invariant trips.adds_only_replanned(old db, db, old tx, job => is_on(job, chosen[..done]))
 
     trips.remove(edit db, edit tx, trip.id)
   }

@@ -159,12 +159,7 @@ fn unload(edit db: State, edit tx: Tx, trip_id: Text, kept_stops: [Text]) {
     }
   }
 
-  claim every key: (Text, Text) {
-    identical(db.history.row(key), (old db).history.row(key))
-      or ((old db).history.row(key) is none
-        and db.history.row(key) == Event { what: :replanned, stamp: history.stamp(old tx) }
-        and is_dropped((old db).jobs.row(key.0), trip_id, kept_stops))
-  }
+  claim adds_only_replanned(old db, db, old tx, job => is_dropped(job, trip_id, kept_stops))
 
   job_ids = db.jobs.all_with_key(it => it.on_board, trip_id).keys()
   for done, job_id in job_ids {
@@ -177,12 +172,7 @@ fn unload(edit db: State, edit tx: Tx, trip_id: Text, kept_stops: [Text]) {
       }
     }
 
-    invariant every key: (Text, Text) {
-      identical(db.history.row(key), (old db).history.row(key))
-        or ((old db).history.row(key) is none
-          and db.history.row(key) == Event { what: :replanned, stamp: history.stamp(old tx) }
-          and is_dropped((old db).jobs.row(key.0), trip_id, kept_stops))
-    }
+    invariant adds_only_replanned(old db, db, old tx, job => is_dropped(job, trip_id, kept_stops))
 
     job = db.jobs.get(job_id) else continue
     if job.stage is :loaded(_) and not kept_stops.has(job.promise.stop_id) {
@@ -200,4 +190,20 @@ pub spec fn is_back(id: Text, before: State, after: State) -> Bool {
   before.jobs.row(id) is some(job)
     and identical(after.jobs.row(id), some(Job { ..job, stage: :prepared }))
     and history.lines(after, id) > history.lines(before, id)
+}
+
+// No line of history has changed. Each that's new says that this change took a job off its trip,
+// and belongs to a job that `is_taken_off` picks out as it was before.
+pub spec fn adds_only_replanned(
+  before: State,
+  after: State,
+  tx: Tx,
+  is_taken_off: fn(Job?) -> Bool,
+) -> Bool {
+  every key: (Text, Text) {
+    identical(after.history.row(key), before.history.row(key))
+      or (before.history.row(key) is none
+        and after.history.row(key) == Event { what: :replanned, stamp: history.stamp(tx) }
+        and is_taken_off(before.jobs.row(key.0)))
+  }
 }
