@@ -43,7 +43,7 @@ fn arrange(db: State, viewpoint: Viewpoint) -> Board {
     stranded: queue.filter(job => job.visits.next is none),
   }
 
-  timetable = calendar.at_depot(db)
+  timetable = calendar.undeparted_trips(db)
   for done, (id, trip) in timetable {
     invariant every deadline in board.deadlines { is_right(db, viewpoint.today, deadline) }
     invariant is_soonest_first(board.deadlines)
@@ -88,7 +88,7 @@ fn arrange(db: State, viewpoint: Viewpoint) -> Board {
   board
 }
 
-pub fn waiting_jobs(db: State, viewpoint: Viewpoint) -> List<ListedJob> {
+fn waiting_jobs(db: State, viewpoint: Viewpoint) -> List<ListedJob> {
   proved require calendar.are_runs(db, viewpoint.runs)
   claim every listed in result { is_waiting_job(db, viewpoint.today, listed) }
   claim every id: Text {

@@ -23,7 +23,7 @@ pub fn status(trip: Trip, date: Date) -> TripStatus {
 }
 
 // The trips that haven't been marked departed, with their ids, soonest first.
-pub fn at_depot(db: State) -> List<(Text, Trip)> {
+pub fn undeparted_trips(db: State) -> List<(Text, Trip)> {
   claim every (id, trip) in result { db.trips.row(id) == trip and trip.departed is none }
   claim every id: Text {
     if db.trips.row(id) is some(trip) and trip.departed is none { result.has((id, trip)) }
@@ -48,7 +48,7 @@ pub fn departure(trip_id: Str, plan: Plan) -> Departure {
 pub fn runs(db: State) -> List<Run> {
   claim are_runs(db, result)
 
-  at_depot(db)
+  undeparted_trips(db)
     .map(((id, trip)) => Run { departure: departure(id, trip.plan), stop_ids: trip.plan.stop_ids })
 }
 

@@ -123,7 +123,7 @@ fn check_choice(stretch: Stretch, chosen: [SeenTrip]) {
 fn trips_in(db: State, stretch: Stretch) -> List<SeenTrip> {
   claim lists_all(db, stretch, result)
 
-  inside = calendar.at_depot(db).filter(((_, trip)) => stretch.has(trip.plan.date))
+  inside = calendar.undeparted_trips(db).filter(((_, trip)) => stretch.has(trip.plan.date))
   inside.map(((id, trip)) => SeenTrip { id, plan: trip.plan })
 }
 
@@ -132,7 +132,7 @@ fn unserved_stop_ids(db: State, stretch: Stretch, today: Date) -> List<Text> {
     result.has(stop_id) == is_unserved(db, stretch, today, stop_id)
   }
 
-  staying = calendar.at_depot(db).filter(((_, trip)) => {
+  staying = calendar.undeparted_trips(db).filter(((_, trip)) => {
     calendar.status(trip, today) is :coming and not stretch.has(trip.plan.date)
   })
 

@@ -51,7 +51,7 @@ export query timetable(_user: User, db: State, now: Now, zone: ServerZone) -> Ti
     if row.value().departed is not none { departed.push(listed(db, row.key(), row.value(), today)) }
   }
 
-  at_depot = calendar.at_depot(db).map(((id, trip)) => listed(db, id, trip, today))
+  at_depot = calendar.undeparted_trips(db).map(((id, trip)) => listed(db, id, trip, today))
   Timetable { today, at_depot, departed }
 }
 

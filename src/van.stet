@@ -7,18 +7,20 @@ import ../share/roles
 import ../share/schedule
 import ../share/schedule { Visits }
 import ./access
-import ./board
 import ./calendar
 import ./history
 import ./jobs
 import ./jobs { ListedJob, Viewpoint }
+import ./left_behind
+import ./left_behind { Leaving, is_at_depot, stays_behind }
 import ./repeats
 import ./state { Job, Plan, State, Trip }
 import ./trips
 import ./trips { ListedTrip, SeenTrip }
 
-// `cargo` is on board or delivered, and `at_depot` would stay behind if the trip left now. `visits`
-// are this one, and the one that those jobs would then wait for.
+// `cargo` is on board or delivered. `at_depot` has just the jobs that this trip would leave behind,
+// and keeps that name because the reply has it. `visits` are this one, and the one that those jobs
+// would then wait for.
 pub data RouteStop {
   key id: Text,
   name: Text,
@@ -46,37 +48,25 @@ fn round_for(db: State, viewpoint: Viewpoint) -> Round {
     every shown in result.manifests { warns_truly(db, viewpoint.today, viewpoint.zone, shown) }
   }
 
-  (today, at_depot) = (viewpoint.today, jobs_at_depot(db, viewpoint))
+  (today, depot_jobs) = (viewpoint.today, list_depot_jobs(db, viewpoint))
   var manifests = List<Manifest>()
   for row in db.trips.all_by(it => it.minute) {
     (id, trip) = (row.key(), row.value())
     is_finished = trip.departed is not none and db.jobs.count_by(it => it.on_board, id) == 0
     if trip.plan.date < today and is_finished { continue }
     if today < trip.plan.date and manifests.any(it => it.listed.status is :coming) { break }
-    manifests.push(manifest(db, viewpoint, id, trip, at_depot))
+    manifests.push(manifest(db, viewpoint, id, trip, depot_jobs))
   }
 
   Round { today, manifests }
 }
 
-// The jobs that are waiting, and then those that are loaded for a trip that hasn't departed.
-fn jobs_at_depot(db: State, viewpoint: Viewpoint) -> List<ListedJob> {
+// Listing a job is costly, so all the trips share this list.
+fn list_depot_jobs(db: State, viewpoint: Viewpoint) -> List<ListedJob> {
   proved require calendar.are_runs(db, viewpoint.runs)
   claim are_all_at_depot(db, result)
 
-  var found = board.waiting_jobs(db, viewpoint)
-  timetable = calendar.at_depot(db)
-  for done, (trip_id, _) in timetable {
-    invariant every id: Text {
-      every k in 0..done {
-        if db.jobs.row(id)?.stage == :loaded(timetable[k].0) { has_job(found, id) }
-      }
-    }
-
-    found += jobs.on_board(db, viewpoint, trip_id)
-  }
-
-  found
+  left_behind.jobs_at_depot(db).map(((id, job)) => jobs.listed(db, viewpoint, id, job))
 }
 
 fn manifest(
@@ -84,10 +74,10 @@ fn manifest(
   viewpoint: Viewpoint,
   id: Text,
   trip: Trip,
-  at_depot: [ListedJob],
+  depot_jobs: [ListedJob],
 ) -> Manifest {
   proved require calendar.are_runs(db, viewpoint.runs)
-  proved require db.trips.row(id) == trip and are_all_at_depot(db, at_depot)
+  proved require db.trips.row(id) == trip and are_all_at_depot(db, depot_jobs)
   claim if succeeds { warns_truly(db, viewpoint.today, viewpoint.zone, result) }
 
   delivered = db.jobs.all_with_key(it => it.delivered, id)
@@ -95,46 +85,37 @@ fn manifest(
   cargo += delivered.map(row => jobs.listed(db, viewpoint, row.key(), row.value()))
   cargo.sort_by(it => it.job.id[..])  // so that a row stays where it is when it's delivered
 
-  (today, leaving) = (viewpoint.today, calendar.departure(id, trip.plan))
-  due_at = calendar.leaves_at(trip.plan, viewpoint.zone)
-  left_behind = at_depot.filter(it => {
-    it.job.stage != :loaded(id) and is_expected(trip, today, due_at, it.promised_at)
+  (today, departure) = (viewpoint.today, calendar.departure(id, trip.plan))
+  leaving = Leaving(id, trip, today, viewpoint.zone)
+  staying = depot_jobs.filter(it => {
+    leaving.leaves_behind(it.job.promise.stop_id, it.job.stage, it.promised_at)
   })
 
   stops = trip.plan.stop_ids.map(stop_id => {
-    following = schedule.visit_after(viewpoint.runs, stop_id, today, leaving)
-    route_stop(db, stop_id, cargo, left_behind, Visits { next: leaving, following })
+    following = schedule.visit_after(viewpoint.runs, stop_id, today, departure)
+    route_stop(db, stop_id, cargo, staying, Visits { next: departure, following })
   })
 
   prove every job_id: Text {
-    if stays_behind(db, db.jobs.row(job_id), id, trip, today, due_at) {
-      has_job(left_behind, job_id)
+    if stays_behind(db, db.jobs.row(job_id), id, trip, today, leaving.due_at) {
+      has_job(staying, job_id)
     }
   }
 
   Manifest { listed: trips.listed(db, id, trip, today), stops }
 }
 
-// Whether a trip should take a job that was promised then, if it goes to the job's stop.
-fn is_expected(trip: Trip, today: Date, due_at: Moment, promised_at: Moment) -> Bool {
-  match calendar.status(trip, today) {
-    :coming => true
-    :lapsed => promised_at < due_at
-    :departed => false
-  }
-}
-
 fn route_stop(
   db: State,
   id: Text,
   cargo: [ListedJob],
-  left_behind: [ListedJob],
+  staying: [ListedJob],
   visits: Visits,
 ) -> RouteStop {
   claim if succeeds {
     every job_id: Text {
       has_job(result.at_depot, job_id)
-        == left_behind.any(it => it.job.id == job_id and it.job.promise.stop_id == id)
+        == staying.any(it => it.job.id == job_id and it.job.promise.stop_id == id)
     }
   }
 
@@ -144,7 +125,7 @@ fn route_stop(
     name: stop.name,
     place: stop.place,
     cargo: cargo.filter(it => it.job.promise.stop_id == id),
-    at_depot: left_behind.filter(it => it.job.promise.stop_id == id),
+    at_depot: staying.filter(it => it.job.promise.stop_id == id),
     visits,
   }
 }
@@ -229,40 +210,10 @@ fn is_all_counted(
 ) -> Bool {
   claim result == counts_all(db, id, trip, today, zone, counted)
 
-  (known, due_at) = (Set.of(counted), calendar.leaves_at(trip.plan, zone))
-  rows_at_depot(db).all(((job_id, job)) => {
-    known.has(job_id)
-      or job.stage == :loaded(id)
-      or not trip.plan.stop_ids.has(job.promise.stop_id)
-      or not is_expected(trip, today, due_at, job.promised_at)
+  (known, leaving) = (Set.of(counted), Leaving(id, trip, today, zone))
+  left_behind.jobs_at_depot(db).all(((job_id, job)) => {
+    known.has(job_id) or not leaving.leaves_behind(job.promise.stop_id, job.stage, job.promised_at)
   })
-}
-
-// The same jobs as `jobs_at_depot` has, without the cost of listing them for a screen.
-fn rows_at_depot(db: State) -> List<(Text, Job)> {
-  claim every (id, job) in result { db.jobs.row(id) == job and is_at_depot(db, job) }
-  claim every id: Text {
-    if db.jobs.row(id) is some(job) and is_at_depot(db, job) { result.any(row => row.0 == id) }
-  }
-
-  var found = jobs.waiting(db)
-  timetable = calendar.at_depot(db)
-  for done, (trip_id, _) in timetable {
-    invariant every (id, job) in found { db.jobs.row(id) == job and is_at_depot(db, job) }
-    invariant every id: Text {
-      if jobs.is_waiting(db, id) { found.any(row => row.0 == id) }
-    }
-
-    invariant every id: Text {
-      every k in 0..done {
-        if db.jobs.row(id)?.stage == :loaded(timetable[k].0) { found.any(row => row.0 == id) }
-      }
-    }
-
-    found += db.jobs.all_with_key(it => it.on_board, trip_id).to_list()
-  }
-
-  found
 }
 
 // A promise that was made after the van was due to leave, as on the trip itself, didn't miss it.
@@ -323,32 +274,6 @@ spec fn counts_all(
 
 spec fn is_shown_at_depot(shown: Manifest, id: Text) -> Bool {
   any stop in shown.stops { has_job(stop.at_depot, id) }
-}
-
-// The trip goes to the job's stop, and the job is neither on it nor gone. Once the trip's day is
-// over, a promise that was made after it was due out doesn't count.
-spec fn stays_behind(
-  db: State,
-  row: Job?,
-  trip_id: Text,
-  trip: Trip,
-  today: Date,
-  due_at: Moment,
-) -> Bool {
-  trip.departed is none
-    and row is some(job)
-    and trip.plan.stop_ids.has(job.promise.stop_id)
-    and (today <= trip.plan.date or job.promised_at < due_at)
-    and job.stage != :loaded(trip_id)
-    and is_at_depot(db, job)
-}
-
-spec fn is_at_depot(db: State, job: Job) -> Bool {
-  match job.stage {
-    :open | :claimed(_) | :prepared => true
-    :loaded(trip_id) => db.trips.row(trip_id) is some(trip) and trip.departed is none
-    :delivered(_) | :withdrawn => false
-  }
 }
 
 spec fn are_all_at_depot(db: State, list: [ListedJob]) -> Bool {

@@ -1,10 +1,11 @@
 import calls { Edit }
 import test_tabs { css }
 import extra/data_table { Query }
-import server/scenarios { wait }
+import server/scenarios { move_clock, wait }
 import ./main { play, play_in_zone }
 import ./service { look_and_click, midweek, open_service, refusal }
 import ./ledger
+import ./board
 
 test "a trip can't depart before its day or twice, and is then fixed" with scenarios {
   play(() => {
@@ -38,6 +39,18 @@ test "only a job that was waiting for a trip has missed it, even if it's marked 
     expect [left_behind, elsewhere, on_board, made_on_the_trip].map(
       id => service.job(id).times_missed
     ) == [1, 0, 0, 0]
+  })
+}
+
+test "the jobs that would stay behind go oldest first, even if the clock has been put back"
+    with scenarios {
+  play(() => {
+    service = open_service()
+    trip = service.add_trip(1, ["Ashby"])
+    maps = service.promise("Maps", "Ashby")
+    move_clock(-1h)
+    poems = service.promise("Poems", "Ashby")
+    expect maps < poems and service.staying_behind(trip) == [poems, maps]
   })
 }
 
