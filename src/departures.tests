@@ -1,4 +1,5 @@
 // What happens at the depot while the driver is being asked whether a trip has left.
+import calls { Seen }
 import tasks
 import test_tabs { BrowserTab, css }
 import server/scenarios { move_clock, wait }
@@ -6,6 +7,7 @@ import ./main { play }
 import ./promises
 import ./service { Service, look_and_click, open_service, open_with_trips, refusal, set_frequency }
 import ./trips { SeenTrip }
+import ./van
 
 with scenarios, test_tabs
 
@@ -113,6 +115,16 @@ test "once a trip's day is over, a new promise doesn't stop its yes, or miss it"
     look_and_click(tab, "Yes, it has left")
     expect service.timetable().departed.size == 1
     expect [maps, poems].map(id => service.job(id).times_missed) == [1, 0]
+  })
+}
+
+test "a yes that leaves out what it counted is only taken if nothing stays behind" {
+  play(() => {
+    (service, trip, _) = with_poems_on_board()
+    (maps, yes) = (service.prepared("Maps", "Ashby"), Server.van.depart(Seen.of(trip)))
+    expect refusal(service.driver, yes) == has_changed
+    service.pia.send(service.loading(maps, trip))
+    expect refusal(service.driver, yes) == ""
   })
 }
 

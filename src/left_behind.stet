@@ -5,7 +5,7 @@ import zone { Zone }
 import ../share/stage { Stage }
 import ./calendar
 import ./jobs
-import ./state { Job, State, Trip }
+import ./state { Job, Plan, State, Trip }
 
 // The jobs that are waiting, oldest first, and then those that are loaded for a trip that hasn't
 // departed, in timetable order.
@@ -80,4 +80,11 @@ pub spec fn is_at_depot(db: State, job: Job) -> Bool {
     :loaded(trip_id) => db.trips.row(trip_id) is some(trip) and trip.departed is none
     :delivered(_) | :withdrawn => false
   }
+}
+
+pub spec fn has_missed(row: Job?, plan: Plan, due_at: Moment) -> Bool {
+  row is some(job)
+    and job.stage is :open | :claimed(_) | :prepared
+    and job.promised_at < due_at
+    and plan.stop_ids.has(job.promise.stop_id)
 }

@@ -5,8 +5,9 @@ import locale
 import time { Date }
 import widgets/dialog
 import ../../src/account
+import ../../src/manifests { Manifest, RouteStop }
 import ../../src/stops
-import ../../src/van { Manifest, RouteStop }
+import ../../src/van
 import ./dates { DateStamp }
 import ./job_row { JobRow, Wait }
 import ./layout { Shell }
