@@ -6,7 +6,7 @@ import unicode
 import extra/data_table { Query, ServerPage }
 import server/backend { Now, ServerZone, User }
 import ../share/frequency { Frequency }
-import ../share/standing { Standing }
+import ../share/job_status { JobStatus }
 import ./calendar
 import ./jobs { Viewpoint }
 import ./state { State }
@@ -19,7 +19,11 @@ pub data Entry {
   frequency: Frequency,
   stop: Text,
   promised: Date,
-  standing: Standing,
+
+  // The status has nothing to do with standing promises. It keeps this name because the reply has
+  // it, and so do addresses such as /promises?sort=standing.
+  standing: JobStatus,
+
   deadline: Date?,
 }
 
@@ -36,8 +40,8 @@ export query search(
 }
 
 fn answer(take found: List<Entry>, query: Query) -> ServerPage<Entry> {
-  (words, standings) = (query.search_words(), query.filter_values("standing"))
-  found.retain(entry => standings.is_empty() or standings.has(entry.standing.name))
+  (words, statuses) = (query.search_words(), query.filter_values("standing"))
+  found.retain(entry => statuses.is_empty() or statuses.has(entry.standing.name))
   found.retain(entry => {
     words.all(word => text_search.contains("{entry.title} {entry.stop} {entry.reader}", word))
   })
@@ -68,7 +72,7 @@ fn entries(db: State, viewpoint: Viewpoint) -> List<Entry> {
       frequency: db.series_of(id, job).frequency,
       stop: stops.name_of(db, stop_id),
       promised: viewpoint.zone.to_local(job.promised_at).date,
-      standing: Standing.of_job(job.stage, has_deadline: deadline is not none),
+      standing: JobStatus.of_job(job.stage, has_deadline: deadline is not none),
       deadline,
     }
   })

@@ -32,8 +32,8 @@ test "each stop shows its jobs, its next visit and its wait" with scenarios, tes
     expect tab.texts(css("tr:nth-child(2) td"))[..4]
       == ["Brook", "0", "Mon, Mar 15", "No later trip"]
     expect tab.texts(css("tr:nth-child(3) td"))[..4] == ["Carr", "2", "None planned", "–"]
-    expect tab.count(css(".outlook > span")) == 3 and not tab.is_visible("Edit Ashby")
-    expect tab.attribute(css(".outlook > span:nth-child(2)"), "style")?.contains("50%") == true
+    expect tab.count(css(".visit-line > span")) == 3 and not tab.is_visible("Edit Ashby")
+    expect tab.attribute(css(".visit-line > span:nth-child(2)"), "style")?.contains("50%") == true
   })
 }
 
@@ -48,7 +48,7 @@ test "a stop's visits include each of today's trips, until the day is over"
     ] {
       tab = service.pia.open_tab("/stops")
       expect tab.texts(css("tr:nth-child(1) td"))[..4] == ["Ashby", "0", next_visit, if_missed]
-      expect tab.attribute(css("tr:nth-child(1) .outlook"), "aria-label") == visits
+      expect tab.attribute(css("tr:nth-child(1) .visit-line"), "aria-label") == visits
       move_clock(24h)
       wait(1s)  // A tab that opened in the same instant would get the last answer again.
     }
@@ -88,7 +88,7 @@ test "the stops' screen warns of stranded villages, and a new name keeps the par
 
     tab = service.coordinator.open_tab("/stops")
     expect tab.count(css(".badge")) == 3 and tab.count(css(".badge.danger")) == 2
-    expect tab.attribute(css("tr:nth-child(2) .outlook"), "aria-label") == "2 visits"
+    expect tab.attribute(css("tr:nth-child(2) .visit-line"), "aria-label") == "2 visits"
     expect not tab.is_visible("Remove Carr")
     for button in ["Remove Fenwick", "Cancel", "Edit Ashby"] { tab.click(button) }
     tab.type("Village", "Ashby Green")

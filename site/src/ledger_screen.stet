@@ -2,7 +2,7 @@
 import calls
 import locale
 import extra/data_table { DataTable, FilterOption, Query }
-import ../../share/standing { Standing }
+import ../../share/job_status { JobStatus }
 import ../../src/ledger
 import ./dates
 import ./job_row { HowOften }
@@ -12,7 +12,9 @@ live columns = [
   data_table.column("title", "Promise", cell_class: "wrap"),
   data_table.column("stop", "Stop"),
   data_table.column("promised", "Promised"),
-  data_table.column("standing", "Status", options: Standing.all.map(it => FilterOption {
+
+  // This has nothing to do with standing promises. It keeps its key, which goes in the address.
+  data_table.column("standing", "Status", options: JobStatus.all.map(it => FilterOption {
     value: it.name,
     label: it.label,
   })),

@@ -1,6 +1,6 @@
 .village { display: grid }
 
-.outlook {
+.visit-line {
   position: relative;
   display: block;
   width: clamp(9rem, 22vw, 18rem);
@@ -10,7 +10,7 @@
     linear-gradient(to right, var(--border) 2px, transparent 0) 0 0 / 12.5% 100%;
 }
 
-.outlook > span {
+.visit-line > span {
   position: absolute;
   width: 0.75rem;
   height: 0.75rem;

@@ -16,7 +16,7 @@ live columns = [
   data_table.column("jobs_waiting", "Jobs waiting"),
   data_table.column("next_visit", "Next visit"),
   data_table.column("extra_days", "Wait if missed"),
-  data_table.column("outlook", "Next eight weeks", has_data: false),
+  data_table.column("visit_line", "Next eight weeks", has_data: false),
   data_table.actions_column("Actions", width: 104),
 ]
 
@@ -49,7 +49,7 @@ view StopsScreen() at "/stops" in Shell {
         "jobs_waiting" => "{stop.jobs_waiting}"
         "next_visit" => <NextVisit stop={stop}/>
         "extra_days" => "{wait_text(stop)}"
-        "outlook" => <Outlook days_to_visits={stop.days_to_visits}/>
+        "visit_line" => <VisitLine days_to_visits={stop.days_to_visits}/>
         else => if @may_plan {
           <StopButtons stop={stop} on.edit={@edited_id = stop.id}/>
         }
@@ -76,10 +76,10 @@ view NextVisit(stop: ListedStop) {
 }
 
 // A line that starts today, with a tick for each week and a dot for each visit.
-view Outlook(days_to_visits: List<Int>) {
+view VisitLine(days_to_visits: List<Int>) {
   live drawn = days_to_visits.filter(days => days <= days_drawn)
 
-  <span class="outlook" role="img" aria-label={@drawn.size.with_noun("visit", "visits")}>
+  <span class="visit-line" role="img" aria-label={@drawn.size.with_noun("visit", "visits")}>
     for i, days in @drawn key i {
       <span style.inset-inline-start="{days.clamp(0, days_drawn) * 100 / days_drawn}%"></span>
     }

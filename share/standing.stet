@@ -1,19 +1,0 @@
-// Where a promise stands, as someone would tell the reader who asks about it.
-import ./stage { Stage }
-
-pub table Standing | label: Str     | tone: Literal {
-  stranded         | "Stranded"     | "danger"
-  waiting          | "At the depot" | "warning"
-  on_board         | "On board"     | "hue-1"
-  delivered        | "Delivered"    | "success"
-  withdrawn        | "Withdrawn"    | "muted"
-}
-
-pub fn Standing.of_job(stage: Stage, has_deadline: Bool) -> Standing {
-  match stage {
-    :open | :claimed(_) | :prepared => if has_deadline { :waiting } else { :stranded }
-    :loaded(_) => :on_board
-    :delivered(_) => :delivered
-    :withdrawn => :withdrawn
-  }
-}
