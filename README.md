@@ -14,7 +14,7 @@ Nobody can take a name that someone else has, and nor can a stop. But letters fr
 
 When a change on the screen brings a question's yes or a job's button to a place, it's dimmed, and takes no tap or click there for one second. Scrolling isn't such a change, and a key never has to wait. That's the limit of it: a stray tap that comes later is taken like any other, and a meant one within the second has to be made again.
 
-NOTES.md has the rules. To read the code, start with share/schedule.stet for deadlines, src/state.stet for the data and src/rules.stet for its rules. src/series.stet says when a standing promise's next job is due, and src/repeats.stet makes it. src/stretches.stet cancels a stretch of days. The screens are in site/src/, where stray_taps.stet ignores a tap that comes too soon.
+NOTES.md has the rules. To read the code, start with share/schedule.stet for deadlines, src/state.stet for the data and src/rules.stet for its rules. src/standing_series.stet says when a standing promise's next job is due, and src/standing.stet makes it. src/stretches.stet cancels a stretch of days. The screens are in site/src/, where stray_taps.stet ignores a tap that comes too soon.
 
 ## What's proved and what's tested
 Run `stet prove --thorough` and `stet test --thorough --scripts`. After changing a saved type, run `stet accept`.

@@ -11,7 +11,7 @@ import ./promises
 with scenarios, test_tabs
 
 // Each of the ways to take Pia off the depot's work.
-fn standing_pia_down(service: Service) -> ExportCall<()> {
+fn taking_pia_off_work(service: Service) -> ExportCall<()> {
   id = id_of(service.coordinator, "pia")
   each(Server.people.set_role(id, :driver), Server.people.set_disabled(id, true))
 }
@@ -79,7 +79,7 @@ test "a claim that races its maker being stood down ends up unclaimed" {
     maps = service.promise("Maps", "Ashby")
     racers = [
       (service.pia, service.stepping(maps, :take_on)),
-      (service.coordinator, standing_pia_down(service)),
+      (service.coordinator, taking_pia_off_work(service)),
     ]
     told = simulate(only: [], () => tasks.map_index(2, i => refusal(racers[i].0, racers[i].1)))
     expect told[1] == "" and service.job(maps).job.stage is :open
@@ -95,9 +95,9 @@ test "a claim that's still on its way when its maker is stood down is refused" {
     id = id_of(service.coordinator, "pia")
 
     // The library answers 503 for someone who was disabled meanwhile, and their next try gets 401.
-    (standing_down, status) =
+    (taking_off_work, status) =
       each((Server.people.set_role(id, :driver), 403), (Server.people.set_disabled(id, true), 503))
-    racers = [(service.pia.with_slow_body(4s), claiming), (service.coordinator, standing_down)]
+    racers = [(service.pia.with_slow_body(4s), claiming), (service.coordinator, taking_off_work)]
     statuses = tasks.map_index(2, i => {
       wait(2s * i)
       racers[i].0.post_call(racers[i].1).status()

@@ -11,8 +11,8 @@ import ./access
 import ./account
 import ./calendar
 import ./calendar { TripStatus }
-import ./outlook
-import ./outlook { Outlook }
+import ./standing_outlook
+import ./standing_outlook { Outlook }
 import ./state { Job, Promise, State }
 import ./stops
 
@@ -98,7 +98,7 @@ pub fn listed(db: State, viewpoint: Viewpoint, id: Text, job: Job) -> ListedJob 
     shared_days: named
       .filter_map(trip => trip?.date)
       .filter(day => schedule.is_shared_day(viewpoint.runs, stop_id, viewpoint.today, day)),
-    next_box: outlook.after_delivery(db, viewpoint.runs, viewpoint.today, id, job),
+    next_box: standing_outlook.after_delivery(db, viewpoint.runs, viewpoint.today, id, job),
     times_missed: events.count(event => event.what is :missed(_) | :brought_back),
     steps: Step.all.filter(step => {
       job.stage.after(step, user.id, has_left) is not none

@@ -15,7 +15,7 @@ import ./ledger
 import ./ledger { Entry }
 import ./main { play }
 import ./model { Action, Model, Person, Progress, Village, day_of }
-import ./outlook { Outlook }
+import ./standing_outlook { Outlook }
 import ./people { id_of }
 import ./promises { PromiseDetails }
 import ./regulars
@@ -34,15 +34,15 @@ test "the server agrees with a plain model, over a long run of mixed actions" (s
   play(() => { _ = long_run(seed) })
 }
 
-test "the server agrees with the model over a run that keeps to a few regulars" (seed: u64) {
+test "the server agrees with the model over a run of a few standing promises" (seed: u64) {
   set_time_limit(5m)
-  play(() => { _ = long_run(seed, mix: :regulars) })
+  play(() => { _ = long_run(seed, mix: :standing) })
 }
 
-test "a run with regulars makes jobs in each way, and calls them off" {
+test "a run of standing promises makes jobs in each way, and calls them off" {
   set_time_limit(5m)
   play(() => {
-    outcomes = long_run(1, 800, mix: :regulars)
+    outcomes = long_run(1, 800, mix: :standing)
     for kind in ["deliver", "depart", "set_frequency"] {
       expect outcomes.has(("{kind} made a job", true))
     }
@@ -129,7 +129,7 @@ fn kind_of(action: Action) -> Text {
 // ## Choosing what happens
 
 // With every kind of action, few promises get beyond their first job.
-type Mix = everything | regulars
+type Mix = everything | standing
 
 // Most actions that are drawn blindly are refused, so this usually looks for one that isn't.
 fn choose(edit rng: random.Rng, model: Model, mix: Mix) -> (Person, Action) {
@@ -161,7 +161,7 @@ fn draw(edit rng: random.Rng, model: Model, kind: Int, mix: Mix) -> Action {
     return if kind < 35 { :ask(trip) } else { :answer(trip) }
   }
 
-  if mix is :regulars { return draw_for_regulars(edit rng, model, kind) }
+  if mix is :standing { return draw_for_standing(edit rng, model, kind) }
   (village, hour) = (Village.all[rng.below(4)], model.hour - 12 + rng.below(72))
   route = List.filled_by(rng.below(4), _ => Village.all[rng.below(4)])
   if kind < 3 or model.trips.is_empty() { return :add_trip(hour, route) }
@@ -180,7 +180,7 @@ fn draw(edit rng: random.Rng, model: Model, kind: Int, mix: Mix) -> Action {
 }
 
 // Four promises at two villages, whose trips are soon.
-fn draw_for_regulars(edit rng: random.Rng, model: Model, kind: Int) -> Action {
+fn draw_for_standing(edit rng: random.Rng, model: Model, kind: Int) -> Action {
   village = Village.all[rng.below(2)]
   route: List<Village> = if rng.below(3) == 0 { [village] } else { [:ashby, :brook] }
   if model.visits_apart.size < 4 { return :promise(village, rng.below(4)) }
@@ -332,7 +332,7 @@ fn Run.compare(self, who: Person) {
   @compare_board(who)
   @compare_van(who)
   @compare_lists(who)
-  @compare_regulars(who)
+  @compare_standing(who)
 }
 
 // Before a trip leaves, the driver has been shown each job that its leaving will make late: those
@@ -454,7 +454,7 @@ fn Run.ledger(self, who: Person) -> List<Entry> {
   }
 }
 
-fn Run.compare_regulars(self, who: Person) {
+fn Run.compare_standing(self, who: Person) {
   standing =
     List.filled_by(@model.visits_apart.size, i => i).filter(i => @model.visits_apart[i] > 0)
   expected = standing.sorted_by(promise => Int(@model.jobs[@model.latest(promise)].village))

@@ -131,7 +131,7 @@ test "an invisible trip can be moved and renamed, and an invisible title reworde
   })
 }
 
-test "an invisible title doesn't stop a promise from repeating" {
+test "an invisible title doesn't stop a standing promise's next job" {
   play(() => {
     service = reopened()
     id = job_called(service, unseen)

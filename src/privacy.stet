@@ -24,7 +24,7 @@ pub type Question =
   | round
   | story(id: Text)
   | ledger(Query)
-  | regulars
+  | standing_list
   | stops
   | timetable
   | me
@@ -50,7 +50,7 @@ pub fn no_query_tells_the_depot(
     :round => ignores(edit db, renaming, it => van.round(user, it, now, zone))
     :story(id) => ignores(edit db, renaming, it => promises.story(user, it, now, zone, id))
     :ledger(query) => ignores(edit db, renaming, it => ledger.search(user, it, now, zone, query))
-    :regulars => regulars_ignore(edit db, renaming, user, now, zone)
+    :standing_list => standing_list_ignores(edit db, renaming, user, now, zone)
     :stops => ignores(edit db, renaming, it => stops.list(user, it, now, zone))
     :timetable => ignores(edit db, renaming, it => trips.timetable(user, it, now, zone))
     :me => ignores(edit db, renaming, it => account.me(user, it))
@@ -58,7 +58,7 @@ pub fn no_query_tells_the_depot(
 }
 
 // The proof above would be too large with this in it.
-fn regulars_ignore(
+fn standing_list_ignores(
   edit db: State,
   renaming: Renaming,
   user: User,

@@ -9,7 +9,7 @@ import ./account
 import ./history
 import ./jobs
 import ./jobs { ListedJob, Viewpoint }
-import ./repeats
+import ./standing
 import ./spelling
 import ./state { Happening, Job, Note, Promise, ReaderName, Series, State, Title }
 
@@ -117,7 +117,7 @@ export mutation update(
   details = change.over(details_of(db, user, id, job))
   access.set_reader(edit db, id, details.reader)
   if details.promise() != job.promise { amend(edit db, edit tx, id, job, details.promise()) }
-  repeats.choose(edit db, edit tx, job.first_id(id), details.frequency)
+  standing.choose(edit db, edit tx, job.first_id(id), details.frequency)
   details
 }
 

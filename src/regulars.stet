@@ -1,12 +1,13 @@
-// The list of standing promises.
+// The list of standing promises. This file keeps its name because the call's address,
+// regulars/list, comes from it.
 import fields
 import unicode
 import server/backend { Now, ServerZone, User }
 import ../share/frequency { Frequency }
 import ./calendar
 import ./jobs { Viewpoint }
-import ./outlook
-import ./outlook { Outlook }
+import ./standing_outlook
+import ./standing_outlook { Outlook }
 import ./state { State }
 import ./stops
 
@@ -44,7 +45,7 @@ fn oldest_first(db: State, viewpoint: Viewpoint) -> List<StandingPromise> {
       reader: viewpoint.readers.name(latest_id),
       stop: stops.name_of(db, latest.promise.stop_id),
       frequency: db.series_at(first_id).frequency,
-      outlook: outlook.of_promise(db, viewpoint.runs, viewpoint.today, first_id),
+      outlook: standing_outlook.of_promise(db, viewpoint.runs, viewpoint.today, first_id),
     }
   })
 }

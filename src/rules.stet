@@ -140,7 +140,7 @@ pub State is saved_state.Stored {
     // ## Standing promises
 
     on_time = jobs.all_changes(before.jobs, (id, was, now) => {
-      was is not none or now is not some(job) or is_fair_repeat(id, job, before, after)
+      was is not none or now is not some(job) or is_fair_next_job(id, job, before, after)
     })
 
     kept_on_time = tx.keeps_rule("a next job copies the latest, and only when it's due", on_time)
@@ -298,7 +298,7 @@ pub fn State.twin_stop(self, stop_id: Text, name: Str) -> Stop? {
   namesakes.first_where(((id, _)) => id != stop_id)?.1
 }
 
-// A job keeps its own title or takes that of the job that it repeats, whatever that's like.
+// A job keeps its own title or takes that of the job that it follows, whatever that's like.
 fn State.is_fair_title(self, was: Job?, now: Job?) -> Bool {
   job = now else return true
   source = if was is none and job.origin is some(origin) {

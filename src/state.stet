@@ -1,8 +1,8 @@
 // What the server saves. Rows are held in memory, and each change is synced to a log on disk before
 // the reply is sent. rules.stet has what every change has to follow.
 part rules
-part series
-part series_rules
+part standing_series
+part standing_rules
 
 import time { Date, TimeOfDay }
 import unicode
@@ -97,7 +97,7 @@ pub type ReaderName = Text where it.char_count() <= 120, "Keep this to 120 chara
 
 pub data Promise { stop_id: Text, title: Title, note: Note }
 
-// The first job of a promise that has been repeated, and the job that this one repeats.
+// The first job of a standing promise, and the job that this one follows.
 pub data Origin { first_id: Text, earlier_id: Text }
 
 // One box of a promise, and how far the depot has got with it. Only a first job has no origin.
@@ -125,7 +125,8 @@ pub JobIndexes is store.Indexes<Text, Job> {
   }
 }
 
-// What belongs to a whole promise, and not to one of its jobs.
+// What belongs to a whole promise, and not to one of its jobs: whether it's standing, and how far
+// it has got. This and its table keep the name "series" because saved data has it.
 pub data Series { frequency: Frequency, latest_id: Text }
 
 // The key in `kind` of every promise that isn't for once.
@@ -156,7 +157,7 @@ pub type Happening =
   | withdrawn
   | reopened
   | frequency_set(Frequency)
-  | repeated
+  | repeated  // It's a standing promise's next job. Saved data and replies have this name.
   | called_off
 
 pub data Event { what: Happening, stamp: Stamp }

@@ -323,7 +323,7 @@ test "a job only misses a trip to its stop, as that trip is marked departed" {
 
 // ## Standing promises
 
-fn repeat_of(earlier_id: Str, stage: Stage = :open) -> Job {
+fn job_after(earlier_id: Str, stage: Stage = :open) -> Job {
   Job { ..job_at(stage), origin: Origin { first_id: earlier_id, earlier_id } }
 }
 
@@ -332,7 +332,7 @@ fn note(edit db: State, job_id: Str, what: Happening) {
 }
 
 // Gives a promise its second job, called "next".
-fn repeat(edit db: State, first_id: Str, how_often: Frequency, job: Job) {
+fn add_next(edit db: State, first_id: Str, how_often: Frequency, job: Job) {
   db.jobs.put("next", job)
   db.series.put(first_id, Series { frequency: how_often, latest_id: "next" })
   note(edit db, "next", :repeated)
@@ -384,35 +384,35 @@ test "a standing promise is never forgotten" {
 }
 
 // Marks a trip departed, and gives a promise this second job.
-fn repeating(first_id: Str, how_often: Frequency, job: Job) -> Text? {
+fn adding_next(first_id: Str, how_often: Frequency, job: Job) -> Text? {
   broken_after(
     db => stand(edit db, first_id, how_often),
     db => {
       mark_departed(edit db, "here")
-      repeat(edit db, first_id, how_often, job)
+      add_next(edit db, first_id, how_often, job)
     },
   )
 }
 
 test "a next job copies the latest, and only when it's due" {
   rule = "a next job copies the latest, and only when it's due"
-  var job = repeat_of("delivered")
-  expect repeating("delivered", :every_second, job) is none
-  expect repeating("delivered", each(:once, :every_third), job) == rule
+  var job = job_after("delivered")
+  expect adding_next("delivered", :every_second, job) is none
+  expect adding_next("delivered", each(:once, :every_third), job) == rule
   for id in ["open", "out", "withdrawn"] {
-    expect repeating(id, :every_visit, repeat_of(id)) == rule
+    expect adding_next(id, :every_visit, job_after(id)) == rule
   }
 
   job.promise.note = "For Mrs. Pryce"
-  expect repeating("delivered", :every_second, job) == rule
+  expect adding_next("delivered", :every_second, job) == rule
   job.promise.title = "\u{200e}"
-  expect repeating("delivered", :every_second, job) == "a new name or title has something visible"
+  expect adding_next("delivered", :every_second, job) == "a new name or title has something visible"
 }
 
 // The delivered job has been followed by one at this stage, and then this change is made.
 fn with_next(stage: Stage, make_edit: fn(edit State)) -> Text? {
   broken_after(
-    db => repeat(edit db, "delivered", :every_visit, repeat_of("delivered", stage)),
+    db => add_next(edit db, "delivered", :every_visit, job_after("delivered", stage)),
     make_edit,
   )
 }
@@ -437,7 +437,7 @@ test "a job that an undo withdrew is never reopened" {
   expect with_next(:withdrawn, db => move(edit db, "next", :open, :reopened)) is none
   reopens = each(false, true)
   expect broken_after(
-    db => db.jobs.put("next", repeat_of("withdrawn", :withdrawn)),
+    db => db.jobs.put("next", job_after("withdrawn", :withdrawn)),
     db => {
       if reopens {
         move(edit db, "next", :open, :reopened)
@@ -455,7 +455,7 @@ test "a promise's latest job is one of its own" {
     latest_id: each("open", "missing"),
   })) == rule
 
-  expect saving("open", repeat_of("delivered", :withdrawn), :withdrawn) == rule
+  expect saving("open", job_after("delivered", :withdrawn), :withdrawn) == rule
 }
 
 test "a change to how often adds to the latest job's history" {

@@ -13,7 +13,7 @@ import ./left_behind
 import ./left_behind { Leaving, has_missed, stays_behind }
 import ./manifests
 import ./manifests { Round, warns_truly }
-import ./repeats
+import ./standing
 import ./state { Plan, State, Trip }
 import ./trips { SeenTrip }
 
@@ -96,7 +96,7 @@ export mutation depart(
   record_misses(edit db, edit tx, plan, calendar.leaves_at(plan, zone))
 
   // This comes last, so that a job doesn't miss the trip that makes it due, even if that's early.
-  repeats.repeat_all_due(edit db, edit tx)
+  standing.make_all_due(edit db, edit tx)
 }
 
 fn is_all_counted(

@@ -12,7 +12,7 @@ import ./calendar
 import ./history
 import ./jobs
 import ./jobs { SeenJob }
-import ./repeats
+import ./standing
 import ./state { Happening, Job, State, Trip }
 
 export mutation take_step(edit db: State, edit tx: Tx, seen: Seen<SeenJob>, step: Step) {
@@ -47,9 +47,11 @@ export mutation take_step(edit db: State, edit tx: Tx, seen: Seen<SeenJob>, step
   }
 
   seen.check_unchanged(jobs.seen(id, job))
-  if step is :undeliver { repeats.call_off_next(edit db, edit tx, id, job) }
+  if step is :undeliver { standing.call_off_next(edit db, edit tx, id, job) }
   history.move(edit db, edit tx, id, job, stage, happening(step))
-  if step is :deliver { repeats.repeat_if_due(edit db, edit tx, job.first_id(id)) }
+  if step is :deliver {
+    standing.make_next_if_due(edit db, edit tx, job.first_id(id))
+  }
 }
 
 // Gives the depot back every job that someone holds.

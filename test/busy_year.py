@@ -1,7 +1,7 @@
 #!/usr/bin/env python3
 """Fills the built server with a year of trips and a large backlog, and compares the depot's board
-with an order that's worked out here from the brief. Then has a thousand standing promises repeat,
-and cancels two years of trips at once."""
+with an order that's worked out here from the brief. Then makes the next jobs of a thousand standing
+promises, and cancels two years of trips at once."""
 import datetime
 import http.client
 import json
@@ -95,7 +95,7 @@ def load(client, job_id, trip):
     client.call("work/load", seen=as_seen(client, job_id), chosen=departure)
 
 
-def check_regulars(client):
+def check_standing(client):
     stop = client.call("stops/add", details={"name": "School", "place": ""})
     trips = []
     for minute in range(254):
@@ -125,8 +125,8 @@ def check_regulars(client):
         timed(client, "van/depart", seen=trip, counted=counted)
         listed = timed(client, "regulars/list")
         assert [it["first_id"] for it in listed] == job_ids
-        repeated = [it["latest_id"] != it["first_id"] for it in listed]
-        assert repeated == [number % 4 < visits for number in range(1000)]
+        has_next = [it["latest_id"] != it["first_id"] for it in listed]
+        assert has_next == [number % 4 < visits for number in range(1000)]
 
 
 def check_stretch(client):
@@ -161,7 +161,7 @@ def main():
             client = Client(int(os.environ["PORT"]))
             client.call("account/sign_in", email=EMAIL, password=PASSWORD)
             check_board(client)
-            check_regulars(client)
+            check_standing(client)
             check_stretch(client)
         finally:
             server.kill()

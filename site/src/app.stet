@@ -13,7 +13,7 @@ import ./depot_screen
 import ./ledger_screen
 import ./people_screen
 import ./promise_screen
-import ./regulars_screen
+import ./standing_screen
 import ./reset_screens
 import ./sign_in { SignInForm }
 import ./stops_screen

@@ -3,7 +3,7 @@ import icons { Icon }
 import ../../share/frequency { Frequency }
 import ../../share/schedule { Departure, Visits }
 import ../../src/jobs { ListedJob }
-import ../../src/outlook { Outlook }
+import ../../src/standing_outlook { Outlook }
 import ./dates
 import ./job_buttons { JobButtons }
 

@@ -2,7 +2,7 @@
 part of state
 
 // It's a promise's first job, or else it takes over from the latest, whose next job is due.
-fn is_fair_repeat(id: Text, job: Job, before: State, after: State) -> Bool {
+fn is_fair_next_job(id: Text, job: Job, before: State, after: State) -> Bool {
   Origin { first_id, earlier_id } = job.origin else return true
   series = after.series_at(first_id)
   (before.series_at(first_id).latest_id, series.latest_id) == (earlier_id, id)

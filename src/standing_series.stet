@@ -1,4 +1,5 @@
-// How the jobs of one promise hang together. A promise is known by the id of its first job.
+// How the jobs of a standing promise hang together, and when its next is due. A promise is known by
+// the id of its first job, and has a row in the saved table `series`.
 part of state
 
 // The id of the promise that this job, whose own id is `id`, belongs to.
@@ -34,8 +35,8 @@ pub fn State.is_called_off(self, id: Text, job: Job) -> Bool {
 }
 
 pub fn State.id_after(self, id: Text) -> Text? {
-  repeats = @jobs.all_with_key(it => it.earlier, id).to_list()
-  repeats.first_where(((later_id, later)) => not @is_called_off(later_id, later))?.0
+  made_next = @jobs.all_with_key(it => it.earlier, id).to_list()
+  made_next.first_where(((later_id, later)) => not @is_called_off(later_id, later))?.0
 }
 
 // ## When the next job is due

@@ -53,7 +53,7 @@ test "an undo withdraws the next job for good, but only if it's unclaimed" {
   })
 }
 
-test "an undo says why it's refused at each stage of the next job, even once the repeats have ended" {
+test "an undo says why it's refused at each stage of the next job, even if the promise is for once" {
   play(() => {
     scene = mysteries_on_board(:every_visit)
     StandingScene { service, first, trips } = scene

@@ -11,7 +11,7 @@ live columns = [
   data_table.column("next_box", "Next box", has_data: false),
 ]
 
-view RegularsScreen() at "/standing" in Shell {
+view StandingScreen() at "/standing" in Shell {
   live promises = await Server.regulars.list()
   live table = data_table.table(@promises, promise => promise.first_id, @columns)
 

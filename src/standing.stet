@@ -1,4 +1,5 @@
 // Standing promises: choosing how often one is kept, and making each next job when it's due.
+// The other files for them begin with "standing" too, apart from regulars.stet, which lists them.
 import calls
 import server/backend { Tx }
 import ../share/frequency { Frequency }
@@ -12,10 +13,10 @@ pub fn choose(edit db: State, edit tx: Tx, first_id: Text, chosen: Frequency) {
   (latest_id, _) = db.latest(first_id)
   db.series.put(first_id, Series { frequency: chosen, latest_id })
   history.record(edit db, edit tx, latest_id, :frequency_set(chosen))
-  repeat_if_due(edit db, edit tx, first_id)
+  make_next_if_due(edit db, edit tx, first_id)
 }
 
-pub fn repeat_if_due(edit db: State, edit tx: Tx, first_id: Text) {
+pub fn make_next_if_due(edit db: State, edit tx: Tx, first_id: Text) {
   if not db.is_due(first_id) { return }
   (earlier_id, latest) = db.latest(first_id)
   if not db.stops.has(latest.promise.stop_id) { panic("a stop that's used is never removed") }
@@ -26,15 +27,15 @@ pub fn repeat_if_due(edit db: State, edit tx: Tx, first_id: Text) {
   history.record(edit db, edit tx, id, :repeated)
 }
 
-pub fn repeat_all_due(edit db: State, edit tx: Tx) {
-  claim db.forgets_none() and has_only_repeated(old db, db, history.stamp(old tx))
+pub fn make_all_due(edit db: State, edit tx: Tx) {
+  claim db.forgets_none() and has_only_made_next_jobs(old db, db, history.stamp(old tx))
 
   first_ids = db.standing_ids()
   for done, first_id in first_ids {
     invariant every id: Text { first_ids[done..].has(id) or not db.is_owed(id) }
-    invariant has_only_repeated(old db, db, history.stamp(old tx))
+    invariant has_only_made_next_jobs(old db, db, history.stamp(old tx))
 
-    repeat_if_due(edit db, edit tx, first_id)
+    make_next_if_due(edit db, edit tx, first_id)
   }
 }
 
@@ -71,12 +72,12 @@ fn why_too_late(db: State, delivered_id: Text, latest: Job) -> Text {
 // ## What's proved
 
 // All that has changed is that some promises which were due have their next jobs.
-spec fn has_only_repeated(before: State, after: State, stamp: Stamp) -> Bool {
+spec fn has_only_made_next_jobs(before: State, after: State, stamp: Stamp) -> Bool {
   every id: Text {
     if identical(after.jobs.row(id), before.jobs.row(id)) {
       history.lines(after, id) == history.lines(before, id)
     } else {
-      is_repeat(id, before, after, stamp)
+      is_next_job(id, before, after, stamp)
     }
   }
     and every id: Text {
@@ -98,7 +99,7 @@ spec fn has_only_repeated(before: State, after: State, stamp: Stamp) -> Bool {
 
 // The job is new and unclaimed, with one line of history, and has taken over from the one it
 // copies.
-spec fn is_repeat(id: Text, before: State, after: State, stamp: Stamp) -> Bool {
+spec fn is_next_job(id: Text, before: State, after: State, stamp: Stamp) -> Bool {
   job = after.jobs.row(id) else return false
   Origin { first_id, earlier_id } = job.origin else return false
   before.jobs.row(id) is none
