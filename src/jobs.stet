@@ -35,7 +35,7 @@ pub data ListedJob {
   ride: Ride?,
 
   // Of the days that it can be loaded for or is on board for, those with two coming trips to its
-  // stop.
+  // stop. That includes any trip that's taking jobs above it on Van, as manifests.stet proves.
   shared_days: List<Date>,
 
   next_box: Outlook?,
@@ -73,6 +73,7 @@ pub fn listed(db: State, viewpoint: Viewpoint, id: Text, job: Job) -> ListedJob 
   claim result.job == SeenJob { id, promise: job.promise, stage: job.stage }
   claim result.promised_at == job.promised_at
   claim calendar.are_next_visits(db, job.promise.stop_id, viewpoint.today, result.visits)
+  claim if result.visits.next is some(next) { tells_if_shared(viewpoint, result, next.date) }
 
   events = db.history.all().under(id).values()
   (user, ride) = (viewpoint.user, ride_of(db, job, viewpoint.today))
@@ -149,4 +150,12 @@ pub spec fn is_as_saved(db: State, shown: ListedJob) -> Bool {
     and shown.job.promise == job.promise
     and shown.job.stage == job.stage
     and shown.promised_at == job.promised_at
+}
+
+// If the job is ready to load, a Load for that day gives the time just when it has to.
+pub spec fn tells_if_shared(viewpoint: Viewpoint, shown: ListedJob, day: Date) -> Bool {
+  if shown.job.stage is :prepared {
+    shown.shared_days.has(day)
+      == schedule.is_shared_day(viewpoint.runs, shown.job.promise.stop_id, viewpoint.today, day)
+  }
 }

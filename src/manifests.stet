@@ -35,23 +35,35 @@ pub fn round_for(db: State, viewpoint: Viewpoint) -> Round {
     every shown in result.manifests { warns_truly(db, viewpoint.today, viewpoint.zone, shown) }
   }
 
+  claim if succeeds {
+    every shown in result.manifests { names_its_loads(viewpoint, shown) }
+  }
+
   (today, depot_jobs) = (viewpoint.today, list_depot_jobs(db, viewpoint))
   var manifests = List<Manifest>()
   for row in db.trips.all_by(it => it.minute) {
     (id, trip) = (row.key(), row.value())
     is_finished = trip.departed is not none and db.jobs.count_by(it => it.on_board, id) == 0
     if trip.plan.date < today and is_finished { continue }
-    if today < trip.plan.date and manifests.any(it => it.listed.status is :coming) { break }
+    if is_too_far_ahead(viewpoint, trip) { break }
     manifests.push(manifest(db, viewpoint, id, trip, depot_jobs))
   }
 
   Round { today, manifests }
 }
 
+// It's after today, and another coming trip leaves first.
+fn is_too_far_ahead(viewpoint: Viewpoint, trip: Trip) -> Bool {
+  viewpoint.today < trip.plan.date and viewpoint.runs.any(run => {
+    viewpoint.today <= run.departure.date and run.departure.minute() < trip.plan.minute()
+  })
+}
+
 // Listing a job is costly, so all the trips share this list.
 fn list_depot_jobs(db: State, viewpoint: Viewpoint) -> List<ListedJob> {
   proved require calendar.are_runs(db, viewpoint.runs)
   claim are_all_at_depot(db, result)
+  claim every listed in result { names_its_deadline(db, viewpoint, listed) }
 
   left_behind.jobs_at_depot(db).map(((id, job)) => jobs.listed(db, viewpoint, id, job))
 }
@@ -65,7 +77,10 @@ fn manifest(
 ) -> Manifest {
   proved require calendar.are_runs(db, viewpoint.runs)
   proved require db.trips.row(id) == trip and are_all_at_depot(db, depot_jobs)
+  proved require every listed in depot_jobs { names_its_deadline(db, viewpoint, listed) }
+  proved require not is_too_far_ahead(viewpoint, trip)
   claim if succeeds { warns_truly(db, viewpoint.today, viewpoint.zone, result) }
+  claim if succeeds { names_its_loads(viewpoint, result) }
 
   delivered = db.jobs.all_with_key(it => it.delivered, id)
   var cargo = jobs.on_board(db, viewpoint, id)
@@ -77,6 +92,11 @@ fn manifest(
   staying = depot_jobs.filter(it => {
     leaving.leaves_behind(it.job.promise.stop_id, it.job.stage, it.promised_at)
   })
+
+  // Since the trip isn't too far ahead, it's on the same day as these jobs' deadline.
+  prove every listed in staying {
+    if calendar.status(trip, today) is :coming { listed.visits.next?.date == trip.plan.date }
+  }
 
   stops = trip.plan.stop_ids.map(stop_id => {
     following = schedule.visit_after(viewpoint.runs, stop_id, today, departure)
@@ -106,6 +126,10 @@ fn route_stop(
     }
   }
 
+  claim if succeeds {
+    every listed in result.at_depot { staying.has(listed) }
+  }
+
   stop = access.stop(db, id)
   RouteStop {
     id,
@@ -131,6 +155,22 @@ pub spec fn warns_truly(db: State, today: Date, zone: Zone, shown: Manifest) -> 
         is_shown_at_depot(shown, id)
       }
   }
+}
+
+// Load under a coming trip is for that trip, so each job there says if the trip shares its day.
+spec fn names_its_loads(viewpoint: Viewpoint, shown: Manifest) -> Bool {
+  if shown.listed.status is :coming {
+    every stop in shown.stops {
+      every listed in stop.at_depot {
+        jobs.tells_if_shared(viewpoint, listed, shown.listed.trip.plan.date)
+      }
+    }
+  }
+}
+
+spec fn names_its_deadline(db: State, viewpoint: Viewpoint, listed: ListedJob) -> Bool {
+  calendar.are_next_visits(db, listed.job.promise.stop_id, viewpoint.today, listed.visits)
+    and if listed.visits.next is some(next) { jobs.tells_if_shared(viewpoint, listed, next.date) }
 }
 
 spec fn is_shown_at_depot(shown: Manifest, id: Text) -> Bool {

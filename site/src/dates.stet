@@ -19,12 +19,15 @@ pub fn day_and_time(date: Date, of_day: TimeOfDay) -> Text {
 
 // These two are `short` and `day`, with the time as well if the trip shares its day with another.
 pub fn of_trip(trip: Departure, shared_days: [Date]) -> Text {
-  at = if shared_days.has(trip.date) { " at {locale.time(trip.time)}" } else { "" }
-  "{short(trip.date)}{at}"
+  short(trip.date) + time_if_shared(trip, shared_days)
 }
 
 pub fn day_of_trip(trip: Departure, shared_days: [Date]) -> Text {
-  "{locale.date(trip.date, :short_weekday)}, {of_trip(trip, shared_days)}"
+  day(trip.date) + time_if_shared(trip, shared_days)
+}
+
+fn time_if_shared(trip: Departure, shared_days: [Date]) -> Text {
+  if shared_days.has(trip.date) { " at {locale.time(trip.time)}" } else { "" }
 }
 
 // As in "tomorrow at 9:30 AM".

@@ -12,13 +12,16 @@ import ./dates
 // A step forward gets a button, and the rest go in a menu.
 fn is_forward(step: Step) -> Bool { step is :take_on | :prepare | :deliver }
 
-// Load is for the trip that the job is listed `under`, or else for its deadline. Whichever of its
-// next two visits that leaves are in the menu.
-pub view JobButtons(listed: ListedJob, under: Departure? = none) {
+// A trip that a job is listed under on Van, though it isn't on board.
+pub type TripAbove = taking_jobs(Departure) | not_taking_jobs
+
+// Load is for the trip above if that's taking jobs, or else for the job's deadline. Whichever of
+// its next two visits that leaves are in the menu.
+pub view JobButtons(listed: ListedJob, trip_above: TripAbove? = none) {
   live decision = calls.deciding_on(listed.job)
   live title = listed.job.promise.title
   live other_steps = listed.steps.filter(step => not is_forward(step))
-  live load_trip = if under is none { listed.visits.next } else { under }
+  live load_trip = if trip_above is some(:taking_jobs(trip)) { trip } else { listed.visits.next }
   live other_trips = [listed.visits.next, listed.visits.following]
     .filter_map(visit => visit)
     .filter(visit => visit != @load_trip)

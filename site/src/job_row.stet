@@ -1,20 +1,17 @@
 // A job in a list.
 import icons { Icon }
 import ../../share/frequency { Frequency }
-import ../../share/schedule { Departure, Visits }
+import ../../share/schedule { Visits }
 import ../../src/jobs { ListedJob }
 import ../../src/standing_outlook { Outlook }
 import ./dates
-import ./job_buttons { JobButtons }
+import ./job_buttons { JobButtons, TripAbove }
 
-// The children go between the job's description and its stage. `names_trip` is for a row under a
-// trip that the job isn't on, where "On board" would mislead. `under` is that trip, if it can
-// still take jobs.
+// The children go between the job's description and its stage.
 pub view JobRow(
   listed: ListedJob,
   shows_stop: Bool = true,
-  names_trip: Bool = false,
-  under: Departure? = none,
+  trip_above: TripAbove? = none,
   children: view(),
 ) {
   <li class="job" tabindex="-1">
@@ -39,7 +36,8 @@ pub view JobRow(
     </div>
     children()
     <span class="job-stage">
-      if names_trip and listed.ride?.departure is some(other) {
+      // Under a trip that the job isn't on, "On board" would mislead.
+      if trip_above is not none and listed.ride?.departure is some(other) {
         <span class="status warning">
           "On another trip, {dates.of_trip(other, listed.shared_days)}"
         </span>
@@ -47,7 +45,7 @@ pub view JobRow(
         <StageBadge listed={listed}/>
       }
     </span>
-    <JobButtons listed={listed} under={under}/>
+    <JobButtons listed={listed} trip_above={trip_above}/>
   </li>
 }
 

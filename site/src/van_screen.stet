@@ -9,6 +9,7 @@ import ../../src/manifests { Manifest, RouteStop }
 import ../../src/stops
 import ../../src/van
 import ./dates { DateStamp }
+import ./job_buttons { TripAbove }
 import ./job_row { JobRow, Wait }
 import ./layout { Shell }
 import ./promise_form { NewPromiseDialog }
@@ -35,7 +36,7 @@ view VanScreen() at "/van" in Shell {
       for stop in manifest.stops {
         <StopCargo
           stop={stop}
-          takes_jobs={manifest.listed.status is :coming}
+          trip_above={as_trip_above(manifest, stop)}
           may_promise={@may_drive and manifest.listed.status is :departed}
           on.promise={@promising_at = stop.id}
         />
@@ -107,11 +108,14 @@ fn cost_of_leaving(route: [RouteStop]) -> Text {
   "{left_behind.with_noun("job isn't", "jobs aren't")} on board. {waits.join(" ")}"
 }
 
-view StopCargo(stop: RouteStop, takes_jobs: Bool, may_promise: Bool, on.promise) {
-  // A coming trip that's shown here is on its jobs' deadline's day, so their `shared_days` cover
-  // it.
-  live under = if takes_jobs { stop.visits.next } else { none }
+fn as_trip_above(manifest: Manifest, stop: RouteStop) -> TripAbove {
+  match (manifest.listed.status, stop.visits.next) {
+    (:coming, some(departure)) => :taking_jobs(departure)
+    else => :not_taking_jobs
+  }
+}
 
+view StopCargo(stop: RouteStop, trip_above: TripAbove, may_promise: Bool, on.promise) {
   <div class="route-stop">
     <span class="stop-number"></span>
     <div class="grow"><h3>{stop.name}</h3><small>{stop.place}</small></div>
@@ -124,7 +128,7 @@ view StopCargo(stop: RouteStop, takes_jobs: Bool, may_promise: Bool, on.promise)
   <ul class="jobs" aria-label="Jobs for {stop.name}" tabindex="-1">
     for listed in stop.cargo key listed.job.id { <JobRow listed={listed} shows_stop={false}/> }
     for listed in stop.at_depot key listed.job.id {
-      <JobRow listed={listed} shows_stop={false} names_trip={true} under={@under}>
+      <JobRow listed={listed} shows_stop={false} trip_above={trip_above}>
         <Wait visits={stop.visits}/>
       </JobRow>
     }
