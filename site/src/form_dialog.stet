@@ -26,3 +26,11 @@ pub view FormDialog(label: Str, has_other_typing: Bool = false, on.close, childr
 
   <dialog.Dialog aria-label={label} on.close={dismiss()}>children()</dialog.Dialog>
 }
+
+// A form's last row. Cancel is no accident, so it doesn't ask.
+pub view CancelOrSave(on.cancel) {
+  <footer>
+    <button type="button" on.click={on.cancel()}>"Cancel"</button>
+    <button class="primary">"Save"</button>
+  </footer>
+}

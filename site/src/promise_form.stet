@@ -7,7 +7,7 @@ import ../../src/jobs { SeenJob }
 import ../../src/promises { PromiseDetails }
 import ../../src/stops { ListedStop }
 import ./dates
-import ./form_dialog { FormDialog, form_id }
+import ./form_dialog { CancelOrSave, FormDialog, form_id }
 import ./layout { Field }
 
 pub view NewPromiseDialog(stop_id: Str, all_stops: List<ListedStop>, on.close) {
@@ -94,10 +94,7 @@ view PromiseFields(edit promise: Draft<PromiseDetails>, all_stops: List<ListedSt
     </select>
   </label>
   <label>"Note for the depot" <textarea value={edit @promise.note}></textarea></label>
-  <footer>
-    <button type="button" on.click={on.close()}>"Cancel"</button>
-    <button class="primary">"Save"</button>
-  </footer>
+  <CancelOrSave on.cancel={on.close()}/>
 }
 
 // This lets the driver tell the reader when to expect it.

@@ -1,7 +1,7 @@
 // The forms for a stop.
 import editing { Draft }
 import ../../src/stops { ListedStop, StopDetails }
-import ./form_dialog { FormDialog, form_id }
+import ./form_dialog { CancelOrSave, FormDialog, form_id }
 import ./layout { Field }
 
 pub view NewStopDialog(on.close) {
@@ -49,8 +49,5 @@ view StopFields(edit stop: Draft<StopDetails>, on.close) {
     value={edit @stop.place}
     placeholder="Outside the village hall"
   />
-  <footer>
-    <button type="button" on.click={on.close()}>"Cancel"</button>
-    <button class="primary">"Save"</button>
-  </footer>
+  <CancelOrSave on.cancel={on.close()}/>
 }

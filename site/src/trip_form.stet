@@ -1,4 +1,4 @@
-// The forms that add a trip and change one.
+// The form that adds a trip or changes one.
 import calls
 import editing { Draft }
 import icons { Icon }
@@ -7,7 +7,7 @@ import extra/sortable { Sortable }
 import widgets/combobox { Combobox }
 import ../../src/stops
 import ../../src/trips { Plan, SeenTrip }
-import ./form_dialog { FormDialog, form_id }
+import ./form_dialog { CancelOrSave, FormDialog, form_id }
 import ./layout { Field }
 
 // A stop isn't part of the plan until it's picked, so saving would drop one that's only typed.
@@ -19,84 +19,62 @@ pub fn check_nothing_typed(typed_stop: Str) {
   }
 }
 
-pub view NewTripDialog(on.close) {
-  var draft = Draft<Plan>.blank()
+// Edits `trip`, or adds one if there is none.
+pub view TripDialog(trip: SeenTrip? = none, on_board: Int = 0, on.close) {
+  live heading = if trip is none { "New trip" } else { "Edit trip" }
+  var draft = Draft.of(copy trip?.plan)
   var typed_stop = ""
-  var repeats = false
 
-  <FormDialog label="New trip" has_other_typing={not @typed_stop.is_blank()} on.close={on.close()}>
+  <FormDialog label={@heading} has_other_typing={not @typed_stop.is_blank()} on.close={on.close()}>
     <form
       id={form_id}
       edits={edit @draft}
-      key={1}
+      key={trip?.id}
       on.submit={
         check_nothing_typed(@typed_stop)
-        _ = await Server.trips.add(form)
+        if trip is some(saved) {
+          await Server.trips.update(saved.id, form)
+        } else {
+          _ = await Server.trips.add(form)
+        }
+
         await on.close()
       }
     >
-      <h2>"New trip"</h2>
-      <PlanFields plan={edit @draft} typed_stop={edit @typed_stop}/>
-      <label>
-        <input type="checkbox" role="switch" checked={edit @repeats}/>"Repeat this trip"
-      </label>
-      if @repeats {
-        <div class="pair">
-          <Field label="Weeks between trips" type="number" name="weeks_apart" value="2" required/>
-          <Field label="Trips in all" type="number" name="count" value="4" required/>
-        </div>
-      }
-      <footer>
-        <button type="button" on.click={on.close()}>"Cancel"</button>
-        <button class="primary">"Save"</button>
-      </footer>
-    </form>
-  </FormDialog>
-}
-
-pub view EditTripDialog(trip: SeenTrip, on_board: Int, on.close) {
-  var draft = Draft.of(trip.plan)
-  var typed_stop = ""
-
-  <FormDialog label="Edit trip" has_other_typing={not @typed_stop.is_blank()} on.close={on.close()}>
-    <form
-      id={form_id}
-      edits={edit @draft}
-      key={trip.id}
-      on.submit={
-        check_nothing_typed(@typed_stop)
-        await Server.trips.update(trip.id, form)
-        await on.close()
-      }
-    >
-      <h2>"Edit trip"</h2>
-      <PlanFields plan={edit @draft} typed_stop={edit @typed_stop}/>
+      <h2>{@heading}</h2>
+      <Field label="Name" value={edit @draft.name} placeholder="Upper valley" required autofocus/>
+      <div class="pair">
+        <Field label="Date" type="date" value={edit @draft.date} required/>
+        <Field label="Leaves the depot at" type="time" value={edit @draft.time} required/>
+      </div>
+      <RouteField route={edit @draft.stop_ids} typed_stop={edit @typed_stop}/>
+      if trip is none { <RepeatFields/> }
       if on_board > 0 {
         <p class="muted">"If you drop a stop, the jobs loaded for it go back to the depot."</p>
       }
-      <footer>
-        <button type="button" on.click={on.close()}>"Cancel"</button>
-        <button class="primary">"Save"</button>
-      </footer>
+      <CancelOrSave on.cancel={on.close()}/>
     </form>
   </FormDialog>
 }
 
-view PlanFields(edit plan: Draft<Plan>, edit typed_stop: Text) {
-  <Field label="Name" value={edit @plan.name} placeholder="Upper valley" required autofocus/>
-  <div class="pair">
-    <Field label="Date" type="date" value={edit @plan.date} required/>
-    <Field label="Leaves the depot at" type="time" value={edit @plan.time} required/>
-  </div>
-  <RouteField route={edit @plan.stop_ids} search={edit @typed_stop}/>
+view RepeatFields() {
+  var repeats = false
+
+  <label><input type="checkbox" role="switch" checked={edit @repeats}/>"Repeat this trip"</label>
+  if @repeats {
+    <div class="pair">
+      <Field label="Weeks between trips" type="number" name="weeks_apart" value="2" required/>
+      <Field label="Trips in all" type="number" name="count" value="4" required/>
+    </div>
+  }
 }
 
-view RouteField(edit route: Draft<List<Text>>, edit search: Text) {
+view RouteField(edit route: Draft<List<Text>>, edit typed_stop: Text) {
   live all_stops = Server.stops.list()
   live names = Map.of(@all_stops else [], stop => (stop.id, stop.name))
   live chosen = @route.value() else []
   live offered = (@all_stops else []).filter(stop => {
-    not @chosen.has(stop.id) and text_search.contains(stop.name, @search)
+    not @chosen.has(stop.id) and text_search.contains(stop.name, @typed_stop)
   })
 
   <fieldset class="stack" form-part={edit @route}>
@@ -133,14 +111,14 @@ view RouteField(edit route: Draft<List<Text>>, edit search: Text) {
       aria-label="Add a stop"
       name="typed_stop"
       placeholder="Add a stop…"
-      text={@search}
+      text={@typed_stop}
       options={@offered}
       mode={:auto_highlight}
       no_options="No stop matches. Add it under Stops first."
-      on.input={@search = value}
+      on.input={@typed_stop = value}
       on.pick={
         @route.set(@chosen + [value.id])
-        @search = ""
+        @typed_stop = ""
       }
     >
       view row(stop) { {stop.name} }

@@ -8,7 +8,7 @@ import ../../src/trips { ListedTrip }
 import ./dates { DateStamp }
 import ./layout { Shell }
 import ./stretch_form { CancelStretchDialog }
-import ./trip_form { EditTripDialog, NewTripDialog }
+import ./trip_form { TripDialog }
 
 view TripsScreen() at "/trips" in Shell {
   live me = await Server.account.me()
@@ -49,7 +49,7 @@ view TripsScreen() at "/trips" in Shell {
       </ul>
     </section>
   }
-  if @is_adding { <NewTripDialog on.close={@is_adding = false}/> }
+  if @is_adding { <TripDialog on.close={@is_adding = false}/> }
   if @is_canceling { <CancelStretchDialog on.close={@is_canceling = false}/> }
 }
 
@@ -101,6 +101,6 @@ view TripButtons(listed: ListedTrip) {
     </button>
   </span>
   if @is_editing {
-    <EditTripDialog trip={listed.trip} on_board={listed.on_board} on.close={@is_editing = false}/>
+    <TripDialog trip={copy listed.trip} on_board={listed.on_board} on.close={@is_editing = false}/>
   }
 }
