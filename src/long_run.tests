@@ -8,6 +8,7 @@ import server/scenarios { TestClient, kill, move_clock, start }
 import ../share/frequency { Frequency }
 import ../share/roles { Role }
 import ../share/stage { Step }
+import ./action_mix { Mix, choose }
 import ./account { signed_in }
 import ./board
 import ./jobs { ListedJob }
@@ -39,11 +40,13 @@ test "the server agrees with the model over a run of a few standing promises" (s
   play(() => { _ = long_run(seed, mix: :standing) })
 }
 
+// Not every seed reaches all of this. If a change to action_mix.tests makes this test or the next
+// miss something, try other seeds, and don't ask for less.
 test "a run of standing promises makes jobs in each way, and calls them off" {
   set_time_limit(5m)
   play(() => {
-    outcomes = long_run(1, 800, mix: :standing)
-    for kind in ["deliver", "depart", "set_frequency"] {
+    outcomes = long_run(71, 800, mix: :standing)
+    for kind in ["deliver", "depart", "answer", "set_frequency"] {
       expect outcomes.has(("{kind} made a job", true))
     }
 
@@ -56,10 +59,10 @@ test "a run of standing promises makes jobs in each way, and calls them off" {
 test "long runs reach every kind of action, and have each refused" {
   set_time_limit(5m)
   play(() => {
-    outcomes = long_run(1, 800)
+    outcomes = long_run(20, 800)
     kinds = Step.all.map(it => Text(it.name))
       + ["promise", "move_promise", "load", "add_trip", "replan", "cancel", "depart", "stand_down"]
-      + ["cancel_days", "answer", "answer for a trip that may leave"]
+      + ["cancel_days", "set_frequency", "answer", "answer for a trip that may leave"]
     for kind in kinds {
       expect outcomes.has((kind, true)) and outcomes.has((kind, false))
     }
@@ -70,12 +73,7 @@ test "long runs reach every kind of action, and have each refused" {
 fn long_run(seed: u64, length: Int = turns, mix: Mix = :everything) -> Set<(Text, Bool)> {
   var rng = random.new(seed), run = Run { service: open_service() }, outcomes = Set<(Text, Bool)>()
   for _ in 0..length {
-    if rng.below(8) == 0 {
-      hours = 1 + rng.below(12)
-      move_clock(1h * hours)
-      run.model.hour += hours
-    }
-
+    if rng.below(8) == 0 { run.pass_hours(1 + rng.below(12)) }
     if rng.below(100) == 0 {
       kill()
       start([])
@@ -123,83 +121,6 @@ fn kind_of(action: Action) -> Text {
     :ask(_) => "ask"
     :answer(_) => "answer"
     :stand_down(_, _) => "stand_down"
-  }
-}
-
-// ## Choosing what happens
-
-// With every kind of action, few promises get beyond their first job.
-type Mix = everything | standing
-
-// Most actions that are drawn blindly are refused, so this usually looks for one that isn't.
-fn choose(edit rng: random.Rng, model: Model, mix: Mix) -> (Person, Action) {
-  (kind, tries) = (rng.below(37), if rng.below(4) == 0 { 0 } else { 60 })
-  for _ in 0..tries {
-    (who, action) = (Person.all[rng.below(4)], draw(edit rng, model, kind, mix))
-    if model.accepts(who, action) { return (who, action) }
-  }
-
-  (Person.all[rng.below(4)], draw(edit rng, model, kind, mix))
-}
-
-// Steps forward are the likeliest, so that jobs get as far as being delivered.
-const weighted_steps: List<Text> = [
-  "take_on", "take_on", "take_on", "prepare", "prepare", "prepare", "deliver", "release",
-  "unprepare", "unload", "bring_back", "undeliver", "withdraw", "reopen",
-]
-
-fn draw(edit rng: random.Rng, model: Model, kind: Int, mix: Mix) -> Action {
-  if kind == 32 {
-    first = day_of(model.hour) - 3 + rng.below(7)
-    return :cancel_days(first, first - 1 + rng.below(4))
-  }
-
-  if kind > 32 {
-    shown = model.on_the_van().filter(trip => model.is_planned(trip))
-    if shown.is_empty() { return draw(edit rng, model, 0, mix) }
-    trip = shown[rng.below(shown.size)]
-    return if kind < 35 { :ask(trip) } else { :answer(trip) }
-  }
-
-  if mix is :standing { return draw_for_standing(edit rng, model, kind) }
-  (village, hour) = (Village.all[rng.below(4)], model.hour - 12 + rng.below(72))
-  route = List.filled_by(rng.below(4), _ => Village.all[rng.below(4)])
-  if kind < 3 or model.trips.is_empty() { return :add_trip(hour, route) }
-  if kind < 6 or model.jobs.is_empty() { return :promise(village, max(rng.below(8) - 3, 0)) }
-  (job, trip) = (rng.below(model.jobs.size), rng.below(model.trips.size))
-  match kind {
-    6 => :move_promise(job, village)
-    7 | 8 => :replan(trip, hour, route)
-    9 => :cancel(trip)
-    10 | 11 => :depart(trip)
-    12..=15 => :load(job, trip)
-    30 => :stand_down(Person.all[rng.below(4)], rng.below(2) == 0)
-    31 => :set_frequency(job, rng.below(5))
-    else => :step(job, weighted_steps[kind - 16])
-  }
-}
-
-// Four promises at two villages, whose trips are soon.
-fn draw_for_standing(edit rng: random.Rng, model: Model, kind: Int) -> Action {
-  village = Village.all[rng.below(2)]
-  route: List<Village> = if rng.below(3) == 0 { [village] } else { [:ashby, :brook] }
-  if model.visits_apart.size < 4 { return :promise(village, rng.below(4)) }
-  if kind < 4 or model.visits(village).is_empty() {
-    return :add_trip(model.hour + rng.below(14), route)
-  }
-
-  (job, trip) = (rng.below(model.jobs.size), rng.below(model.trips.size))
-  match kind {
-    4 => :depart(trip)
-    5..=8 => :depart(model.visits(village).first() else trip)
-    9 | 10 => :set_frequency(job, rng.below(5))
-    11 => if job % 2 == 0 { :cancel(trip) } else { :move_promise(job, village) }
-    12..=15 => :load(job, model.visits(model.jobs[job].village).first() else trip)
-    16..=19 => :step(job, "take_on")
-    20..=23 => :step(job, "prepare")
-    24..=27 => :step(job, "deliver")
-    28 => :step(job, "undeliver")
-    else => :step(job, Step.all[rng.below(Step.all.size)].name)
   }
 }
 
@@ -310,19 +231,37 @@ fn Run.try_to_send(edit self, client: TestClient, action: Action) {
 
 // Disables someone or makes them a driver, and then undoes that, so that they can go on acting.
 fn Run.stand_down(edit self, client: TestClient, whom: Person, is_disabled: Bool) {
-  login = if whom is :coordinator { "admin" } else { name_of(whom) }
-  (id, role) = (id_of(@service.coordinator, login), @client(whom).send(Server.account.me()).role)
+  id = id_of(@service.coordinator, login_of(whom))
+  role = @client(whom).send(Server.account.me()).role
   if not is_disabled {
     for next in [Role.driver, role] { client.send(Server.people.set_role(id, next)) }
     return
   }
 
   for next in [true, false] { client.send(Server.people.set_disabled(id, next)) }
-  match whom {
-    :coordinator => @service.coordinator = signed_in(login)
-    :dai => @service.driver = signed_in(login)
-    :pia => @service.pia = signed_in(login)
-    :omar => @service.omar = signed_in(login)
+  @sign_in(whom)
+}
+
+// A session lasts 30 days, and a run may last longer. So everyone signs in again every four weeks.
+fn Run.pass_hours(edit self, hours: Int) {
+  move_clock(1h * hours)
+  @model.hour += hours
+  if @model.hour % (28 * 24) < hours {
+    for who in Person.all { @sign_in(who) }
+  }
+}
+
+fn login_of(who: Person) -> Text {
+  if who is :coordinator { "admin" } else { name_of(who) }
+}
+
+fn Run.sign_in(edit self, who: Person) {
+  client = signed_in(login_of(who))
+  match who {
+    :coordinator => @service.coordinator = client
+    :dai => @service.driver = client
+    :pia => @service.pia = client
+    :omar => @service.omar = client
   }
 }
 
