@@ -23,6 +23,7 @@ pub data ListedTrip {
   delivered: Int,
 }
 
+// `at_depot` has the trips that haven't departed, and keeps that name because the reply has it.
 pub data Timetable { today: Date, at_depot: List<ListedTrip>, departed: List<ListedTrip> }
 
 pub type WeeksApart = Int where 1 <= it <= 12, "Choose from 1 to 12 weeks."
