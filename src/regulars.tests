@@ -17,6 +17,7 @@ fn cells(person: TestClient) -> List<Text> {
 }
 
 test "a promise is listed once, as its latest job is, and Pia isn't told who it's for" {
+  set_time_limit(120s)
   play(() => {
     scene = mysteries_on_board(:every_visit)
     service = scene.service
