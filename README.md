@@ -103,6 +103,7 @@ These are the main tests. Others have races, stale screens, lost replies and cra
 - src/access.tests plays scenes that differ only in readers' names, and compares what depot staff get from every route.
 - src/old_data.tests starts the server on data that an earlier release saved.
 - src/stray_taps.tests taps places on a phone's screen in Chromium. Any scene that shows a job's button or a question needs Chromium too, and no other browser is tested.
+- test/play.sh opens the built app's first screen in Chromium, which it starts by scripts/chromium.sh.
 - test/shared_browser.py searches for a reader in Chromium, and then looks for their name in every file of its profile.
 - test/red_refusals.py has eight forms refused in Chromium, and reads the color of what they say.
 - test/busy_year.py checks the built server's board with 250 trips and 1,000 jobs. It then makes the next jobs of 1,000 standing promises, and cancels 982 trips at once.
