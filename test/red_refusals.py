@@ -32,7 +32,8 @@ ARE_RED = """[...document.querySelectorAll('%s')].map(element => {
 def press(browser, label):
     name = "(it.innerText.trim() || it.ariaLabel?.split(' on ')[0])"
     button = f"[...document.querySelectorAll('button')].find(it => {name} == '{label}')"
-    browser.until(f"!!{button}")
+    # The server draws it disabled, and so it ignores `click` until the page's script has come.
+    browser.until(f"{button}?.disabled === false")
     browser.run(f"{button}.click()")
 
 
